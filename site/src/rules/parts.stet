@@ -1,0 +1,65 @@
+// The things that a town is made of.
+import json { Json }
+import ./clock { Length, Span }
+
+pub type Id = Int
+
+pub const map_width = 400
+pub const map_height = 280
+
+pub data Point is Json { x: Int where 0 <= it <= map_width, y: Int where 0 <= it <= map_height }
+
+pub table PlaceKind | label: Str {
+  home              | "Home"
+  store             | "Store"
+  workshop          | "Workshop"
+  tavern            | "Tavern"
+  temple            | "Temple"
+  tower             | "Tower"
+  outdoors          | "Outdoors"
+  waterside         | "Waterside"
+}
+
+// A place that has opening hours is a shop.
+pub data Place is Json { key id: Id, name: Text, kind: PlaceKind, at: Point, hours: Span? = none }
+
+pub type Hue = Int where 0 <= it < 360
+
+pub data Person is Json { key id: Id, name: Text, hue: Hue }
+
+pub table ConditionKind | label: Str {
+  weather               | "Weather"
+  story                 | "Story event"
+}
+
+// Something that holds for the whole day or not at all, such as rain.
+pub data Condition is Json { key id: Id, name: Text, kind: ConditionKind }
+
+pub table Activity | label: Str {
+  sleep            | "Sleep"
+  work             | "Work"
+  wander           | "Wander"
+}
+
+// One of a person's day strips. That's their override for a condition, or else their usual day.
+pub data Lane is Json { person: Id, condition: Id? = none }
+
+pub data Block is Json { lane: Lane, span: Span, activity: Activity, place: Id }
+
+pub table Alertness | label: Str {
+  awake             | "Awake"
+  asleep            | "Asleep"
+  either            | "Awake or asleep"
+}
+
+// A quest's encounter needs all of its cast in one place for `minutes` without a break. If it's
+// `alone`, nobody else may be there, and if it has no `place`, anywhere will do.
+pub data Quest is Json {
+  key id: Id,
+  name: Text,
+  cast: List<Id>,
+  minutes: Length,
+  is_alone: Bool = false,
+  place: Id? = none,
+  alertness: Alertness = :awake,
+}

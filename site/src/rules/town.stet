@@ -1,0 +1,152 @@
+// A town, and every change that can be made to one. Each `put` adds a thing, or replaces the one
+// that has its id.
+import json { Json }
+import ./painting { clash, paint }
+import ./parts { Block, Condition, Id, Person, Place, Quest }
+
+// Each condition doubles the number of days that have to be worked out.
+pub const max_conditions = 6
+
+pub type Crossing = Int where 1 <= it <= 600, "must be from 1 to 600 minutes"
+
+pub type Refusal = missing_part | too_many_conditions | needed_by(quest: Text)
+
+pub type Town {
+  pub readonly name: Text,
+  // How many minutes it takes to walk from one side of the map to the other.
+  pub readonly crossing: Crossing = 60,
+  pub readonly places: List<Place> = [],
+  pub readonly people: List<Person> = [],
+  // Where two overrides cover the same minute, the later condition wins.
+  pub readonly conditions: List<Condition> = [],
+  pub readonly blocks: List<Block> = [],
+  pub readonly quests: List<Quest> = [],
+}
+  claim @conditions.size <= max_conditions
+  // No lane has two blocks at once.
+  // allow(slow-guard): A town is made by hand, and has hundreds of blocks at most.
+  claim every i, a in @blocks {
+    every j, b in @blocks { i == j or not clash(a, b) }
+  }
+  // No two things of a kind share an id.
+  // allow(slow-guard): It has fewer still of everything else.
+  claim (every i, a in @places {
+    every j, b in @places { i == j or a.id != b.id }
+  })
+    and (every i, a in @people {
+      every j, b in @people { i == j or a.id != b.id }
+    })
+    and (every i, a in @conditions {
+      every j, b in @conditions { i == j or a.id != b.id }
+    })
+    and (every i, a in @quests {
+      every j, b in @quests { i == j or a.id != b.id }
+    })
+  // No block or quest refers to something that isn't there.
+  // allow(slow-guard): These lists are short too.
+  claim every block in @blocks {
+    @places.any(place => place.id == block.place)
+      and @people.any(person => person.id == block.lane.person)
+      and if block.lane.condition is some(id) { @conditions.any(condition => condition.id == id) }
+  }
+  // allow(slow-guard): So are these.
+  claim every quest in @quests {
+    quest.cast.all(id => @people.any(person => person.id == id))
+      and if quest.place is some(id) { @places.any(place => place.id == id) }
+  }
+
+pub Town is Json
+
+pub fn Town.new(name: Str) -> Town { Town { name } }
+
+pub fn Town.place(self, id: Id) -> read Place? { @places.first_where(place => place.id == id) }
+
+pub fn Town.person(self, id: Id) -> read Person? { @people.first_where(person => person.id == id) }
+
+pub fn Town.quest(self, id: Id) -> read Quest? { @quests.first_where(quest => quest.id == id) }
+
+pub fn Town.condition(self, id: Id) -> read Condition? {
+  @conditions.first_where(condition => condition.id == id)
+}
+
+// An id that nothing in the town has.
+pub fn Town.new_id(self) -> Id {
+  ids = @places.map(it => it.id)
+    + @people.map(it => it.id)
+    + @conditions.map(it => it.id)
+    + @quests.map(it => it.id)
+  (ids.max() else 0) + 1
+}
+
+pub fn Town.rename(edit self, name: Str) { @name = name }
+
+pub fn Town.set_crossing(edit self, minutes: Crossing) { @crossing = minutes }
+
+pub fn Town.put_place(edit self, place: Place) {
+  match @places.find_where(other => other.id == place.id) {
+    some(index) => @places[index] = place
+    none => @places.push(place)
+  }
+}
+
+pub fn Town.put_person(edit self, person: Person) {
+  match @people.find_where(other => other.id == person.id) {
+    some(index) => @people[index] = person
+    none => @people.push(person)
+  }
+}
+
+pub fn Town.put_condition(edit self, condition: Condition) {
+  match @conditions.find_where(other => other.id == condition.id) {
+    some(index) => @conditions[index] = condition
+    none if @conditions.size == max_conditions => fail Refusal.too_many_conditions
+    none => @conditions.push(condition)
+  }
+}
+
+pub fn Town.put_quest(edit self, quest: Quest) {
+  if quest.cast.any(id => @person(id) is none) { fail Refusal.missing_part }
+  if quest.place is some(id) and @place(id) is none { fail Refusal.missing_part }
+  match @quests.find_where(other => other.id == quest.id) {
+    some(index) => @quests[index] = quest
+    none => @quests.push(quest)
+  }
+}
+
+// Adds a block, which takes its time away from any others in its lane.
+pub fn Town.paint(edit self, block: Block) {
+  if @place(block.place) is none or @person(block.lane.person) is none { fail Refusal.missing_part }
+  if block.lane.condition is some(id) and @condition(id) is none { fail Refusal.missing_part }
+  @blocks = paint(@blocks, block)
+}
+
+pub fn Town.remove_block(edit self, block: Block) { @blocks.retain(other => other != block) }
+
+// Quietly changing a quest could make an impossible one look fine, so what it needs can't go.
+pub fn Town.remove_place(edit self, id: Id) {
+  if @quests.first_where(it => it.place == id) is some(quest) { fail Refusal.needed_by(quest.name) }
+  @blocks.retain(block => block.place != id)
+  @places.retain(place => place.id != id)
+}
+
+pub fn Town.remove_person(edit self, id: Id) {
+  if @quests.first_where(it => it.cast.has(id)) is some(quest) {
+    fail Refusal.needed_by(quest.name)
+  }
+
+  @blocks.retain(block => block.lane.person != id)
+  @people.retain(person => person.id != id)
+}
+
+pub fn Town.remove_condition(edit self, id: Id) {
+  @blocks.retain(block => block.lane.condition != id)
+  @conditions.retain(condition => condition.id != id)
+}
+
+pub fn Town.remove_quest(edit self, id: Id) { @quests.retain(quest => quest.id != id) }
+
+pub fn Town.move_condition(edit self, id: Id, to: Size) {
+  from = @conditions.find_where(condition => condition.id == id) else fail Refusal.missing_part
+  moved = @conditions.remove(from)
+  @conditions.insert(min(to, @conditions.size), moved)
+}

@@ -1,0 +1,64 @@
+import ./fixtures { ann, bakery, block, bob, cottage, fair, hamlet, inn, rain }
+
+test "a block splits one that it lands in, and leaves other lanes alone" {
+  var town = hamlet()
+  others = [block(bob, "22-6", :sleep, inn), block(ann, "22-6", :sleep, inn, when: rain)]
+  for other in others { town.paint(other) }
+  town.paint(block(ann, "22-6", :sleep, cottage))
+  town.paint(block(ann, "23-1", :work, bakery))
+  expect town.blocks[..2] == others
+  expect town.blocks[2..] == [
+    block(ann, "22-23", :sleep, cottage),
+    block(ann, "1-6", :sleep, cottage),
+    block(ann, "23-1", :work, bakery),
+  ]
+}
+
+test "blocks go with their place, their person or their condition" {
+  var town = hamlet()
+  town.paint(block(ann, "22-6", :sleep, cottage))
+  town.paint(block(ann, "8-9", :work, bakery))
+  town.paint(block(ann, "8-9", :work, inn, when: rain))
+  town.paint(block(bob, "8-9", :work, inn))
+  town.remove_place(bakery)
+  town.remove_condition(rain)
+  town.remove_person(bob)
+  expect town.blocks == [block(ann, "22-6", :sleep, cottage)]
+  expect town.paint(block(ann, "8-9", :work, bakery)) fails :missing_part
+}
+
+test "what a quest needs can't be removed" {
+  var town = hamlet()
+  town.put_quest(Quest { id: 20, name: "Gossip", cast: [ann], minutes: 5, place: inn })
+  expect town.remove_person(ann) fails :needed_by("Gossip")
+  expect town.remove_place(inn) fails :needed_by("Gossip")
+  town.remove_quest(20)
+  town.remove_person(ann)
+  expect town.person(ann) is none
+}
+
+test "conditions can be put in order, and there are six at most" {
+  var town = hamlet()
+  town.move_condition(rain, 1)
+  expect town.conditions.map(it => it.id) == [fair, rain]
+  for _ in 0..4 {
+    town.put_condition(Condition { id: town.new_id(), name: "War", kind: :story })
+  }
+
+  expect town.put_condition(Condition {
+    id: 99,
+    name: "Fog",
+    kind: :weather,
+  }) fails :too_many_conditions
+}
+
+test "a town reads back from JSON, unless that breaks its rules" {
+  var town = hamlet()
+  town.paint(block(ann, "22-6", :sleep, cottage))
+  town.paint(block(ann, "6-9", :work, inn))
+  saved = json.encode(town)
+  expect json.try_decode<Town>(saved) == town
+  expect json.try_decode<Town>(saved.replace(`"place":3`, `"place":77`)) is none
+  expect json.try_decode<Town>(saved.replace(`"start":360`, `"start":359`)) is none
+  expect json.try_decode<Town>(saved.replace(`"id":6`, `"id":5`)) is none
+}
