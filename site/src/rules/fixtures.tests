@@ -46,3 +46,9 @@ pub fn hamlet() -> Town {
   hamlet.put_condition(Condition { id: fair, name: "Fair", kind: :story })
   hamlet
 }
+
+pub fn hamlet_with(blocks: [Block]) -> Town {
+  var filled = hamlet()
+  for added in blocks { filled.paint(added) }
+  filled
+}

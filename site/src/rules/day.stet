@@ -1,0 +1,109 @@
+// A person's day as it really goes, which is their plan with the walks put in.
+import ./clock { Minute, Span, day_length, previous, until }
+import ./parts { Id }
+import ./plan { Combination, Plan, Stop }
+import ./town { Town }
+import ./walking { Backlog, Walks }
+
+pub type Day {
+  pub readonly person: Id,
+  pub readonly stops: Plan,
+  pub readonly walks: Walks,
+  pub readonly backlog: Backlog,
+}
+  // Every change of place has its walk, and that takes its full time.
+  claim every now: Minute {
+    (@walks[now] > 0) == (@stops[now].place != @stops[previous(now)].place)
+  }
+  claim every start: Minute {
+    every now: Minute {
+      if until(start, now) < @walks[start] { @backlog[now] > 0 }
+    }
+  }
+
+// It's none for someone who's out of town.
+pub fn day_of(town: Town, person: Id, holding: Combination) -> Day? {
+  stops = try plan.plan_for(town.blocks, person, holding)
+  walks: Walks = List.filled_by(
+    day_length,
+    now => walk_between(town, stops[previous(now)].place, stops[now].place),
+  )
+  Day { person, stops, backlog: walking.backlog(walks), walks }
+}
+
+// The days of everyone who's in town.
+pub fn days_of(town: Town, holding: Combination) -> List<Day> {
+  town.people.filter_map(person => day_of(town, person.id, holding))
+}
+
+pub fn walk_between(town: Town, from: Id, to: Id) -> walking.WalkLength {
+  claim (result == 0) == (from == to)
+
+  if from == to { return 0 }
+  start = town.place(from)?.at else panic("a walk starts nowhere")
+  end = town.place(to)?.at else panic("a walk ends nowhere")
+  walking.minutes_between(start, end, town.crossing)
+}
+
+pub fn Day.is_walking(self, minute: Minute) -> Bool { @backlog[minute] > 0 }
+
+// Where they are and what they're doing. Someone who's walking is at neither end.
+pub fn Day.presence(self, minute: Minute) -> Stop? {
+  claim result == if @is_walking(minute) { none } else { some(@stops[minute]) }
+
+  if @is_walking(minute) { return none }
+  @stops[minute]
+}
+
+pub fn Day.is_at(self, place: Id, minute: Minute) -> Bool {
+  claim result == (@presence(minute)?.place == place)
+
+  not @is_walking(minute) and @stops[minute].place == place
+}
+
+pub proof fn nobody_teleports(day: Day, from: Id, to: Id, minute: Minute) {
+  claim if day.is_at(from, previous(minute)) and day.is_at(to, minute) { from == to }
+}
+
+// A stretch of doing one thing in one place, or of walking if it has no stop.
+pub data Leg { span: Span, stop: Stop? }
+
+// The whole day, in order of when each leg starts.
+pub fn Day.legs(self) -> List<Leg> {
+  divide(now => @presence(now) != @presence(previous(now)))
+    .map(span => Leg { span, stop: @presence(span.start) })
+}
+
+// The activities that they never get to, because they're on the road for all of their time.
+pub fn Day.missed(self) -> List<Span> {
+  divide(now => @stops[now] != @stops[previous(now)])
+    .filter(span => @stops[span.start].activity is not none and @backlog[span.start] >= span.length)
+}
+
+// Cuts the day wherever something changes, and so not at midnight unless it changes then.
+fn divide(changes_at: pure fn(Minute) -> Bool) -> List<Span> {
+  var cuts = List<Minute>()
+  for now in 0..day_length {
+    if changes_at(now) { cuts.push(now) }
+  }
+
+  if cuts.is_empty() { return [clock.whole_day] }
+  List.filled_by(cuts.size, i => Span.between(cuts[i], cuts[(i + 1) % cuts.size]))
+}
+
+// A walk of `length` minutes, of which `done` are over.
+pub data Progress { from: Id, to: Id, done: Int, length: Int }
+
+// The walk that they're on. If they're running late, it's an earlier one than the latest that's
+// due.
+pub fn Day.progress(self, minute: Minute) -> Progress? {
+  if not @is_walking(minute) { return none }
+  var left = @backlog[minute], due = minute
+  while left > @walks[due] {
+    left -= @walks[due]
+    due = previous(due)
+  }
+
+  length = @walks[due]
+  Progress { from: @stops[previous(due)].place, to: @stops[due].place, done: length - left, length }
+}

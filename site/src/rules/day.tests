@@ -1,0 +1,71 @@
+import ./fixtures { ann, at, bakery, block, cottage, hamlet_with, inn, span }
+
+fn anns_day(town: Town) -> Day { day_of(town, ann, []) else panic("Ann is out of town") }
+
+fn story(day: Day) -> List<Text> {
+  day.legs().map(leg => match leg.stop {
+    some(stop) => "{leg.span.text()} {stop.activity?.name else "free"}"
+    none => "{leg.span.text()} walk"
+  })
+}
+
+test "a walk eats into the next block, unless there's free time for it" {
+  day = anns_day(hamlet_with([
+    block(ann, "20-8", :sleep, cottage),
+    block(ann, "8-16", :work, bakery),
+  ]))
+  expect story(day) == [
+    "08:00–08:10 walk", "08:10–16:00 work", "16:00–16:10 walk", "16:10–20:00 free",
+    "20:00–08:00 sleep",
+  ]
+  expect not day.is_at(each(cottage, bakery), at(each("8:00", "8:09")))
+  expect day.is_at(cottage, at("7:59")) and day.is_at(bakery, at("8:10"))
+  expect day.missed().is_empty()
+}
+
+test "a walk carries on past midnight" {
+  day = anns_day(hamlet_with([
+    block(ann, "12-23:50", :work, inn),
+    block(ann, "23:50-12", :sleep, cottage),
+  ]))
+  expect story(day)
+    == ["00:20–12:00 sleep", "12:00–12:30 walk", "12:30–23:50 work", "23:50–00:20 walk"]
+  expect day.progress(at("0:05")) == Progress { from: inn, to: cottage, done: 15, length: 30 }
+}
+
+test "a block that's shorter than its walk is missed, and the walk back starts late" {
+  day = anns_day(hamlet_with([
+    block(ann, "23:55-23:45", :sleep, cottage),
+    block(ann, "23:45-23:55", :wander, inn),
+  ]))
+  expect story(day) == ["00:45–23:45 sleep", "23:45–00:45 walk"]
+  expect day.missed() == [span("23:45-23:55")]
+  expect day.progress(at("0:14")) == Progress { from: cottage, to: inn, done: 29, length: 30 }
+  expect day.progress(at("0:15")) == Progress { from: inn, to: cottage, done: 0, length: 30 }
+}
+
+test "a block is missed if they arrive just as it ends, and not if they have a minute there" {
+  (end, count) = each(("9:30", 1), ("9:31", 0))
+  town = hamlet_with([block(ann, "12-9", :sleep, cottage), block(ann, "9-{end}", :work, inn)])
+  expect anns_day(town).missed().size == count
+}
+
+test "someone who stays in one place never walks" {
+  expect story(anns_day(hamlet_with([block(ann, "9-9", :work, inn)]))) == ["all day work"]
+}
+
+test "someone whose walks add up to more than a day never arrives" {
+  var town = hamlet_with([
+    block(ann, "0-1", :work, inn), block(ann, "1-2", :sleep, cottage),
+    block(ann, "2-3", :work, inn), block(ann, "3-0", :sleep, cottage),
+  ])
+  town.set_crossing(500)
+  expect story(anns_day(town)) == ["all day walk"]
+}
+
+test "a walk goes in a straight line, to the nearest minute" {
+  corner = parts.Point { x: 0, y: 0 }
+  expect walking.minutes_between(corner, parts.Point { x: 120, y: 160 }, 60) == 30
+  expect walking.minutes_between(corner, parts.Point { x: 0, y: 19 }, 60) == 3
+  expect walking.minutes_between(corner, corner, 60) == 1
+}
