@@ -1,0 +1,158 @@
+// When a quest's encounter can happen on one kind of day, and how long a player could wait for it.
+import ./clock { Minute, Span, day_length, until }
+import ./day { Day }
+import ./marks { Marks, Wait }
+import ./parts { Alertness, Id, Quest }
+
+// The first reason, in this order, why an encounter can't happen.
+pub type Obstacle =
+  | no_cast
+  | out_of_town(person: Id)
+  | never_meet
+  | wrong_alertness
+  | never_alone
+  | too_short(longest: Int)
+
+// An encounter has to start and finish inside one of its windows.
+pub type Outcome = possible(windows: List<Span>, wait: Wait) | impossible(Obstacle)
+
+table suits(alertness: Alertness, is_asleep: Bool) -> Bool {
+  :awake  | true  => false
+  :asleep | false => false
+  _       | _     => true
+}
+
+// This place will do, the cast is all there, and so is nobody else if they have to be alone.
+spec fn is_gathered_at(quest: Quest, days: [Day], place: Id, minute: Minute) -> Bool {
+  (quest.place is none or quest.place == place)
+    and (every person in quest.cast {
+      any day in days {
+        day.person == person
+          and day.is_at(place, minute)
+          and suits(quest.alertness, day.stops[minute].activity is some(:sleep))
+      }
+    })
+    and if quest.is_alone {
+      every day in days {
+        if day.is_at(place, minute) { quest.cast.has(day.person) }
+      }
+    }
+}
+
+spec fn is_gathered(quest: Quest, days: [Day], minute: Minute) -> Bool {
+  not quest.cast.is_empty() and any place: Id { is_gathered_at(quest, days, place, minute) }
+}
+
+pub spec fn can_start(quest: Quest, days: [Day], start: Minute) -> Bool {
+  every minute: Minute {
+    if until(start, minute) < quest.minutes { is_gathered(quest, days, minute) }
+  }
+}
+
+// Where the cast is gathered as the quest asks, if it is.
+pub fn meeting_place(quest: Quest, days: [Day], minute: Minute) -> Id? {
+  claim (result is not none) == is_gathered(quest, days, minute)
+
+  lead = try quest.cast.first()
+  host = try days.find_where(
+    day => day.person == lead and is_meeting_at(quest, days, day.stops[minute].place, minute)
+  )
+  days[host].stops[minute].place
+}
+
+fn is_meeting_at(quest: Quest, days: [Day], place: Id, minute: Minute) -> Bool {
+  claim result == is_gathered_at(quest, days, place, minute)
+
+  if quest.place is some(wanted) and wanted != place { return false }
+  for person in quest.cast {
+    is_ready = days.any(
+      day => day.person == person
+        and day.is_at(place, minute)
+        and suits(quest.alertness, day.stops[minute].activity is some(:sleep))
+    )
+    if not is_ready { return false }
+  }
+
+  not (quest.is_alone
+    and days.any(day => day.is_at(place, minute) and not quest.cast.has(day.person)))
+}
+
+fn gatherings(quest: Quest, days: [Day]) -> Marks {
+  claim every minute: Minute { result[minute] == is_gathered(quest, days, minute) }
+
+  marks.mark(minute => meeting_place(quest, days, minute) is not none)
+}
+
+pub fn outcome_of(quest: Quest, days: [Day]) -> Outcome {
+  claim (result is :possible(_, _)) == any start: Minute { can_start(quest, days, start) }
+
+  // No player waits longer than is reported, and one who comes at the worst time waits that long.
+  claim if result is :possible(_, wait) {
+    every now: Minute {
+      any start: Minute {
+        can_start(quest, days, start) and until(now, start) <= wait.minutes
+      }
+    }
+  }
+
+  claim if result is :possible(_, wait) {
+    every start: Minute {
+      if can_start(quest, days, start) { until(wait.from, start) >= wait.minutes }
+    }
+  }
+
+  // Each window is long enough and has the cast gathered throughout, and no chance is left out.
+  claim if result is :possible(windows, _) {
+    every window in windows {
+      window.length >= quest.minutes and every minute: Minute {
+        if window.has(minute) { is_gathered(quest, days, minute) }
+      }
+    }
+  }
+
+  claim if result is :possible(windows, _) {
+    every start: Minute {
+      if can_start(quest, days, start) { windows.any(window => window.has(start)) }
+    }
+  }
+
+  // A player is never sent to meet someone who's on the road, or out of town.
+  claim if result is :possible(windows, _) {
+    every window in windows {
+      every minute: Minute {
+        every person in quest.cast {
+          if window.has(minute) {
+            days.any(day => day.person == person and not day.is_walking(minute))
+          }
+        }
+      }
+    }
+  }
+
+  gathered = gatherings(quest, days)
+  match marks.longest_wait(marks.starts(gathered, quest.minutes)) {
+    some(wait) =>
+      :possible(marks.stretches(gathered).filter(span => span.length >= quest.minutes), wait)
+    none => :impossible(obstacle_to(quest, days, gathered))
+  }
+}
+
+// Asks for less and less, to find the demand that can't be met.
+fn obstacle_to(quest: Quest, days: [Day], gathered: Marks) -> Obstacle {
+  if quest.cast.is_empty() { return :no_cast }
+  if quest.cast.first_where(id => not days.any(day => day.person == id)) is some(absent) {
+    return :out_of_town(absent)
+  }
+
+  if marks.stretches(gathered).max_by(span => span.length) is some(best) {
+    return :too_short(best.length)
+  }
+
+  in_company = Quest { ..quest, is_alone: false }
+  if gatherings(in_company, days).has(true) { return :never_alone }
+  if gatherings(Quest { ..in_company, alertness: :either }, days).has(true) {
+    return :wrong_alertness
+  }
+
+  :never_meet
+}
