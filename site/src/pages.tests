@@ -1,0 +1,47 @@
+// Helpers for the page tests.
+import json
+import test_tabs { BrowserTab, css, open_blank_tab }
+import ./rules/fixtures { ann, bakery, block, bob, cat, cottage, fair, inn, rain }
+import ./rules/parts { Quest }
+import ./rules/town { Town }
+
+// Ann bakes and then drinks past midnight. Bob keeps the inn, and Cat only comes for the fair.
+// Rain takes away the first half of Ann's time with Bob, and the fair takes the second.
+pub fn busy_hamlet() -> Town {
+  var hamlet = fixtures.hamlet_with([
+    block(ann, "2-8", :sleep, cottage),
+    block(ann, "8-16", :work, bakery),
+    block(ann, "18-2", :wander, inn),
+    block(ann, "16-22", :work, bakery, when: rain),
+    block(bob, "3-12", :sleep, inn),
+    block(bob, "12-3", :work, inn),
+    block(cat, "21-3", :wander, inn, when: fair),
+    block(cat, "3-21", :work, bakery, when: fair),
+  ])
+
+  hamlet.put_quest(Quest { id: 20, name: "Gossip", cast: [ann, bob], minutes: 30, is_alone: true })
+  hamlet
+}
+
+pub fn open_town(saved: Town) -> BrowserTab {
+  tab = open_blank_tab()
+  tab.store(:local, "town", json.encode(saved))
+  tab.visit("/")
+  tab
+}
+
+pub fn open_hamlet() -> BrowserTab { open_town(busy_hamlet()) }
+
+// What the bars of one strip say, in the order that they're drawn.
+pub fn bars(tab: BrowserTab, strip: Str) -> List<Text> {
+  var labels = List<Text>()
+  for position in 1..=tab.count(css("{strip} > *")) {
+    bar = css("{strip} > .bar:nth-child({position}):not(.continued)")
+    if tab.count(bar) == 1 { labels.push(tab.attribute(bar, "aria-label") else "") }
+  }
+
+  labels
+}
+
+// The day of the person who has this id.
+pub fn day_of(tab: BrowserTab, person: Int) -> List<Text> { bars(tab, "#person-{person} .strip") }

@@ -1,0 +1,14 @@
+// The one kind of day that the timeline and the map are showing.
+import ../rules/day
+import ../rules/parts { Id }
+import ../rules/survey
+import ./document
+
+var chosen = Set<Id>()
+
+pub live holding = survey.combination_of(document.town, @chosen)
+pub live days = day.days_of(document.town, @holding)
+
+pub fn toggle(condition: Id) {
+  if @chosen.has(condition) { @chosen.swap_remove(condition) } else { @chosen.add(condition) }
+}

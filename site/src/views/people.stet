@@ -1,0 +1,51 @@
+// The timeline's rows for the townsfolk, which show each day as it really goes.
+import ../rules/clock
+import ../rules/day { Day }
+import ../rules/parts { Person }
+import ../state/document
+import ../state/preview
+import ./strip { Bar }
+import ./symbols { ActivityIcon, Token }
+import ./words
+
+pub view People() {
+  <section class="people" aria-label="Townsfolk">
+    <header class="line">
+      <div class="name"><h2>"Townsfolk"</h2></div>
+      <ul class="legend">
+        <li><i class="sleep"></i>"Sleep"</li>
+        <li><i class="work"></i>"Work"</li>
+        <li><i class="wander"></i>"Wander"</li>
+        <li><i class="free"></i>"Free time"</li>
+        <li><i class="walk"></i>"Walking, and at neither end"</li>
+      </ul>
+      <div class="figure">"On the road"</div>
+    </header>
+    for person in document.town.people { <PersonRow person={person}/> }
+  </section>
+}
+
+view PersonRow(person: Person) {
+  <div class="line person" id="person-{person.id}">
+    <div class="name"><Token person={person}/><span>{person.name}</span></div>
+    if preview.days.first_where(day => day.person == person.id) is some(day) {
+      <div class="strip"><Legs day={day}/></div>
+      <div class="figure">{clock.length_text(day.backlog.count(left => left > 0))}</div>
+    } else {
+      <div class="strip"><p class="remark">"Out of town, with no blocks on such a day"</p></div>
+    }
+  </div>
+}
+
+view Legs(day: Day) {
+  for leg in day.legs() key leg.span.start {
+    label = words.leg(document.town, day, leg)
+    if leg.stop is some(stop) and stop.activity is some(activity) {
+      <Bar span={leg.span} kind={symbols.class_of(activity)} label={label}>
+        <ActivityIcon activity={activity}/>{words.place_name(document.town, stop.place)}
+      </Bar>
+    } else {
+      <Bar span={leg.span} kind={if leg.stop is none { "walk" } else { "free" }} label={label}/>
+    }
+  }
+}

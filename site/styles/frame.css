@@ -1,0 +1,73 @@
+body { background: var(--desk); }
+
+.app {
+  display: grid;
+  grid-template: auto minmax(0, 1fr) / minmax(0, 1fr) auto;
+  height: 100dvh;
+}
+
+.masthead {
+  grid-column: 1 / -1;
+  display: flex;
+  align-items: center;
+  gap: 0.25rem;
+  min-height: 3.25rem;
+  padding: 0 1rem;
+  color: #f6efdd;
+  background: #20332f;
+}
+
+.masthead h1 {
+  display: flex;
+  align-items: center;
+  gap: 0.5rem;
+  margin: 0 0.75rem 0 0;
+  font-size: 1.4rem;
+}
+
+.masthead h1 svg { color: #f0be5a; }
+
+main {
+  display: flex;
+  flex-direction: column;
+  gap: 0.6rem;
+  min-width: 0;
+  padding: 0.6rem 1rem 1rem;
+}
+
+.toolbar, .conditions {
+  display: flex;
+  flex-wrap: wrap;
+  align-items: center;
+  gap: 0.4rem;
+}
+
+.toolbar { justify-content: space-between; }
+.conditions > span { margin-right: 0.2rem; }
+.toggle { border-radius: 1rem; background: var(--paper); }
+
+.toggle[aria-pressed="true"] {
+  color: var(--primary-foreground);
+  background: var(--primary);
+  border-color: var(--primary);
+}
+
+.board, .panel {
+  background: var(--paper);
+  border: 1px solid var(--rule);
+  border-radius: 10px;
+}
+
+.board { min-height: 0; margin: 0; padding: 0; overflow: auto; }
+
+.token {
+  display: inline-grid;
+  flex: none;
+  place-items: center;
+  width: 1.35rem;
+  height: 1.35rem;
+  border-radius: 50%;
+  color: white;
+  font-size: 0.7rem;
+  font-weight: 700;
+}

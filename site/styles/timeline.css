@@ -1,0 +1,128 @@
+.timeline {
+  --name-width: 10.5rem;
+  --figure-width: 6.75rem;
+  position: relative;
+  min-width: 52rem;
+  user-select: none;
+}
+
+.timeline section { padding-bottom: 0.5rem; }
+.timeline section + section { border-top: 1px solid var(--rule); }
+.timeline h2 { margin: 0; font-size: 1.1rem; }
+
+.line {
+  display: grid;
+  grid-template-columns: var(--name-width) minmax(0, 1fr) var(--figure-width);
+  align-items: center;
+  min-height: 2.125rem;
+  background: var(--paper);
+}
+
+header.line { min-height: 2.4rem; }
+
+.line > .name {
+  position: sticky;
+  left: 0;
+  z-index: 3;
+  display: flex;
+  align-items: center;
+  align-self: stretch;
+  gap: 0.4rem;
+  padding: 0 0.4rem 0 0.75rem;
+  background: inherit;
+}
+
+.name span { overflow: hidden; text-overflow: ellipsis; white-space: nowrap; }
+
+.figure {
+  padding-right: 0.75rem;
+  text-align: right;
+  font-variant-numeric: tabular-nums;
+  white-space: nowrap;
+}
+
+header .figure, .legend { color: var(--muted-foreground); font-size: 0.75rem; }
+.legend { display: flex; gap: 0.9rem; margin: 0; padding: 0; list-style: none; }
+.legend li { display: flex; align-items: center; gap: 0.3rem; margin: 0; }
+.legend i { width: 0.75rem; height: 0.75rem; border-radius: 3px; background: var(--fill); }
+
+/* The ruler */
+
+.ruler { position: sticky; top: 0; z-index: 5; padding: 0.6rem 0 0.2rem; }
+
+.sky {
+  position: relative;
+  height: 1.9rem;
+  border-radius: 6px;
+  color: white;
+  background: linear-gradient(90deg, #1b2148 17%, #6d4a78 23%, #b5623f 28%, #3479ad 37%,
+    #2f7cb8 50%, #3479ad 68%, #b5623f 79%, #6d4a78 84%, #1b2148 90%);
+}
+
+.hour {
+  position: absolute;
+  bottom: 0;
+  padding: 0 0 0.15rem 0.25rem;
+  border-left: 1px solid color-mix(in srgb, currentColor 40%, transparent);
+  font-size: 0.7rem;
+  line-height: 1.2;
+}
+
+.hour:first-of-type { border-color: transparent; }
+
+/* Strips and their bars */
+
+.strip {
+  position: relative;
+  height: 1.625rem;
+  border-radius: 4px;
+  background: linear-gradient(90deg, var(--rule) 1px, transparent 0) 0 0 / calc(100% / 12) 100%, var(--well);
+}
+
+.remark {
+  margin: 0;
+  padding: 0 0.6rem;
+  overflow: hidden;
+  color: var(--muted-foreground);
+  font-size: 0.78rem;
+  line-height: 1.625rem;
+  text-overflow: ellipsis;
+  white-space: nowrap;
+}
+
+.bar {
+  position: absolute;
+  inset-block: 0;
+  container-type: inline-size;
+  min-width: 2px;
+  border-radius: 4px;
+  background: var(--fill);
+}
+
+.bar.continues { border-start-end-radius: 0; border-end-end-radius: 0; }
+.bar.continued { border-start-start-radius: 0; border-end-start-radius: 0; }
+.bar.walk { inset-block: 28%; border-radius: 0; }
+
+.caption {
+  display: flex;
+  align-items: center;
+  gap: 0.25rem;
+  height: 100%;
+  padding: 0 0.35rem;
+  overflow: hidden;
+  font-size: 0.72rem;
+  font-weight: 500;
+  white-space: nowrap;
+}
+
+.caption svg { flex: none; opacity: 0.7; }
+
+@container (width < 76px) { .caption svg { display: none; } }
+@container (width < 50px) { .caption { justify-content: center; padding: 0; font-size: 0.65rem; } }
+@container (width < 38px) { .caption { display: none; } }
+
+.sleep { --fill: var(--sleep); }
+.work { --fill: var(--work); }
+.wander { --fill: var(--wander); }
+.free { --fill: var(--free); }
+.walk { --fill: repeating-linear-gradient(120deg, var(--walk) 0 2px, transparent 0 4px); }
