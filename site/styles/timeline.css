@@ -126,3 +126,18 @@ header .figure, .legend { color: var(--muted-foreground); font-size: 0.75rem; }
 .wander { --fill: var(--wander); }
 .free { --fill: var(--free); }
 .walk { --fill: repeating-linear-gradient(120deg, var(--walk) 0 2px, transparent 0 4px); }
+.window { --fill: var(--window); }
+.gap { --fill: var(--trouble); }
+
+/* A shop's hours and a player's wait are thin lines, beside the bars that they're compared with. */
+.hours { --fill: var(--walk); }
+.wait { --fill: repeating-linear-gradient(90deg, var(--walk) 0 2px, transparent 0 5px); }
+.bar.hours { inset-block: auto -3px; height: 3px; }
+.bar.wait { inset-block: 20%; background: var(--fill) center / 100% 2px no-repeat; }
+.legend .hours, .legend .wait { width: 1.1rem; height: 2px; }
+
+.strip.impossible { background: var(--destructive-soft); }
+.strip.impossible .remark { color: var(--destructive); }
+
+/* Half of a time would mislead, so a narrow bar leaves its times to its tooltip. */
+@container (width < 80px) { .shop .caption, .window .caption { display: none; } }

@@ -8,6 +8,7 @@ var chosen = Set<Id>()
 
 pub live holding = survey.combination_of(document.town, @chosen)
 pub live days = day.days_of(document.town, @holding)
+pub live forecast = survey.forecast(document.town, @holding, @days)
 
 pub fn toggle(condition: Id) {
   if @chosen.has(condition) { @chosen.swap_remove(condition) } else { @chosen.add(condition) }

@@ -1,5 +1,7 @@
 // One day in the town, with every row on the same scale of hours.
+import ./encounters { Encounters }
 import ./people { People }
+import ./shops { Shops }
 import ./strip { Hours }
 
 pub view Timeline() {
@@ -9,5 +11,7 @@ pub view Timeline() {
       <div class="sky"><Hours step={2}/></div>
     </div>
     <People/>
+    <Shops/>
+    <Encounters/>
   </div>
 }

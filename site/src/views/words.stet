@@ -1,7 +1,9 @@
 // How the page puts things into words.
 import ../rules/day { Day, Leg }
 import ../rules/clock
-import ../rules/parts { Id }
+import ../rules/encounter { Obstacle }
+import ../rules/marks { Wait }
+import ../rules/parts { Id, Quest }
 import ../rules/town { Town }
 
 pub fn place_name(town: Town, id: Id) -> Text { town.place(id)?.name else "" }
@@ -20,4 +22,49 @@ pub fn leg(town: Town, day: Day, leg: Leg) -> Text {
   }
 
   "{doing}, {leg.span.text()}"
+}
+
+// As in "Ann, Bob and Cat".
+pub fn listed(names: [Text]) -> Text {
+  if names.size < 2 { return names.join("") }
+  "{names[..names.size - 1].join(", ")} and {names[names.size - 1]}"
+}
+
+fn venue(town: Town, quest: Quest) -> Text {
+  if quest.place is some(id) { " at {place_name(town, id)}" } else { "" }
+}
+
+// As in "Ann and Bob, alone at Inn for 30 min".
+pub fn demand(town: Town, quest: Quest) -> Text {
+  if quest.cast.is_empty() { return "Nobody yet" }
+  var manner = List<Text>()
+  if quest.is_alone { manner.push("alone") } else if quest.cast.size > 1 { manner.push("together") }
+  if quest.alertness == :asleep { manner.push("asleep") }
+  who = listed(quest.cast.map(id => person_name(town, id)))
+  how = if manner.is_empty() { "" } else { ", {listed(manner)}" }
+  "{who}{how}{venue(town, quest)} for {clock.length_text(quest.minutes)}"
+}
+
+pub fn obstacle(town: Town, quest: Quest, obstacle: Obstacle) -> Text {
+  match obstacle {
+    :no_cast => "Nobody is in the cast"
+    :out_of_town(person) => "{person_name(town, person)} is out of town"
+    :never_meet if quest.cast.size == 1 =>
+      "{person_name(town, quest.cast[0])} never arrives{venue(town, quest)}"
+    :never_meet => "They never meet{venue(town, quest)}"
+    :wrong_alertness if quest.alertness == :asleep =>
+      "Someone in the cast is always awake{venue(town, quest)}"
+    :wrong_alertness => "Someone in the cast is always asleep{venue(town, quest)}"
+    :never_alone => "Someone else is always there"
+    :too_short(longest) => "The best chance lasts {clock.length_text(longest)}, and it needs {clock.length_text(quest.minutes)}"
+  }
+}
+
+pub fn wait(wait: Wait) -> Text {
+  until = clock.time_text(clock.wrap(wait.from + wait.minutes))
+  "A player who comes at {clock.time_text(wait.from)} waits until {until}"
+}
+
+pub fn wait_length(minutes: Int) -> Text {
+  if minutes == 0 { "No wait" } else { clock.length_text(minutes) }
 }

@@ -1,0 +1,60 @@
+// The timeline's rows for the quests' encounters.
+import ../rules/clock { Span }
+import ../rules/encounter { Outcome }
+import ../rules/parts { Quest }
+import ../state/document
+import ../state/preview
+import ./strip { Bar }
+import ./words
+
+pub view Encounters() {
+  <section aria-label="Encounters">
+    <header class="line">
+      <div class="name"><h2>"Encounters"</h2></div>
+      <ul class="legend">
+        <li><i class="window"></i>"Possible"</li>
+        <li><i class="wait"></i>"The longest wait, from just too late to start"</li>
+      </ul>
+      <div class="figure">"Longest wait"</div>
+    </header>
+    for index, quest in document.town.quests {
+      <EncounterRow quest={quest} outcome={preview.forecast.outcomes[index]}/>
+    }
+    if document.town.quests.is_empty() {
+      <p class="remark">"Add a quest, to say who has to be together and for how long."</p>
+    }
+  </section>
+}
+
+view EncounterRow(quest: Quest, outcome: Outcome) {
+  <div class="line quest" id="quest-{quest.id}">
+    <div class="name"><span data-tip={words.demand(document.town, quest)}>{quest.name}</span></div>
+    <Chances quest={quest} outcome={outcome}/>
+    <div class="figure"><LongestWait outcome={outcome}/></div>
+  </div>
+}
+
+pub view Chances(quest: Quest, outcome: Outcome) {
+  <div class="strip" class.impossible={outcome is :impossible(_)}>
+    match outcome {
+      :possible(windows, wait) => {
+        if clock.Length.of(wait.minutes) is some(length) {
+          <Bar span={Span { start: wait.from, length }} kind="wait" label={words.wait(wait)}/>
+        }
+        for span in windows key span.start {
+          <Bar span={span} kind="window" label="Possible {span.text()}">{span.text()}</Bar>
+        }
+      }
+      :impossible(obstacle) => <p class="remark">
+        {words.obstacle(document.town, quest, obstacle)}
+      </p>
+    }
+  </div>
+}
+
+pub view LongestWait(outcome: Outcome) {
+  match outcome {
+    :possible(_, wait) => "{words.wait_length(wait.minutes)}"
+    :impossible(_) => <strong class="danger">"Impossible"</strong>
+  }
+}

@@ -1,0 +1,18 @@
+import test_tabs { css }
+import ../pages { bars, open_hamlet }
+
+with test_tabs
+
+test "an encounter shows its window and its longest wait, or why it has none" {
+  tab = open_hamlet()
+  expect bars(tab, "#quest-20 .strip")
+    == ["A player who comes at 01:31 waits until 16:20", "Possible 16:20–02:00"]
+  expect tab.texts(css(".quest .figure")) == ["14 h 49 min"]
+  tab.click("Rain")
+  expect bars(tab, "#quest-20 .strip")
+    == ["A player who comes at 01:31 waits until 22:20", "Possible 22:20–02:00"]
+  expect tab.texts(css(".quest .figure")) == ["20 h 49 min"]
+  tab.click("Fair")
+  expect tab.texts(css(".quest .strip")) == ["Someone else is always there"]
+  expect tab.texts(css(".quest .figure")) == ["Impossible"]
+}

@@ -1,0 +1,52 @@
+// The timeline's rows for the shops.
+import ../rules/clock
+import ../rules/parts { Place }
+import ../rules/staffing { Staffing }
+import ../state/document
+import ../state/preview
+import ./strip { Bar }
+
+pub view Shops() {
+  <section aria-label="Shops">
+    <header class="line">
+      <div class="name"><h2>"Shops"</h2></div>
+      <ul class="legend">
+        <li><i class="hours"></i>"Opening hours"</li>
+        <li><i class="work"></i>"Really staffed"</li>
+        <li><i class="gap"></i>"Open, with nobody working"</li>
+      </ul>
+      <div class="figure">"Unstaffed"</div>
+    </header>
+    for shop in preview.forecast.shops {
+      place = document.town.place(shop.place) else continue
+      <ShopRow place={place} staffing={shop.staffing}/>
+    }
+    if preview.forecast.shops.is_empty() {
+      <p class="remark">"Give a place opening hours, to see when it's really staffed."</p>
+    }
+  </section>
+}
+
+view ShopRow(place: Place, staffing: Staffing) {
+  <div class="line shop" id="shop-{place.id}">
+    <div class="name"><span>{place.name}</span></div>
+    <div class="strip">
+      if place.hours is some(hours) {
+        <Bar span={hours} kind="hours" label="Open {hours.text()}"/>
+      }
+      for span in staffing.staffed key span.start {
+        <Bar span={span} kind="work" label="Staffed {span.text()}">{span.text()}</Bar>
+      }
+      for span in staffing.gaps key span.start {
+        <Bar span={span} kind="gap" label="Unstaffed {span.text()}"/>
+      }
+    </div>
+    <div class="figure" class.danger={not staffing.gaps.is_empty()}>
+      if staffing.gaps.is_empty() {
+        "Never"
+      } else {
+        {clock.length_text(staffing.unstaffed_minutes())}
+      }
+    </div>
+  </div>
+}

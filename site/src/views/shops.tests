@@ -1,0 +1,14 @@
+import test_tabs { css }
+import ../pages { bars, open_hamlet }
+
+with test_tabs
+
+test "a shop is unstaffed while its keeper walks there, unless someone covers" {
+  tab = open_hamlet()
+  expect bars(tab, "#shop-2 .strip")
+    == ["Open 08:00–16:00", "Staffed 08:10–16:00", "Unstaffed 08:00–08:10"]
+  expect tab.texts(css(".shop .figure")) == ["10 min"]
+  tab.click("Fair")
+  expect bars(tab, "#shop-2 .strip") == ["Open 08:00–16:00", "Staffed 03:20–21:00"]
+  expect tab.texts(css(".shop .figure")) == ["Never"]
+}
