@@ -4,6 +4,7 @@ import icons { Icon }
 import widgets/tooltips
 import ./state/document
 import ./views/conditions { ConditionBar }
+import ./views/problems { Problems }
 import ./views/timeline { Timeline }
 
 view Page() {
@@ -16,6 +17,7 @@ view Page() {
       <div class="toolbar"><ConditionBar/></div>
       <div class="board"><Timeline/></div>
     </main>
+    <aside><Problems/></aside>
     <tooltips.Tooltips/>
   </div>
 }

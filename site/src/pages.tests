@@ -45,3 +45,5 @@ pub fn bars(tab: BrowserTab, strip: Str) -> List<Text> {
 
 // The day of the person who has this id.
 pub fn day_of(tab: BrowserTab, person: Int) -> List<Text> { bars(tab, "#person-{person} .strip") }
+
+pub fn toggle(tab: BrowserTab, condition: Str) { tab.click(css(".toggle", text: condition)) }

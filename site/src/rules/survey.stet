@@ -9,8 +9,16 @@ import ./town { Town }
 
 pub data Shop { key place: Id, staffing: Staffing }
 
+// An activity that someone never gets to.
+pub data Miss { person: Id, span: clock.Span }
+
 // How the town fares under one combination. There's an outcome for each of its quests, in order.
-pub data Forecast { holding: Combination, outcomes: List<Outcome>, shops: List<Shop> }
+pub data Forecast {
+  holding: Combination,
+  outcomes: List<Outcome>,
+  shops: List<Shop>,
+  misses: List<Miss>,
+}
 
 // The combination in which just these of the town's conditions hold.
 pub fn combination_of(town: Town, chosen: Set<Id>) -> Combination {
@@ -32,6 +40,7 @@ pub fn forecast(town: Town, holding: Combination, days: [Day]) -> Forecast {
     shops: town.places.filter_map(place => {
       Shop { place: place.id, staffing: staffing.staffing_of(place.id, try place.hours, days) }
     }),
+    misses: days.flat_map(lived => lived.missed().map(span => Miss { person: lived.person, span })),
   }
 }
 

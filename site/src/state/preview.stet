@@ -1,6 +1,7 @@
 // The one kind of day that the timeline and the map are showing.
 import ../rules/day
 import ../rules/parts { Id }
+import ../rules/plan { Combination }
 import ../rules/survey
 import ./document
 
@@ -13,3 +14,5 @@ pub live forecast = survey.forecast(document.town, @holding, @days)
 pub fn toggle(condition: Id) {
   if @chosen.has(condition) { @chosen.swap_remove(condition) } else { @chosen.add(condition) }
 }
+
+pub fn show(combination: Combination) { @chosen = Set.of(combination) }

@@ -1,5 +1,5 @@
 import test_tabs { css }
-import ../pages { bars, open_hamlet }
+import ../pages { bars, open_hamlet, toggle }
 
 with test_tabs
 
@@ -8,11 +8,11 @@ test "an encounter shows its window and its longest wait, or why it has none" {
   expect bars(tab, "#quest-20 .strip")
     == ["A player who comes at 01:31 waits until 16:20", "Possible 16:20–02:00"]
   expect tab.texts(css(".quest .figure")) == ["14 h 49 min"]
-  tab.click("Rain")
+  toggle(tab, "Rain")
   expect bars(tab, "#quest-20 .strip")
     == ["A player who comes at 01:31 waits until 22:20", "Possible 22:20–02:00"]
   expect tab.texts(css(".quest .figure")) == ["20 h 49 min"]
-  tab.click("Fair")
+  toggle(tab, "Fair")
   expect tab.texts(css(".quest .strip")) == ["Someone else is always there"]
   expect tab.texts(css(".quest .figure")) == ["Impossible"]
 }

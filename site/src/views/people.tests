@@ -1,5 +1,5 @@
 import test_tabs { css }
-import ../pages { day_of, open_hamlet }
+import ../pages { day_of, open_hamlet, toggle }
 import ../rules/fixtures { ann, cat }
 
 with test_tabs
@@ -28,10 +28,10 @@ test "a bar over midnight is drawn at both ends of its strip" {
 test "a condition changes the days that it overrides" {
   tab = open_hamlet()
   expect tab.has_text(css("#person-6"), "Out of town")
-  tab.click("Rain")
-  tab.click("Fair")
+  toggle(tab, "Rain")
+  toggle(tab, "Fair")
   expect day_of(tab, ann)[3..5] == ["Work at Bakery, 08:10–22:00", "Walk to Inn, 22:00–22:20"]
   expect day_of(tab, cat).size == 4
-  tab.click("Fair")
+  toggle(tab, "Fair")
   expect day_of(tab, cat).is_empty()
 }

@@ -1,5 +1,5 @@
 import test_tabs { css }
-import ../pages { bars, open_hamlet }
+import ../pages { bars, open_hamlet, toggle }
 
 with test_tabs
 
@@ -8,7 +8,7 @@ test "a shop is unstaffed while its keeper walks there, unless someone covers" {
   expect bars(tab, "#shop-2 .strip")
     == ["Open 08:00–16:00", "Staffed 08:10–16:00", "Unstaffed 08:00–08:10"]
   expect tab.texts(css(".shop .figure")) == ["10 min"]
-  tab.click("Fair")
+  toggle(tab, "Fair")
   expect bars(tab, "#shop-2 .strip") == ["Open 08:00–16:00", "Staffed 03:20–21:00"]
   expect tab.texts(css(".shop .figure")) == ["Never"]
 }

@@ -4,6 +4,7 @@ import ../rules/clock
 import ../rules/encounter { Obstacle }
 import ../rules/marks { Wait }
 import ../rules/parts { Id, Quest }
+import ../rules/plan { Combination }
 import ../rules/town { Town }
 
 pub fn place_name(town: Town, id: Id) -> Text { town.place(id)?.name else "" }
@@ -68,3 +69,10 @@ pub fn wait(wait: Wait) -> Text {
 pub fn wait_length(minutes: Int) -> Text {
   if minutes == 0 { "No wait" } else { clock.length_text(minutes) }
 }
+
+pub fn combination(town: Town, holding: Combination) -> Text {
+  if holding.is_empty() { return "Ordinary day" }
+  holding.filter_map(id => town.condition(id)?.name).join(" + ")
+}
+
+pub fn spans(spans: [clock.Span]) -> Text { spans.map(span => span.text()).join(", ") }

@@ -1,0 +1,32 @@
+import test_tabs { css }
+import ../pages { busy_hamlet, open_hamlet, open_town }
+import ../rules/fixtures { ann, bakery, block, bob, cottage, hamlet_with }
+
+with test_tabs
+
+test "an impossible encounter is reported with its combination, which a click shows" {
+  tab = open_hamlet()
+  expect tab.texts(css(".problems h3")) == ["“Gossip” is impossible", "Bakery is unstaffed"]
+  expect tab.texts(css(".problems li p")) == ["Someone else is always there", "08:00–08:10"]
+  expect tab.texts(css(".problems .grave button")) == ["Rain + Fair"]
+  expect tab.texts(css(".problems li:not(.grave) button")) == ["Ordinary day", "Rain"]
+  tab.click("Rain + Fair")
+  expect tab.texts(css(".toggle[aria-pressed=true]")) == ["Rain", "Fair"]
+  expect tab.texts(css(".quest .figure")) == ["Impossible"]
+}
+
+test "a block that's never reached is reported once, if that's so under every combination" {
+  var town = busy_hamlet()
+  town.paint(block(bob, "5-5:15", :wander, cottage))
+  tab = open_town(town)
+  expect tab.texts(css(".problems li:last-child > div > *")) == [
+    "Bob misses a block",
+    "They're on the road for all of 05:00–05:15",
+    "Whatever the conditions",
+  ]
+}
+
+test "a sound town has no problems" {
+  tab = open_town(hamlet_with([block(ann, "0-0", :work, bakery)]))
+  expect tab.count(css(".problems li")) == 0 and tab.has_text(css(".problems"), "None.")
+}

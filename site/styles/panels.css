@@ -1,0 +1,35 @@
+aside {
+  display: flex;
+  flex-direction: column;
+  gap: 0.6rem;
+  width: clamp(21rem, 28vw, 32rem);
+  padding: 0.6rem 1rem 1rem 0;
+  overflow-y: auto;
+}
+
+.panel { flex: none; padding: 0.7rem 0.9rem; }
+.panel > header { display: flex; align-items: center; justify-content: space-between; gap: 0.5rem; }
+.panel h2 { margin: 0; font-size: 1.1rem; }
+
+.problems ul { margin: 0; padding: 0; list-style: none; }
+.problems li { display: flex; gap: 0.55rem; margin: 0; padding: 0.55rem 0; overflow-wrap: anywhere; }
+.problems li + li { border-top: 1px solid var(--rule); }
+.problems li > svg { flex: none; margin-top: 0.15rem; color: var(--warning); }
+.problems .grave > svg { color: var(--destructive); }
+.problems h3 { margin: 0; font: inherit; font-weight: 600; }
+.problems li p { margin: 0; color: var(--muted-foreground); font-size: 0.8rem; }
+
+.when { display: flex; flex-wrap: wrap; gap: 0.25rem; margin-top: 0.3rem; font-size: 0.75rem; }
+
+.when button {
+  height: auto;
+  min-height: 1.5rem;
+  padding: 0 0.55rem;
+  border: 1px solid var(--rule);
+  border-radius: 0.75rem;
+  background: var(--well);
+  font-size: inherit;
+  white-space: normal;
+}
+
+.when button:hover, .when [aria-current="true"] { border-color: var(--primary-text); color: var(--primary-text); }
