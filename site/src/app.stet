@@ -1,10 +1,13 @@
 // An editor for the daily routines of a game's townsfolk. The rules are in rules/, what the page
 // remembers is in state/, and what it draws is in views/.
 import icons { Icon }
+import widgets/tabs
 import widgets/tooltips
 import ./state/document
+import ./state/preview
 import ./views/conditions { ConditionBar }
 import ./views/problems { Problems }
+import ./views/report { Report }
 import ./views/timeline { Timeline }
 
 view Page() {
@@ -14,8 +17,24 @@ view Page() {
       <span>{document.town.name}</span>
     </header>
     <main>
-      <div class="toolbar"><ConditionBar/></div>
-      <div class="board"><Timeline/></div>
+      <div class="toolbar">
+        <tabs.Tabs
+          id="boards"
+          aria-label="Views"
+          items={preview.Board.all}
+          selected={preview.board}
+          on.select={preview.open(value)}
+        >
+          view label(board) { {board.label} }
+        </tabs.Tabs>
+        <ConditionBar/>
+      </div>
+      <tabs.Panel id="boards" class="board" key={preview.board}>
+        match preview.board {
+          :timeline => <Timeline/>
+          :report => <Report/>
+        }
+      </tabs.Panel>
     </main>
     <aside><Problems/></aside>
     <tooltips.Tooltips/>

@@ -5,6 +5,12 @@ import ../rules/plan { Combination }
 import ../rules/survey
 import ./document
 
+pub table Board | label: Str {
+  timeline      | "One day"
+  report        | "Every combination"
+}
+
+pub var board = Board.timeline
 var chosen = Set<Id>()
 
 pub live holding = survey.combination_of(document.town, @chosen)
@@ -15,4 +21,9 @@ pub fn toggle(condition: Id) {
   if @chosen.has(condition) { @chosen.swap_remove(condition) } else { @chosen.add(condition) }
 }
 
-pub fn show(combination: Combination) { @chosen = Set.of(combination) }
+pub fn show(combination: Combination) {
+  @chosen = Set.of(combination)
+  @board = :timeline
+}
+
+pub fn open(picked: Board) { @board = picked }

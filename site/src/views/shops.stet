@@ -30,23 +30,29 @@ pub view Shops() {
 view ShopRow(place: Place, staffing: Staffing) {
   <div class="line shop" id="shop-{place.id}">
     <div class="name"><span>{place.name}</span></div>
-    <div class="strip">
-      if place.hours is some(hours) {
-        <Bar span={hours} kind="hours" label="Open {hours.text()}"/>
-      }
-      for span in staffing.staffed key span.start {
-        <Bar span={span} kind="work" label="Staffed {span.text()}">{span.text()}</Bar>
-      }
-      for span in staffing.gaps key span.start {
-        <Bar span={span} kind="gap" label="Unstaffed {span.text()}"/>
-      }
-    </div>
-    <div class="figure" class.danger={not staffing.gaps.is_empty()}>
-      if staffing.gaps.is_empty() {
-        "Never"
-      } else {
-        {clock.length_text(staffing.unstaffed_minutes())}
-      }
-    </div>
+    <Shifts place={place} staffing={staffing}/>
+    <div class="figure"><Unstaffed staffing={staffing}/></div>
   </div>
+}
+
+pub view Shifts(place: Place, staffing: Staffing) {
+  <div class="strip">
+    if place.hours is some(hours) {
+      <Bar span={hours} kind="hours" label="Open {hours.text()}"/>
+    }
+    for span in staffing.staffed key span.start {
+      <Bar span={span} kind="work" label="Staffed {span.text()}">{span.text()}</Bar>
+    }
+    for span in staffing.gaps key span.start {
+      <Bar span={span} kind="gap" label="Unstaffed {span.text()}"/>
+    }
+  </div>
+}
+
+pub view Unstaffed(staffing: Staffing) {
+  if staffing.gaps.is_empty() {
+    "Never"
+  } else {
+    <span class="danger">{clock.length_text(staffing.unstaffed_minutes())}</span>
+  }
 }

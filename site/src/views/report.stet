@@ -1,0 +1,123 @@
+// A table for each encounter and each shop, with a row for every combination of conditions.
+import fields { Fields }
+import extra/data_table { Column, column }
+import ../rules/clock
+import ../rules/parts { Place, Quest }
+import ../rules/survey { Forecast }
+import ../state/document
+import ../state/preview
+import ./encounters { Chances, LongestWait }
+import ./shops { Shifts, Unstaffed }
+import ./strip { Hours }
+import ./words
+
+// `forecast` is a position in the survey, and `minutes` is what the last column sorts by.
+data Row is Fields { forecast: Int, conditions: Text, times: Text, minutes: Int }
+
+pub view Report() {
+  <div class="report">
+    for index, quest in document.town.quests { <QuestReport quest={quest} index={index}/> }
+    for index, shop in preview.forecast.shops {
+      place = document.town.place(shop.place) else continue
+      <ShopReport place={place} index={index}/>
+    }
+    if document.town.quests.is_empty() and preview.forecast.shops.is_empty() {
+      <p class="empty">
+        "Once there's a quest or a shop, this shows how it fares under every combination of conditions."
+      </p>
+    }
+  </div>
+}
+
+view QuestReport(quest: Quest, index: Size) {
+  live rows = rows_of(found => match found.outcomes[index] {
+    :possible(windows, wait) => (words.spans(windows), wait.minutes)
+    :impossible(_) => ("Never", clock.day_length)  // That sorts after any wait.
+  })
+
+  live dead_ends = survey.dead_ends(document.forecasts, index).size
+
+  <section id="report-{quest.id}">
+    <header>
+      <hgroup><h2>{quest.name}</h2><p>{words.demand(document.town, quest)}</p></hgroup>
+      if @dead_ends > 0 {
+        <span class="badge danger">"Impossible in {@dead_ends} of {@rows.size}"</span>
+      } else {
+        worst = @rows.map(row => row.minutes).max() else 0
+        <span class="badge success">"Always possible, within {clock.length_text(worst)}"</span>
+      }
+    </header>
+    <Combinations label={quest.name} rows={@rows} times="Possible" figure="Longest wait">
+      view chart(found) { <Chances quest={quest} outcome={found.outcomes[index]}/> }
+      view amount(found) { <LongestWait outcome={found.outcomes[index]}/> }
+    </Combinations>
+  </section>
+}
+
+view ShopReport(place: Place, index: Size) {
+  live rows = rows_of(found => {
+    staffing = found.shops[index].staffing
+    (
+      if staffing.staffed.is_empty() { "Never" } else { words.spans(staffing.staffed) },
+      staffing.unstaffed_minutes(),
+    )
+  })
+
+  <section id="report-{place.id}" class="shop">
+    <header>
+      <hgroup><h2>{place.name}</h2><p>"Open {place.hours?.text() else ""}"</p></hgroup>
+    </header>
+    <Combinations label={place.name} rows={@rows} times="Staffed" figure="Unstaffed">
+      view chart(found) {
+        <Shifts place={place} staffing={found.shops[index].staffing}/>
+      }
+      view amount(found) { <Unstaffed staffing={found.shops[index].staffing}/> }
+    </Combinations>
+  </section>
+}
+
+fn rows_of(sum_up: fn(Forecast) -> (Text, Int)) -> List<Row> {
+  List.filled_by(document.forecasts.size, forecast => {
+    found = document.forecasts[forecast]
+    (times, minutes) = sum_up(found)
+    Row { forecast, conditions: words.combination(document.town, found.holding), times, minutes }
+  })
+}
+
+view Combinations(
+  label: Str,
+  rows: List<Row>,
+  times: Str,
+  figure: Str,
+  chart: view(Forecast),
+  amount: view(Forecast),
+) {
+  live columns: List<Column> = [
+    column("conditions", "Conditions"),
+    column("chart", "The day", sortable: false, has_data: false),
+    column("times", times, sortable: false),
+    column("minutes", figure, numeric: true),
+  ]
+  live table = data_table.table(rows, row => "{row.forecast}", @columns, is_paged: false)
+
+  <data_table.Table table={@table} label={label}>
+    view header(index, heading) {
+      if heading.field == "chart" {
+        <th scope="col" aria-label={heading.label}><div class="scale"><Hours step={4}/></div></th>
+      } else {
+        <data_table.Header table={@table} index={index} column={heading}/>
+      }
+    }
+    view cell(row, field) {
+      found = document.forecasts.get(row.forecast) else return
+      match field {
+        "conditions" => <button class="link" on.click={preview.show(found.holding)}>
+          {row.conditions}
+        </button>
+        "chart" => chart(found)
+        "times" => "{row.times}"
+        else => amount(found)
+      }
+    }
+  </data_table.Table>
+}

@@ -1,0 +1,42 @@
+import test_tabs { BrowserTab, css }
+import ../pages { bars, busy_hamlet, open_hamlet, open_town }
+
+with test_tabs
+
+fn cells(tab: BrowserTab, id: Int, position: Int) -> List<Text> {
+  tab.texts(css("#report-{id} tbody td:nth-child({position})")).filter(text => not text.is_empty())
+}
+
+test "every combination has its windows and its longest wait" {
+  tab = open_hamlet()
+  tab.click("Every combination")
+  expect cells(tab, 20, 1) == ["Ordinary day", "Rain", "Fair", "Rain + Fair"]
+  expect cells(tab, 20, 3) == ["16:20–02:00", "22:20–02:00", "16:20–21:20", "Never"]
+  expect cells(tab, 20, 4) == ["14 h 49 min", "20 h 49 min", "19 h 29 min", "Impossible"]
+  expect tab.texts(css("#report-20 .badge")) == ["Impossible in 1 of 4"]
+  tab.click("Longest wait")
+  expect cells(tab, 20, 1) == ["Ordinary day", "Fair", "Rain", "Rain + Fair"]
+  expect cells(tab, 20, 4) == ["14 h 49 min", "19 h 29 min", "20 h 49 min", "Impossible"]
+}
+
+test "every combination has its shop's staffing" {
+  tab = open_hamlet()
+  tab.click("Every combination")
+  expect cells(tab, 2, 3) == ["08:10–16:00", "08:10–22:00", "03:20–21:00", "03:20–22:00"]
+  expect cells(tab, 2, 4) == ["10 min", "10 min", "Never", "Never"]
+}
+
+test "an encounter that's always possible has the worst of its waits" {
+  var town = busy_hamlet()
+  town.put_quest(Quest { ..town.quests[0], is_alone: false })
+  tab = open_town(town)
+  tab.click("Every combination")
+  expect tab.texts(css("#report-20 .badge")) == ["Always possible, within 20 h 49 min"]
+}
+
+test "a row opens its day on the timeline" {
+  tab = open_hamlet()
+  tab.click("Every combination")
+  tab.click(css("#report-20 .link", text: "Rain + Fair"))
+  expect bars(tab, "#shop-2 .strip") == ["Open 08:00–16:00", "Staffed 03:20–22:00"]
+}
