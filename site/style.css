@@ -2,6 +2,7 @@
 @import "./styles/colors.css";
 @import "./styles/frame.css";
 @import "./styles/timeline.css";
+@import "./styles/lanes.css";
 @import "./styles/report.css";
 @import "./styles/panels.css";
 

@@ -1,21 +1,18 @@
 // An editor for the daily routines of a game's townsfolk. The rules are in rules/, what the page
 // remembers is in state/, and what it draws is in views/.
-import icons { Icon }
 import widgets/tabs
+import widgets/toasts
 import widgets/tooltips
-import ./state/document
 import ./state/preview
 import ./views/conditions { ConditionBar }
+import ./views/masthead { Masthead }
 import ./views/problems { Problems }
 import ./views/report { Report }
 import ./views/timeline { Timeline }
 
 view Page() {
   <div class="app">
-    <header class="masthead">
-      <h1><Icon name={icons.sun_moon}/>"Townsfolk"</h1>
-      <span>{document.town.name}</span>
-    </header>
+    <Masthead/>
     <main>
       <div class="toolbar">
         <tabs.Tabs
@@ -37,6 +34,7 @@ view Page() {
       </tabs.Panel>
     </main>
     <aside><Problems/></aside>
+    <toasts.ToastList/>
     <tooltips.Tooltips/>
   </div>
 }

@@ -47,3 +47,10 @@ pub fn bars(tab: BrowserTab, strip: Str) -> List<Text> {
 pub fn day_of(tab: BrowserTab, person: Int) -> List<Text> { bars(tab, "#person-{person} .strip") }
 
 pub fn toggle(tab: BrowserTab, condition: Str) { tab.click(css(".toggle", text: condition)) }
+
+// The blocks of the unfolded person's usual day, or of their override for a condition.
+pub fn lane(tab: BrowserTab, condition: Int = 0) -> List<Text> {
+  bars(tab, "#lane-{condition} .strip")
+}
+
+pub fn block_at(times: Str) -> Text { css(".block[aria-label$='{times}']:not(.continued)") }

@@ -26,6 +26,8 @@ body { background: var(--desk); }
 }
 
 .masthead h1 svg { color: #f0be5a; }
+.masthead > button { color: inherit; }
+.masthead > button:is(:hover, [aria-expanded="true"]) { background: #ffffff22; }
 
 main {
   display: flex;

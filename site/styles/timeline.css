@@ -32,6 +32,22 @@ header.line { min-height: 2.4rem; }
   background: inherit;
 }
 
+.name > .plain {
+  display: flex;
+  flex: 1;
+  align-items: center;
+  gap: 0.4rem;
+  min-width: 0;
+  margin-left: -0.3rem;
+  padding: 0.2rem 0.3rem;
+  border-radius: 6px;
+  cursor: pointer;
+}
+
+.name > .plain:hover, .name > [aria-current="true"] { background: var(--selected); }
+.name svg { flex: none; color: var(--muted-foreground); transition: rotate 120ms; }
+.name [aria-expanded="true"] { font-weight: 600; }
+.name [aria-expanded="true"] svg { rotate: 90deg; }
 .name span { overflow: hidden; text-overflow: ellipsis; white-space: nowrap; }
 
 .figure {

@@ -2,7 +2,7 @@
 // that has its id.
 import json { Json }
 import ./painting { clash, paint }
-import ./parts { Block, Condition, Id, Person, Place, Quest }
+import ./parts { Block, Condition, Id, Lane, Person, Place, Quest }
 
 // Each condition doubles the number of days that have to be worked out.
 pub const max_conditions = 6
@@ -69,6 +69,10 @@ pub fn Town.condition(self, id: Id) -> read Condition? {
   @conditions.first_where(condition => condition.id == id)
 }
 
+pub fn Town.blocks_in(self, lane: Lane) -> List<Block> {
+  @blocks.filter(block => block.lane == lane).sorted_by(block => block.span.start)
+}
+
 // An id that nothing in the town has.
 pub fn Town.new_id(self) -> Id {
   ids = @places.map(it => it.id)
@@ -118,6 +122,12 @@ pub fn Town.paint(edit self, block: Block) {
   if @place(block.place) is none or @person(block.lane.person) is none { fail Refusal.missing_part }
   if block.lane.condition is some(id) and @condition(id) is none { fail Refusal.missing_part }
   @blocks = paint(@blocks, block)
+}
+
+pub fn Town.replace_block(edit self, from: Block, to: Block) {
+  if not @blocks.has(from) { fail Refusal.missing_part }
+  @remove_block(from)
+  @paint(to)
 }
 
 pub fn Town.remove_block(edit self, block: Block) { @blocks.retain(other => other != block) }

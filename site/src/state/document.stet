@@ -1,11 +1,87 @@
-// The town that's being designed, which is saved in the browser.
+// The town that's being designed, which is saved in the browser at every change.
 import storage
+import extra/undo as history
+import widgets/toasts
 import ../rules/findings
+import ../rules/parts { Block }
 import ../rules/sample
 import ../rules/survey
+import ../rules/town { Refusal, Town, max_conditions }
 
-live store = storage.slot("town", sample.wickerford())
+// What a drag would do if it ended now. A block that's being drawn has no `from`.
+pub type Draft = block(from: Block?, to: Block)
+
+var steps = history.History<Town>.new(200)
+pub var draft: Draft? = none
+
+// Undoing past another tab's change would erase that change.
+live store = storage.slot("town", sample.wickerford(), on.outside_change: @steps.clear())
 
 pub live town = @store.value
+pub live can_undo = @steps.can_undo()
+pub live can_redo = @steps.can_redo()
+
+// One day is quick enough to follow a drag, but the survey of them all waits for the drop.
+pub live drafted = if @draft is some(draft) { with_draft(@town, draft) } else { @town }
 pub live forecasts = survey.survey(@town)
 pub live problems = findings.findings(@town, @forecasts)
+
+// Makes a change as one step to undo. If it's refused, this says why and returns false.
+pub fn change(make_change: fn(edit Town) fails Refusal) -> ignorable Bool {
+  @store.read_again()
+  var changed = copy @town
+  make_change(edit changed) catch refusal {
+    toasts.show(explain(refusal), kind: :warning)
+    return false
+  }
+
+  if changed != @town {
+    @steps.record(@town)
+    @store.set(changed)
+  }
+
+  true
+}
+
+pub fn undo() {
+  @store.read_again()
+  var earlier = copy @town
+  if @steps.undo(edit earlier) { @store.set(earlier) }
+}
+
+pub fn redo() {
+  @store.read_again()
+  var later = copy @town
+  if @steps.redo(edit later) { @store.set(later) }
+}
+
+pub fn try_out(proposed: Draft) { @draft = proposed }
+
+pub fn discard_draft() { @draft = none }
+
+pub fn keep_draft() -> ignorable Bool {
+  kept = replace(edit @draft, none) else return false
+  change(it => apply(edit it, kept))
+}
+
+fn apply(edit edited: Town, proposed: Draft) {
+  match proposed {
+    :block(some(from), to) => edited.replace_block(from, to)
+    :block(none, to) => edited.paint(to)
+  }
+}
+
+// Another tab may have removed what's being dragged, and then the drag shows nothing.
+fn with_draft(saved: Town, proposed: Draft) -> Town {
+  var tried = copy saved
+  apply(edit tried, proposed) catch _ { return saved }
+  tried
+}
+
+fn explain(refusal: Refusal) -> Text {
+  match refusal {
+    :missing_part => "That isn't in the town any more."
+    :too_many_conditions => "A town can have {max_conditions} conditions at most."
+    :needed_by(quest) => "That's needed by “{quest}”. Change or delete the quest first."
+  }
+}

@@ -1,9 +1,12 @@
 // The timeline's rows for the townsfolk, which show each day as it really goes.
+import icons { Icon }
 import ../rules/clock
 import ../rules/day { Day }
 import ../rules/parts { Person }
 import ../state/document
 import ../state/preview
+import ../state/selection
+import ./lanes { Lanes }
 import ./strip { Bar }
 import ./symbols { ActivityIcon, Token }
 import ./words
@@ -26,15 +29,28 @@ pub view People() {
 }
 
 view PersonRow(person: Person) {
+  is_unfolded = selection.unfolded == person.id
+
   <div class="line person" id="person-{person.id}">
-    <div class="name"><Token person={person}/><span>{person.name}</span></div>
+    <div class="name">
+      <button
+        class="plain"
+        aria-expanded={is_unfolded}
+        on.click={selection.toggle_person(person.id)}
+      >
+        <Token person={person}/><span>{person.name}</span><Icon name={icons.chevron_right}/>
+      </button>
+    </div>
     if preview.days.first_where(day => day.person == person.id) is some(day) {
-      <div class="strip"><Legs day={day}/></div>
+      <div class="strip" on.click={if not is_unfolded { selection.toggle_person(person.id) }}>
+        <Legs day={day}/>
+      </div>
       <div class="figure">{clock.length_text(day.backlog.count(left => left > 0))}</div>
     } else {
       <div class="strip"><p class="remark">"Out of town, with no blocks on such a day"</p></div>
     }
   </div>
+  if is_unfolded { <Lanes person={person}/> }
 }
 
 view Legs(day: Day) {

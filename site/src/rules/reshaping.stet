@@ -1,0 +1,34 @@
+// What a drag or an arrow key does to a block's span. Positions are in minutes from the strip's
+// left end, and may be beyond either end, which is how a block is dragged through midnight.
+import ./clock { Span, day_length, wrap }
+
+pub const step = 15
+
+pub type Handle = start | middle | end
+
+pub fn snap(position: Int) -> Int { (position + step / 2).floor_div(step) * step }
+
+pub fn reshape(span: Span, handle: Handle, distance: Int) -> Span {
+  claim match handle {
+    :start => result.end() == span.end()
+    :middle => result.length == span.length
+    :end => result.start == span.start
+  }
+
+  end = span.start + span.length
+  shortest = min(step, span.length)
+  match handle {
+    :start => {
+      length = (end - snap(span.start + distance)).clamp(shortest, day_length)
+      Span { start: wrap(end - length), length }
+    }
+    :middle => Span { ..span, start: wrap(snap(span.start + distance)) }
+    :end => Span { ..span, length: (snap(end + distance) - span.start).clamp(shortest, day_length) }
+  }
+}
+
+// The span that's swept out between two positions, in either direction.
+pub fn sweep(from: Int, to: Int) -> Span {
+  start = snap(min(from, to))
+  Span { start: wrap(start), length: (snap(max(from, to)) - start).clamp(step, day_length) }
+}

@@ -1,0 +1,38 @@
+// What's picked out for editing.
+import ../rules/parts { Block, Id }
+import ./document
+import ./preview
+
+pub type Subject = nothing | block(Block)
+
+var picked = Subject.nothing
+
+// The person whose lanes are unfolded.
+pub var unfolded: Id? = document.town.people.first()?.id
+
+// What was picked can go at any time, through Undo or another tab.
+pub live subject = if exists(@picked) { @picked } else { Subject.nothing }
+
+fn exists(candidate: Subject) -> Bool {
+  match candidate {
+    :nothing => true
+    :block(block) => document.town.blocks.has(block)
+  }
+}
+
+pub fn pick(next: Subject) {
+  @picked = next
+  if next is :block(block) { preview.include(block.lane) }
+}
+
+pub fn toggle_person(id: Id) {
+  @unfolded = if @unfolded == id { none } else { id }
+  @picked = :nothing
+}
+
+// A block is known by its value, so the selection has to follow it through a change.
+pub fn change_block(from: Block, to: Block) {
+  if document.change(town => town.replace_block(from, to)) { pick(:block(to)) }
+}
+
+pub fn focus_block() { Window.focus("selected-block") }

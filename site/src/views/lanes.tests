@@ -1,0 +1,110 @@
+import test_tabs { BrowserTab, css, open_tab, wait }
+import ../pages { block_at, day_of, lane, open_hamlet }
+import ../rules/fixtures { ann, fair }
+
+with test_tabs
+
+const usual: List<Text> = [
+  "Sleep at Cottage, 02:00–08:00",
+  "Work at Bakery, 08:00–16:00",
+  "Wander at Inn, 18:00–02:00",
+]
+
+fn open_wide() -> BrowserTab {
+  tab = open_hamlet()
+  tab.resize(1440, 900)
+  tab
+}
+
+fn point(tab: BrowserTab, hour: F64, condition: Int = 0) {
+  target = css("#lane-{condition} .strip")
+  tab.point_at(target, tab.bounding_box(target).width * hour / 24.0, 12.0)
+}
+
+fn hold(tab: BrowserTab, from: F64, to: F64, condition: Int = 0) {
+  point(tab, from, condition: condition)
+  tab.pointer_down()
+  point(tab, to, condition: condition)
+}
+
+fn drag(tab: BrowserTab, from: F64, to: F64, condition: Int = 0) {
+  hold(tab, from, to, condition: condition)
+  tab.pointer_up()
+}
+
+test "a dragged block shows its effect at once, trims what it covers, and is one step to undo" {
+  tab = open_wide()
+  hold(tab, 12.0, 5.0)
+  point(tab, 11.0)
+  expect tab.texts(css(".shop .figure")) == ["1 h"]
+  tab.pointer_up()
+  moved: List<Text> = ["Sleep at Cottage, 02:00–07:00", "Work at Bakery, 07:00–15:00", usual[2]]
+  expect lane(tab) == moved
+  tab.click("Undo")
+  expect lane(tab) == usual and tab.is_disabled("Undo")
+  tab.click("Redo")
+  tab.reload()
+  expect lane(tab) == moved
+}
+
+test "a block over midnight is resized by either edge" {
+  tab = open_wide()
+  drag(tab, 18.1, 20.1)
+  drag(tab, 1.9, -1.1)
+  expect lane(tab) == [usual[0], usual[1], "Wander at Inn, 20:00–23:00"]
+}
+
+test "a drag on an empty lane draws an override through midnight, and switches its condition on" {
+  tab = open_wide()
+  drag(tab, 22.0, 25.0, condition: fair)
+  expect lane(tab, condition: fair) == ["Wander at Cottage, 22:00–01:00"]
+  expect day_of(tab, ann).has("Wander at Cottage, 22:30–01:00")
+}
+
+test "Escape abandons a drag" {
+  tab = open_wide()
+  hold(tab, 12.0, 11.0)
+  tab.press("escape")
+  tab.pointer_up()
+  expect lane(tab) == usual and tab.is_disabled("Undo")
+  expect tab.texts(css(".shop .figure")) == ["10 min"]
+}
+
+test "a drag whose lanes are folded away still ends at its drop" {
+  tab = open_wide()
+  hold(tab, 12.0, 11.0)
+  tab.press_in(css("#person-4 button"), "enter")
+  tab.pointer_up()
+  expect tab.texts(css(".shop .figure")) == ["1 h"]
+  tab.click("Undo")
+  expect tab.texts(css(".shop .figure")) == ["10 min"] and tab.is_disabled("Undo")
+}
+
+test "a finger rests on a block to drag it" {
+  tab = open_wide()
+  target = css("#lane-0 .strip")
+  hour = tab.bounding_box(target).width / 24.0
+  tab.finger_down(target, 12.0 * hour, 12.0)
+  wait(1s)
+  tab.finger_move(target, 14.0 * hour, 12.0)
+  tab.finger_up()
+  expect lane(tab)[1] == "Work at Bakery, 10:00–18:00"
+}
+
+test "the arrow keys move a block, or with Shift its end" {
+  tab = open_hamlet()
+  tab.focus(block_at("08:00–16:00"))
+  for key in ["right", "right", "shift+left"] { tab.press(key) }
+  expect lane(tab) == [usual[0], "Work at Bakery, 08:30–16:15", usual[2]]
+}
+
+test "neither a drag nor Undo erases what another tab did meanwhile" {
+  tab = open_wide()
+  drag(tab, 18.1, 20.1)
+  other = open_tab("/")
+  hold(tab, 12.0, 11.0)
+  other.press_in(block_at("08:00–16:00"), "right")
+  tab.pointer_up()
+  expect lane(tab) == [usual[0], "Work at Bakery, 08:15–16:15", "Wander at Inn, 20:00–02:00"]
+  expect tab.is_disabled("Undo")
+}
