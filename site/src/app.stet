@@ -3,6 +3,7 @@
 import widgets/tabs
 import widgets/toasts
 import widgets/tooltips
+import ./panels/editor { Editor }
 import ./state/preview
 import ./views/conditions { ConditionBar }
 import ./views/masthead { Masthead }
@@ -33,7 +34,7 @@ view Page() {
         }
       </tabs.Panel>
     </main>
-    <aside><Problems/></aside>
+    <aside><Editor/><Problems/></aside>
     <toasts.ToastList/>
     <tooltips.Tooltips/>
   </div>

@@ -33,3 +33,16 @@ aside {
 }
 
 .when button:hover, .when [aria-current="true"] { border-color: var(--primary-text); color: var(--primary-text); }
+
+.editor { display: grid; gap: 0.65rem; grid-template-columns: minmax(0, 1fr); border-color: var(--primary-text); }
+.editor > header { gap: 0.15rem; }
+.editor h2 { overflow-wrap: anywhere; }
+.editor p { margin: 0; font-size: 0.8rem; }
+.editor .segmented { display: flex; width: 100%; }
+.editor .segmented button { flex: 1; }
+.editor :is(select, input:not([type="checkbox"])) { min-width: 0; }
+.editor :is(.times, .pair) { display: grid; grid-template-columns: 1fr 1fr; align-items: end; gap: 0.5rem; }
+.editor :is(.times, .pair) > * { min-width: 0; margin: 0; }
+.editor :is(.times, .pair) :is(input, select) { width: 100%; }
+.editor .times { grid-template-columns: 1fr 1fr auto; }
+.times p { grid-column: 1 / -1; }

@@ -1,5 +1,7 @@
 // What's picked out for editing.
-import ../rules/parts { Block, Id }
+import widgets/toasts
+import ../rules/defaults
+import ../rules/parts { Block, Id, Lane }
 import ./document
 import ./preview
 
@@ -36,3 +38,19 @@ pub fn change_block(from: Block, to: Block) {
 }
 
 pub fn focus_block() { Window.focus("selected-block") }
+
+pub fn add_block(lane: Lane) {
+  block =
+    defaults.block(document.town, lane) else return toasts.show("Add a place to the map first.")
+  if document.change(town => town.paint(block)) { pick(:block(block)) }
+}
+
+pub fn delete() {
+  doomed = copy @subject
+  is_gone = document.change(town => match doomed {
+    :nothing => {}
+    :block(block) => town.remove_block(block)
+  })
+
+  if is_gone { @picked = :nothing }
+}

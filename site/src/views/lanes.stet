@@ -9,6 +9,7 @@ import ../state/preview
 import ./blocks { BlockButton, BlockFace }
 import ./strip { Bar }
 import ./symbols { ConditionIcon }
+import ../state/selection
 
 pub view Lanes(person: Person) {
   <div
@@ -40,7 +41,7 @@ view LaneRow(lane: Lane, name: Str, children: view()) {
 
   fn draw(press: PointerEvent) {
     if not press.target_is_self { return }
-    block_drag.begin(defaults.block(document.town, lane, 0) else return, none, press)
+    block_drag.begin(defaults.block(document.town, lane) else return, none, press)
   }
 
   <div class="line lane" id="lane-{lane.condition else 0}" class.off={@is_off}>
@@ -60,7 +61,17 @@ view LaneRow(lane: Lane, name: Str, children: view()) {
       }
     </div>
     <div class="figure">
-      if @held is some(held) { <strong>{held.span.text()}</strong> }
+      if @held is some(held) {
+        <strong>{held.span.text()}</strong>
+      } else {
+        <button
+          class="ghost small"
+          aria-label="Add a block to {name}"
+          on.click={selection.add_block(lane)}
+        >
+          <Icon name={icons.plus}/>"Block"
+        </button>
+      }
     </div>
   </div>
 }

@@ -3,7 +3,7 @@ import ../rules/day { Day, Leg }
 import ../rules/clock
 import ../rules/encounter { Obstacle }
 import ../rules/marks { Wait }
-import ../rules/parts { Id, Quest }
+import ../rules/parts { Id, Lane, Quest }
 import ../rules/plan { Combination }
 import ../rules/town { Town }
 
@@ -76,3 +76,9 @@ pub fn combination(town: Town, holding: Combination) -> Text {
 }
 
 pub fn spans(spans: [clock.Span]) -> Text { spans.map(span => span.text()).join(", ") }
+
+pub fn lane(town: Town, lane: Lane) -> Text {
+  owner = person_name(town, lane.person)
+  id = lane.condition else return "{owner}, usual day"
+  "{owner}, {town.condition(id)?.name else ""}"
+}

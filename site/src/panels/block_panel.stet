@@ -1,0 +1,33 @@
+// The panel for the block that's picked.
+import ../rules/parts { Activity, Block }
+import ../state/document
+import ../state/selection { change_block }
+import ../views/symbols { ActivityIcon }
+import ../views/words
+import ./controls { Panel, SpanForm }
+
+pub view BlockPanel(block: Block) {
+  <Panel title={words.lane(document.town, block.lane)}>
+    <div class="segmented" role="group" aria-label="Activity">
+      for activity in Activity.all {
+        <button
+          aria-pressed={block.activity == activity}
+          on.click={change_block(block, Block { ..block, activity })}
+        >
+          <ActivityIcon activity={activity}/>{activity.label}
+        </button>
+      }
+    </div>
+    <label>
+      "Place"
+      <select value={block.place} on.change={change_block(block, Block { ..block, place: value })}>
+        for place in document.town.places { <option value={place.id}>{place.name}</option> }
+      </select>
+    </label>
+    <SpanForm
+      key={block.lane}
+      span={block.span}
+      on.set={change_block(block, Block { ..block, span: value })}
+    />
+  </Panel>
+}

@@ -1,0 +1,53 @@
+// The frame and the fields that the editing panels share.
+import icons { Icon }
+import ../rules/clock { Span }
+import ../state/selection
+
+pub view Panel(title: Str, children: view()) {
+  <section class="panel editor" id="editor" aria-label={title}>
+    <header>
+      <h2>{title}</h2>
+      <button class="ghost small danger end" on.click={selection.delete()}>
+        <Icon name={icons.trash}/>"Delete"
+      </button>
+      <button class="ghost small icon" aria-label="Close" on.click={selection.pick(:nothing)}>
+        <Icon name={icons.x}/>
+      </button>
+    </header>
+    children()
+  </section>
+}
+
+// Both ends are set together. Taken alone, a start that's after the old end would mean most of a
+// day, and a block that long would wipe out its lane.
+pub view SpanForm(span: Span, on.set: Span) {
+  var start = clock.time_text(span.start)
+  var end = clock.time_text(span.end())
+  var is_refused = false
+  live typed = read_span(@start, @end)
+
+  fn submit() {
+    @is_refused = @typed is none
+    if @typed is some(typed) { on.set(typed) }
+  }
+
+  // The span can also be changed by a drag, or by Undo.
+  task follow_span {
+    restart on span
+
+    (@start, @end, @is_refused) = (clock.time_text(span.start), clock.time_text(span.end()), false)
+  }
+
+  <form class="times" on.submit={submit()}>
+    <label>"From" <input autocomplete="off" value={edit @start}/></label>
+    <label>"Until" <input autocomplete="off" value={edit @end}/></label>
+    <button class.primary={@typed != span}>"Set times"</button>
+    if @is_refused {
+      <p class="danger" role="alert">"Write times on a 24-hour clock, such as 7:30 or 23:00."</p>
+    }
+  </form>
+}
+
+fn read_span(start: Str, end: Str) -> Span? {
+  Span.between(try clock.parse_time(start), try clock.parse_time(end))
+}
