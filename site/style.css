@@ -5,6 +5,7 @@
 @import "./styles/lanes.css";
 @import "./styles/report.css";
 @import "./styles/panels.css";
+@import "./styles/map.css";
 
 @palette { color: #2f6f62; gray: warm }
 

@@ -3,6 +3,7 @@
 import widgets/tabs
 import widgets/toasts
 import widgets/tooltips
+import ./map/town_map { MapPanel }
 import ./panels/editor { Editor }
 import ./state/preview
 import ./views/conditions { ConditionBar }
@@ -34,7 +35,7 @@ view Page() {
         }
       </tabs.Panel>
     </main>
-    <aside><Editor/><Problems/></aside>
+    <aside><MapPanel/><Editor/><Problems/></aside>
     <toasts.ToastList/>
     <tooltips.Tooltips/>
   </div>

@@ -36,6 +36,7 @@ header.line { min-height: 2.4rem; }
   display: flex;
   flex: 1;
   align-items: center;
+  justify-content: start;
   gap: 0.4rem;
   min-width: 0;
   margin-left: -0.3rem;
@@ -45,6 +46,7 @@ header.line { min-height: 2.4rem; }
 }
 
 .name > .plain:hover, .name > [aria-current="true"] { background: var(--selected); }
+.name > .plain > svg { margin-left: auto; }
 .name svg { flex: none; color: var(--muted-foreground); transition: rotate 120ms; }
 .name [aria-expanded="true"] { font-weight: 600; }
 .name [aria-expanded="true"] svg { rotate: 90deg; }
@@ -85,6 +87,26 @@ header .figure, .legend { color: var(--muted-foreground); font-size: 0.75rem; }
 }
 
 .hour:first-of-type { border-color: transparent; }
+
+.sky input { position: absolute; inset: 0 -8px; width: calc(100% + 16px); max-width: none; height: 100%; margin: 0; opacity: 0; cursor: ew-resize; }
+.sky:has(:focus-visible) { outline: 2px solid var(--ring); outline-offset: 2px; }
+
+.knob {
+  position: absolute;
+  top: -0.35rem;
+  padding: 0 0.4rem;
+  border-radius: 0.6rem;
+  color: #2b2000;
+  background: #f7cf73;
+  box-shadow: 0 1px 3px #0006;
+  font-size: 0.72rem;
+  font-weight: 700;
+  translate: -50%;
+  pointer-events: none;
+}
+
+.playhead { position: absolute; inset: 0 var(--figure-width) 0 var(--name-width); z-index: 2; pointer-events: none; }
+.playhead div { position: absolute; inset-block: 0; border-left: 1px solid var(--walk); opacity: 0.6; }
 
 /* Strips and their bars */
 

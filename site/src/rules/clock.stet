@@ -51,6 +51,14 @@ pub fn Span.overlaps(self, other: Span) -> Bool {
   @has(other.start) or other.has(@start)
 }
 
+pub fn Span.covers(self, other: Span) -> Bool {
+  claim result == every minute: Minute {
+    if other.has(minute) { @has(minute) }
+  }
+
+  @length == day_length or until(@start, other.start) + other.length <= @length
+}
+
 // What's left of this span once `cut` has been taken out of it.
 pub fn Span.without(self, cut: Span) -> List<Span> {
   claim every minute: Minute {

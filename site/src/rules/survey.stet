@@ -2,7 +2,7 @@
 import ./clock
 import ./day { Day }
 import ./encounter { Outcome }
-import ./parts { Id }
+import ./parts { Id, Quest }
 import ./plan { Combination }
 import ./staffing { Staffing }
 import ./town { Town }
@@ -42,6 +42,19 @@ pub fn forecast(town: Town, holding: Combination, days: [Day]) -> Forecast {
     }),
     misses: days.flat_map(lived => lived.missed().map(span => Miss { person: lived.person, span })),
   }
+}
+
+// The quests whose encounters there's time to finish, if they start at this minute.
+pub fn Forecast.ready_at(self, town: Town, start: clock.Minute) -> List<Quest> {
+  var ready = List<Quest>()
+  for index, quest in town.quests {
+    :possible(windows, _) = @outcomes[index] else continue
+    if windows.any(window => window.covers(clock.Span { start, length: quest.minutes })) {
+      ready.push(quest)
+    }
+  }
+
+  ready
 }
 
 pub fn survey(town: Town) -> List<Forecast> {

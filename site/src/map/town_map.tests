@@ -1,0 +1,40 @@
+import test_tabs { BrowserTab, css, wait }
+import ../pages { open_hamlet, toggle }
+import ../rules/fixtures { at }
+
+with test_tabs
+
+fn set_time(tab: BrowserTab, time: Str) { tab.type("Time of day", "{at(time)}") }
+
+test "the map has a walker on the road, and people who share a place side by side" {
+  tab = open_hamlet()
+  set_time(tab, "2:10")
+  expect tab.attribute(css("#pawn-4"), "aria-label") == "Ann, walking from Inn to Cottage"
+  expect tab.attribute(css("#pawn-4"), "transform") == "translate(245 100)"
+  set_time(tab, "2:30")
+  expect tab.attribute(css("#pawn-4"), "aria-label") == "Ann, asleep at Cottage"
+  set_time(tab, "23:59")
+  expect tab.attribute(css("#pawn-4"), "transform") == "translate(343 100)"
+  expect tab.attribute(css("#pawn-5"), "transform") == "translate(357 100)"
+  expect tab.count(css(".pawn")) == 2 and tab.count(css(".road")) == 3
+  toggle(tab, "Fair")
+  expect tab.count(css(".pawn")) == 3
+}
+
+test "an encounter can start only while there's time to finish it" {
+  tab = open_hamlet()
+  set_time(tab, "1:30")
+  expect tab.texts(css(".ready")) == ["Can start now: Gossip"]
+  set_time(tab, "1:31")
+  expect tab.texts(css(".ready")) == ["No encounter can start now."]
+}
+
+test "the day plays on through midnight until it's paused" {
+  tab = open_hamlet()
+  set_time(tab, "23:30")
+  tab.click("Play the day")
+  wait(1500ms)
+  tab.click("Pause")
+  wait(5s)
+  expect tab.texts(css(".map time"))[0].starts_with("00:1")
+}
