@@ -46,3 +46,4 @@ aside {
 .editor :is(.times, .pair) :is(input, select) { width: 100%; }
 .editor .times { grid-template-columns: 1fr 1fr auto; }
 .times p { grid-column: 1 / -1; }
+.cast { display: grid; gap: 0.35rem; }

@@ -18,6 +18,17 @@ pub view Panel(title: Str, children: view()) {
   </section>
 }
 
+// A name that's left blank goes back to what it was.
+pub view NameField(text: Text, on.rename: Text, ...input) {
+  <input
+    maxlength="40"
+    autocomplete="off"
+    value={text}
+    on.change={if not value.is_blank() { on.rename(value.trim()) }}
+    ...
+  />
+}
+
 // Both ends are set together. Taken alone, a start that's after the old end would mean most of a
 // day, and a block that long would wipe out its lane.
 pub view SpanForm(span: Span, on.set: Span) {

@@ -5,7 +5,7 @@ import ../rules/parts { Block, Id, Lane }
 import ./document
 import ./preview
 
-pub type Subject = nothing | block(Block)
+pub type Subject = nothing | block(Block) | person(Id) | quest(Id)
 
 var picked = Subject.nothing
 
@@ -19,17 +19,20 @@ fn exists(candidate: Subject) -> Bool {
   match candidate {
     :nothing => true
     :block(block) => document.town.blocks.has(block)
+    :person(id) => document.town.person(id) is not none
+    :quest(id) => document.town.quest(id) is not none
   }
 }
 
 pub fn pick(next: Subject) {
   @picked = next
   if next is :block(block) { preview.include(block.lane) }
+  if next is :person(id) { @unfolded = id }
 }
 
 pub fn toggle_person(id: Id) {
-  @unfolded = if @unfolded == id { none } else { id }
-  @picked = :nothing
+  // The first press on someone whose lanes are already unfolded brings up their panel.
+  if @subject == :person(id) { (@unfolded, @picked) = (none, :nothing) } else { pick(:person(id)) }
 }
 
 // A block is known by its value, so the selection has to follow it through a change.
@@ -45,11 +48,34 @@ pub fn add_block(lane: Lane) {
   if document.change(town => town.paint(block)) { pick(:block(block)) }
 }
 
+pub fn add_person() {
+  person = defaults.person(document.town)
+  document.change(town => {
+    town.put_person(person)
+    if defaults.night(town, person.id) is some(night) { town.paint(night) }
+  })
+
+  introduce(:person(person.id))
+}
+
+pub fn add_quest() {
+  quest = defaults.quest(document.town)
+  document.change(town => town.put_quest(quest))
+  introduce(:quest(quest.id))
+}
+
+fn introduce(added: Subject) {
+  pick(added)
+  Window.focus("name")
+}
+
 pub fn delete() {
   doomed = copy @subject
   is_gone = document.change(town => match doomed {
     :nothing => {}
     :block(block) => town.remove_block(block)
+    :person(id) => town.remove_person(id)
+    :quest(id) => town.remove_quest(id)
   })
 
   if is_gone { @picked = :nothing }

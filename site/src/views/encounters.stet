@@ -2,23 +2,26 @@
 import ../rules/clock { Span }
 import ../rules/encounter { Outcome }
 import ../rules/parts { Quest }
+import ../rules/survey
 import ../state/document
 import ../state/preview
+import ../state/selection
+import ./heading { Heading }
 import ./strip { Bar }
 import ./words
 
 pub view Encounters() {
   <section aria-label="Encounters">
-    <header class="line">
-      <div class="name"><h2>"Encounters"</h2></div>
-      <ul class="legend">
-        <li><i class="window"></i>"Possible"</li>
-        <li><i class="wait"></i>"The longest wait, from just too late to start"</li>
-      </ul>
-      <div class="figure">"Longest wait"</div>
-    </header>
+    <Heading title="Encounters" adds="a quest" figure="Longest wait" on.add={selection.add_quest()}>
+      <li><i class="window"></i>"Possible"</li>
+      <li><i class="wait"></i>"The longest wait, from just too late to start"</li>
+    </Heading>
     for index, quest in document.town.quests {
-      <EncounterRow quest={quest} outcome={preview.forecast.outcomes[index]}/>
+      <EncounterRow
+        quest={quest}
+        outcome={preview.forecast.outcomes[index]}
+        dead_ends={survey.dead_ends(document.forecasts, index).size}
+      />
     }
     if document.town.quests.is_empty() {
       <p class="remark">"Add a quest, to say who has to be together and for how long."</p>
@@ -26,9 +29,22 @@ pub view Encounters() {
   </section>
 }
 
-view EncounterRow(quest: Quest, outcome: Outcome) {
+view EncounterRow(quest: Quest, outcome: Outcome, dead_ends: Int) {
   <div class="line quest" id="quest-{quest.id}">
-    <div class="name"><span data-tip={words.demand(document.town, quest)}>{quest.name}</span></div>
+    <div class="name">
+      <button
+        class="plain"
+        aria-current={selection.subject == :quest(quest.id)}
+        data-tip={words.demand(document.town, quest)}
+        on.click={selection.pick(:quest(quest.id))}
+      >
+        <span>{quest.name}</span>
+      </button>
+      if dead_ends > 0 {
+        warning = "Impossible in {dead_ends.with_noun("combination", "combinations")}"
+        <b class="badge danger" role="img" aria-label={warning} data-tip={warning}>"{dead_ends}"</b>
+      }
+    </div>
     <Chances quest={quest} outcome={outcome}/>
     <div class="figure"><LongestWait outcome={outcome}/></div>
   </div>

@@ -73,7 +73,8 @@ test "Escape abandons a drag" {
 test "a drag whose lanes are folded away still ends at its drop" {
   tab = open_wide()
   hold(tab, 12.0, 11.0)
-  tab.press_in(css("#person-4 button"), "enter")
+  for _ in 0..2 { tab.press_in(css("#person-4 button"), "enter") }
+  expect tab.count(css(".lane")) == 0
   tab.pointer_up()
   expect tab.texts(css(".shop .figure")) == ["1 h"]
   tab.click("Undo")

@@ -6,6 +6,7 @@ import ../rules/parts { Person }
 import ../state/document
 import ../state/preview
 import ../state/selection
+import ./heading { Heading }
 import ./lanes { Lanes }
 import ./strip { Bar }
 import ./symbols { ActivityIcon, Token }
@@ -13,18 +14,15 @@ import ./words
 
 pub view People() {
   <section class="people" aria-label="Townsfolk">
-    <header class="line">
-      <div class="name"><h2>"Townsfolk"</h2></div>
-      <ul class="legend">
-        <li><i class="sleep"></i>"Sleep"</li>
-        <li><i class="work"></i>"Work"</li>
-        <li><i class="wander"></i>"Wander"</li>
-        <li><i class="free"></i>"Free time"</li>
-        <li><i class="walk"></i>"Walking, and at neither end"</li>
-      </ul>
-      <div class="figure">"On the road"</div>
-    </header>
+    <Heading title="Townsfolk" adds="a person" figure="On the road" on.add={selection.add_person()}>
+      <li><i class="sleep"></i>"Sleep"</li>
+      <li><i class="work"></i>"Work"</li>
+      <li><i class="wander"></i>"Wander"</li>
+      <li><i class="free"></i>"Free time"</li>
+      <li><i class="walk"></i>"Walking, and at neither end"</li>
+    </Heading>
     for person in document.town.people { <PersonRow person={person}/> }
+    if document.town.people.is_empty() { <p class="remark">"Add a person, to give them a day."</p> }
   </section>
 }
 

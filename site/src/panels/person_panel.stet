@@ -1,0 +1,31 @@
+// The panel for the person who's picked.
+import ../rules/parts { Person }
+import ../state/document
+import ./controls { NameField, Panel }
+
+pub view PersonPanel(person: Person) {
+  <Panel title={person.name}>
+    <div class="pair">
+      <label>
+        "Name"
+        <NameField id="name" text={person.name} on.rename={save(Person { ..person, name: value })}/>
+      </label>
+      <label>
+        "Color"
+        <input
+          type="range"
+          min="0"
+          max="359"
+          style.accent-color="hsl({person.hue} 55% 38%)"
+          value={person.hue}
+          on.change={save(Person { ..person, hue: value })}
+        />
+      </label>
+    </div>
+    <p class="muted">
+      "A walk eats into the block that it leads to. To have {person.name} arrive on time, leave a gap before the block."
+    </p>
+  </Panel>
+}
+
+fn save(person: Person) { document.change(town => town.put_person(person)) }

@@ -1,0 +1,29 @@
+import test_tabs { css }
+import ../pages { lane, open_hamlet }
+
+with test_tabs
+
+test "a new person has a night's sleep, and can be named and deleted" {
+  tab = open_hamlet()
+  tab.click("Add a person")
+  tab.click("Add a person")
+  expect tab.is_focused("Name") and tab.value("Name") == "Newcomer 2"
+  expect lane(tab) == ["Sleep at Cottage, 22:00–07:00"]
+  tab.type("Name", " Dee ")
+  tab.click(css("#person-5 button"))
+  expect tab.value("Name") == "Bob"
+  tab.click(css("#person-21 button"))
+  tab.click("Delete")
+  expect tab.texts(css(".person .token + span")) == ["Ann", "Bob", "Cat", "Dee"]
+}
+
+test "a blank name is turned down, and someone in a quest's cast can't be deleted" {
+  tab = open_hamlet()
+  tab.click(css("#person-5 button"))
+  tab.type("Name", "  ")
+  tab.press("enter")
+  expect tab.value("Name") == "Bob"
+  tab.click("Delete")
+  expect tab.has_text(css(".toast"), "That's needed by “Gossip”.")
+  expect tab.count(css(".person")) == 3 and tab.is_disabled("Undo")
+}

@@ -1,0 +1,73 @@
+// The panel for the quest that's picked.
+import text_search
+import widgets/combobox { MultiSelect, Option }
+import ../rules/parts { Alertness, Person, Quest }
+import ../state/document
+import ./controls { NameField, Panel }
+
+pub view QuestPanel(quest: Quest) {
+  <Panel title={quest.name}>
+    <div class="pair">
+      <label>
+        "Name"
+        <NameField id="name" text={quest.name} on.rename={save(Quest { ..quest, name: value })}/>
+      </label>
+      <label>
+        "Minutes needed"
+        <input
+          inputmode="numeric"
+          value={quest.minutes}
+          on.change={save(Quest { ..quest, minutes: value })}
+        />
+      </label>
+    </div>
+    <Cast quest={quest}/>
+    <div class="pair">
+      <label>
+        "Where"
+        <select value={quest.place} on.change={save(Quest { ..quest, place: value })}>
+          <option value="">"Anywhere"</option>
+          for place in document.town.places { <option value={place.id}>{place.name}</option> }
+        </select>
+      </label>
+      <label>
+        "They must be"
+        <select value={quest.alertness} on.change={save(Quest { ..quest, alertness: value })}>
+          for choice in Alertness.all { <option value={choice.name}>{choice.label}</option> }
+        </select>
+      </label>
+    </div>
+    <label>
+      <input
+        type="checkbox"
+        role="switch"
+        checked={quest.is_alone}
+        on.change={save(Quest { ..quest, is_alone: checked })}
+      />
+      "Alone, with nobody else there"
+    </label>
+  </Panel>
+}
+
+view Cast(quest: Quest) {
+  var typed = ""
+  live chosen = quest.cast.filter_map(id => option_for(try document.town.person(id)))
+  live offered =
+    document.town.people.filter(person => text_search.contains(person.name, @typed)).map(option_for)
+
+  <div class="cast">
+    <label for="cast">"Cast"</label>
+    <MultiSelect
+      id="cast"
+      placeholder="Add someone"
+      chosen={@chosen}
+      options={@offered}
+      on.search={@typed = value}
+      on.change={save(Quest { ..quest, cast: value.filter_map(option => option.value.to_int()) })}
+    />
+  </div>
+}
+
+fn option_for(person: Person) -> Option { Option { value: "{person.id}", label: person.name } }
+
+fn save(quest: Quest) { document.change(town => town.put_quest(quest)) }

@@ -1,0 +1,44 @@
+import test_tabs { css }
+import ../pages { bars, open_hamlet }
+
+with test_tabs
+
+test "each thing that a new quest asks for changes its answer" {
+  tab = open_hamlet()
+  tab.click("Add a quest")
+  expect tab.texts(css("#quest-21 .strip")) == ["Nobody is in the cast"]
+  tab.type("Cast", "an")
+  tab.press("enter")
+  expect bars(tab, "#quest-21 .strip")[1..] == ["Possible 08:10–16:00", "Possible 16:20–02:00"]
+  tab.type("Name", "Ambush")
+  tab.click("Alone, with nobody else there")
+  expect tab.texts(css("#quest-21 button")) == ["Ambush"]
+  expect bars(tab, "#quest-21 .strip")[1..] == ["Possible 08:10–16:00"]
+  expect tab.texts(css(".quest .badge")) == ["1", "1"]
+  tab.type("They must be", "Asleep")
+  tab.type("Minutes needed", "60")
+  tab.press("enter")
+  expect bars(tab, "#quest-21 .strip")
+    == ["A player who comes at 07:01 waits until 02:30", "Possible 02:30–08:00"]
+  tab.type("Where", "Inn")
+  expect tab.texts(css("#quest-21 .strip")) == ["Someone in the cast is always awake at Inn"]
+  tab.type("Where", "Anywhere")
+  expect tab.texts(css("#quest-21 .figure")) == ["19 h 29 min"]
+}
+
+test "a length that can't be is turned down" {
+  tab = open_hamlet()
+  tab.click("Gossip")
+  tab.type("Minutes needed", each("0", "1441", "soon", ""))
+  tab.press("enter")
+  expect tab.is_disabled("Undo") and tab.texts(css(".quest .figure")) == ["14 h 49 min"]
+}
+
+test "a quest's problems and its report go with it" {
+  tab = open_hamlet()
+  tab.click("Gossip")
+  tab.click("Every combination")
+  tab.click("Delete")
+  expect tab.texts(css(".problems h3")) == ["Bakery is unstaffed"]
+  expect tab.texts(css(".report h2")) == ["Bakery"]
+}
