@@ -10,6 +10,15 @@
 .road { stroke: #eadfbd; stroke-width: 4.5; stroke-linecap: round; }
 .dusk { fill: #141b45; }
 
+.landmark { outline: none; cursor: grab; }
+.landmark:hover ellipse { stroke: white; stroke-width: 1.5; }
+
+#map .landmark:is([aria-pressed="true"], :focus-visible) ellipse {
+  stroke: #1d6a63;
+  stroke-width: 2;
+  opacity: 1;
+}
+
 .landmark text {
   fill: #33301f;
   stroke: #e4edc8;

@@ -1,10 +1,14 @@
 // The town seen from above, with everyone where they are at the time on the clock.
 import icons { Icon }
 import ../rules/clock
+import ../rules/defaults
 import ../rules/parts { Place, map_height, map_width }
+import ../rules/reshaping
 import ../state/document
+import ../state/place_drag
 import ../state/playback
 import ../state/preview
+import ../state/selection
 import ../views/words
 import ./scene { Figure }
 import ./scenery { Building, Countryside }
@@ -21,6 +25,13 @@ pub view MapPanel() {
       </button>
       <time>{clock.time_text(playback.now)}</time>
       <small class="muted">{words.combination(document.town, preview.holding)}</small>
+      <button
+        class="ghost small end"
+        aria-label="Add a place"
+        on.click={selection.add_place(defaults.place(document.town))}
+      >
+        <Icon name={icons.plus}/>"Place"
+      </button>
     </header>
     <TownMap/>
     <ReadyQuests/>
@@ -39,6 +50,7 @@ view TownMap() {
     viewBox="0 0 {map_width} {map_height}"
     role="group"
     aria-label="The town"
+    on.touchmove={if document.draft is not none { event.prevent_default() }}
   >
     <Countryside/>
     for index, road in @roads key index {
@@ -59,10 +71,39 @@ view Landmark(place: Place) {
       and day.stops[playback.now].activity is not some(:sleep)
   )
 
-  <g class="landmark" class.lit={@is_lit} transform="translate({place.at.x} {place.at.y})">
+  <g
+    class="landmark"
+    class.lit={@is_lit}
+    transform="translate({place.at.x} {place.at.y})"
+    role="button"
+    tabindex="0"
+    aria-label="{place.name} on the map"
+    aria-pressed={selection.subject == :place(place.id)}
+    on.click={selection.pick(:place(place.id))}
+    on.pointerdown={place_drag.begin(place, event)}
+    on.keydown={press_key(place, event)}
+  >
     <Building kind={place.kind}/>
     <text y="19">{place.name}</text>
   </g>
+}
+
+fn press_key(place: Place, key: KeyEvent) {
+  if key.ctrl or key.alt or key.meta or document.draft is not none { return }
+  match key.key {
+    "Enter" | " " => selection.pick(:place(place.id))
+    "ArrowLeft" => nudge(place, -10, 0)
+    "ArrowRight" => nudge(place, 10, 0)
+    "ArrowUp" => nudge(place, 0, -10)
+    "ArrowDown" => nudge(place, 0, 10)
+    else => return
+  }
+
+  key.prevent_default()
+}
+
+fn nudge(place: Place, across: Int, down: Int) {
+  document.change(town => town.move_place(place.id, reshaping.shift(place.at, across, down)))
 }
 
 view Pawn(figure: Figure) {

@@ -3,6 +3,7 @@ import ../state/document
 import ../state/selection
 import ./block_panel { BlockPanel }
 import ./person_panel { PersonPanel }
+import ./place_panel { PlacePanel }
 import ./quest_panel { QuestPanel }
 
 pub view Editor() {
@@ -12,6 +13,7 @@ pub view Editor() {
     :person(id) => if document.town.person(id) is some(person) {
       <PersonPanel key={id} person={person}/>
     }
+    :place(id) => if document.town.place(id) is some(place) { <PlacePanel key={id} place={place}/> }
     :quest(id) => if document.town.quest(id) is some(quest) { <QuestPanel key={id} quest={quest}/> }
   }
 }

@@ -1,15 +1,17 @@
 // What a new part is like, until its designer changes it.
 import ./clock { Span }
 import ./marks
-import ./parts { Block, Id, Lane, Person, Quest }
+import ./parts { Block, Id, Lane, Person, Place, Point, Quest, map_height, map_width }
 import ./town { Town }
+
+pub const opening_hours = Span.between(9 * 60, 17 * 60)
 
 const midday = Span { start: 12 * 60, length: 2 * 60 }
 
 // Some wandering, outdoors and in free time if possible. It's none in a town that has no places.
 pub fn block(town: Town, lane: Lane) -> Block? {
-  place = town.places.first_where(it => it.kind == :outdoors) else try town.places.first()
-  Block { lane, span: room_among(town.blocks_in(lane)), activity: :wander, place: place.id }
+  spot = town.places.first_where(it => it.kind == :outdoors) else try town.places.first()
+  Block { lane, span: room_among(town.blocks_in(lane)), activity: :wander, place: spot.id }
 }
 
 fn room_among(blocks: [Block]) -> Span {
@@ -47,6 +49,33 @@ pub fn quest(town: Town) -> Quest {
     cast: [],
     minutes: 15,
   }
+}
+
+pub fn place(town: Town) -> Place {
+  name = unused("New place", town.places.map(it => it.name))
+  Place { id: town.new_id(), name, kind: :home, at: clearing(town) }
+}
+
+pub fn shop(town: Town) -> Place {
+  name = unused("New shop", town.places.map(it => it.name))
+  Place { ..place(town), name, kind: :store, hours: opening_hours }
+}
+
+// The spot that's farthest from its nearest neighbor.
+fn clearing(town: Town) -> Point {
+  var best = Point { x: map_width / 2, y: map_height / 2 }
+  for x in 40..=map_width - 40 by 20 {
+    for y in 50..=map_height - 30 by 20 {
+      spot = Point { x, y }
+      if room_at(town, spot) > room_at(town, best) { best = spot }
+    }
+  }
+
+  best
+}
+
+fn room_at(town: Town, spot: Point) -> Int {
+  town.places.map(it => (it.at.x - spot.x).pow(2) + (it.at.y - spot.y).pow(2)).min() else 0
 }
 
 fn unused(name: Str, taken: [Text]) -> Text {

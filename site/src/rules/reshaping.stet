@@ -1,6 +1,7 @@
-// What a drag or an arrow key does to a block's span. Positions are in minutes from the strip's
-// left end, and may be beyond either end, which is how a block is dragged through midnight.
+// What a drag or an arrow key does to a block or a place. A position on a strip is in minutes from
+// its left end. It may be beyond either end, which is how a block is dragged through midnight.
 import ./clock { Span, day_length, wrap }
+import ./parts { Point, map_height, map_width }
 
 pub const step = 15
 
@@ -31,4 +32,12 @@ pub fn reshape(span: Span, handle: Handle, distance: Int) -> Span {
 pub fn sweep(from: Int, to: Int) -> Span {
   start = snap(min(from, to))
   Span { start: wrap(start), length: (snap(max(from, to)) - start).clamp(step, day_length) }
+}
+
+// A place stops short of the map's edge, so that its building and its name stay in sight.
+pub fn shift(point: Point, across: Int, down: Int) -> Point {
+  Point {
+    x: (point.x + across).clamp(25, map_width - 25),
+    y: (point.y + down).clamp(40, map_height - 25),
+  }
 }

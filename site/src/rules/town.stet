@@ -2,7 +2,7 @@
 // that has its id.
 import json { Json }
 import ./painting { clash, paint }
-import ./parts { Block, Condition, Id, Lane, Person, Place, Quest }
+import ./parts { Block, Condition, Id, Lane, Person, Place, Point, Quest }
 
 // Each condition doubles the number of days that have to be worked out.
 pub const max_conditions = 6
@@ -91,6 +91,11 @@ pub fn Town.put_place(edit self, place: Place) {
     some(index) => @places[index] = place
     none => @places.push(place)
   }
+}
+
+pub fn Town.move_place(edit self, id: Id, to: Point) {
+  place = @place(id) else fail Refusal.missing_part
+  @put_place(Place { ..place, at: to })
 }
 
 pub fn Town.put_person(edit self, person: Person) {

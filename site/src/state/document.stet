@@ -3,13 +3,13 @@ import storage
 import extra/undo as history
 import widgets/toasts
 import ../rules/findings
-import ../rules/parts { Block }
+import ../rules/parts { Block, Id, Point }
 import ../rules/sample
 import ../rules/survey
 import ../rules/town { Refusal, Town, max_conditions }
 
 // What a drag would do if it ended now. A block that's being drawn has no `from`.
-pub type Draft = block(from: Block?, to: Block)
+pub type Draft = block(from: Block?, to: Block) | place(id: Id, to: Point)
 
 var steps = history.History<Town>.new(200)
 pub var draft: Draft? = none
@@ -43,6 +43,18 @@ pub fn change(make_change: fn(edit Town) fails Refusal) -> ignorable Bool {
   true
 }
 
+// Like `change`, but it tells of blocks that go too, since they may well be out of sight.
+pub fn remove(make_change: fn(edit Town) fails Refusal) -> ignorable Bool {
+  before = @town.blocks.size
+  is_done = change(make_change)
+  lost = before - @town.blocks.size
+  if lost > 0 {
+    toasts.show("That deleted {lost.with_noun("block", "blocks")}. You can undo it.")
+  }
+
+  is_done
+}
+
 pub fn undo() {
   @store.read_again()
   var earlier = copy @town
@@ -68,6 +80,7 @@ fn apply(edit edited: Town, proposed: Draft) {
   match proposed {
     :block(some(from), to) => edited.replace_block(from, to)
     :block(none, to) => edited.paint(to)
+    :place(id, to) => edited.move_place(id, to)
   }
 }
 

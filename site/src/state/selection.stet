@@ -1,11 +1,11 @@
 // What's picked out for editing.
 import widgets/toasts
 import ../rules/defaults
-import ../rules/parts { Block, Id, Lane }
+import ../rules/parts { Block, Id, Lane, Place }
 import ./document
 import ./preview
 
-pub type Subject = nothing | block(Block) | person(Id) | quest(Id)
+pub type Subject = nothing | block(Block) | person(Id) | place(Id) | quest(Id)
 
 var picked = Subject.nothing
 
@@ -20,6 +20,7 @@ fn exists(candidate: Subject) -> Bool {
     :nothing => true
     :block(block) => document.town.blocks.has(block)
     :person(id) => document.town.person(id) is not none
+    :place(id) => document.town.place(id) is not none
     :quest(id) => document.town.quest(id) is not none
   }
 }
@@ -58,6 +59,11 @@ pub fn add_person() {
   introduce(:person(person.id))
 }
 
+pub fn add_place(place: Place) {
+  document.change(town => town.put_place(place))
+  introduce(:place(place.id))
+}
+
 pub fn add_quest() {
   quest = defaults.quest(document.town)
   document.change(town => town.put_quest(quest))
@@ -71,10 +77,11 @@ fn introduce(added: Subject) {
 
 pub fn delete() {
   doomed = copy @subject
-  is_gone = document.change(town => match doomed {
+  is_gone = document.remove(town => match doomed {
     :nothing => {}
     :block(block) => town.remove_block(block)
     :person(id) => town.remove_person(id)
+    :place(id) => town.remove_place(id)
     :quest(id) => town.remove_quest(id)
   })
 

@@ -1,22 +1,26 @@
 // The timeline's rows for the shops.
 import ../rules/clock
+import ../rules/defaults
 import ../rules/parts { Place }
 import ../rules/staffing { Staffing }
 import ../state/document
 import ../state/preview
+import ../state/selection
+import ./heading { Heading }
 import ./strip { Bar }
 
 pub view Shops() {
   <section aria-label="Shops">
-    <header class="line">
-      <div class="name"><h2>"Shops"</h2></div>
-      <ul class="legend">
-        <li><i class="hours"></i>"Opening hours"</li>
-        <li><i class="work"></i>"Really staffed"</li>
-        <li><i class="gap"></i>"Open, with nobody working"</li>
-      </ul>
-      <div class="figure">"Unstaffed"</div>
-    </header>
+    <Heading
+      title="Shops"
+      adds="a shop"
+      figure="Unstaffed"
+      on.add={selection.add_place(defaults.shop(document.town))}
+    >
+      <li><i class="hours"></i>"Opening hours"</li>
+      <li><i class="work"></i>"Really staffed"</li>
+      <li><i class="gap"></i>"Open, with nobody working"</li>
+    </Heading>
     for shop in preview.forecast.shops {
       place = document.town.place(shop.place) else continue
       <ShopRow place={place} staffing={shop.staffing}/>
@@ -29,7 +33,15 @@ pub view Shops() {
 
 view ShopRow(place: Place, staffing: Staffing) {
   <div class="line shop" id="shop-{place.id}">
-    <div class="name"><span>{place.name}</span></div>
+    <div class="name">
+      <button
+        class="plain"
+        aria-current={selection.subject == :place(place.id)}
+        on.click={selection.pick(:place(place.id))}
+      >
+        <span>{place.name}</span>
+      </button>
+    </div>
     <Shifts place={place} staffing={staffing}/>
     <div class="figure"><Unstaffed staffing={staffing}/></div>
   </div>

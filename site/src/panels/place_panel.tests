@@ -1,0 +1,53 @@
+import test_tabs { css }
+import ../pages { bars, day_of, lane, open_hamlet }
+import ../rules/fixtures { ann }
+
+with test_tabs
+
+test "a place becomes a shop whose hours run past midnight" {
+  tab = open_hamlet()
+  tab.click("Inn on the map")
+  expect tab.texts(css(".walks li")) == ["20 min to Bakery", "30 min to Cottage"]
+  tab.click("A shop, with opening hours")
+  tab.type("From", "20")
+  tab.type("Until", "3:45")
+  tab.click("Set times")
+  expect bars(tab, "#shop-3 .strip")
+    == ["Open 20:00–03:45", "Staffed 12:00–03:00", "Unstaffed 03:00–03:45"]
+  tab.click("A shop, with opening hours")
+  expect tab.texts(css(".shop button")) == ["Bakery"]
+}
+
+test "moving a place changes the walks to it, unless the drag is abandoned" {
+  tab = open_hamlet()
+  tab.resize(1440, 900)
+  for is_abandoned in [true, false] {
+    tab.point_at(css("#map"), 150.0, 90.0)
+    tab.pointer_down()
+    tab.point_at(css("#map"), 210.0, 210.0)
+    if is_abandoned { tab.press("escape") }
+    tab.pointer_up()
+    expect day_of(tab, ann)[2] == "Walk to Bakery, 08:00–08:{if is_abandoned { 10 } else { 20 }}"
+  }
+}
+
+test "the arrow keys move a place, but not off the map" {
+  tab = open_hamlet()
+  tab.press_in("Inn on the map", "enter")
+  for _ in 0..8 { tab.press("right") }
+  expect tab.attribute("Inn on the map", "transform") == "translate(375 100)"
+}
+
+test "deleting a place tells of the blocks that go with it" {
+  tab = open_hamlet()
+  tab.click("Bakery on the map")
+  tab.click("Delete")
+  expect tab.has_text(css(".toast"), "That deleted 3 blocks.")
+  expect lane(tab) == ["Sleep at Cottage, 02:00–08:00", "Wander at Inn, 18:00–02:00"]
+}
+
+test "a new shop is unstaffed for all of its hours" {
+  tab = open_hamlet()
+  tab.click("Add a shop")
+  expect tab.value("Name") == "New shop" and tab.texts(css(".shop .figure")) == ["10 min", "8 h"]
+}
