@@ -47,3 +47,9 @@ aside {
 .editor .times { grid-template-columns: 1fr 1fr auto; }
 .times p { grid-column: 1 / -1; }
 .cast { display: grid; gap: 0.35rem; }
+
+.walks { columns: 2; margin: 0; padding: 0; color: var(--muted-foreground); font-size: 0.8rem; list-style: none; }
+.walks li { margin: 0; }
+.walks b { color: var(--foreground); font-weight: 500; }
+
+.condition { display: grid; flex: 1; grid-template-columns: minmax(0, 1fr) auto auto; gap: 0.4rem; }

@@ -1,7 +1,7 @@
 // What a new part is like, until its designer changes it.
 import ./clock { Span }
 import ./marks
-import ./parts { Block, Id, Lane, Person, Place, Point, Quest, map_height, map_width }
+import ./parts { Block, Condition, Id, Lane, Person, Place, Point, Quest, map_height, map_width }
 import ./town { Town }
 
 pub const opening_hours = Span.between(9 * 60, 17 * 60)
@@ -48,6 +48,14 @@ pub fn quest(town: Town) -> Quest {
     name: unused("New quest", town.quests.map(it => it.name)),
     cast: [],
     minutes: 15,
+  }
+}
+
+pub fn condition(town: Town) -> Condition {
+  Condition {
+    id: town.new_id(),
+    name: unused("New event", town.conditions.map(it => it.name)),
+    kind: :story,
   }
 }
 

@@ -1,11 +1,17 @@
 // The switches that choose which kind of day is shown.
+import icons { Icon }
+import ../panels/conditions_dialog { ConditionsDialog }
 import ../state/document
 import ../state/preview
 import ./symbols { ConditionIcon }
 
 pub view ConditionBar() {
+  var is_editing = false
+
   <div class="conditions" role="group" aria-label="Conditions to show">
-    <span class="muted">"Show a day with"</span>
+    <span class="muted">
+      if document.town.conditions.is_empty() { "No conditions yet" } else { "Show a day with" }
+    </span>
     for condition in document.town.conditions {
       <button
         class="toggle"
@@ -15,5 +21,14 @@ pub view ConditionBar() {
         <ConditionIcon kind={condition.kind}/>{condition.name}
       </button>
     }
+    <button
+      class="ghost icon"
+      aria-label="Edit the conditions"
+      data-tip="Edit the conditions"
+      on.click={@is_editing = true}
+    >
+      <Icon name={icons.pencil}/>
+    </button>
   </div>
+  if @is_editing { <ConditionsDialog on.close={@is_editing = false}/> }
 }
