@@ -1,10 +1,12 @@
 // An editor for the daily routines of a game's townsfolk. The rules are in rules/, what the page
 // remembers is in state/, and what it draws is in views/.
+import widgets/dialog
 import widgets/tabs
 import widgets/toasts
 import widgets/tooltips
 import ./map/town_map { MapPanel }
 import ./panels/editor { Editor }
+import ./state/document
 import ./state/preview
 import ./views/conditions { ConditionBar }
 import ./views/masthead { Masthead }
@@ -16,6 +18,11 @@ view Page() {
   <div class="app">
     <Masthead/>
     <main>
+      if document.is_unreadable {
+        <p class="alert warning" role="alert">
+          "The town that this browser had saved couldn't be read, so this is the sample."
+        </p>
+      }
       <div class="toolbar">
         <tabs.Tabs
           id="boards"
@@ -36,6 +43,7 @@ view Page() {
       </tabs.Panel>
     </main>
     <aside><MapPanel/><Editor/><Problems/></aside>
+    <dialog.ConfirmDialog/>
     <toasts.ToastList/>
     <tooltips.Tooltips/>
   </div>

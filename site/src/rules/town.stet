@@ -14,13 +14,13 @@ pub type Refusal = missing_part | too_many_conditions | needed_by(quest: Text)
 pub type Town {
   pub readonly name: Text,
   // How many minutes it takes to walk from one side of the map to the other.
-  pub readonly crossing: Crossing = 60,
-  pub readonly places: List<Place> = [],
-  pub readonly people: List<Person> = [],
+  pub readonly crossing: Crossing,
+  pub readonly places: List<Place>,
+  pub readonly people: List<Person>,
   // Where two overrides cover the same minute, the later condition wins.
-  pub readonly conditions: List<Condition> = [],
-  pub readonly blocks: List<Block> = [],
-  pub readonly quests: List<Quest> = [],
+  pub readonly conditions: List<Condition>,
+  pub readonly blocks: List<Block>,
+  pub readonly quests: List<Quest>,
 }
   claim @conditions.size <= max_conditions
   // No lane has two blocks at once.
@@ -57,7 +57,9 @@ pub type Town {
 
 pub Town is Json
 
-pub fn Town.new(name: Str) -> Town { Town { name } }
+pub fn Town.new(name: Str) -> Town {
+  Town { name, crossing: 60, places: [], people: [], conditions: [], blocks: [], quests: [] }
+}
 
 pub fn Town.place(self, id: Id) -> read Place? { @places.first_where(place => place.id == id) }
 

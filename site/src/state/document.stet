@@ -18,6 +18,7 @@ pub var draft: Draft? = none
 live store = storage.slot("town", sample.wickerford(), on.outside_change: @steps.clear())
 
 pub live town = @store.value
+pub live is_unreadable = @store.is_unreadable
 pub live can_undo = @steps.can_undo()
 pub live can_redo = @steps.can_redo()
 

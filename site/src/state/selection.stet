@@ -87,3 +87,7 @@ pub fn delete() {
 
   if is_gone { @picked = :nothing }
 }
+
+pub fn start_over() {
+  (@picked, @unfolded) = (:nothing, document.town.people.first()?.id)
+}

@@ -1,13 +1,32 @@
 // The bar along the top of the page.
 import icons { Icon }
+import uploads
+import widgets/dialog
+import widgets/menus { Menu, MenuItem }
+import ../panels/town_dialog { TownDialog }
+import ../rules/sample
+import ../rules/town { Town }
 import ../state/document
+import ../state/town_file
 
 pub view Masthead() {
   <header class="masthead">
     <h1><Icon name={icons.sun_moon}/><span>"Townsfolk"</span></h1>
-    <span>{document.town.name}</span>
+    <TownMenu/>
+    <uploads.FileButton
+      class="ghost end"
+      aria-label="Open a file"
+      accept=".json"
+      multiple={false}
+      on.files={for file in value { town_file.open(file) }}
+    >
+      <Icon name={icons.folder_open}/><span class="wide-only">"Open"</span>
+    </uploads.FileButton>
+    <button class="ghost" aria-label="Download" on.click={town_file.download()}>
+      <Icon name={icons.download}/><span class="wide-only">"Download"</span>
+    </button>
     <button
-      class="ghost icon end"
+      class="ghost icon"
       aria-label="Undo"
       data-tip="Undo"
       disabled={not document.can_undo}
@@ -25,4 +44,32 @@ pub view Masthead() {
       <Icon name={icons.redo_2}/>
     </button>
   </header>
+}
+
+view TownMenu() {
+  var is_editing = false
+
+  <Menu class="ghost town" aria-label="Town: {document.town.name}">
+    view label() {
+      <span>{document.town.name}</span><Icon name={icons.chevron_down}/>
+    }
+    <MenuItem on.click={@is_editing = true}>"Name and scale…"</MenuItem>
+    <MenuItem on.click={start_over(Town("New town"))}>"Start an empty town"</MenuItem>
+    <MenuItem on.click={start_over(sample.wickerford())}>"Open the sample town"</MenuItem>
+  </Menu>
+  if @is_editing { <TownDialog on.close={@is_editing = false}/> }
+}
+
+action start_over(next: Town) {
+  skip if running
+
+  detail = "This browser keeps one town. Download this one first if you want to come back to it."
+  if await dialog.confirm(
+    "Replace {document.town.name}?",
+    detail: detail,
+    accept: "Replace",
+    is_destructive: true,
+  ) {
+    town_file.switch_to(next)
+  }
 }

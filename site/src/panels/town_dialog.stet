@@ -1,0 +1,23 @@
+// The dialog for the town's name and its scale.
+import widgets/dialog { Dialog }
+import ../state/document
+import ./controls { NameField }
+
+pub view TownDialog(on.close) {
+  <Dialog aria-label="Name and scale" on.close={on.close()}>
+    <h2>"Name and scale"</h2>
+    <label>
+      "The town's name"
+      <NameField text={document.town.name} on.rename={document.change(town => town.rename(value))}/>
+    </label>
+    <label>
+      "Minutes to walk across the map"
+      <input
+        inputmode="numeric"
+        value={document.town.crossing}
+        on.change={document.change(town => town.set_crossing(value))}
+      />
+    </label>
+    <footer><button class="primary" on.click={on.close()}>"Done"</button></footer>
+  </Dialog>
+}

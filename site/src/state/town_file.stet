@@ -1,0 +1,36 @@
+// Saving the town as a file, and opening another in its place.
+import browser
+import json
+import widgets/toasts
+import ../rules/town { Town }
+import ./document
+import ./preview
+import ./selection
+
+// That's room for some 4,000 blocks. Checking many more for overlaps would freeze the page.
+const max_bytes = 1_000_000
+
+pub fn download() {
+  text = json.pretty(json.encode(document.town))
+  Files.download(File([text], "{document.town.name}.json"))
+}
+
+pub action open(file: File) {
+  queue if running
+
+  if Files.size(file) > max_bytes { return refuse("It's over 1 MB.") }
+  text = await Files.read_text(file) else return refuse("It isn't text.")
+  opened = json.decode<Town>(text) catch problem { return refuse("It isn't a town: {problem}") }
+  switch_to(opened)
+}
+
+pub fn switch_to(next: Town) {
+  document.change(it => it = copy next)
+  preview.show([])
+  selection.start_over()
+  toasts.show("Opened {next.name}. Undo brings back the town that you had.")
+}
+
+fn refuse(reason: Str) {
+  toasts.show("That file wasn't opened. {reason}", kind: :error, duration: 15s)
+}

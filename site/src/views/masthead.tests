@@ -1,0 +1,72 @@
+import test_tabs { BrowserTab, css, open_blank_tab }
+import ../pages { day_of, lane, open_hamlet }
+import ../rules/fixtures { ann }
+
+with test_tabs
+
+fn choose(tab: BrowserTab, item: Str) {
+  tab.click(css(".town"))
+  tab.click(item)
+}
+
+fn open_file(tab: BrowserTab, text: Str) {
+  tab.add_file("town.json", "application/json", text.bytes)
+  tab.type(css("input[type=file]"), "town.json")
+}
+
+test "the scale changes every walk" {
+  tab = open_hamlet()
+  choose(tab, "Name and scale…")
+  tab.type("The town's name", "Sprawl")
+  tab.type("Minutes to walk across the map", "120")
+  tab.click("Done")
+  expect tab.is_visible("Sprawl") and day_of(tab, ann)[0] == "Walk to Cottage, 02:00–03:30"
+}
+
+test "a downloaded town opens as it was" {
+  tab = open_hamlet()
+  before = tab.texts(css("main"))
+  tab.click("Download")
+  choose(tab, "Open the sample town")
+  tab.click("Replace")
+  expect tab.is_visible("Wickerford")
+  open_file(tab, tab.downloads()[0].text())
+  expect tab.texts(css("main")) == before
+  tab.click("Undo")
+  expect tab.is_visible("Wickerford")
+}
+
+test "a file that isn't a sound town is refused" {
+  tab = open_hamlet()
+  tab.click("Download")
+  saved = tab.downloads()[0].text()
+  open_file(
+    tab,
+    each("", "[1]", `{"name": "some-package"}`, saved.replace(`"place": 3`, `"place": 99`)),
+  )
+  expect tab.has_text(css(".toast"), "That file wasn't opened.") and tab.is_disabled("Undo")
+}
+
+test "an empty town says what to add, and can be built up" {
+  tab = open_hamlet()
+  choose(tab, "Start an empty town")
+  tab.click("Cancel")
+  expect tab.count(css(".person")) == 3
+  choose(tab, "Start an empty town")
+  tab.click("Replace")
+  expect tab.is_visible("Add a person, to give them a day.")
+    and tab.is_visible("1 combination checked")
+  tab.click("Add a person")
+  tab.click("Add a block to Usual day")
+  expect tab.is_visible("Add a place to the map first.")
+  tab.click("Add a place")
+  tab.click("Add a block to Usual day")
+  expect lane(tab) == ["Wander at New place, 12:00–14:00"]
+}
+
+test "a saved town that can't be read is owned up to" {
+  tab = open_blank_tab()
+  tab.store(:local, "town", "\{")
+  tab.visit("/")
+  expect tab.has_text(css(".alert"), "couldn't be read") and tab.is_visible("Wickerford")
+}
