@@ -6,6 +6,8 @@ import widgets/toasts
 import widgets/tooltips
 import ./map/town_map { MapPanel }
 import ./panels/editor { Editor }
+import ./panels/help_dialog { HelpDialog }
+import ./state/commands
 import ./state/document
 import ./state/preview
 import ./views/conditions { ConditionBar }
@@ -15,7 +17,7 @@ import ./views/report { Report }
 import ./views/timeline { Timeline }
 
 view Page() {
-  <div class="app">
+  <div class="app" on.keydown={commands.press(event)}>
     <Masthead/>
     <main>
       if document.is_unreadable {
@@ -43,6 +45,7 @@ view Page() {
       </tabs.Panel>
     </main>
     <aside><MapPanel/><Editor/><Problems/></aside>
+    if commands.shows_help { <HelpDialog on.close={commands.show_help(false)}/> }
     <dialog.ConfirmDialog/>
     <toasts.ToastList/>
     <tooltips.Tooltips/>

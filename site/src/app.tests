@@ -1,8 +1,45 @@
 import test_tabs { css, open_tab }
+import ./pages { block_at, lane, open_hamlet }
 
 with test_tabs
 
 test "a first visit opens the sample town" {
   tab = open_tab("/")
   expect tab.is_visible("Wickerford") and tab.count(css(".person")) == 6
+}
+
+test "the keys delete, undo, redo, play and help" {
+  tab = open_hamlet()
+  tab.press_in(block_at("08:00–16:00"), "enter")
+  tab.press(each("delete", "backspace"))
+  expect lane(tab).size == 2
+  tab.press("ctrl+z")
+  expect lane(tab).size == 3
+  tab.press("ctrl+shift+z")
+  expect lane(tab).size == 2
+  tab.press("p")
+  expect tab.is_visible("Pause")
+  tab.press("?")
+  expect tab.is_visible("Mind the walks")
+}
+
+test "keys that are typed in a field are left to it" {
+  tab = open_hamlet()
+  tab.click("Gossip")
+  for key in ["backspace", "delete", "p"] { tab.press_in("Name", key) }
+  expect tab.count(css(".quest")) == 1 and tab.is_visible("Play the day")
+}
+
+test "Backspace on a member of the cast removes them, and not the quest" {
+  tab = open_hamlet()
+  tab.click("Gossip")
+  tab.press_in("Cast", "left")
+  tab.press("backspace")
+  expect tab.count(css(".quest")) == 1 and tab.count(css(".chip")) == 1
+}
+
+test "random use never breaks the page" {
+  set_time_limit(120s)
+  tab = open_hamlet()
+  tab.run_random_steps(150)
 }

@@ -25,6 +25,9 @@ body { background: var(--desk); }
   font-size: 1.4rem;
 }
 
+.masthead > p { margin: 0 0 0 0.75rem; font-size: 0.82rem; opacity: 0.75; }
+.masthead .town { flex: 0 1 auto; min-width: 0; }
+.masthead .town span { overflow: hidden; text-overflow: ellipsis; white-space: nowrap; }
 .masthead h1 svg { color: #f0be5a; }
 .masthead > button { color: inherit; }
 .masthead > button:is(:hover, [aria-expanded="true"]) { background: #ffffff22; }

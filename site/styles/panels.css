@@ -53,3 +53,9 @@ aside {
 .walks b { color: var(--foreground); font-weight: 500; }
 
 .condition { display: grid; flex: 1; grid-template-columns: minmax(0, 1fr) auto auto; gap: 0.4rem; }
+
+dialog.help { width: 48rem; max-width: calc(100vw - 2rem); --column-width: 17rem; }
+.help h2 { outline: none; }
+.help h3 { margin: 0.9rem 0 0.2rem; font-size: 1.05rem; }
+.help h3:first-child { margin-top: 0; }
+.help p { margin: 0 0 0.4rem; }

@@ -6,6 +6,7 @@ import widgets/menus { Menu, MenuItem }
 import ../panels/town_dialog { TownDialog }
 import ../rules/sample
 import ../rules/town { Town }
+import ../state/commands
 import ../state/document
 import ../state/town_file
 
@@ -13,6 +14,7 @@ pub view Masthead() {
   <header class="masthead">
     <h1><Icon name={icons.sun_moon}/><span>"Townsfolk"</span></h1>
     <TownMenu/>
+    <p>"Drag someone's day around, and see what it does to the shops and the quests."</p>
     <uploads.FileButton
       class="ghost end"
       aria-label="Open a file"
@@ -42,6 +44,9 @@ pub view Masthead() {
       on.click={document.redo()}
     >
       <Icon name={icons.redo_2}/>
+    </button>
+    <button class="ghost" aria-label="How it works" on.click={commands.show_help(true)}>
+      <Icon name={icons.book_open}/><span class="wide-only">"How it works"</span>
     </button>
   </header>
 }

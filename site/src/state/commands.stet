@@ -1,0 +1,37 @@
+// The page's keyboard shortcuts.
+import widgets/shortcuts { Command, Listener }
+import ./document
+import ./playback
+import ./selection
+
+pub type Order = undo | redo | delete | deselect | play | help
+
+pub const all: List<Command<Order>> = [
+  Command { id: :undo, label: "Undo", keys: "mod+z" },
+  Command { id: :redo, label: "Redo", keys: "mod+shift+z" },
+  Command { id: :delete, label: "Delete what's picked", keys: "delete" },
+  Command { id: :deselect, label: "Close the panel", keys: "escape" },
+  Command { id: :play, label: "Play or pause the day", keys: "p" },
+  Command { id: :help, label: "Show this help", keys: "?" },
+]
+
+// A Mac's delete key is Backspace.
+const aliases: List<Command<Order>> = [Command { id: :delete, label: "Delete", keys: "backspace" }]
+
+var listener = Listener()
+pub var shows_help = false
+
+pub fn press(key: KeyEvent) {
+  // Nothing may change the town under a drag.
+  if document.draft is not none { return }
+  match @listener.press(key, all + aliases) else return {
+    :undo => document.undo()
+    :redo => document.redo()
+    :delete => selection.delete()
+    :deselect => selection.pick(:nothing)
+    :play => playback.toggle()
+    :help => show_help(true)
+  }
+}
+
+pub fn show_help(is_shown: Bool) { @shows_help = is_shown }
