@@ -6,6 +6,7 @@
 @import "./styles/report.css";
 @import "./styles/panels.css";
 @import "./styles/map.css";
+@import "./styles/small-screens.css";
 
 @palette { color: #2f6f62; gray: warm }
 

@@ -43,3 +43,13 @@ test "random use never breaks the page" {
   tab = open_hamlet()
   tab.run_random_steps(150)
 }
+
+test "the page fits a phone, with its panel in sight" {
+  tab = open_tab("/")
+  tab.resize(390, 800)
+  tab.click("The bribe")
+  panel = tab.bounding_box(css(".editor"))
+  expect panel.width <= 390.0 and panel.y + panel.height <= 800.0
+  expect not tab.overflows_horizontally(css("html"))
+    and not tab.overflows_horizontally(css(".timeline"))
+}

@@ -7,7 +7,7 @@
 
 #map { display: block; width: 100%; text-anchor: middle; user-select: none; }
 
-.road { stroke: #eadfbd; stroke-width: 4.5; stroke-linecap: round; }
+.road { stroke: #f7efd6; stroke-width: 4; stroke-linecap: round; }
 .dusk { fill: #141b45; }
 
 .landmark { outline: none; cursor: grab; }

@@ -34,7 +34,17 @@ aside {
 
 .when button:hover, .when [aria-current="true"] { border-color: var(--primary-text); color: var(--primary-text); }
 
-.editor { display: grid; gap: 0.65rem; grid-template-columns: minmax(0, 1fr); border-color: var(--primary-text); }
+/* It sticks, so that it's in sight however far the problems have been scrolled. */
+.editor {
+  position: sticky;
+  top: 0;
+  z-index: 1;
+  display: grid;
+  grid-template-columns: minmax(0, 1fr);
+  gap: 0.65rem;
+  border-color: var(--primary-text);
+}
+
 .editor > header { gap: 0.15rem; }
 .editor h2 { overflow-wrap: anywhere; }
 .editor p { margin: 0; font-size: 0.8rem; }
@@ -45,6 +55,7 @@ aside {
 .editor :is(.times, .pair) > * { min-width: 0; margin: 0; }
 .editor :is(.times, .pair) :is(input, select) { width: 100%; }
 .editor .times { grid-template-columns: 1fr 1fr auto; }
+.times button { align-self: end; }
 .times p { grid-column: 1 / -1; }
 .cast { display: grid; gap: 0.35rem; }
 
@@ -55,7 +66,7 @@ aside {
 .condition { display: grid; flex: 1; grid-template-columns: minmax(0, 1fr) auto auto; gap: 0.4rem; }
 
 dialog.help { width: 48rem; max-width: calc(100vw - 2rem); --column-width: 17rem; }
-.help h2 { outline: none; }
+.help h2 { outline: none; font-size: 1.4rem; }
 .help h3 { margin: 0.9rem 0 0.2rem; font-size: 1.05rem; }
 .help h3:first-child { margin-top: 0; }
 .help p { margin: 0 0 0.4rem; }
