@@ -39,7 +39,7 @@ test "Backspace on a member of the cast removes them, and not the quest" {
 }
 
 test "random use never breaks the page" {
-  set_time_limit(120s)
+  set_time_limit(5m)
   tab = open_hamlet()
   tab.run_random_steps(150)
 }

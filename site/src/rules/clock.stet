@@ -56,6 +56,7 @@ pub fn Span.covers(self, other: Span) -> Bool {
     if other.has(minute) { @has(minute) }
   }
 
+  prove other.has(other.start) and (@length == day_length or not @has(@end()))
   @length == day_length or until(@start, other.start) + other.length <= @length
 }
 

@@ -49,23 +49,13 @@ pub spec fn can_start(quest: Quest, days: [Day], start: Minute) -> Bool {
   }
 }
 
-// Where the cast is gathered as the quest asks, if it is.
-pub fn meeting_place(quest: Quest, days: [Day], minute: Minute) -> Id? {
-  claim (result is not none) == is_gathered(quest, days, minute)
-
-  lead = try quest.cast.first()
-  host = try days.find_where(
-    day => day.person == lead and is_meeting_at(quest, days, day.stops[minute].place, minute)
-  )
-  days[host].stops[minute].place
-}
-
-fn is_meeting_at(quest: Quest, days: [Day], place: Id, minute: Minute) -> Bool {
+fn is_meeting_at(quest: Quest, cast: [Day], days: [Day], place: Id, minute: Minute) -> Bool {
+  proved require cast == days.filter(day => quest.cast.has(day.person))
   claim result == is_gathered_at(quest, days, place, minute)
 
   if quest.place is some(wanted) and wanted != place { return false }
   for person in quest.cast {
-    is_ready = days.any(
+    is_ready = cast.any(
       day => day.person == person
         and day.is_at(place, minute)
         and suits(quest.alertness, day.stops[minute].activity is some(:sleep))
@@ -80,7 +70,19 @@ fn is_meeting_at(quest: Quest, days: [Day], place: Id, minute: Minute) -> Bool {
 fn gatherings(quest: Quest, days: [Day]) -> Marks {
   claim every minute: Minute { result[minute] == is_gathered(quest, days, minute) }
 
-  marks.mark(minute => meeting_place(quest, days, minute) is not none)
+  // Finding the cast once saves searching the whole town for them at every minute.
+  cast = days.filter(day => quest.cast.has(day.person))
+  marks.mark(minute => is_meeting(quest, cast, days, minute))
+}
+
+fn is_meeting(quest: Quest, cast: [Day], days: [Day], minute: Minute) -> Bool {
+  proved require cast == days.filter(day => quest.cast.has(day.person))
+  claim result == is_gathered(quest, days, minute)
+
+  lead = quest.cast.first() else return false
+  cast.any(
+    day => day.person == lead and is_meeting_at(quest, cast, days, day.stops[minute].place, minute)
+  )
 }
 
 pub fn outcome_of(quest: Quest, days: [Day]) -> Outcome {

@@ -1,7 +1,7 @@
 // When a shop is really staffed, beside the hours on its sign.
-import ./clock { Minute, Span }
+import ./clock { Minute, Span, day_length }
 import ./day { Day }
-import ./marks
+import ./marks { Marks }
 import ./parts { Id }
 import ./plan { Stop }
 
@@ -24,17 +24,33 @@ pub fn staffing_of(shop: Id, hours: Span, days: [Day]) -> Staffing {
       == (hours.has(minute) and not has_worker(shop, days, minute))
   }
 
-  staffed = marks.mark(minute => is_staffed(shop, days, minute))
+  staffed = staffed_minutes(shop, days)
   Staffing {
     staffed: marks.stretches(staffed),
     gaps: marks.stretches(marks.mark(minute => hours.has(minute) and not staffed[minute])),
   }
 }
 
-pub fn is_staffed(shop: Id, days: [Day], minute: Minute) -> Bool {
-  claim result == has_worker(shop, days, minute)
+fn staffed_minutes(shop: Id, days: [Day]) -> Marks {
+  claim every minute: Minute { result[minute] == has_worker(shop, days, minute) }
 
-  days.any(day => day.is_at(shop, minute) and day.stops[minute].activity is some(:work))
+  var staffed = List.filled(day_length, false)
+  for done, day in days {
+    invariant every minute: Minute { staffed[minute] == has_worker(shop, days[..done], minute) }
+
+    for now, stop in day.stops {
+      invariant every minute: Minute {
+        staffed[minute]
+          == has_worker(shop, days[..if minute < now { done + 1 } else { done }], minute)
+      }
+
+      if stop.place == shop and stop.activity is some(:work) and not day.is_walking(now) {
+        staffed[now] = true
+      }
+    }
+  }
+
+  staffed
 }
 
 pub fn Staffing.unstaffed_minutes(self) -> Int { @gaps.sum(gap => gap.length) }

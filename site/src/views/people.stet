@@ -40,7 +40,11 @@ view PersonRow(person: Person) {
       </button>
     </div>
     if preview.days.first_where(day => day.person == person.id) is some(day) {
-      <div class="strip" on.click={if not is_unfolded { selection.toggle_person(person.id) }}>
+      <div
+        class="strip"
+        role="presentation"
+        on.click={if not is_unfolded { selection.toggle_person(person.id) }}
+      >
         <Legs day={day}/>
       </div>
       <div class="figure">{clock.length_text(day.backlog.count(left => left > 0))}</div>

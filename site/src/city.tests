@@ -1,0 +1,59 @@
+// A town far larger than the sample, with as many conditions as there can be.
+import test_tabs { css }
+import ./pages { open_town }
+import ./rules/clock { Span, wrap }
+import ./rules/parts { Activity, Block, Condition, Lane, Person, Place, Point, Quest }
+import ./rules/town { Town }
+
+fn city() -> Town {
+  var built = Town("City")
+  for id in 0..20 {
+    hours: Span? = if id < 8 { Span { start: 540, length: 480 } } else { none }
+    built.put_place(Place {
+      id,
+      name: "Place {id}",
+      kind: :home,
+      at: Point { x: 40 + id % 5 * 80, y: 45 + id / 5 * 68 },
+      hours,
+    })
+  }
+
+  for id in 1..=6 {
+    built.put_condition(Condition { id, name: "Event {id}", kind: :story })
+  }
+
+  for id in 0..30 {
+    built.put_person(Person { id, name: "Person {id}", hue: id * 12 })
+    for turn in 0..8 {
+      lane = Lane { person: id, condition: if turn < 6 { none } else { (id + turn) % 6 + 1 } }
+      span = Span { start: wrap(id * 15 + turn * 240), length: 240 }
+      built.paint(Block {
+        lane,
+        span,
+        activity: Activity.all[turn % 3],
+        place: (id / 2 + turn * 3) % 20,
+      })
+    }
+  }
+
+  for id in 0..15 {
+    built.put_quest(Quest {
+      id: 100 + id,
+      name: "Quest {id}",
+      cast: [id * 2, id * 2 + 1],
+      minutes: 30,
+      is_alone: id % 2 == 0,
+    })
+  }
+
+  built
+}
+
+test "a large town can be edited" with test_tabs {
+  set_time_limit(120s)
+  tab = open_town(city())
+  tab.focus(pages.block_at("08:00–12:00"))
+  for _ in 0..3 { tab.press("right") }
+  expect pages.lane(tab)[2] == "Wander at Place 6, 08:45–12:45"
+  expect tab.is_visible("64 combinations checked") and tab.count(css(".quest")) == 15
+}
