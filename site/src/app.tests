@@ -23,6 +23,21 @@ test "the keys delete, undo, redo, play and help" {
   expect tab.is_visible("Mind the walks")
 }
 
+test "Delete takes the block or the place that has the focus, and not what was picked before" {
+  tab = open_hamlet()
+  tab.click("Gossip")
+  tab.press_in(each(block_at("08:00–16:00"), "Bakery on the map"), "delete")
+  expect lane(tab).size == 2 and tab.count(css(".quest")) == 1
+}
+
+test "changes that the browser can't save stay on the page, to be downloaded" {
+  tab = open_hamlet()
+  tab.set_storage_full(true)
+  for _ in 0..2 { tab.click("Add a person") }
+  tab.click("Download")
+  expect tab.count(css(".person")) == 5 and tab.downloads()[0].text().contains("Newcomer 2")
+}
+
 test "keys that are typed in a field are left to it" {
   tab = open_hamlet()
   tab.click("Gossip")

@@ -55,6 +55,8 @@ fn press_key(block: Block, key: KeyEvent) {
   distance = match key.key {
     "ArrowLeft" => -reshaping.step
     "ArrowRight" => reshaping.step
+    // These go on to the page's shortcuts, which delete whatever is picked.
+    "Delete" | "Backspace" => return selection.pick(:block(block))
     else => return
   }
 
