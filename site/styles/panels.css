@@ -17,6 +17,7 @@ aside {
 .problems li > svg { flex: none; margin-top: 0.15rem; color: var(--warning); }
 .problems .grave > svg { color: var(--destructive); }
 .problems h3 { margin: 0; font: inherit; font-weight: 600; }
+.problems li small { color: inherit; font-size: 0.8rem; }
 .problems li p { margin: 0; color: var(--muted-foreground); font-size: 0.8rem; }
 
 .when { display: flex; flex-wrap: wrap; gap: 0.25rem; margin-top: 0.3rem; font-size: 0.75rem; }
@@ -32,6 +33,7 @@ aside {
   white-space: normal;
 }
 
+.when .more { border-style: dashed; background: none; }
 .when button:hover, .when [aria-current="true"] { border-color: var(--primary-text); color: var(--primary-text); }
 
 /* It sticks, so that it's in sight however far the problems have been scrolled. */

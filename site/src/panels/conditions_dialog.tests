@@ -16,6 +16,7 @@ test "conditions are added up to the limit, and every combination of them is che
   for _ in 0..3 { tab.click("Add a condition") }
   expect tab.is_disabled("Add a condition")
   tab.click("Done")
+  tab.click("and 12 more")
   expect tab.is_visible("64 combinations checked") and tab.count(css(".grave button")) == 16
 }
 

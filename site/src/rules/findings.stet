@@ -91,3 +91,17 @@ fn order(flaw: Flaw) -> (Int, Id) {
     :missed(person, _) => (2, person)
   }
 }
+
+// A flaw shows exactly when all of `needs` hold, and none of `lacks` does.
+pub data Cause { needs: List<Id>, lacks: List<Id> }
+
+// It's none if the combinations can't be summed up so simply.
+pub fn Finding.cause(self, town: Town) -> Cause? {
+  ids = town.conditions.map(condition => condition.id)
+  needs = ids.filter(id => @combinations.all(holding => holding.has(id)))
+  lacks = ids.filter(id => not @combinations.any(holding => holding.has(id)))
+
+  // The other conditions make no difference only if every mix of them is listed.
+  if @combinations.size != 1 << (ids.size - needs.size - lacks.size) { return none }
+  Cause { needs, lacks }
+}

@@ -1,6 +1,7 @@
 // The list of what's wrong, each with the combinations of conditions under which it goes wrong.
 import icons { Icon }
 import ../rules/findings { Finding, Flaw }
+import ../rules/plan { Combination }
 import ../rules/town { Town }
 import ../state/document
 import ../state/preview
@@ -34,23 +35,35 @@ view Problem(finding: Finding) {
     <div>
       <h3>{title}</h3>
       <p>{detail}</p>
-      <div class="when">
-        if finding.combinations.size == document.forecasts.size {
-          <span>"Whatever the conditions"</span>
-        } else {
-          for holding in finding.combinations key holding {
-            <button
-              class="small"
-              aria-current={holding == preview.holding}
-              on.click={preview.show(holding)}
-            >
-              {words.combination(document.town, holding)}
-            </button>
-          }
-        }
-      </div>
+      if finding.cause(document.town) is some(cause) {
+        <small>{words.cause(document.town, cause)}</small>
+      }
+      if finding.combinations.size < document.forecasts.size {
+        <Combinations all={finding.combinations}/>
+      }
     </div>
   </li>
+}
+
+view Combinations(all: [Combination]) {
+  var limit = 4
+
+  <div class="when" tabindex="-1">
+    for holding in all[..min(@limit, all.size)] key holding {
+      <button
+        class="small"
+        aria-current={holding == preview.holding}
+        on.click={preview.show(holding)}
+      >
+        {words.combination(document.town, holding)}
+      </button>
+    }
+    if all.size > @limit {
+      <button class="small more" on.click={@limit = all.size}>
+        "and {all.size - @limit} more"
+      </button>
+    }
+  </div>
 }
 
 fn describe(town: Town, flaw: Flaw) -> (Text, Text) {

@@ -1,6 +1,6 @@
 import test_tabs { css }
 import ../pages { busy_hamlet, open_hamlet, open_town }
-import ../rules/fixtures { ann, bakery, block, bob, cottage, hamlet_with }
+import ../rules/fixtures { ann, bakery, block, bob, cottage, fair, hamlet_with, rain }
 
 with test_tabs
 
@@ -10,6 +10,8 @@ test "an impossible encounter is reported with its combination, which a click sh
   expect tab.texts(css(".problems li p")) == ["Someone else is always there", "08:00–08:10"]
   expect tab.texts(css(".problems .grave button")) == ["Rain + Fair"]
   expect tab.texts(css(".problems li:not(.grave) button")) == ["Ordinary day", "Rain"]
+  expect tab.texts(css(".problems li small"))
+    == ["On every day with Rain and Fair", "On every day without Fair"]
   tab.click("Rain + Fair")
   expect tab.texts(css(".toggle[aria-pressed=true]")) == ["Rain", "Fair"]
   expect tab.texts(css(".quest .figure")) == ["Impossible"]
@@ -24,6 +26,16 @@ test "a block that's never reached is reported once, if that's so under every co
     "They're on the road for all of 05:00–05:15",
     "Whatever the conditions",
   ]
+}
+
+test "a flaw that either of two conditions causes is listed, and not summed up" {
+  tab = open_town(hamlet_with([
+    block(ann, "0-0", :work, bakery),
+    block(ann, "9-10", :sleep, bakery, when: rain),
+    block(ann, "9-10", :sleep, bakery, when: fair),
+  ]))
+  expect tab.texts(css(".problems button")) == ["Rain", "Fair", "Rain + Fair"]
+  expect tab.count(css(".problems li small")) == 0
 }
 
 test "a sound town has no problems" {

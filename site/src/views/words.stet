@@ -2,6 +2,7 @@
 import ../rules/day { Day, Leg }
 import ../rules/clock
 import ../rules/encounter { Obstacle }
+import ../rules/findings { Cause }
 import ../rules/marks { Wait }
 import ../rules/parts { Id, Lane, Quest }
 import ../rules/plan { Combination }
@@ -81,4 +82,15 @@ pub fn lane(town: Town, lane: Lane) -> Text {
   owner = person_name(town, lane.person)
   id = lane.condition else return "{owner}, usual day"
   "{owner}, {town.condition(id)?.name else ""}"
+}
+
+pub fn cause(town: Town, cause: Cause) -> Text {
+  needs = listed(cause.needs.filter_map(id => town.condition(id)?.name))
+  lacks = cause.lacks.filter_map(id => town.condition(id)?.name).join(" or ")
+  match (cause.needs.is_empty(), cause.lacks.is_empty()) {
+    (true, true) => "Whatever the conditions"
+    (false, true) => "On every day with {needs}"
+    (true, false) => "On every day without {lacks}"
+    (false, false) => "On every day with {needs} and without {lacks}"
+  }
 }
