@@ -1,4 +1,5 @@
 // The frame and the fields that the editing panels share.
+import browser
 import icons { Icon }
 import ../rules/clock { Span }
 import ../state/selection
@@ -22,11 +23,17 @@ pub view Panel(title: Str, children: view()) {
 pub view NameField(text: Text, on.rename: Text, ...input) {
   <input
     maxlength="40"
+    on.focus={select_all(event.handle)}
     autocomplete="off"
     value={text}
     on.change={if not value.is_blank() { on.rename(value.trim()) }}
     ...
   />
+}
+
+// A new part's name is only a stand-in, so typing should replace it.
+fn select_all(focus: EventHandle) {
+  if browser.event_of(focus)?.target?.as<HTMLInputElement>() is some(field) { field.select() }
 }
 
 // Both ends are set together. Taken alone, a start that's after the old end would mean most of a

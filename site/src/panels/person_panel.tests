@@ -27,3 +27,10 @@ test "a blank name is turned down, and someone in a quest's cast can't be delete
   expect tab.has_text(css(".toast"), "That's needed by “Gossip”.")
   expect tab.count(css(".person")) == 3 and tab.is_disabled("Undo")
 }
+
+test "typing replaces a new person's name" {
+  tab = open_hamlet()
+  tab.click("Add a person")
+  for key in ["j", "o", "enter"] { tab.press(key) }
+  expect tab.texts(css(".editor h2")) == ["jo"]
+}
