@@ -20,6 +20,8 @@ pub type Day {
       if until(start, now) < @walks[start] { @backlog[now] > 0 }
     }
   }
+  // Nobody is on the road for any longer than that, if their walks fit in a day at all.
+  claim if @walks.sum() <= day_length { @backlog.count(left => left > 0) == @walks.sum() }
 
 // It's none for someone who's out of town.
 pub fn day_of(town: Town, person: Id, holding: Combination) -> Day? {
@@ -59,6 +61,10 @@ pub fn Day.is_at(self, place: Id, minute: Minute) -> Bool {
   claim result == (@presence(minute)?.place == place)
 
   not @is_walking(minute) and @stops[minute].place == place
+}
+
+pub proof fn a_walker_is_at_neither_end(day: Day, start: Minute, now: Minute, place: Id) {
+  claim if until(start, now) < day.walks[start] { not day.is_at(place, now) }
 }
 
 pub proof fn nobody_teleports(day: Day, from: Id, to: Id, minute: Minute) {
