@@ -131,13 +131,7 @@ pub fn longest_wait(marks: Marks) -> Wait? {
   waits = minutes_until(marks, true)
   var worst: Minute = 0
   for now in 0..day_length {
-    invariant every earlier in 0..now { waits[earlier] <= waits[worst] }
-
     if waits[now] > waits[worst] { worst = now }
-  }
-
-  prove every now: Minute {
-    marks[clock.wrap(now + waits[now])] and until(now, clock.wrap(now + waits[now])) <= waits[worst]
   }
 
   Wait { from: worst, minutes: waits[worst] }

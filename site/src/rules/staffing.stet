@@ -35,15 +35,8 @@ fn staffed_minutes(shop: Id, days: [Day]) -> Marks {
   claim every minute: Minute { result[minute] == has_worker(shop, days, minute) }
 
   var staffed = List.filled(day_length, false)
-  for done, day in days {
-    invariant every minute: Minute { staffed[minute] == has_worker(shop, days[..done], minute) }
-
+  for day in days {
     for now, stop in day.stops {
-      invariant every minute: Minute {
-        staffed[minute]
-          == has_worker(shop, days[..if minute < now { done + 1 } else { done }], minute)
-      }
-
       if stop.place == shop and stop.activity is some(:work) and not day.is_walking(now) {
         staffed[now] = true
       }

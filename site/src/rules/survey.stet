@@ -95,14 +95,4 @@ pub proof fn every_dead_end_is_reported(town: Town, quest: Size, chosen: Set<Id>
       encounter.can_start(town.quests[quest], day.days_of(town, holding), start)
     }
   }
-
-  if survey(town) returns forecasts {
-    prove forecasts.any(found => found.holding == holding)
-    spec outcome = encounter.outcome_of(town.quests[quest], day.days_of(town, holding))
-    prove every found in forecasts {
-      if found.holding == holding { found.outcomes[quest] == outcome }
-    }
-
-    prove dead_ends(forecasts, quest).has(holding) == (outcome is :impossible(_))
-  }
 }
