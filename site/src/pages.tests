@@ -1,6 +1,7 @@
 // Helpers for the page tests.
 import json
 import test_tabs { BrowserTab, css, open_blank_tab }
+import ./rules/clock
 import ./rules/fixtures { ann, bakery, block, bob, cat, cottage, fair, inn, rain }
 import ./rules/parts { Quest }
 import ./rules/town { Town }
@@ -54,3 +55,11 @@ pub fn lane(tab: BrowserTab, condition: Int = 0) -> List<Text> {
 }
 
 pub fn block_at(times: Str) -> Text { css(".block[aria-label$='{times}']:not(.continued)") }
+
+// The times at which a bar's two edges are really drawn on its row's strip.
+pub fn drawn_times(tab: BrowserTab, row: Str, bar: Str) -> Text {
+  whole = tab.bounding_box(css("{row} .strip"))
+  part = tab.bounding_box(css("{row} {bar}"))
+  minutes = [part.x, part.x + part.width].map(x => (x - whole.x) / whole.width * 1440.0)
+  minutes.map(edge => clock.time_text(clock.wrap(edge.round().to_int_clamped(0, 1440)))).join("–")
+}

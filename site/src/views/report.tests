@@ -1,5 +1,6 @@
 import test_tabs { BrowserTab, css }
 import ../pages { bars, busy_hamlet, open_hamlet, open_town }
+import ../rules/fixtures { bob, span }
 
 with test_tabs
 
@@ -39,4 +40,19 @@ test "a row opens its day on the timeline" {
   tab.click("Every combination")
   tab.click(css("#report-20 .link", text: "Rain + Fair"))
   expect bars(tab, "#shop-2 .strip") == ["Open 08:00–16:00", "Staffed 03:20–22:00"]
+}
+
+test "each quest and each shop has its own figures and drawings" {
+  var town = busy_hamlet()
+  town.put_quest(Quest { id: 21, name: "Nap", cast: [bob], minutes: 60, alertness: :asleep })
+  town.put_place(Place { ..town.places[2], hours: span("11-4") })
+  tab = open_town(town)
+  tab.click("Every combination")
+  expect cells(tab, 21, 3)[0] == "03:00–12:00" and cells(tab, 21, 4)[0] == "15 h 59 min"
+  expect cells(tab, 3, 3)[0] == "12:00–03:00" and cells(tab, 3, 4)[0] == "2 h"
+  expect tab.texts(css(".report .badge"))
+    == ["Impossible in 1 of 4", "Always possible, within 15 h 59 min"]
+  expect tab.count(css("#report-20 [aria-label='Possible 16:20–21:20']")) == 1
+  expect tab.count(css("#report-21 [aria-label='Possible 03:00–12:00']")) == 4
+  expect tab.count(css("#report-2 .gap")) == 2 and tab.count(css("#report-3 .gap")) == 8
 }
