@@ -1,5 +1,5 @@
 // An editor for the daily routines of a game's townsfolk. The rules are in rules/, what the page
-// remembers is in state/, and what it draws is in views/.
+// remembers is in state/, and what it draws is in views/, panels/ and map/.
 import widgets/dialog
 import widgets/tabs
 import widgets/toasts

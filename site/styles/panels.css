@@ -12,7 +12,15 @@ aside {
 .panel h2 { margin: 0; font-size: 1.1rem; }
 
 .problems ul { margin: 0; padding: 0; list-style: none; }
-.problems li { display: flex; gap: 0.55rem; margin: 0; padding: 0.55rem 0; overflow-wrap: anywhere; }
+
+.problems li {
+  display: flex;
+  gap: 0.55rem;
+  margin: 0;
+  padding: 0.55rem 0;
+  overflow-wrap: anywhere;
+}
+
 .problems li + li { border-top: 1px solid var(--rule); }
 .problems li > svg { flex: none; margin-top: 0.15rem; color: var(--warning); }
 .problems .grave > svg { color: var(--destructive); }
@@ -34,7 +42,11 @@ aside {
 }
 
 .when .more { border-style: dashed; background: none; }
-.when button:hover, .when [aria-current="true"] { border-color: var(--primary-text); color: var(--primary-text); }
+
+.when button:hover, .when [aria-current="true"] {
+  border-color: var(--primary-text);
+  color: var(--primary-text);
+}
 
 /* It sticks, so that it's in sight however far the problems have been scrolled. */
 .editor {
@@ -53,7 +65,14 @@ aside {
 .editor .segmented { display: flex; width: 100%; }
 .editor .segmented button { flex: 1; }
 .editor :is(select, input:not([type="checkbox"])) { min-width: 0; }
-.editor :is(.times, .pair) { display: grid; grid-template-columns: 1fr 1fr; align-items: end; gap: 0.5rem; }
+
+.editor :is(.times, .pair) {
+  display: grid;
+  grid-template-columns: 1fr 1fr;
+  align-items: end;
+  gap: 0.5rem;
+}
+
 .editor :is(.times, .pair) > * { min-width: 0; margin: 0; }
 .editor :is(.times, .pair) :is(input, select) { width: 100%; }
 .editor .times { grid-template-columns: 1fr 1fr auto; }
@@ -61,7 +80,15 @@ aside {
 .times p { grid-column: 1 / -1; }
 .cast { display: grid; gap: 0.35rem; }
 
-.walks { columns: 2; margin: 0; padding: 0; color: var(--muted-foreground); font-size: 0.8rem; list-style: none; }
+.walks {
+  columns: 2;
+  margin: 0;
+  padding: 0;
+  color: var(--muted-foreground);
+  font-size: 0.8rem;
+  list-style: none;
+}
+
 .walks li { margin: 0; }
 .walks b { color: var(--foreground); font-weight: 500; }
 

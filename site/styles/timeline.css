@@ -88,7 +88,17 @@ header .figure, .legend { color: var(--muted-foreground); font-size: 0.75rem; }
 
 .hour:first-of-type { border-color: transparent; }
 
-.sky input { position: absolute; inset: 0 -8px; width: calc(100% + 16px); max-width: none; height: 100%; margin: 0; opacity: 0; cursor: ew-resize; }
+.sky input {
+  position: absolute;
+  inset: 0 -8px;
+  width: calc(100% + 16px);
+  max-width: none;
+  height: 100%;
+  margin: 0;
+  opacity: 0;
+  cursor: ew-resize;
+}
+
 .sky:has(:focus-visible) { outline: 2px solid var(--ring); outline-offset: 2px; }
 
 .knob {
@@ -105,8 +115,19 @@ header .figure, .legend { color: var(--muted-foreground); font-size: 0.75rem; }
   pointer-events: none;
 }
 
-.playhead { position: absolute; inset: 0 var(--figure-width) 0 var(--name-width); z-index: 2; pointer-events: none; }
-.playhead div { position: absolute; inset-block: 0; border-left: 1px solid var(--walk); opacity: 0.6; }
+.playhead {
+  position: absolute;
+  inset: 0 var(--figure-width) 0 var(--name-width);
+  z-index: 2;
+  pointer-events: none;
+}
+
+.playhead div {
+  position: absolute;
+  inset-block: 0;
+  border-left: 1px solid var(--walk);
+  opacity: 0.6;
+}
 
 /* Strips and their bars */
 
