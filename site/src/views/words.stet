@@ -91,6 +91,6 @@ pub fn cause(town: Town, cause: Cause) -> Text {
     (true, true) => "Whatever the conditions"
     (false, true) => "On every day with {needs}"
     (true, false) => "On every day without {lacks}"
-    (false, false) => "On every day with {needs} and without {lacks}"
+    (false, false) => "On every day with {needs}, but not {lacks}"
   }
 }

@@ -1,4 +1,4 @@
-import ../rules/fixtures { ann, bob, cat, hamlet, inn }
+import ../rules/fixtures { ann, bob, cat, fair, hamlet, inn, rain }
 
 test "a quest's demand reads as a phrase" {
   dice = Quest { id: 20, name: "Dice", cast: [ann, bob, cat], minutes: 90 }
@@ -10,3 +10,6 @@ test "a quest's demand reads as a phrase" {
   expect obstacle(hamlet(), dice, :too_short(5))
     == "The best chance lasts 5 min, and it needs 1 h 30 min"
 }
+
+expect cause(hamlet(), Cause { needs: [rain], lacks: [fair] })
+  == "On every day with Rain, but not Fair"
