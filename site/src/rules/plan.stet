@@ -63,7 +63,7 @@ fn fill_gaps(layered: Layered) -> Plan? {
       if layered[minute] is some(stop) {
         filled[minute] == stop
       } else {
-        filled[minute].activity is none
+        filled[minute] == Stop { place: filled[(minute + 1) % day_length].place, activity: none }
       }
     }
   }
@@ -77,7 +77,65 @@ fn fill_gaps(layered: Layered) -> Plan? {
   })
 }
 
+// A block counts if it's in this person's usual day, or in their lane for a condition that holds.
+// This and `overrides` don't call `applies` or `strength`, since they're what checks those.
+spec fn counts(block: Block, person: Id, holding: Combination) -> Bool {
+  block.lane.person == person
+    and (block.lane.condition is none or any id in holding { block.lane.condition == id })
+}
+
+// A condition's block beats the usual day's, and that of any condition before it.
+spec fn overrides(upper: Block, lower: Block, holding: Combination) -> Bool {
+  later = upper.lane.condition else return false
+  earlier = lower.lane.condition else return true
+  every index, id in holding {
+    if id == later { holding[..index].has(earlier) }
+  }
+}
+
+pub spec fn is_in_town(blocks: [Block], person: Id, holding: Combination) -> Bool {
+  any block in blocks { counts(block, person, holding) }
+}
+
+// Each minute goes to a block that nothing overrides. One that has no block is free time, at the
+// place where they have to be next.
+pub spec fn is_plan_of(stops: Plan, blocks: [Block], person: Id, holding: Combination) -> Bool {
+  every minute: Minute {
+    if any block in blocks { counts(block, person, holding) and block.span.has(minute) } {
+      any block in blocks {
+        counts(block, person, holding)
+          and block.span.has(minute)
+          and stops[minute] == Stop { place: block.place, activity: block.activity }
+          and not any other in blocks {
+            counts(other, person, holding)
+              and other.span.has(minute)
+              and overrides(other, block, holding)
+          }
+      }
+    } else {
+      stops[minute] == Stop { place: stops[(minute + 1) % day_length].place, activity: none }
+    }
+  }
+}
+
 // It's none for someone who has no blocks under these conditions, and so is out of town.
 pub fn plan_for(blocks: [Block], person: Id, holding: Combination) -> Plan? {
-  fill_gaps(layer(blocks.filter(block => applies(block, person, holding)), holding))
+  claim (result is not none) == is_in_town(blocks, person, holding)
+  claim if result is some(stops) { is_plan_of(stops, blocks, person, holding) }
+
+  prove every upper in blocks {
+    every lower in blocks {
+      if counts(upper, person, holding) and overrides(upper, lower, holding) {
+        strength(upper, holding) > strength(lower, holding)
+      }
+    }
+  }
+
+  own = blocks.filter(block => applies(block, person, holding))
+  prove every block in own { blocks.has(block) and counts(block, person, holding) }
+  prove every block in blocks {
+    if counts(block, person, holding) { own.has(block) }
+  }
+
+  fill_gaps(layer(own, holding))
 }
