@@ -22,9 +22,39 @@ pub type Day {
   }
   // Nobody is on the road for any longer than that, if their walks fit in a day at all.
   claim if @walks.sum() <= day_length { @backlog.count(left => left > 0) == @walks.sum() }
+  // A walk begins when it's due, or as soon as the one before it is over.
+  claim if @walks.sum() <= day_length {
+    every now: Minute {
+      @backlog[now] == max(@backlog[previous(now)] - 1, 0) + @walks[now]
+    }
+  } else {
+    @backlog.all(left => left > 0)
+  }
+
+// Whether that's how long it takes to get from one of the town's places to another.
+spec fn is_walk(town: Town, from: Id, to: Id, minutes: Int) -> Bool {
+  if from == to { return minutes == 0 }
+  any start in town.places {
+    any end in town.places {
+      start.id == from and end.id == to and walking.takes(start.at, end.at, town.crossing, minutes)
+    }
+  }
+}
+
+// The day follows its person's blocks under these conditions, and its walks follow the map.
+pub spec fn is_lived_in(day: Day, town: Town, holding: Combination) -> Bool {
+  plan.is_in_town(town.blocks, day.person, holding)
+    and plan.is_plan_of(day.stops, town.blocks, day.person, holding)
+    and every now: Minute {
+      is_walk(town, day.stops[previous(now)].place, day.stops[now].place, day.walks[now])
+    }
+}
 
 // It's none for someone who's out of town.
 pub fn day_of(town: Town, person: Id, holding: Combination) -> Day? {
+  claim (result is not none) == plan.is_in_town(town.blocks, person, holding)
+  claim if result is some(day) { day.person == person and is_lived_in(day, town, holding) }
+
   stops = try plan.plan_for(town.blocks, person, holding)
   walks: Walks = List.filled_by(
     day_length,
@@ -35,11 +65,37 @@ pub fn day_of(town: Town, person: Id, holding: Combination) -> Day? {
 
 // The days of everyone who's in town.
 pub fn days_of(town: Town, holding: Combination) -> List<Day> {
-  town.people.filter_map(person => day_of(town, person.id, holding))
+  claim every person: Id {
+    result.any(day => day.person == person) == plan.is_in_town(town.blocks, person, holding)
+  }
+
+  claim every day in result { is_lived_in(day, town, holding) }
+
+  // Nobody has two days, and so nobody is in two places at once.
+  claim result.all_distinct(day => day.person)
+
+  var days = List<Day>()
+  for index, person in town.people {
+    invariant days.all_distinct(day => day.person)
+    invariant every earlier in town.people[..index] {
+      if plan.is_in_town(town.blocks, earlier.id, holding) {
+        days.any(day => day.person == earlier.id)
+      }
+    }
+
+    invariant every day in days {
+      town.people[..index].any(earlier => earlier.id == day.person)
+    }
+
+    if day_of(town, person.id, holding) is some(day) { days.push(day) }
+  }
+
+  days
 }
 
 pub fn walk_between(town: Town, from: Id, to: Id) -> walking.WalkLength {
   claim (result == 0) == (from == to)
+  claim is_walk(town, from, to, result)
 
   if from == to { return 0 }
   start = town.place(from)?.at else panic("a walk starts nowhere")

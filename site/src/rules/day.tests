@@ -69,3 +69,10 @@ test "a walk goes in a straight line, to the nearest minute" {
   expect walking.minutes_between(corner, parts.Point { x: 0, y: 19 }, 60) == 3
   expect walking.minutes_between(corner, corner, 60) == 1
 }
+
+test "half a minute rounds up, and the longest walk there can be isn't cut short" {
+  corner = parts.Point { x: 0, y: 0 }
+  expect walking.minutes_between(corner, parts.Point { x: 15, y: 20 }, 40) == 3
+  expect walking.minutes_between(corner, parts.Point { x: 14, y: 20 }, 40) == 2
+  expect walking.minutes_between(corner, parts.Point { x: 400, y: 280 }, 600) == 732
+}

@@ -2,6 +2,7 @@
 // a walk that they've begun, so one that's too long for its block holds up the next.
 import ./clock { Length, Minute, day_length, previous, until }
 import ./parts { Point, map_width }
+import ./town { Crossing }
 
 pub type WalkLength = Int where 0 <= it <= day_length
 
@@ -11,10 +12,29 @@ pub type Walks = List<WalkLength> where it.size == day_length
 // How much walking is still to be done as each minute begins.
 pub type Backlog = List<Int> where it.size == day_length
 
-// Even the house next door is a minute away.
-pub fn minutes_between(from: Point, to: Point, crossing: Int) -> Length {
-  distance = F64((to.x - from.x).pow(2) + (to.y - from.y).pow(2)).sqrt()
-  (distance * F64(crossing) / F64(map_width)).round().to_int_clamped(1, day_length)
+// The straight line takes within half a minute of this, except that even the house next door is a
+// minute away. Both sides are squared, so that there's no root to round.
+pub spec fn takes(from: Point, to: Point, crossing: Crossing, minutes: Int) -> Bool {
+  (across, down) = (to.x - from.x, to.y - from.y)
+  exact = (across * across + down * down) * crossing * crossing
+  (least, most) = (minutes * map_width - map_width / 2, minutes * map_width + map_width / 2)
+  minutes >= 1 and (minutes == 1 or least * least <= exact) and exact < most * most
+}
+
+pub fn minutes_between(from: Point, to: Point, crossing: Crossing) -> Length {
+  claim takes(from, to, crossing, result)
+  claim never panics
+
+  (across, down) = (to.x - from.x, to.y - from.y)
+  scaled = ((across * across + down * down) * crossing * crossing).isqrt()
+  minutes = max(1, (scaled + map_width / 2) / map_width)
+  proof squares_keep_order(minutes * map_width - map_width / 2, scaled)
+  proof squares_keep_order(scaled + 1, minutes * map_width + map_width / 2)
+  minutes
+}
+
+proof fn squares_keep_order(low: Int, high: Int) {
+  claim if 0 <= low <= high { low * low <= high * high }
 }
 
 pub fn backlog(walks: Walks) -> Backlog {
@@ -32,6 +52,9 @@ pub fn backlog(walks: Walks) -> Backlog {
 
   // The time on the road is just what the walks add up to.
   claim if walks.sum() <= day_length { result.count(left => left > 0) == walks.sum() }
+
+  // Someone whose walks don't fit in a day never arrives.
+  claim if walks.sum() > day_length { result.all(left => left > 0) }
 
   // The first lap only finds out what's left over from yesterday.
   left_over = lap(walks, 0)[day_length - 1]
