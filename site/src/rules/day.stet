@@ -1,5 +1,6 @@
 // A person's day as it really goes, which is their plan with the walks put in.
 import ./clock { Minute, Span, day_length, previous, until }
+import ./dividing { divide }
 import ./parts { Id }
 import ./plan { Combination, Plan, Stop }
 import ./town { Town }
@@ -132,25 +133,85 @@ pub data Leg { span: Span, stop: Stop? }
 
 // The whole day, in order of when each leg starts.
 pub fn Day.legs(self) -> List<Leg> {
-  divide(now => @presence(now) != @presence(previous(now)))
-    .map(span => Leg { span, stop: @presence(span.start) })
-}
-
-// The activities that they never get to, because they're on the road for all of their time.
-pub fn Day.missed(self) -> List<Span> {
-  divide(now => @stops[now] != @stops[previous(now)])
-    .filter(span => @stops[span.start].activity is not none and @backlog[span.start] >= span.length)
-}
-
-// Cuts the day wherever something changes, and so not at midnight unless it changes then.
-fn divide(changes_at: pure fn(Minute) -> Bool) -> List<Span> {
-  var cuts = List<Minute>()
-  for now in 0..day_length {
-    if changes_at(now) { cuts.push(now) }
+  claim every minute: Minute { result.any(leg => leg.span.has(minute)) }
+  claim every leg in result {
+    every minute: Minute {
+      if leg.span.has(minute) { leg.stop == @presence(minute) }
+    }
   }
 
-  if cuts.is_empty() { return [clock.whole_day] }
-  List.filled_by(cuts.size, i => Span.between(cuts[i], cuts[(i + 1) % cuts.size]))
+  spans = divide(now => @presence(now) != @presence(previous(now)))
+  prove every span in spans {
+    every minute: Minute {
+      if span.has(minute) { @presence(minute) == @presence(span.start) }
+    }
+  } by {
+    stays_present(self, span, minute)
+  }
+
+  spans.map(span => Leg { span, stop: @presence(span.start) })
+}
+
+// The span is the whole of one activity at one place, and they're on the road for all of it.
+pub spec fn Day.misses(self, span: Span) -> Bool {
+  stop = @stops[span.start]
+  stop.activity is not none
+    and @stops[previous(span.start)] != stop
+    and @stops[span.end()] != stop
+    and every minute: Minute {
+      if span.has(minute) { @stops[minute] == stop and @is_walking(minute) }
+    }
+}
+
+// The activities that they never get to, because they're still on the road in the last minute.
+pub fn Day.missed(self) -> List<Span> {
+  claim every span: Span { result.has(span) == @misses(span) }
+  claim result.all_distinct(span => span.start)
+
+  spans = divide(now => @stops[now] != @stops[previous(now)])
+  prove every span in spans {
+    @misses(span) == (@stops[span.start].activity is not none and @is_walking(previous(span.end())))
+  } by {
+    stays_put(self, span, previous(span.end()))
+  }
+
+  prove every span: Span {
+    if @misses(span) { spans.has(span) }
+  }
+
+  spans.filter(
+    span => @stops[span.start].activity is not none and @is_walking(previous(span.end()))
+  )
+}
+
+// If their presence doesn't change within a span, it's the same throughout.
+proof fn stays_present(day: Day, span: Span, minute: Minute) {
+  require span.has(minute) and every now: Minute {
+    if span.has(now) and now != span.start { day.presence(now) == day.presence(previous(now)) }
+  }
+
+  claim day.presence(minute) == day.presence(span.start)
+  decreases until(span.start, minute)
+
+  if minute != span.start { stays_present(day, span, previous(minute)) }
+}
+
+// If their stop doesn't change within a span, no other walk begins, so once they arrive they stay.
+proof fn stays_put(day: Day, span: Span, minute: Minute) {
+  require span.has(minute) and every now: Minute {
+    if span.has(now) and now != span.start { day.stops[now] == day.stops[previous(now)] }
+  }
+
+  claim every earlier: Minute {
+    if until(span.start, earlier) <= until(span.start, minute) {
+      day.stops[earlier] == day.stops[span.start]
+        and if day.is_walking(minute) { day.is_walking(earlier) }
+    }
+  }
+
+  decreases until(span.start, minute)
+
+  if minute != span.start { stays_put(day, span, previous(minute)) }
 }
 
 // A walk of `length` minutes, of which `done` are over.

@@ -50,6 +50,15 @@ test "a block is missed if they arrive just as it ends, and not if they have a m
   expect anns_day(town).missed().size == count
 }
 
+test "blocks that meet at midnight and are alike are missed as one, and free time is never missed" {
+  day = anns_day(hamlet_with([
+    block(ann, "0:15-23:45", :sleep, cottage),
+    block(ann, "23:50-0", :work, inn),
+    block(ann, "0-0:10", :work, inn),
+  ]))
+  expect day.missed() == [span("23:50-0:10")]
+}
+
 test "someone who stays in one place never walks" {
   expect story(anns_day(hamlet_with([block(ann, "9-9", :work, inn)]))) == ["all day work"]
 }
@@ -61,6 +70,7 @@ test "someone whose walks add up to more than a day never arrives" {
   ])
   town.set_crossing(500)
   expect story(anns_day(town)) == ["all day walk"]
+  expect anns_day(town).missed() == ["0-1", "1-2", "2-3", "3-0"].map(times => span(times))
 }
 
 test "a walk goes in a straight line, to the nearest minute" {
