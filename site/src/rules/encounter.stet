@@ -1,5 +1,5 @@
 // When a quest's encounter can happen on one kind of day, and how long a player could wait for it.
-import ./clock { Minute, Span, day_length, until }
+import ./clock { Minute, Span, day_length, previous, until }
 import ./day { Day }
 import ./marks { Marks, Wait }
 import ./parts { Alertness, Id, Quest }
@@ -103,7 +103,7 @@ pub fn outcome_of(quest: Quest, days: [Day]) -> Outcome {
     }
   }
 
-  // Each window is long enough and has the cast gathered throughout, and no chance is left out.
+  // Each window is long enough and has the cast gathered throughout.
   claim if result is :possible(windows, _) {
     every window in windows {
       window.length >= quest.minutes and every minute: Minute {
@@ -112,9 +112,20 @@ pub fn outcome_of(quest: Quest, days: [Day]) -> Outcome {
     }
   }
 
+  // An encounter can start exactly when all of it would fall inside one window.
   claim if result is :possible(windows, _) {
     every start: Minute {
-      if can_start(quest, days, start) { windows.any(window => window.has(start)) }
+      can_start(quest, days, start)
+        == windows.any(window => window.covers(Span { start, length: quest.minutes }))
+    }
+  }
+
+  // No window is cut short, at midnight or anywhere else, and none is listed twice.
+  claim if result is :possible(windows, _) {
+    marks.are_apart(windows) and every window in windows {
+      window.length == day_length
+        or not (is_gathered(quest, days, previous(window.start))
+          or is_gathered(quest, days, window.end()))
     }
   }
 

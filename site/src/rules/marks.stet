@@ -42,6 +42,15 @@ pub fn minutes_until(marks: Marks, wanted: Bool) -> List<Int> {
   waits
 }
 
+// No minute is in two of the spans, and they're in order of their starts.
+pub spec fn are_apart(spans: [Span]) -> Bool {
+  every later in 0..spans.size {
+    every earlier in 0..later {
+      spans[earlier].start < spans[later].start and not spans[earlier].overlaps(spans[later])
+    }
+  }
+}
+
 // The unbroken stretches of marked minutes, in order of their starts. One that crosses midnight is
 // a single stretch.
 pub fn stretches(marks: Marks) -> List<Span> {
@@ -58,6 +67,8 @@ pub fn stretches(marks: Marks) -> List<Span> {
   claim every span in result {
     span.length == day_length or (not marks[previous(span.start)] and not marks[span.end()])
   }
+
+  claim are_apart(result)
 
   gap: Minute = marks.find(false) else return [clock.whole_day]
   lasts = minutes_until(marks, false)

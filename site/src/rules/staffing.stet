@@ -24,6 +24,9 @@ pub fn staffing_of(shop: Id, hours: Span, days: [Day]) -> Staffing {
       == (hours.has(minute) and not has_worker(shop, days, minute))
   }
 
+  // No minute is listed twice, so none counts twice toward the time that it's unstaffed.
+  claim marks.are_apart(result.staffed) and marks.are_apart(result.gaps)
+
   staffed = staffed_minutes(shop, days)
   Staffing {
     staffed: marks.stretches(staffed),

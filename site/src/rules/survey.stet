@@ -46,6 +46,15 @@ pub fn forecast(town: Town, holding: Combination, days: [Day]) -> Forecast {
 
 // The quests whose encounters there's time to finish, if they start at this minute.
 pub fn Forecast.ready_at(self, town: Town, start: clock.Minute) -> List<Quest> {
+  require @outcomes.size == town.quests.size
+  claim every quest: Quest {
+    result.has(quest) == any index, listed in town.quests {
+      listed == quest
+        and @outcomes[index] is :possible(windows, _)
+        and windows.any(window => window.covers(clock.Span { start, length: quest.minutes }))
+    }
+  }
+
   var ready = List<Quest>()
   for index, quest in town.quests {
     :possible(windows, _) = @outcomes[index] else continue
@@ -55,6 +64,19 @@ pub fn Forecast.ready_at(self, town: Town, start: clock.Minute) -> List<Quest> {
   }
 
   ready
+}
+
+pub proof fn ready_means_it_can_start(
+  town: Town,
+  holding: Combination,
+  days: [Day],
+  quest: Quest,
+  start: clock.Minute,
+) {
+  claim if forecast(town, holding, days) returns found {
+    found.ready_at(town, start).has(quest)
+      == (town.quests.has(quest) and encounter.can_start(quest, days, start))
+  }
 }
 
 pub fn survey(town: Town) -> List<Forecast> {
