@@ -27,9 +27,11 @@ spec fn is_gathered_at(quest: Quest, days: [Day], place: Id, minute: Minute) -> 
   (quest.place is none or quest.place == place)
     and (every person in quest.cast {
       any day in days {
-        day.person == person
-          and day.is_at(place, minute)
-          and suits(quest.alertness, day.stops[minute].activity is some(:sleep))
+        day.person == person and day.is_at(place, minute) and match quest.alertness {
+          :awake => day.stops[minute].activity is not some(:sleep)
+          :asleep => day.stops[minute].activity is some(:sleep)
+          :either => true
+        }
       }
     })
     and if quest.is_alone {
@@ -46,6 +48,51 @@ spec fn is_gathered(quest: Quest, days: [Day], minute: Minute) -> Bool {
 pub spec fn can_start(quest: Quest, days: [Day], start: Minute) -> Bool {
   every minute: Minute {
     if until(start, minute) < quest.minutes { is_gathered(quest, days, minute) }
+  }
+}
+
+// `can_start` asks for some place at each minute, and this shows that it's always the same one.
+pub proof fn an_encounter_stays_in_one_place(
+  quest: Quest,
+  days: [Day],
+  from: Id,
+  to: Id,
+  minute: Minute,
+) {
+  require not quest.cast.is_empty() and days.all_distinct(day => day.person)
+  claim if is_gathered_at(quest, days, from, previous(minute))
+      and is_gathered_at(quest, days, to, minute) {
+    from == to
+  }
+}
+
+spec fn ever_gathers(quest: Quest, days: [Day]) -> Bool {
+  any minute: Minute { is_gathered(quest, days, minute) }
+}
+
+spec fn gathers_for(quest: Quest, days: [Day], minutes: Int) -> Bool {
+  any start: Minute {
+    every minute: Minute {
+      if until(start, minute) < minutes { is_gathered(quest, days, minute) }
+    }
+  }
+}
+
+// The reason is true, and it's the first that is.
+pub spec fn is_reason(obstacle: Obstacle, quest: Quest, days: [Day]) -> Bool {
+  in_company = Quest { ..quest, is_alone: false }
+  in_any_state = Quest { ..in_company, alertness: :either }
+  match obstacle {
+    :no_cast => quest.cast.is_empty()
+    :out_of_town(absent) => quest.cast.has(absent) and not days.any(day => day.person == absent)
+    :never_meet => not quest.cast.is_empty()
+      and quest.cast.all(id => days.any(day => day.person == id))
+      and not ever_gathers(in_any_state, days)
+    :wrong_alertness => ever_gathers(in_any_state, days) and not ever_gathers(in_company, days)
+    :never_alone => ever_gathers(in_company, days) and not ever_gathers(quest, days)
+    :too_short(longest) => 0 < longest < quest.minutes
+      and gathers_for(quest, days, longest)
+      and not gathers_for(quest, days, longest + 1)
   }
 }
 
@@ -87,6 +134,7 @@ fn is_meeting(quest: Quest, cast: [Day], days: [Day], minute: Minute) -> Bool {
 
 pub fn outcome_of(quest: Quest, days: [Day]) -> Outcome {
   claim (result is :possible(_, _)) == any start: Minute { can_start(quest, days, start) }
+  claim if result is :impossible(obstacle) { is_reason(obstacle, quest, days) }
 
   // No player waits longer than is reported, and one who comes at the worst time waits that long.
   claim if result is :possible(_, wait) {
@@ -152,6 +200,10 @@ pub fn outcome_of(quest: Quest, days: [Day]) -> Outcome {
 
 // Asks for less and less, to find the demand that can't be met.
 fn obstacle_to(quest: Quest, days: [Day], gathered: Marks) -> Obstacle {
+  proved require every minute: Minute { gathered[minute] == is_gathered(quest, days, minute) }
+  proved require not gathers_for(quest, days, quest.minutes)
+  claim is_reason(result, quest, days)
+
   if quest.cast.is_empty() { return :no_cast }
   if quest.cast.first_where(id => not days.any(day => day.person == id)) is some(absent) {
     return :out_of_town(absent)
