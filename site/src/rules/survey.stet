@@ -20,28 +20,79 @@ pub data Forecast {
   misses: List<Miss>,
 }
 
+// Whether it's some of these conditions, each once and in their order.
+pub spec fn is_combination(holding: Combination, ids: [Id]) -> Bool {
+  holding == ids.filter(id => holding.has(id))
+}
+
 // The combination in which just these of the town's conditions hold.
 pub fn combination_of(town: Town, chosen: Set<Id>) -> Combination {
+  claim is_combination(result, town.conditions.map(condition => condition.id))
+  claim every condition in town.conditions { result.has(condition.id) == chosen.has(condition.id) }
+
   town.conditions.map(condition => condition.id).filter(id => chosen.has(id))
 }
 
 fn combinations(ids: [Id]) -> List<Combination> {
+  proved require ids.all_distinct(id => id)
   claim every chosen: Set<Id> { result.has(ids.filter(id => chosen.has(id))) }
+  claim every holding in result { is_combination(holding, ids) }
+  claim result.all_distinct(holding => holding) and result.size == 1 << ids.size
 
   last = ids.last() else return [[]]
-  without_last = combinations(ids[..ids.size - 1])
+  others = ids[..ids.size - 1]
+  without_last = combinations(others)
+  prove not others.has(last)
+  prove every holding in without_last { not holding.has(last) and is_combination(holding, ids) }
+  prove every holding in without_last { is_combination(holding + [last], ids) } by {
+    filter_same(others, id => holding.has(id), id => (holding + [last]).has(id))
+  }
+
   without_last + without_last.map(holding => holding + [last])
 }
 
+// The forecast has each quest, each shop and each missed block of these days once, and no more.
+pub spec fn Forecast.tells_of(self, town: Town, days: [Day]) -> Bool {
+  stores = town.places.filter(place => place.hours is not none)
+  @outcomes.size == town.quests.size
+    and (every index, quest in town.quests {
+      @outcomes[index] == encounter.outcome_of(quest, days)
+    })
+    and @shops.size == stores.size
+    and (every index, store in stores {
+      store.hours is some(hours)
+        and @shops[index].place == store.id
+        and @shops[index].staffing == staffing.staffing_of(store.id, hours, days)
+    })
+    and (every miss: Miss {
+      @misses.has(miss)
+        == any lived in days { lived.person == miss.person and lived.misses(miss.span) }
+    })
+}
+
 pub fn forecast(town: Town, holding: Combination, days: [Day]) -> Forecast {
+  claim result.holding == holding and result.tells_of(town, days)
+  claim if days.all_distinct(lived => lived.person) { result.misses.all_distinct(miss => miss) }
+
   Forecast {
     holding,
     outcomes: town.quests.map(quest => encounter.outcome_of(quest, days)),
     shops: town.places.filter_map(place => {
       Shop { place: place.id, staffing: staffing.staffing_of(place.id, try place.hours, days) }
     }),
-    misses: days.flat_map(lived => lived.missed().map(span => Miss { person: lived.person, span })),
+    misses: misses_in(days),
   }
+}
+
+fn misses_in(days: [Day]) -> List<Miss> {
+  claim every miss: Miss {
+    result.has(miss)
+      == any lived in days { lived.person == miss.person and lived.misses(miss.span) }
+  }
+
+  claim if days.all_distinct(lived => lived.person) { result.all_distinct(miss => miss) }
+
+  days.flat_map(lived => lived.missed().map(span => Miss { person: lived.person, span }))
 }
 
 // The quests whose encounters there's time to finish, if they start at this minute.
@@ -80,16 +131,19 @@ pub proof fn ready_means_it_can_start(
 }
 
 pub fn survey(town: Town) -> List<Forecast> {
-  // No combination is left out, and each is judged on its own days.
+  // No combination is left out.
   claim every chosen: Set<Id> {
     result.any(found => found.holding == combination_of(town, chosen))
   }
 
+  // Each comes just once, with its conditions in the town's order.
+  claim result.all_distinct(found => found.holding) and result.size == 1 << town.conditions.size
   claim every found in result {
-    found.outcomes.size == town.quests.size and every i, quest in town.quests {
-      found.outcomes[i] == encounter.outcome_of(quest, day.days_of(town, found.holding))
-    }
+    is_combination(found.holding, town.conditions.map(condition => condition.id))
   }
+
+  // Each is judged on its own days.
+  claim every found in result { found.tells_of(town, day.days_of(town, found.holding)) }
 
   combinations(town.conditions.map(condition => condition.id))
     .map(holding => forecast(town, holding, day.days_of(town, holding)))
@@ -103,6 +157,8 @@ pub fn dead_ends(forecasts: [Forecast], quest: Size) -> List<Combination> {
       found.holding == holding and found.outcomes[quest] is :impossible(_)
     }
   }
+
+  claim result.size == forecasts.count(found => found.outcomes[quest] is :impossible(_))
 
   forecasts.filter(found => found.outcomes[quest] is :impossible(_)).map(found => found.holding)
 }
