@@ -16,38 +16,96 @@ pub data Finding { flaw: Flaw, combinations: List<Combination> }
 
 data Sighting { flaw: Flaw, holding: Combination }
 
+spec fn shows(town: Town, found: Forecast, flaw: Flaw) -> Bool {
+  require found.outcomes.size == town.quests.size
+
+  match flaw {
+    :impossible(id, obstacle) => any index, quest in town.quests {
+      quest.id == id and found.outcomes[index] == :impossible(obstacle)
+    }
+    :unstaffed(id, gaps) => not gaps.is_empty()
+      and found.shops.any(shop => shop.place == id and shop.staffing.gaps == gaps)
+    :missed(person, span) => found.misses.any(miss => miss.person == person and miss.span == span)
+  }
+}
+
+spec fn has_no_repeats(found: Forecast) -> Bool {
+  found.shops.all_distinct(shop => shop.place) and found.misses.all_distinct(miss => miss)
+}
+
+spec fn have_no_repeats(forecasts: [Forecast]) -> Bool {
+  forecasts.all_distinct(found => found.holding) and forecasts.all(found => has_no_repeats(found))
+}
+
+spec fn lists(problems: [Finding], flaw: Flaw, holding: Combination) -> Bool {
+  problems.any(finding => finding.flaw == flaw and finding.combinations.has(holding))
+}
+
 // Impossible encounters come first, since they're what can stop a player.
 pub fn findings(town: Town, forecasts: [Forecast]) -> List<Finding> {
   require every found in forecasts { found.outcomes.size == town.quests.size }
 
   // Each flaw is listed with every combination that has it, and with no other.
+  claim every flaw: Flaw {
+    every holding: Combination {
+      lists(result, flaw, holding)
+        == any found in forecasts { found.holding == holding and shows(town, found, flaw) }
+    }
+  }
+
+  claim result.all_distinct(finding => finding.flaw)
+  claim every finding in result { not finding.combinations.is_empty() }
+  claim if have_no_repeats(forecasts) {
+    every finding in result { finding.combinations.all_distinct(holding => holding) }
+  }
+
+  group(sightings_in(town, forecasts)).sorted_by(finding => order(finding.flaw))
+}
+
+fn sightings_in(town: Town, forecasts: [Forecast]) -> List<Sighting> {
+  require every found in forecasts { found.outcomes.size == town.quests.size }
+  claim every seen in result {
+    any found in forecasts {
+      found.holding == seen.holding and shows(town, found, seen.flaw)
+    }
+  }
+
   claim every found in forecasts {
-    every flaw in flaws_in(town, found) {
-      any finding in result {
-        finding.flaw == flaw and finding.combinations.has(found.holding)
+    every flaw: Flaw {
+      if shows(town, found, flaw) {
+        result.any(seen => seen.flaw == flaw and seen.holding == found.holding)
       }
     }
   }
 
-  claim every finding in result {
-    every holding in finding.combinations {
-      any found in forecasts {
-        found.holding == holding and flaws_in(town, found).has(finding.flaw)
-      }
+  claim if have_no_repeats(forecasts) { result.all_distinct(seen => seen) }
+
+  var sightings = List<Sighting>()
+  for index, found in forecasts {
+    invariant every seen in sightings {
+      forecasts[..index].any(done => done.holding == seen.holding)
     }
+
+    invariant if have_no_repeats(forecasts) { sightings.all_distinct(seen => seen) }
+
+    sightings.append(flaws_in(town, found).map(flaw => Sighting { flaw, holding: found.holding }))
   }
 
-  sightings = forecasts.flat_map(found => flaws_in(town, found)
-    .map(flaw => Sighting { flaw, holding: found.holding }))
-  group(sightings).sorted_by(finding => order(finding.flaw))
+  sightings
 }
 
 fn group(sightings: [Sighting]) -> List<Finding> {
   claim every flaw: Flaw {
     every holding: Combination {
-      result.any(finding => finding.flaw == flaw and finding.combinations.has(holding))
+      lists(result, flaw, holding)
         == sightings.any(seen => seen.flaw == flaw and seen.holding == holding)
     }
+  }
+
+  claim result.all_distinct(finding => finding.flaw)
+  claim every finding in result { not finding.combinations.is_empty() }
+  claim if sightings.all_distinct(seen => seen) {
+    every finding in result { finding.combinations.all_distinct(holding => holding) }
   }
 
   var flaws = List<Flaw>()
@@ -63,25 +121,25 @@ fn group(sightings: [Sighting]) -> List<Finding> {
 
 fn flaws_in(town: Town, found: Forecast) -> List<Flaw> {
   require found.outcomes.size == town.quests.size
-  claim every index, quest in town.quests {
-    if found.outcomes[index] is :impossible(obstacle) {
-      result.has(:impossible(quest.id, obstacle))
-    }
-  }
+  claim every flaw: Flaw { result.has(flaw) == shows(town, found, flaw) }
+  claim if has_no_repeats(found) { result.all_distinct(flaw => flaw) }
 
   var flaws = List<Flaw>()
   for index, quest in town.quests {
+    invariant flaws.all_distinct(flaw => flaw)
+    invariant every flaw in flaws {
+      flaw is :impossible(id, _) and town.quests[..index].any(done => done.id == id)
+    }
+
     if found.outcomes[index] is :impossible(obstacle) {
       flaws.push(:impossible(quest.id, obstacle))
     }
   }
 
-  for shop in found.shops {
-    if not shop.staffing.gaps.is_empty() { flaws.push(:unstaffed(shop.place, shop.staffing.gaps)) }
-  }
-
-  for miss in found.misses { flaws.push(:missed(miss.person, miss.span)) }
+  unstaffed = found.shops.filter(shop => not shop.staffing.gaps.is_empty())
   flaws
+    + unstaffed.map(shop => Flaw.unstaffed(shop.place, shop.staffing.gaps))
+    + found.misses.map(miss => Flaw.missed(miss.person, miss.span))
 }
 
 fn order(flaw: Flaw) -> (Int, Id) {
