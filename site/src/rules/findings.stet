@@ -1,10 +1,14 @@
 // What a designer should look at, gathered from a survey of every combination.
 import ./clock { Span }
+import ./day
 import ./encounter { Obstacle }
 import ./parts { Id }
 import ./plan { Combination }
+import ./staffing
 import ./survey { Forecast }
 import ./town { Town }
+
+part promises
 
 pub type Flaw =
   | impossible(quest: Id, obstacle: Obstacle)
@@ -29,12 +33,8 @@ spec fn shows(town: Town, found: Forecast, flaw: Flaw) -> Bool {
   }
 }
 
-spec fn has_no_repeats(found: Forecast) -> Bool {
-  found.shops.all_distinct(shop => shop.place) and found.misses.all_distinct(miss => miss)
-}
-
 spec fn have_no_repeats(forecasts: [Forecast]) -> Bool {
-  forecasts.all_distinct(found => found.holding) and forecasts.all(found => has_no_repeats(found))
+  forecasts.all_distinct(found => found.holding) and forecasts.all(found => found.has_no_repeats())
 }
 
 spec fn lists(problems: [Finding], flaw: Flaw, holding: Combination) -> Bool {
@@ -122,7 +122,7 @@ fn group(sightings: [Sighting]) -> List<Finding> {
 fn flaws_in(town: Town, found: Forecast) -> List<Flaw> {
   require found.outcomes.size == town.quests.size
   claim every flaw: Flaw { result.has(flaw) == shows(town, found, flaw) }
-  claim if has_no_repeats(found) { result.all_distinct(flaw => flaw) }
+  claim if found.has_no_repeats() { result.all_distinct(flaw => flaw) }
 
   var flaws = List<Flaw>()
   for index, quest in town.quests {
@@ -148,6 +148,15 @@ fn order(flaw: Flaw) -> (Int, Id) {
     :unstaffed(shop, _) => (1, shop)
     :missed(person, _) => (2, person)
   }
+}
+
+// It has some of the town's combinations, and none of them twice.
+pub spec fn Finding.can_be_counted(self, town: Town) -> Bool {
+  not @combinations.is_empty()
+    and @combinations.all_distinct(holding => holding)
+    and every holding in @combinations {
+      survey.is_combination(holding, town.conditions.map(condition => condition.id))
+    }
 }
 
 // A flaw shows exactly when all of `needs` hold, and none of `lacks` does.

@@ -51,7 +51,7 @@ fn combinations(ids: [Id]) -> List<Combination> {
   without_last + without_last.map(holding => holding + [last])
 }
 
-// The forecast has each quest, each shop and each missed block of these days once, and no more.
+// The forecast has each quest, each shop and each missed block of these days, and nothing else.
 pub spec fn Forecast.tells_of(self, town: Town, days: [Day]) -> Bool {
   stores = town.places.filter(place => place.hours is not none)
   @outcomes.size == town.quests.size
@@ -70,9 +70,13 @@ pub spec fn Forecast.tells_of(self, town: Town, days: [Day]) -> Bool {
     })
 }
 
+pub spec fn Forecast.has_no_repeats(self) -> Bool {
+  @shops.all_distinct(shop => shop.place) and @misses.all_distinct(miss => miss)
+}
+
 pub fn forecast(town: Town, holding: Combination, days: [Day]) -> Forecast {
   claim result.holding == holding and result.tells_of(town, days)
-  claim if days.all_distinct(lived => lived.person) { result.misses.all_distinct(miss => miss) }
+  claim if days.all_distinct(lived => lived.person) { result.has_no_repeats() }
 
   Forecast {
     holding,
@@ -143,6 +147,7 @@ pub fn survey(town: Town) -> List<Forecast> {
   }
 
   // Each is judged on its own days.
+  claim every found in result { found.has_no_repeats() }
   claim every found in result { found.tells_of(town, day.days_of(town, found.holding)) }
 
   combinations(town.conditions.map(condition => condition.id))
