@@ -77,6 +77,9 @@ pub fn Town.blocks_in(self, lane: Lane) -> List<Block> {
 
 // An id that nothing in the town has.
 pub fn Town.new_id(self) -> Id {
+  claim @place(result) is none and @person(result) is none
+  claim @condition(result) is none and @quest(result) is none
+
   ids = @places.map(it => it.id)
     + @people.map(it => it.id)
     + @conditions.map(it => it.id)
@@ -88,7 +91,21 @@ pub fn Town.rename(edit self, name: Str) { @name = name }
 
 pub fn Town.set_crossing(edit self, minutes: Crossing) { @crossing = minutes }
 
+// The thing takes the place of the one that has its id, or else goes last. No other moves.
+spec fn is_put<T: Exact>(before: [T], after: [T], thing: T, id_of: fn(T) -> Id) -> Bool {
+  if not before.any(other => id_of(other) == id_of(thing)) {
+    return identical(after, before + [thing])
+  }
+
+  after.size == before.size and every index, other in before {
+    identical(after[index], if id_of(other) == id_of(thing) { thing } else { other })
+  }
+}
+
 pub fn Town.put_place(edit self, place: Place) {
+  claim self == Town { ..old self, places: @places }
+  claim is_put(old @places, @places, place, it => it.id)
+
   match @places.find_where(other => other.id == place.id) {
     some(index) => @places[index] = place
     none => @places.push(place)
@@ -101,6 +118,9 @@ pub fn Town.move_place(edit self, id: Id, to: Point) {
 }
 
 pub fn Town.put_person(edit self, person: Person) {
+  claim self == Town { ..old self, people: @people }
+  claim is_put(old @people, @people, person, it => it.id)
+
   match @people.find_where(other => other.id == person.id) {
     some(index) => @people[index] = person
     none => @people.push(person)
@@ -108,6 +128,14 @@ pub fn Town.put_person(edit self, person: Person) {
 }
 
 pub fn Town.put_condition(edit self, condition: Condition) {
+  claim fails == (old @conditions.size == max_conditions and old @condition(condition.id) is none)
+  claim self == Town { ..old self, conditions: @conditions }
+  claim if fails {
+    self == old self
+  } else {
+    is_put(old @conditions, @conditions, condition, it => it.id)
+  }
+
   match @conditions.find_where(other => other.id == condition.id) {
     some(index) => @conditions[index] = condition
     none if @conditions.size == max_conditions => fail Refusal.too_many_conditions
@@ -116,6 +144,12 @@ pub fn Town.put_condition(edit self, condition: Condition) {
 }
 
 pub fn Town.put_quest(edit self, quest: Quest) {
+  claim succeeds
+    == (quest.cast.all(id => @person(id) is not none)
+      and if quest.place is some(id) { @place(id) is not none })
+  claim self == Town { ..old self, quests: @quests }
+  claim if fails { self == old self } else { is_put(old @quests, @quests, quest, it => it.id) }
+
   if quest.cast.any(id => @person(id) is none) { fail Refusal.missing_part }
   if quest.place is some(id) and @place(id) is none { fail Refusal.missing_part }
   match @quests.find_where(other => other.id == quest.id) {
@@ -124,29 +158,74 @@ pub fn Town.put_quest(edit self, quest: Quest) {
   }
 }
 
+fn Town.has_parts_for(self, block: Block) -> Bool {
+  @place(block.place) is not none
+    and @person(block.lane.person) is not none
+    and if block.lane.condition is some(id) { @condition(id) is not none } else { true }
+}
+
 // Adds a block, which takes its time away from any others in its lane.
 pub fn Town.paint(edit self, block: Block) {
-  if @place(block.place) is none or @person(block.lane.person) is none { fail Refusal.missing_part }
-  if block.lane.condition is some(id) and @condition(id) is none { fail Refusal.missing_part }
+  claim succeeds == old @has_parts_for(block)
+  claim self
+    == if fails { old self } else { Town { ..old self, blocks: paint(old @blocks, block) } }
+
+  if not @has_parts_for(block) { fail Refusal.missing_part }
   @blocks = paint(@blocks, block)
 }
 
 pub fn Town.replace_block(edit self, from: Block, to: Block) {
-  if not @blocks.has(from) { fail Refusal.missing_part }
+  claim succeeds == (old @blocks.has(from) and old @has_parts_for(to))
+  claim self
+    == if fails {
+      old self
+    } else {
+      Town { ..old self, blocks: paint(old @blocks.filter(other => other != from), to) }
+    }
+
+  if not @blocks.has(from) or not @has_parts_for(to) { fail Refusal.missing_part }
   @remove_block(from)
   @paint(to)
 }
 
-pub fn Town.remove_block(edit self, block: Block) { @blocks.retain(other => other != block) }
+pub fn Town.remove_block(edit self, block: Block) {
+  claim self == Town { ..old self, blocks: old @blocks.filter(other => other != block) }
+
+  @blocks.retain(other => other != block)
+}
 
 // Quietly changing a quest could make an impossible one look fine, so what it needs can't go.
 pub fn Town.remove_place(edit self, id: Id) {
+  claim fails == old @quests.any(quest => quest.place == id)
+  claim self
+    == if fails {
+      old self
+    } else {
+      Town {
+        ..old self,
+        places: old @places.filter(place => place.id != id),
+        blocks: old @blocks.filter(block => block.place != id),
+      }
+    }
+
   if @quests.first_where(it => it.place == id) is some(quest) { fail Refusal.needed_by(quest.name) }
   @blocks.retain(block => block.place != id)
   @places.retain(place => place.id != id)
 }
 
 pub fn Town.remove_person(edit self, id: Id) {
+  claim fails == old @quests.any(quest => quest.cast.has(id))
+  claim self
+    == if fails {
+      old self
+    } else {
+      Town {
+        ..old self,
+        people: old @people.filter(person => person.id != id),
+        blocks: old @blocks.filter(block => block.lane.person != id),
+      }
+    }
+
   if @quests.first_where(it => it.cast.has(id)) is some(quest) {
     fail Refusal.needed_by(quest.name)
   }
@@ -156,6 +235,12 @@ pub fn Town.remove_person(edit self, id: Id) {
 }
 
 pub fn Town.remove_condition(edit self, id: Id) {
+  claim self == Town {
+    ..old self,
+    conditions: old @conditions.filter(condition => condition.id != id),
+    blocks: old @blocks.filter(block => block.lane.condition != id),
+  }
+
   @blocks.retain(block => block.lane.condition != id)
   @conditions.retain(condition => condition.id != id)
 }
@@ -163,6 +248,19 @@ pub fn Town.remove_condition(edit self, id: Id) {
 pub fn Town.remove_quest(edit self, id: Id) { @quests.retain(quest => quest.id != id) }
 
 pub fn Town.move_condition(edit self, id: Id, to: Size) {
+  claim fails == (old @condition(id) is none)
+  claim self == Town { ..old self, conditions: @conditions }
+  claim if succeeds {
+    old @condition(id) == @conditions[min(to, @conditions.size - 1)]
+  }
+
+  // Which of any two other conditions wins is as it was.
+  claim match old @conditions.find_where(it => it.id == id) {
+    some(from) =>
+      @conditions.without(min(to, @conditions.size - 1)) == old @conditions.without(from)
+    none => self == old self
+  }
+
   from = @conditions.find_where(condition => condition.id == id) else fail Refusal.missing_part
   moved = @conditions.remove(from)
   @conditions.insert(min(to, @conditions.size), moved)

@@ -27,6 +27,14 @@ test "blocks go with their place, their person or their condition" {
   expect town.paint(block(ann, "8-9", :work, bakery)) fails :missing_part
 }
 
+test "a block stays where it is if its move is refused" {
+  night = block(ann, "22-6", :sleep, cottage)
+  var town = fixtures.hamlet_with([night])
+  town.remove_place(inn)
+  expect town.replace_block(night, Block { ..night, place: inn }) fails :missing_part
+  expect town.blocks == [night]
+}
+
 test "what a quest needs can't be removed" {
   var town = hamlet()
   town.put_quest(Quest { id: 20, name: "Gossip", cast: [ann], minutes: 5, place: inn })
