@@ -36,6 +36,12 @@ test "a sleeper spoils being alone, and someone who's on their way doesn't" {
   expect outcome(secret, more: [block(cat, "0-0", :sleep, inn)]) == :impossible(:never_alone)
 }
 
+test "a meeting that's a minute too short isn't a window" {
+  visit = [block(cat, "23-1", :sleep, inn), block(cat, "1-23", :work, bakery)]
+  expect outcome(Quest { ..chat(51), is_alone: true }, more: visit)
+    == possible(["1-2"], "1:10", 1430)
+}
+
 test "two people who walk the same road aren't together until they arrive" {
   escort = [block(bob, "22-2", :wander, inn), block(bob, "2-22", :sleep, cottage)]
   expect outcome(Quest { ..chat(1), alertness: :either }, more: escort)

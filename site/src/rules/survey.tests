@@ -1,8 +1,9 @@
-// The rules are compared with a slow model, which acts out several days a minute at a time and
-// never does any arithmetic that wraps.
+// The rules are compared with the slow model, on generated towns.
+import ./findings { Finding, Flaw }
 import ./fixtures { ann, bakery, block, bob, cat, cottage, fair, hamlet_with, inn, rain }
-import ./parts { Activity, Alertness, Block, Lane, Quest }
-import ./plan { Stop }
+import ./model
+import ./parts { Activity, Alertness, Block, Lane }
+import ./sketches { Sketch, sketch }
 
 test "an encounter that only two conditions together rule out is reported with both" {
   var town = hamlet_with([
@@ -15,6 +16,54 @@ test "an encounter that only two conditions together rule out is reported with b
   forecasts = survey(town)
   expect forecasts.map(found => found.holding) == [[], [rain], [fair], [rain, fair]]
   expect dead_ends(forecasts, 0) == [[rain, fair]]
+}
+
+fn rank(flaw: Flaw) -> Int {
+  match flaw {
+    :impossible(_, _) => 0
+    :unstaffed(_, _) => 1
+    :missed(_, _) => 2
+  }
+}
+
+// Every window, wait, reason, shift, gap and missed block, and the problems that they make.
+fn compare_survey(drawn: Sketch) {
+  town = drawn.town()
+  forecasts = survey(town)
+  expected = model.combinations(drawn).map(holding => model.forecast(drawn, holding))
+  expect forecasts == expected
+
+  problems = findings.findings(town, forecasts)
+  listed = model.problems(drawn, expected)
+  expect problems.size == listed.size
+  for flaw, holdings in listed {
+    expect problems.has(Finding { flaw, combinations: holdings })
+  }
+
+  ranks = problems.map(problem => rank(problem.flaw))
+  expect ranks == ranks.sorted()
+}
+
+// What the timeline and the map show, with every condition switched on.
+fn compare_preview(drawn: Sketch) {
+  town = drawn.town()
+  holding = combination_of(town, Set.of(drawn.conditions.sorted()))
+  days = day.days_of(town, holding)
+  diaries = model.diaries(drawn, drawn.conditions)
+  expect days.map(lived => (lived.person, lived.legs()))
+    == diaries.map(diary => (diary.person, diary.legs()))
+
+  for index, lived in days {
+    // Someone whose walks don't fit in a day is further behind each day, so no one day is right.
+    if lived.walks.sum() > 1440 { continue }
+    for minute in 0..1440 { expect lived.progress(minute) == diaries[index].road[minute] }
+  }
+
+  found = forecast(town, holding, days)
+  ready = List.filled_by(1440, minute => found.ready_at(town, minute))
+  for quest in drawn.quests {
+    expect ready.map(quests => quests.has(quest)) == model.chances(quest, diaries)
+  }
 }
 
 type Choice = Int where 0 <= it < 3
@@ -44,85 +93,13 @@ fn Stroke.block(self) -> Block {
   }
 }
 
-fn painted_day(strokes: [Block], person: Id, holding: Combination) -> List<Stop?> {
-  var stops = List<Stop?>.filled(1440, none)
-  for condition in lanes {
-    if condition is some(id) and not holding.has(id) { continue }
-    for stroke in strokes {
-      if stroke.lane != (Lane { person, condition }) { continue }
-      for step in 0..stroke.span.length {
-        stops[(stroke.span.start + step) % 1440] = Stop {
-          place: stroke.place,
-          activity: stroke.activity,
-        }
-      }
-    }
-  }
-
-  stops
-}
-
-// Where someone is on the third and fourth days, by when their routine has settled.
-fn act_out(painted: [Stop?], slowness: Int) -> List<Stop?> {
-  var goals = List.filled_by(5 * 1440, minute => painted[minute % 1440])
-  for minute in reverse 0..goals.size - 1 {
-    if goals[minute] is none and goals[minute + 1] is some(next) {
-      goals[minute] = Stop { place: next.place, activity: none }
-    }
-  }
-
-  milestones = [0, 0, 10, 30]
-  var seen = List<Stop?>(), heading = goals[0]?.place else cottage, arrival = 0
-  for minute in 0..4 * 1440 {
-    if goals[minute] is some(goal) and goal.place != heading {
-      arrival =
-        max(arrival, minute) + (milestones[goal.place] - milestones[heading]).abs() * slowness
-      heading = goal.place
-    }
-
-    if minute >= 2 * 1440 {
-      seen.push(if minute < arrival { none } else { goals[minute] })
-    }
-  }
-
-  seen
-}
-
-fn is_met(quest: Quest, seen: [List<Stop?>], minute: Int) -> Bool {
-  place = seen[0][minute]?.place else return false
-  for index, person in people {
-    is_here = seen[index][minute]?.place == place
-    is_asleep = seen[index][minute] == Stop { place, activity: :sleep }
-    if quest.cast.has(person) {
-      if not is_here or quest.alertness == if is_asleep { :awake } else { :asleep } { return false }
-    } else if is_here and quest.is_alone {
-      return false
-    }
-  }
-
-  (quest.place else place) == place
-}
-
-fn slow_longest_wait(quest: Quest, seen: [List<Stop?>]) -> Int? {
-  met = List.filled_by(2 * 1440, minute => is_met(quest, seen, minute))
-  can_start = List.filled_by(1440, start => not met[start..start + quest.minutes].has(false))
-  two_days = can_start + can_start
-  var longest = 0
-  for now in 0..1440 { longest = max(longest, try two_days[now..].find(true)) }
-  longest
-}
-
-test "the rules agree with acting the days out" (
+// On a grid, a walk often ends just as a block does, or just as someone else leaves.
+test "the rules agree with acting out a hamlet's days" (
   strokes: List<Stroke>,
   wish: Wish,
   pace: Choice,
-  chosen: (Bool, Bool),
 ) {
   set_time_limit(120s)
-  slowness = [1, 3, 15][pace]
-  blocks = strokes.map(stroke => stroke.block())
-  var town = hamlet_with(blocks)
-  town.set_crossing(40 * slowness)
   quest = Quest {
     id: 20,
     name: "Chat",
@@ -133,20 +110,77 @@ test "the rules agree with acting the days out" (
     alertness: wish.alertness,
   }
 
-  town.put_quest(quest)
-
-  holding = [rain, fair].filter(id => if id == rain { chosen.0 } else { chosen.1 })
-  seen = people.map(person => act_out(painted_day(blocks, person, holding), slowness))
-  days = day.days_of(town, holding)
-  for lived in days {
-    expect List.filled_by(1440, minute => lived.presence(minute))
-      == seen[lived.person - ann][..1440]
+  drawn = Sketch {
+    crossing: [40, 120, 600][pace],
+    places: fixtures.hamlet().places,
+    people,
+    conditions: [rain, fair],
+    strokes: strokes.map(stroke => stroke.block()),
+    quests: [quest],
   }
 
-  wait: Int? = match forecast(town, holding, days).outcomes[0] {
-    :possible(_, longest) => longest.minutes
-    :impossible(_) => none
+  compare_survey(drawn)
+  compare_preview(drawn)
+}
+
+test "the rules agree with acting out a random town's days" (seed: Int) {
+  set_time_limit(120s)
+  compare_survey(sketch(seed))
+  compare_preview(sketch(seed))
+}
+
+fn is_overnight(span: clock.Span) -> Bool { span.start + span.length > 1440 }
+
+// The comparison shows little unless the towns have these.
+fn hard_cases(town: Town) -> Set<Text> {
+  var cases = Set<Text>()
+  for found in survey(town) {
+    for outcome in found.outcomes {
+      cases.add(match outcome {
+        :possible(windows, _) if windows.size > 1 and windows.any(is_overnight) =>
+          "overnight window"
+        :possible(_, wait) if wait.from + wait.minutes > 1440 => "overnight wait"
+        :possible(_, wait) if wait.minutes == 0 => "no wait"
+        :possible(_, _) => continue
+        :impossible(:no_cast) => "no cast"
+        :impossible(:out_of_town(_)) => "out of town"
+        :impossible(:never_meet) => "never meet"
+        :impossible(:wrong_alertness) => "wrong alertness"
+        :impossible(:never_alone) => "never alone"
+        :impossible(:too_short(_)) => "too short"
+      })
+    }
+
+    if found.shops.any(shop => shop.staffing.staffed.any(is_overnight)) {
+      cases.add("overnight shift")
+    }
+
+    if found.shops.any(shop => shop.staffing.gaps.size > 1) { cases.add("several gaps") }
+    if found.misses.any(miss => is_overnight(miss.span)) { cases.add("overnight miss") }
+    for lived in day.days_of(town, found.holding) {
+      if lived.walks.sum() > 1440 { cases.add("endless walk") }
+    }
   }
 
-  expect wait == slow_longest_wait(quest, seen)
+  cases
+}
+
+test "the random towns have every hard case, and the rules agree on each" {
+  set_time_limit(120s)
+  var wanted: List<Text> = [
+    "overnight window", "overnight wait", "no wait", "no cast", "out of town", "never meet",
+    "wrong alertness", "never alone", "too short", "overnight shift", "several gaps",
+    "overnight miss", "endless walk",
+  ]
+
+  for seed in 0..500 {
+    if wanted.is_empty() { break }
+    cases = hard_cases(sketch(seed).town())
+    if not wanted.any(name => cases.has(name)) { continue }
+    wanted.retain(name => not cases.has(name))
+    compare_survey(sketch(seed))
+    compare_preview(sketch(seed))
+  }
+
+  expect wanted == []
 }
