@@ -84,7 +84,11 @@ pub fn Town.new_id(self) -> Id {
     + @people.map(it => it.id)
     + @conditions.map(it => it.id)
     + @quests.map(it => it.id)
-  (ids.max() else 0) + 1
+
+  // A file can have any ids, even the largest that there is.
+  var id = (ids.max() else 0).checked_add(1) else 1
+  while ids.has(id) { id += 1 }
+  id
 }
 
 pub fn Town.rename(edit self, name: Str) { @name = name }

@@ -60,6 +60,12 @@ test "conditions can be put in order, and there are six at most" {
   }) fails :too_many_conditions
 }
 
+test "a town that has the largest id can still be added to" {
+  var town = hamlet()
+  town.put_quest(Quest { id: Int.max_value(), name: "Gossip", cast: [ann], minutes: 5 })
+  expect town.new_id() == 9
+}
+
 test "a town reads back from JSON, unless that breaks its rules" {
   var town = hamlet()
   town.paint(block(ann, "22-6", :sleep, cottage))
