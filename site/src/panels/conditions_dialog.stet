@@ -6,6 +6,7 @@ import ../rules/defaults
 import ../rules/parts { Condition, ConditionKind }
 import ../rules/town { max_conditions }
 import ../state/document
+import ../state/preview
 import ./controls { NameField }
 
 pub view ConditionsDialog(on.close) {
@@ -65,6 +66,9 @@ view ConditionRow(condition: Condition) {
 fn add() {
   added = defaults.condition(document.town)
   save(added)
+
+  // It may have the id of one that was deleted while it was on.
+  preview.switch_off(added.id)
   Window.focus("condition-{added.id}")
 }
 

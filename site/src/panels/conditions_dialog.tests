@@ -29,6 +29,17 @@ test "a condition that's deleted while it's shown takes its overrides with it" {
   expect tab.texts(css(".quest .figure")) == ["14 h 49 min"] and tab.count(css(".grave")) == 0
 }
 
+test "a new condition starts off, even if it has the id of one that was on" {
+  tab = open_hamlet()
+  for label in ["Edit the conditions", "Add a condition", "Done"] { tab.click(label) }
+  toggle(tab, "New event")
+  for label in ["Edit the conditions", "Delete New event", "Add a condition", "Done"] {
+    tab.click(label)
+  }
+
+  expect tab.texts(css(".toggle[aria-pressed=false]")) == ["Rain", "Fair", "New event"]
+}
+
 test "the lower condition wins, so reordering them changes the day" {
   var both = busy_hamlet()
   both.paint(block(ann, "16-22", :wander, cottage, when: fair))

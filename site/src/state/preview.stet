@@ -26,6 +26,8 @@ pub fn include(lane: Lane) {
   if lane.condition is some(id) and not @chosen.has(id) { @chosen.add(id) }
 }
 
+pub fn switch_off(condition: Id) { @chosen.swap_remove(condition) }
+
 pub fn show(combination: Combination) {
   @chosen = Set.of(combination)
   @board = :timeline
