@@ -37,7 +37,11 @@ pub fn Span.between(start: Minute, end: Minute) -> Span {
 }
 
 // The first minute after the span.
-pub fn Span.end(self) -> Minute { wrap(@start + @length) }
+pub fn Span.end(self) -> Minute {
+  claim result == (@start + @length) % day_length
+
+  wrap(@start + @length)
+}
 
 pub fn Span.has(self, minute: Minute) -> Bool {
   claim result == (@start <= minute < @start + @length or minute + day_length < @start + @length)

@@ -57,6 +57,7 @@ pub fn day_of(town: Town, person: Id, holding: Combination) -> Day? {
   claim if result is some(day) { day.person == person and is_lived_in(day, town, holding) }
 
   stops = try plan.plan_for(town.blocks, person, holding)
+  prove every now: Minute { town.places.any(place => place.id == stops[now].place) }
   walks: Walks = List.filled_by(
     day_length,
     now => walk_between(town, stops[previous(now)].place, stops[now].place),
@@ -122,6 +123,20 @@ pub fn Day.is_at(self, place: Id, minute: Minute) -> Bool {
 
 pub proof fn a_walker_is_at_neither_end(day: Day, start: Minute, now: Minute, place: Id) {
   claim if until(start, now) < day.walks[start] { not day.is_at(place, now) }
+}
+
+// Someone who sets off on time, and has no other walk yet, is there as soon as this one is over.
+pub proof fn a_walker_arrives(day: Day, start: Minute, now: Minute) {
+  require day.walks.sum() <= day_length and day.backlog[previous(start)] <= 1
+  require every other: Minute {
+    if 0 < until(start, other) <= until(start, now) { day.walks[other] == 0 }
+  }
+
+  claim day.backlog[now] == max(day.walks[start] - until(start, now), 0)
+  claim day.is_at(day.stops[now].place, now) == (until(start, now) >= day.walks[start])
+  decreases until(start, now)
+
+  if now != start { a_walker_arrives(day, start, previous(now)) }
 }
 
 pub proof fn nobody_teleports(day: Day, from: Id, to: Id, minute: Minute) {

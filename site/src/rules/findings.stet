@@ -45,6 +45,9 @@ spec fn lists(problems: [Finding], flaw: Flaw, holding: Combination) -> Bool {
 pub fn findings(town: Town, forecasts: [Forecast]) -> List<Finding> {
   require every found in forecasts { found.outcomes.size == town.quests.size }
 
+  claim never panics
+  claim terminates
+
   // Each flaw is listed with every combination that has it, and with no other.
   claim every flaw: Flaw {
     every holding: Combination {

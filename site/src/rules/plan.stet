@@ -123,6 +123,15 @@ pub fn plan_for(blocks: [Block], person: Id, holding: Combination) -> Plan? {
   claim (result is not none) == is_in_town(blocks, person, holding)
   claim if result is some(stops) { is_plan_of(stops, blocks, person, holding) }
 
+  // Nobody is ever sent to a place that only someone else's blocks name, or another day's.
+  claim if result is some(stops) {
+    every minute: Minute {
+      any block in blocks {
+        counts(block, person, holding) and block.place == stops[minute].place
+      }
+    }
+  }
+
   prove every upper in blocks {
     every lower in blocks {
       if counts(upper, person, holding) and overrides(upper, lower, holding) {

@@ -62,6 +62,13 @@ pub proof fn missed_blocks_are_listed(town: Town, chosen: Set<Id>, person: Id, s
     lists(problems, :missed(person, span), holding)
       == any lived in day.days_of(town, holding) { lived.person == person and lived.misses(span) }
   }
+
+  if survey.survey(town) returns forecasts
+      and findings(town, forecasts) returns problems
+      and forecasts.first_where(it => it.holding == holding) is some(found) {
+    prove lists(problems, :missed(person, span), holding)
+      == found.misses.has(survey.Miss { person, span })
+  }
 }
 
 // The page counts a problem's combinations, and so does `Finding.cause`.

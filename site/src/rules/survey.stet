@@ -135,6 +135,10 @@ pub proof fn ready_means_it_can_start(
 }
 
 pub fn survey(town: Town) -> List<Forecast> {
+  // The only recursion is that of `combinations`, which goes one level down for each condition.
+  claim never panics except ["deep recursion"]
+  claim terminates
+
   // No combination is left out.
   claim every chosen: Set<Id> {
     result.any(found => found.holding == combination_of(town, chosen))
