@@ -23,7 +23,7 @@ test "the map has a walker on the road, and people who share a place side by sid
 
 test "an encounter can start only while there's time to finish it" {
   tab = open_hamlet()
-  set_time(tab, "1:30")
+  set_time(tab, each("23:45", "1:30"))
   expect tab.texts(css(".ready")) == ["Can start now: Gossip"]
   set_time(tab, "1:31")
   expect tab.texts(css(".ready")) == ["No encounter can start now."]

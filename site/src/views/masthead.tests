@@ -1,6 +1,6 @@
 import test_tabs { BrowserTab, css, open_blank_tab }
-import ../pages { day_of, lane, open_hamlet }
-import ../rules/fixtures { ann }
+import ../pages { block_at, day_of, lane, open_hamlet, open_town }
+import ../rules/fixtures { ann, bakery, block, hamlet_with }
 
 with test_tabs
 
@@ -45,6 +45,26 @@ test "a file that isn't a sound town is refused" {
     each("", "[1]", `{"name": "some-package"}`, saved.replace(`"place": 3`, `"place": 99`)),
   )
   expect tab.has_text(css(".toast"), "That file wasn't opened.") and tab.is_disabled("Undo")
+}
+
+test "a file that's over 1 MB is refused" {
+  tab = open_hamlet()
+  tab.click("Download")
+  open_file(tab, tab.downloads()[0].text().pad_end(1_000_001))
+  expect tab.has_text(css(".toast"), "It's over 1 MB.") and tab.is_disabled("Undo")
+}
+
+test "Undo takes back the last 200 changes, until a reload" {
+  set_time_limit(120s)
+  tab = open_town(hamlet_with([block(ann, "0-1", :work, bakery)]))
+  tab.focus(block_at("00:00–01:00"))
+  for _ in 0..201 { tab.press("right") }
+  for _ in 0..200 { tab.click("Undo") }
+  expect lane(tab) == ["Work at Bakery, 00:15–01:15"] and tab.is_disabled("Undo")
+  tab.click("Redo")
+  tab.reload()
+  expect lane(tab) == ["Work at Bakery, 00:30–01:30"]
+  expect tab.is_disabled("Undo") and tab.is_disabled("Redo")
 }
 
 test "an empty town says what to add, and can be built up" {

@@ -1,6 +1,7 @@
 import test_tabs { css }
 import ../pages { busy_hamlet, open_hamlet, open_town }
-import ../rules/fixtures { ann, bakery, block, bob, cottage, fair, hamlet_with, rain }
+import ../rules/fixtures { ann, bakery, block, bob, cat, cottage, fair, hamlet_with, rain }
+import ../rules/parts { Quest }
 
 with test_tabs
 
@@ -36,6 +37,23 @@ test "a flaw that either of two conditions causes is listed, and not summed up" 
   ]))
   expect tab.texts(css(".problems button")) == ["Rain", "Fair", "Rain + Fair"]
   expect tab.count(css(".problems li small")) == 0
+}
+
+test "a quest that fails for two reasons has each listed with its own combinations" {
+  var town = busy_hamlet()
+  town.put_quest(Quest { ..town.quests[0], cast: [ann, cat], minutes: 600 })
+  tab = open_town(town)
+
+  // At the fair they're both at the bakery from 08:10, until 16:00 unless it rains.
+  expect tab.texts(css(".grave p"))
+    == ["Cat is out of town", "The best chance lasts 7 h 50 min, and it needs 10 h"]
+  expect tab.texts(css(".grave small"))
+    == ["On every day without Fair", "On every day with Fair, but not Rain"]
+  expect tab.texts(css(".grave:nth-child(1) button")) == ["Ordinary day", "Rain"]
+  expect tab.texts(css(".grave:nth-child(2) button")) == ["Fair"]
+  expect tab.texts(css(".quest .badge")) == ["3"]
+  tab.click("Every combination")
+  expect tab.texts(css("#report-20 .badge")) == ["Impossible in 3 of 4"]
 }
 
 test "a sound town has no problems" {
