@@ -57,7 +57,6 @@ pub fn day_of(town: Town, person: Id, holding: Combination) -> Day? {
   claim if result is some(day) { day.person == person and is_lived_in(day, town, holding) }
 
   stops = try plan.plan_for(town.blocks, person, holding)
-  prove every now: Minute { town.places.any(place => place.id == stops[now].place) }
   walks: Walks = List.filled_by(
     day_length,
     now => walk_between(town, stops[previous(now)].place, stops[now].place),
@@ -78,7 +77,6 @@ pub fn days_of(town: Town, holding: Combination) -> List<Day> {
 
   var days = List<Day>()
   for index, person in town.people {
-    invariant days.all_distinct(day => day.person)
     invariant every earlier in town.people[..index] {
       if plan.is_in_town(town.blocks, earlier.id, holding) {
         days.any(day => day.person == earlier.id)

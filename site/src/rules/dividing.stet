@@ -25,10 +25,6 @@ pub fn divide(changes_at: pure fn(Minute) -> Bool) -> List<Span> {
       if changes_at(earlier) { cuts.has(earlier) }
     }
 
-    invariant every i in 0..cuts.size {
-      every j in 0..i { cuts[j] < cuts[i] }
-    }
-
     if changes_at(now) { cuts.push(now) }
   }
 
@@ -55,10 +51,6 @@ fn spans_between(cuts: [Minute]) -> List<Span> {
   for i in 1..cuts.size {
     invariant spans.size == i - 1 and every j, span in spans {
       span.start == cuts[j] and span.length == cuts[j + 1] - cuts[j]
-    }
-
-    invariant every minute: Minute {
-      if cuts[0] <= minute < cuts[i - 1] { spans.any(span => span.has(minute)) }
     }
 
     spans.push(Span.between(cuts[i - 1], cuts[i]))

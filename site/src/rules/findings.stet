@@ -89,8 +89,6 @@ fn sightings_in(town: Town, forecasts: [Forecast]) -> List<Sighting> {
       forecasts[..index].any(done => done.holding == seen.holding)
     }
 
-    invariant if have_no_repeats(forecasts) { sightings.all_distinct(seen => seen) }
-
     sightings.append(flaws_in(town, found).map(flaw => Sighting { flaw, holding: found.holding }))
   }
 
@@ -130,9 +128,6 @@ fn flaws_in(town: Town, found: Forecast) -> List<Flaw> {
   var flaws = List<Flaw>()
   for index, quest in town.quests {
     invariant flaws.all_distinct(flaw => flaw)
-    invariant every flaw in flaws {
-      flaw is :impossible(id, _) and town.quests[..index].any(done => done.id == id)
-    }
 
     if found.outcomes[index] is :impossible(obstacle) {
       flaws.push(:impossible(quest.id, obstacle))
@@ -204,7 +199,6 @@ proof fn every_mix_is_listed(listed: [Combination], ids: [Id], cause: Cause) {
   }
 
   if is_sound {
-    prove listed.has(listed[0])
     prove every id in ids { not (cause.needs.has(id) and cause.lacks.has(id)) }
     prove ids.count(id => cause.needs.has(id)) == cause.needs.size
     prove ids.count(id => cause.lacks.has(id)) == cause.lacks.size

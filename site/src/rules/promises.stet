@@ -78,7 +78,6 @@ pub proof fn combinations_can_be_counted(town: Town) {
   }
 
   if survey.survey(town) returns forecasts and findings(town, forecasts) returns problems {
-    prove have_no_repeats(forecasts)
     prove every problem in problems {
       every holding in problem.combinations {
         lists(problems, problem.flaw, holding) and forecasts.any(found => found.holding == holding)

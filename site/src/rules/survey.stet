@@ -43,7 +43,6 @@ fn combinations(ids: [Id]) -> List<Combination> {
   others = ids[..ids.size - 1]
   without_last = combinations(others)
   prove not others.has(last)
-  prove every holding in without_last { not holding.has(last) and is_combination(holding, ids) }
   prove every holding in without_last { is_combination(holding + [last], ids) } by {
     filter_same(others, id => holding.has(id), id => (holding + [last]).has(id))
   }
