@@ -153,8 +153,11 @@ pub fn survey(town: Town) -> List<Forecast> {
   claim every found in result { found.has_no_repeats() }
   claim every found in result { found.tells_of(town, day.days_of(town, found.holding)) }
 
-  combinations(town.conditions.map(condition => condition.id))
-    .map(holding => forecast(town, holding, day.days_of(town, holding)))
+  all = combinations(town.conditions.map(condition => condition.id))
+
+  // Without this step, the proof that none is left out takes a long search.
+  prove every chosen: Set<Id> { all.has(combination_of(town, chosen)) }
+  all.map(holding => forecast(town, holding, day.days_of(town, holding)))
 }
 
 // The combinations under which the quest at this position in the town is impossible.
