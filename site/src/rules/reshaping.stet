@@ -16,6 +16,12 @@ pub fn reshape(span: Span, handle: Handle, distance: Int) -> Span {
     :end => result.start == span.start
   }
 
+  // A block that's moved lands on the nearest quarter of an hour, on either side of midnight.
+  claim if handle == :middle {
+    result.start % 15 == 0
+      and (result.start - span.start - distance + 7).floor_mod(day_length) <= 14
+  }
+
   end = span.start + span.length
   shortest = min(step, span.length)
   match handle {

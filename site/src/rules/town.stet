@@ -91,9 +91,17 @@ pub fn Town.new_id(self) -> Id {
   id
 }
 
-pub fn Town.rename(edit self, name: Str) { @name = name }
+pub fn Town.rename(edit self, name: Str) {
+  claim self == Town { ..old self, name: @name } and @name == name
 
-pub fn Town.set_crossing(edit self, minutes: Crossing) { @crossing = minutes }
+  @name = name
+}
+
+pub fn Town.set_crossing(edit self, minutes: Crossing) {
+  claim self == Town { ..old self, crossing: minutes }
+
+  @crossing = minutes
+}
 
 // The thing takes the place of the one that has its id, or else goes last. No other moves.
 spec fn is_put<T: Exact>(before: [T], after: [T], thing: T, id_of: fn(T) -> Id) -> Bool {
@@ -117,6 +125,12 @@ pub fn Town.put_place(edit self, place: Place) {
 }
 
 pub fn Town.move_place(edit self, id: Id, to: Point) {
+  claim self == Town { ..old self, places: @places }
+  claim match old @place(id) {
+    some(was) => succeeds and is_put(old @places, @places, Place { ..was, at: to }, it => it.id)
+    none => fails and self == old self
+  }
+
   place = @place(id) else fail Refusal.missing_part
   @put_place(Place { ..place, at: to })
 }
@@ -249,7 +263,11 @@ pub fn Town.remove_condition(edit self, id: Id) {
   @conditions.retain(condition => condition.id != id)
 }
 
-pub fn Town.remove_quest(edit self, id: Id) { @quests.retain(quest => quest.id != id) }
+pub fn Town.remove_quest(edit self, id: Id) {
+  claim self == Town { ..old self, quests: old @quests.filter(quest => quest.id != id) }
+
+  @quests.retain(quest => quest.id != id)
+}
 
 pub fn Town.move_condition(edit self, id: Id, to: Size) {
   claim fails == (old @condition(id) is none)
