@@ -17,12 +17,13 @@ It opens on Wickerford, a sample town with a few flaws to mend.
 - **Switch conditions on** to see that kind of day, or open **Every combination** for them all.
 - **Problems** lists impossible encounters, unstaffed shops and blocks that are never reached, each with its combinations. Click one to see that day.
 - **The map** plays the day out. Drag a place to change the walks to it.
-- The town is saved in the browser at each change, and can be downloaded and opened as JSON. Undo takes back the last 200 changes, until a reload or a change in another tab.
+- The town is saved in the browser at each change, and can be downloaded and opened as JSON, of up to 1 MB. Undo takes back the last 200 changes, until a reload or a change in another tab.
 
 ## What it decides where the brief is silent
 
 - A person sets off when a block ends, so the walk eats into the next block. In a gap, they walk to the next block's place and wait there. Someone with no blocks on a day is out of town.
-- A walk is a straight line on the map, of at least a minute. It's always finished, so one that's too long for its block makes the next one late.
+- A walk is a straight line on the map, of at least a minute. It's always finished, so one that's too long for its block makes the next one late. Someone whose walks add up to more than a day never arrives anywhere.
+- A block is missed if its person is on the road for all of it. For that, blocks that touch and have the same activity and place count as one, and the parts that an override leaves count separately.
 - A condition holds for the whole day, and for the next while a player waits. Its blocks replace just the time that they cover, and the lower condition in the list wins.
 - A block that's dropped on others in its lane trims them.
 - Only someone who's working there staffs a shop.
@@ -33,19 +34,36 @@ It opens on Wickerford, a sample town with a few flaws to mend.
 
 ## What's proved
 
-These hold for every town, of calls that return. The claims are in site/src/rules.
+These hold for every town, under every combination of its conditions. The claims are in site/src/rules, in the files that are named, and promises.stet joins them up from a town to its list of problems.
 
-- **A walker is at neither end.** Every change of place has a walk, and the walker is at no place for all of its length, even past midnight. Nobody is at two different places in successive minutes. If their walks fit in a day, they're on the road for just as long as those add up to. (day, walking)
-- **Encounters and waits wrap at midnight.** Given everyone's days, an encounter is called possible exactly when there's a minute at which it could start and run its whole length. No player waits longer than the longest wait, and one waits just that long. Each window is long enough and has the cast there throughout, and every possible start is in one. (encounter, marks, clock)
-- **An impossible encounter is reported with its combination.** No combination is left out of the survey. One counts as a dead end exactly when the encounter can't start at any minute of that day, and each is in the list of problems. (survey, findings)
-- **Staffing.** Given everyone's days, a shop is staffed at just the minutes when someone has arrived and is working there, and its gaps are the rest of its opening hours. (staffing)
-- **A town holds together.** No lane has two blocks at once, and no block or quest names something that's gone. Laying a block down loses nothing but what's under it. (town, painting)
+- **Everyone in town has one day, and it follows their blocks.** Each minute goes to their own block for the lowest condition that holds and covers it, or else to their usual day's. Free time is spent at the next block's place. Someone is out of town exactly when no block applies. (plan, day)
+- **A walker is at neither end.** Every change of place has a walk, as long as the straight line on the map to the nearest minute, and at least one. The walker is at no place for all of it, even past midnight. It starts when it's due or when the one before is over, and then they arrive, unless their walks add up to more than a day. (day, walking)
+- **Encounters and waits wrap at midnight.** An encounter is called possible exactly when there's a minute at which it could start and run its whole length, in one place. No player waits longer than the longest wait, and one waits just that long. (encounter, marks, clock)
+- **Windows are whole.** Each is long enough, has the cast there throughout, and is neither cut short nor listed twice. An encounter can start exactly when it would fit in one window, and just then it's among those that "can start now". (encounter, survey)
+- **An impossible encounter is reported with its combination.** The survey has each combination once. A quest is listed as impossible under one exactly when it can't start at any minute of that day, and the reason that's given is true. (encounter, survey, promises)
+- **Staffing.** A shop is staffed at just the minutes when someone has arrived and is working there, and its gaps are the rest of its opening hours, with no minute listed twice. It's a problem under just the combinations that leave a gap. (staffing, survey, promises)
+- **Missed blocks.** A block is listed as missed exactly when its person is on the road for all of it. (day, promises)
+- **Problems can be counted.** None is listed twice, or has a combination twice. When a problem is summed up by the conditions that it needs and lacks, those pick out just its combinations. (findings, promises)
+- **A town holds together.** No lane has two blocks at once, and no block or quest names something that's gone. Laying a block down loses nothing but what's under it. A person or a place can be deleted exactly when no quest names it, and takes only its own blocks along. Every other change alters just its own part, and one that's refused alters nothing. (town, painting)
+
+### Where the proofs stop
+
+They're about the values that the rules work out. None says that the page passes them the right town, draws their answers rightly or words them well.
+
+Working out the survey and the list of problems is proved to end without a panic, given enough memory and stack. The other claims are about calls that return.
+
+## What's checked at run time
+
+A town that's read from a file or from the browser's storage is checked against the rules of a town as it's read, and refused if it breaks one.
 
 ## What's only tested
 
-- Building the days that those proofs start from: which blocks apply, the order of overrides, where free time is spent and how long a walk is. Generated routines are compared with a slow model that acts out four days a minute at a time, which also checks who counts as awake.
-- The reason that's given for an impossible encounter, the sentence that sums up a problem's conditions, and which blocks are missed.
-- All that the page draws and does. Page tests read back its figures, lists, bars and map, and try drags, keys, forms, files, a second tab and a phone's screen.
+- That a problem is summed up whenever it can be. That's tried on every set of days under three conditions.
+- The order of the problems, a shop's total of unstaffed minutes, and how far along the road a walker is on the map.
+- How far an edge moves when it's dragged, reading and writing times, and what a new part starts as.
+- All that the page draws and does. Page tests read back its figures, lists, bars and map, and try drags, keys, forms, files, saving, Undo and its limit, a second tab and a phone's screen.
+
+A claim can be wrong too, so the rules are also compared with a slow model, which acts out three days a minute at a time and calls none of their code (model.tests). They have to agree on everyone's day, and on every window, wait, reason, shift, missed block and problem. The random towns have places anywhere on the map, blocks at any minute, and up to four people and three conditions.
 
 ## Stet's parts
 
