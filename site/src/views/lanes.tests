@@ -109,3 +109,13 @@ test "neither a drag nor Undo erases what another tab did meanwhile" {
   expect lane(tab) == [usual[0], "Work at Bakery, 08:15–16:15", "Wander at Inn, 20:00–02:00"]
   expect tab.is_disabled("Undo")
 }
+
+test "a block that the arrow keys take over another and back leaves it whole" {
+  tab = open_hamlet()
+  tab.focus(block_at("08:00–16:00"))
+  for key in ["left", "right"] {
+    for _ in 0..24 { tab.press(key) }
+  }
+
+  expect lane(tab) == usual
+}
