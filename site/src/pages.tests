@@ -33,6 +33,10 @@ pub fn open_town(saved: Town) -> BrowserTab {
 
 pub fn open_hamlet() -> BrowserTab { open_town(busy_hamlet()) }
 
+pub fn saved_town(tab: BrowserTab) -> Town? {
+  json.try_decode<Town>(try tab.stored(:local, "town"))
+}
+
 // What the bars of one strip say, in the order that they're drawn.
 pub fn bars(tab: BrowserTab, strip: Str) -> List<Text> {
   var labels = List<Text>()
