@@ -25,7 +25,7 @@ It opens on Wickerford, a sample town with a few flaws to mend.
 - A walk is a straight line on the map, of at least a minute. It's always finished, so one that's too long for its block makes the next one late. Someone whose walks add up to more than a day never arrives anywhere.
 - A block is missed if its person is on the road for all of it. For that, blocks that touch and have the same activity and place count as one, and the parts that an override leaves count separately.
 - A condition holds for the whole day, and for the next while a player waits. Its blocks replace just the time that they cover, and the lower condition in the list wins.
-- A block that's dropped on others in its lane trims them.
+- A block that's dropped on others in its lane trims them. What the arrow keys take it over comes back as it moves on, unless something else was changed meanwhile.
 - Only someone who's working there staffs a shop.
 - An encounter needs its whole length without a break. Its cast has to be awake unless the quest says otherwise. Anyone else at the place spoils "alone", even asleep.
 - A wait lasts until the encounter can start, so the longest begins a minute after a last chance to start.

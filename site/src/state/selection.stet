@@ -1,5 +1,6 @@
 // What's picked out for editing.
 import widgets/toasts
+import ../rules/carrying { Carry }
 import ../rules/defaults
 import ../rules/parts { Block, Id, Lane, Place }
 import ./document
@@ -8,6 +9,7 @@ import ./preview
 pub type Subject = nothing | block(Block) | person(Id) | place(Id) | quest(Id)
 
 var picked = Subject.nothing
+var carry = Carry()
 
 // The person whose lanes are unfolded.
 pub var unfolded: Id? = document.town.people.first()?.id
@@ -39,6 +41,11 @@ pub fn toggle_person(id: Id) {
 // A block is known by its value, so the selection has to follow it through a change.
 pub fn change_block(from: Block, to: Block) {
   if document.change(town => town.replace_block(from, to)) { pick(:block(to)) }
+}
+
+// The arrow keys carry a block as a drag does, so what it covers comes back as it moves on.
+pub fn nudge_block(from: Block, to: Block) {
+  if document.change(town => @carry.move(edit town, from, to)) { pick(:block(to)) }
 }
 
 pub fn focus_block() { Window.focus("selected-block") }

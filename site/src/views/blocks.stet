@@ -62,6 +62,6 @@ fn press_key(block: Block, key: KeyEvent) {
 
   key.prevent_default()
   span = reshaping.reshape(block.span, if key.shift { :end } else { :middle }, distance)
-  selection.change_block(block, Block { ..block, span })
+  selection.nudge_block(block, Block { ..block, span })
   selection.focus_block()
 }

@@ -1,3 +1,4 @@
+import random
 import test_tabs { BrowserTab, css, open_tab, wait }
 import ../pages { block_at, busy_hamlet, day_of, lane, open_hamlet, saved_town }
 import ../rules/clock { Span, wrap }
@@ -121,24 +122,26 @@ test "a block that the arrow keys take over another and back leaves it whole" {
   expect lane(tab) == usual
 }
 
-type Arrows { is_left: Bool, has_shift: Bool, presses: Int where 1 <= it <= 12 }
-
-test "whatever way the keys take a block, it trims only what it ends up on" (runs: [Arrows; 3]) {
+test "whatever way the keys take a block, it trims only what it ends up on" {
   set_time_limit(120s)
   tab = open_hamlet()
-  tab.focus(block_at("08:00–16:00"))
-  var start = 8 * 60, length = 8 * 60
-  for arrows in runs {
-    distance = if arrows.is_left { -15 } else { 15 }
-    key = if arrows.is_left { "left" } else { "right" }
-    for _ in 0..arrows.presses {
-      tab.press(if arrows.has_shift { "shift+{key}" } else { key })
-      if arrows.has_shift { length = max(15, length + distance) } else { start += distance }
+  from = block(ann, "8-16", :work, bakery)
+  tab.focus(block_at(from.span.text()))
+  var rng = random.new(each(0..3)), span = from.span
+  for _ in 0..8 {
+    (key, distance) = if rng.chance(0.5) { ("left", -15) } else { ("right", 15) }
+    has_shift = rng.chance(0.3)
+    for _ in 0..=rng.below(12) {
+      tab.press(if has_shift { "shift+{key}" } else { key })
+      span = if has_shift {
+        Span { ..span, length: (span.length + distance).clamp(15, 1440) }
+      } else {
+        Span { ..span, start: wrap(span.start + distance) }
+      }
+
+      var dropped = busy_hamlet()
+      dropped.replace_block(from, Block { ..from, span })
+      expect saved_town(tab) == dropped
     }
   }
-
-  from = block(ann, "8-16", :work, bakery)
-  var dropped = busy_hamlet()
-  dropped.replace_block(from, Block { ..from, span: Span { start: wrap(start), length } })
-  expect saved_town(tab) == dropped
 }
