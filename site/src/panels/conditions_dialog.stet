@@ -65,11 +65,13 @@ view ConditionRow(condition: Condition) {
 
 fn add() {
   added = defaults.condition(document.town)
-  save(added)
+  if not save(added) { return }
 
   // It may have the id of one that was deleted while it was on.
   preview.switch_off(added.id)
   Window.focus("condition-{added.id}")
 }
 
-fn save(condition: Condition) { document.change(it => it.put_condition(condition)) }
+fn save(condition: Condition) -> ignorable Bool {
+  document.change(it => it.put_condition(condition))
+}

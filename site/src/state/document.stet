@@ -29,8 +29,16 @@ pub live problems = findings.findings(@town, @forecasts)
 
 // Makes a change as one step to undo. If it's refused, this says why and returns false.
 pub fn change(make_change: fn(edit Town) fails Refusal) -> ignorable Bool {
-  @store.read_again()
   var changed = copy @town
+
+  // A frozen tab misses what others save. The change was worked out from the town on screen, so it
+  // could overwrite their work.
+  @store.read_again()
+  if changed != @town {
+    toasts.show("The town was changed in another tab. Check it, and try again.", kind: :warning)
+    return false
+  }
+
   make_change(edit changed) catch refusal {
     toasts.show(explain(refusal), kind: :warning)
     return false
@@ -47,13 +55,13 @@ pub fn change(make_change: fn(edit Town) fails Refusal) -> ignorable Bool {
 // Like `change`, but it tells of blocks that go too, since they may well be out of sight.
 pub fn remove(make_change: fn(edit Town) fails Refusal) -> ignorable Bool {
   before = @town.blocks.size
-  is_done = change(make_change)
+  if not change(make_change) { return false }
   lost = before - @town.blocks.size
   if lost > 0 {
     toasts.show("That deleted {lost.with_noun("block", "blocks")}. You can undo it.")
   }
 
-  is_done
+  true
 }
 
 pub fn undo() {

@@ -3,6 +3,7 @@ import widgets/toasts
 import ../rules/carrying { Carry }
 import ../rules/defaults
 import ../rules/parts { Block, Id, Lane, Place }
+import ../rules/town { Refusal, Town }
 import ./document
 import ./preview
 
@@ -58,26 +59,23 @@ pub fn add_block(lane: Lane) {
 
 pub fn add_person() {
   person = defaults.person(document.town)
-  document.change(town => {
+  introduce(:person(person.id), town => {
     town.put_person(person)
     if defaults.night(town, person.id) is some(night) { town.paint(night) }
   })
-
-  introduce(:person(person.id))
 }
 
 pub fn add_place(place: Place) {
-  document.change(town => town.put_place(place))
-  introduce(:place(place.id))
+  introduce(:place(place.id), town => town.put_place(place))
 }
 
 pub fn add_quest() {
   quest = defaults.quest(document.town)
-  document.change(town => town.put_quest(quest))
-  introduce(:quest(quest.id))
+  introduce(:quest(quest.id), town => town.put_quest(quest))
 }
 
-fn introduce(added: Subject) {
+fn introduce(added: Subject, add: fn(edit Town) fails Refusal) {
+  if not document.change(add) { return }
   pick(added)
   Window.focus("name")
 }

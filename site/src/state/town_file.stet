@@ -25,7 +25,7 @@ pub action open(file: File) {
 }
 
 pub fn switch_to(next: Town) {
-  document.change(it => it = copy next)
+  if not document.change(it => it = copy next) { return }
   preview.show([])
   selection.start_over()
   toasts.show("Opened {next.name}. Undo brings back the town that you had.")
