@@ -145,3 +145,16 @@ test "whatever way the keys take a block, it trims only what it ends up on" {
     }
   }
 }
+
+test "a block stays under the pointer when the timeline is scrolled during its drag" {
+  tab = open_hamlet()
+  tab.resize(1030, 800)
+  hold(tab, 12.0, 13.0)
+  before = tab.bounding_box(css("#lane-0 .strip")).x
+  tab.scroll_by(css("#lane-0 .strip"), 150.0, 0.0)
+  wait(1s)
+  expect tab.bounding_box(css("#lane-0 .strip")).x < before - 100.0
+  point(tab, 14.0)
+  tab.pointer_up()
+  expect lane(tab) == [usual[0], "Work at Bakery, 10:00–18:00", usual[2]]
+}
