@@ -1,4 +1,4 @@
-import test_tabs { css }
+import test_tabs { css, wait }
 import ../pages { bars, day_of, lane, open_hamlet }
 import ../rules/fixtures { ann }
 
@@ -50,4 +50,19 @@ test "a new shop is unstaffed for all of its hours" {
   tab = open_hamlet()
   tab.click("Add a shop")
   expect tab.value("Name") == "New shop" and tab.texts(css(".shop .figure")) == ["10 min", "8 h"]
+}
+
+test "a place goes by where the pointer is on the map as that's now drawn" {
+  tab = open_hamlet()
+  tab.resize(1440, 400)
+  tab.point_at(css("#map"), 150.0, 90.0)
+  tab.pointer_down()
+  tab.point_at(css("#map"), 170.0, 110.0)
+  before = tab.bounding_box(css("#map"))
+  if each(true, false) { tab.scroll_by(css("#map"), 0.0, 60.0) } else { tab.resize(1200, 400) }
+  wait(1s)
+  expect tab.bounding_box(css("#map")) != before
+  tab.point_at(css("#map"), 210.0, 210.0)
+  tab.pointer_up()
+  expect tab.attribute("Bakery on the map", "transform") == "translate(210 220)"
 }

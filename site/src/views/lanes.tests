@@ -158,3 +158,20 @@ test "a block stays under the pointer when the timeline is scrolled during its d
   tab.pointer_up()
   expect lane(tab) == [usual[0], "Work at Bakery, 10:00–18:00", usual[2]]
 }
+
+test "whatever is dragged, it goes by where the pointer is on the strip as that's now drawn" {
+  tab = open_hamlet()
+  (from, times) =
+    each((8.1, "12:00–16:00"), (12.0, "08:00–16:00"), (15.9, "08:00–12:00"), (17.0, "12:00–17:00"))
+  tab.resize(1030, 800)
+  hold(tab, from, 13.0)
+  if each(true, false) {
+    tab.scroll_by(css("#lane-0 .strip"), 150.0, 0.0)
+  } else {
+    tab.resize(1440, 900)
+  }
+
+  wait(1s)
+  point(tab, 12.0)
+  expect tab.texts(css("#lane-0 .figure")) == [times]
+}
