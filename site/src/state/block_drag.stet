@@ -10,7 +10,7 @@ import ./preview
 import ./selection
 
 // What a drag began on, and where. It has no handle if it's drawing a new block.
-data Grip { block: Block, handle: Handle?, strip: page.Rect, client_x: F64 }
+data Grip { block: Block, handle: Handle?, position: Int }
 
 var held: Grip? = none
 
@@ -30,9 +30,8 @@ task abandon_at_escape {
 }
 
 pub fn begin(block: Block, handle: Handle?, press: PointerEvent) {
-  // Every lane is as wide as the first, and starts where it does.
-  strip = page.rect(".lane .strip") else panic("no lane is drawn")
-  @drag.begin(Grip { block, handle, strip, client_x: press.client_x }, press.handle)
+  position = position_at(press.client_x) else panic("no lane is drawn")
+  @drag.begin(Grip { block, handle, position }, press.handle)
 }
 
 fn lift(grip: Grip) {
@@ -43,8 +42,8 @@ fn lift(grip: Grip) {
 
 fn follow() {
   grip = @held else return
-  (from, to) = (grip.minute_at(grip.client_x), grip.minute_at(@drag.pointer.x))
-  block = grip.block
+  (block, from) = (grip.block, grip.position)
+  to = position_at(@drag.pointer.x) else return
   document.try_out(match grip.handle {
     some(handle) =>
       :block(block, Block { ..block, span: reshaping.reshape(block.span, handle, to - from) })
@@ -59,7 +58,10 @@ fn drop() {
   selection.focus_block()
 }
 
-fn Grip.minute_at(self, client_x: F64) -> Int {
-  minutes = (client_x - @strip.x) / @strip.width * F64(day_length)
+// The strip is measured each time, since it can scroll during a drag. It's none if it has gone.
+fn position_at(client_x: F64) -> Int? {
+  // Every lane is as wide as the first, and starts where it does.
+  strip = try page.rect(".lane .strip")
+  minutes = (client_x - strip.x) / strip.width * F64(day_length)
   minutes.round().to_int_clamped(-day_length, 2 * day_length)
 }

@@ -5,7 +5,8 @@ import ../rules/parts { Id, Place, Point, map_width }
 import ../rules/reshaping
 import ./document
 
-data Grip { place: Id, at: Point, pressed: dragging.Point, units_a_pixel: F64 }
+// `pressed` is in the map's own units.
+data Grip { place: Id, at: Point, pressed: dragging.Point }
 
 var held: Grip? = none
 
@@ -25,10 +26,8 @@ task abandon_at_escape {
 }
 
 pub fn begin(place: Place, press: PointerEvent) {
-  map = page.rect("#map") else panic("the map isn't drawn")
-  pressed = dragging.Point { x: press.client_x, y: press.client_y }
-  grip = Grip { place: place.id, at: place.at, pressed, units_a_pixel: F64(map_width) / map.width }
-  @drag.begin(grip, press.handle)
+  pressed = on_map(dragging.Point { x: press.client_x, y: press.client_y })
+  @drag.begin(Grip { place: place.id, at: place.at, pressed }, press.handle)
 }
 
 fn lift(grip: Grip) {
@@ -38,11 +37,16 @@ fn lift(grip: Grip) {
 
 fn follow() {
   grip = @held else return
-  across = grip.units(@drag.pointer.x - grip.pressed.x)
-  down = grip.units(@drag.pointer.y - grip.pressed.y)
+  pointer = on_map(@drag.pointer)
+  (across, down) = (rounded(pointer.x - grip.pressed.x), rounded(pointer.y - grip.pressed.y))
   document.try_out(:place(grip.place, reshaping.shift(grip.at, across, down)))
 }
 
-fn Grip.units(self, pixels: F64) -> Int {
-  (pixels * @units_a_pixel).round().to_int_clamped(-map_width, map_width)
+// The map is measured each time, since it can scroll during a drag.
+fn on_map(client: dragging.Point) -> dragging.Point {
+  map = page.rect("#map") else panic("the map isn't drawn")
+  units_a_pixel = F64(map_width) / map.width
+  dragging.Point { x: (client.x - map.x) * units_a_pixel, y: (client.y - map.y) * units_a_pixel }
 }
+
+fn rounded(units: F64) -> Int { units.round().to_int_clamped(-map_width, map_width) }
