@@ -34,3 +34,12 @@ test "typing replaces a new person's name" {
   for key in ["j", "o", "enter"] { tab.press(key) }
   expect tab.texts(css(".editor h2")) == ["jo"]
 }
+
+test "a name that's been typed is kept when Escape closes its panel" {
+  tab = open_hamlet()
+  tab.click("Add a person")
+  tab.type("Name", "Dee")
+  tab.press("escape")
+  expect tab.count(css(".editor")) == 0
+  expect tab.texts(css(".person .token + span")) == ["Ann", "Bob", "Cat", "Dee"]
+}
