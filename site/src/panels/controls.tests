@@ -1,0 +1,49 @@
+import test_tabs { BrowserTab, css, wait }
+import ../pages { open_hamlet, saved_town }
+
+with test_tabs
+
+// Every field that's saved without a button, and the clicks that lead to it.
+const fields: List<(List<Text>, Text)> = [
+  (["Add a person"], "Name"),
+  (["Inn on the map"], "Name"),
+  (["Gossip"], "Name"),
+  (["Gossip"], "Minutes needed"),
+  (["Edit the conditions"], "Name of Rain"),
+  (["Town: Hamlet", "Name and scale…"], "The town's name"),
+  (["Town: Hamlet", "Name and scale…"], "Minutes to walk across the map"),
+]
+
+fn type_in(index: Int) -> BrowserTab {
+  tab = open_hamlet()
+  (clicks, field) = fields[index]
+  for label in clicks { tab.click(label) }
+  tab.type(field, "597")
+  tab
+}
+
+fn has_saved_it(tab: BrowserTab) -> Bool { (tab.stored(:local, "town") else "").contains("597") }
+
+test "whatever is typed is saved by Escape, by a reload and by leaving the tab" {
+  set_time_limit(120s)
+  tab = type_in(each(0..fields.size))
+  expect not has_saved_it(tab)
+  match each("escape", "reload", "hide") {
+    "escape" => tab.press("escape")
+    "reload" => tab.reload()
+    else => tab.hide()
+  }
+
+  expect has_saved_it(tab)
+}
+
+test "whatever is typed in a panel is saved when a finger's drag brings up another" {
+  set_time_limit(120s)
+  tab = type_in(each(0..4))
+  strip = css("#lane-0 .strip")
+  tab.finger_down(strip, 20.0, 12.0)
+  wait(1s)
+  tab.finger_move(strip, 100.0, 12.0)
+  tab.finger_up()
+  expect tab.has_text(css(".editor h2"), "usual day") and has_saved_it(tab)
+}
