@@ -7,12 +7,19 @@ import ../rules/parts { Condition, ConditionKind }
 import ../rules/town { max_conditions }
 import ../state/document
 import ../state/preview
+import ../state/typing
 import ./controls { NameField }
 
 pub view ConditionsDialog(on.close) {
   live is_full = document.town.conditions.size == max_conditions
 
-  <Dialog aria-label="Conditions" on.close={on.close()}>
+  <Dialog
+    aria-label="Conditions"
+    on.close={
+      await typing.finish()
+      await on.close()
+    }
+  >
     <h2>"Conditions"</h2>
     <p>
       "Everyone has a lane for each condition, and every combination of them is checked. Where two overrides overlap, the one that's lower in this list wins."

@@ -1,5 +1,5 @@
-import test_tabs { BrowserTab, css, wait }
-import ../pages { open_hamlet, saved_town }
+import test_tabs { BrowserTab, css, open_tab, wait }
+import ../pages { busy_hamlet, open_hamlet, saved_town }
 
 with test_tabs
 
@@ -46,4 +46,25 @@ test "whatever is typed in a panel is saved when a finger's drag brings up anoth
   tab.finger_move(strip, 100.0, 12.0)
   tab.finger_up()
   expect tab.has_text(css(".editor h2"), "usual day") and has_saved_it(tab)
+}
+
+test "a field that's been saved doesn't undo another tab's later change to it" {
+  tab = type_in(2)
+  tab.hide()
+  other = open_tab("/")
+  other.click("597")
+  other.type("Name", "Rumor")
+  other.press("enter")
+  tab.show()
+  tab.press("escape")
+  expect saved_town(tab)?.quests[0].name == "Rumor"
+}
+
+test "leaving a field that holds nothing to save changes nothing" {
+  tab = open_hamlet()
+  tab.click("Gossip")
+  (field, text) = each(("Name", " "), ("Minutes needed", "2000"), ("Cast", "C"))
+  tab.type(field, text)
+  tab.reload()
+  expect saved_town(tab) == busy_hamlet()
 }

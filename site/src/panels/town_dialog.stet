@@ -1,10 +1,11 @@
 // The dialog for the town's name and its scale.
 import widgets/dialog { Dialog }
 import ../state/document
+import ../state/typing
 import ./controls { NameField }
 
 pub view TownDialog(on.close) {
-  <Dialog aria-label="Name and scale" on.close={on.close()}>
+  <Dialog aria-label="Name and scale" on.close={await typing.finish(); await on.close()}>
     <h2>"Name and scale"</h2>
     <label>
       "The town's name"

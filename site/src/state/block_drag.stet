@@ -8,6 +8,7 @@ import ../rules/reshaping { Handle }
 import ./document
 import ./preview
 import ./selection
+import ./typing
 
 // What a drag began on, and where. It has no handle if it's drawing a new block.
 data Grip { block: Block, handle: Handle?, position: Int }
@@ -27,6 +28,13 @@ task abandon_at_escape {
   await Window.wait_for_key("Escape")
   @drag.stop()
   document.discard_draft()
+}
+
+// A finger leaves the focus in the open panel, which the drop will replace.
+task finish_typing {
+  run while @drag.is_lifted
+
+  await typing.finish()
 }
 
 pub fn begin(block: Block, handle: Handle?, press: PointerEvent) {

@@ -3,6 +3,7 @@ import widgets/shortcuts { Command, Listener }
 import ./document
 import ./playback
 import ./selection
+import ./typing
 
 pub type Order = undo | redo | delete | deselect | play | help
 
@@ -28,10 +29,17 @@ pub fn press(key: KeyEvent) {
     :undo => document.undo()
     :redo => document.redo()
     :delete => selection.delete()
-    :deselect => selection.pick(:nothing)
+    :deselect => close_panel()
     :play => playback.toggle()
     :help => show_help(true)
   }
+}
+
+action close_panel() {
+  skip if running
+
+  await typing.finish()
+  selection.pick(:nothing)
 }
 
 pub fn show_help(is_shown: Bool) { @shows_help = is_shown }
