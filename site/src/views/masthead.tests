@@ -1,3 +1,4 @@
+import json
 import test_tabs { BrowserTab, css, open_blank_tab }
 import ../pages { block_at, day_of, lane, open_hamlet, open_town }
 import ../rules/fixtures { ann, bakery, block, hamlet_with }
@@ -89,4 +90,11 @@ test "a saved town that can't be read is owned up to" {
   tab.store(:local, "town", "\{")
   tab.visit("/")
   expect tab.has_text(css(".alert"), "couldn't be read") and tab.is_visible("Wickerford")
+}
+
+test "opening a file doesn't replace the saved town unasked" {
+  tab = open_hamlet()
+  open_file(tab, json.encode(Town("Elsewhere")))
+  tab.reload()
+  expect tab.is_visible("Hamlet")
 }
