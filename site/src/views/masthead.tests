@@ -1,6 +1,6 @@
 import json
 import test_tabs { BrowserTab, css, open_blank_tab }
-import ../pages { block_at, day_of, lane, open_hamlet, open_town }
+import ../pages { block_at, busy_hamlet, day_of, lane, open_hamlet, open_town, saved_town }
 import ../rules/fixtures { ann, bakery, block, hamlet_with }
 
 with test_tabs
@@ -97,4 +97,21 @@ test "opening a file doesn't replace the saved town unasked" {
   open_file(tab, json.encode(Town("Elsewhere")))
   tab.reload()
   expect tab.is_visible("Hamlet")
+}
+
+test "every way to replace the town asks first, and goes by the answer" {
+  tab = open_hamlet()
+  next = each(Town("New town"), sample.wickerford(), Town("Elsewhere"))
+  for answer in ["Cancel", "Replace"] {
+    match next.name {
+      "New town" => choose(tab, "Start an empty town")
+      "Wickerford" => choose(tab, "Open the sample town")
+      else => open_file(tab, json.encode(next))
+    }
+
+    expect saved_town(tab) == busy_hamlet() and tab.is_visible("Replace Hamlet?")
+    tab.click(answer)
+  }
+
+  expect saved_town(tab) == next
 }
