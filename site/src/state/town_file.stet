@@ -1,6 +1,7 @@
 // Saving the town as a file, and opening another in its place.
 import browser
 import json
+import widgets/dialog
 import widgets/toasts
 import ../rules/town { Town }
 import ./document
@@ -24,7 +25,16 @@ pub action open(file: File) {
   switch_to(opened)
 }
 
-pub fn switch_to(next: Town) {
+pub action switch_to(next: Town) {
+  queue if running
+
+  is_agreed = await dialog.confirm(
+    "Replace {document.town.name}?",
+    detail: "This browser keeps one town. Download this one first if you want to come back to it.",
+    accept: "Replace",
+    is_destructive: true,
+  )
+  if not is_agreed { return }
   if not document.change(it => it = copy next) { return }
   preview.show([])
   selection.start_over()

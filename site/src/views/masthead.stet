@@ -1,7 +1,6 @@
 // The bar along the top of the page.
 import icons { Icon }
 import uploads
-import widgets/dialog
 import widgets/menus { Menu, MenuItem }
 import ../panels/town_dialog { TownDialog }
 import ../rules/sample
@@ -59,22 +58,8 @@ view TownMenu() {
       <span>{document.town.name}</span><Icon name={icons.chevron_down}/>
     }
     <MenuItem on.click={@is_editing = true}>"Name and scale…"</MenuItem>
-    <MenuItem on.click={start_over(Town("New town"))}>"Start an empty town"</MenuItem>
-    <MenuItem on.click={start_over(sample.wickerford())}>"Open the sample town"</MenuItem>
+    <MenuItem on.click={town_file.switch_to(Town("New town"))}>"Start an empty town"</MenuItem>
+    <MenuItem on.click={town_file.switch_to(sample.wickerford())}>"Open the sample town"</MenuItem>
   </Menu>
   if @is_editing { <TownDialog on.close={@is_editing = false}/> }
-}
-
-action start_over(next: Town) {
-  skip if running
-
-  detail = "This browser keeps one town. Download this one first if you want to come back to it."
-  if await dialog.confirm(
-    "Replace {document.town.name}?",
-    detail: detail,
-    accept: "Replace",
-    is_destructive: true,
-  ) {
-    town_file.switch_to(next)
-  }
 }

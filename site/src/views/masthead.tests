@@ -32,6 +32,7 @@ test "a downloaded town opens as it was" {
   tab.click("Replace")
   expect tab.is_visible("Wickerford")
   open_file(tab, tab.downloads()[0].text())
+  tab.click("Replace")
   expect tab.texts(css("main")) == before
   tab.click("Undo")
   expect tab.is_visible("Wickerford")
