@@ -56,3 +56,18 @@ test "nothing is changed on the strength of a town that's out of date, until it 
   expect tab.count(css(".toast")) == 1 and tab.has_text(css(".toast"), "another tab")
   expect tab.count(css(".person")) == 4
 }
+
+test "the browser asks before changes that it couldn't save are left, and only then" {
+  tab = open_hamlet()
+  tab.set_storage_full(true)
+  tab.click("Add a person")
+  tab.set_storage_full(false)
+  tab.click("Add a person")
+  tab.reload()
+  expect tab.count(css(".person")) == 5 and tab.browser_messages().is_empty()
+  tab.set_storage_full(true)
+  tab.click("Add a person")
+  tab.click("Dismiss")
+  tab.reload()
+  expect tab.browser_messages() == ["Leave site?"]
+}
