@@ -1,4 +1,5 @@
 // The town that's being designed, which is saved in the browser at every change.
+import router
 import storage
 import extra/undo as history
 import widgets/toasts
@@ -26,6 +27,12 @@ pub live can_redo = @steps.can_redo()
 pub live drafted = if @draft is some(draft) { with_draft(@town, draft) } else { @town }
 pub live forecasts = survey.survey(@town)
 pub live problems = findings.findings(@town, @forecasts)
+
+task guard_unsaved_changes {
+  run while @store.has_failed
+
+  await router.ask_before_leaving("Leave, and lose the changes that couldn't be saved?")
+}
 
 // Makes a change as one step to undo. If it's refused, this says why and returns false.
 pub fn change(make_change: fn(edit Town) fails Refusal) -> ignorable Bool {
