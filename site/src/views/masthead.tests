@@ -1,5 +1,5 @@
 import json
-import test_tabs { BrowserTab, css, open_blank_tab }
+import test_tabs { BrowserTab, css, open_blank_tab, role }
 import ../pages { block_at, busy_hamlet, day_of, lane, open_hamlet, open_town, saved_town }
 import ../rules/fixtures { ann, bakery, block, hamlet_with }
 
@@ -115,4 +115,22 @@ test "every way to replace the town asks first, and goes by the answer" {
   }
 
   expect saved_town(tab) == next
+}
+
+test "a saved town that can't be read can be downloaded, before the sample is changed or after" {
+  damaged = json.encode(busy_hamlet()).replace(`"place":3`, `"place":99`)
+  tab = open_blank_tab()
+  tab.store(:local, "town", damaged)
+  tab.visit("/")
+  if each(false, true) { tab.click("Add a person") }
+  if each(false, true) { tab.reload() }
+  choose(tab, "Download the town that couldn't be read")
+  expect tab.downloads().map(file => file.text()) == [damaged]
+}
+
+test "there's no such download if the town could be read" {
+  tab = open_hamlet()
+  tab.click(css(".town"))
+  expect tab.texts(role(:menuitem))
+    == ["Name and scale…", "Start an empty town", "Open the sample town"]
 }
