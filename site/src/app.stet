@@ -22,7 +22,7 @@ view Page() {
     <main>
       if document.is_unreadable {
         <p class="alert warning" role="alert">
-          "The town that this browser had saved couldn't be read, so this is the sample."
+          "The town that this browser had saved couldn't be read, so this is the sample. You can download the other from the town's menu."
         </p>
       }
       <div class="toolbar">

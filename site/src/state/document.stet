@@ -28,6 +28,21 @@ pub live drafted = if @draft is some(draft) { with_draft(@town, draft) } else { 
 pub live forecasts = survey.survey(@town)
 pub live problems = findings.findings(@town, @forecasts)
 
+// At the next save, the slot moves a text that it couldn't read to this key.
+const unread_key = "town.unread"
+
+pub var has_unread = Storage.get(:local, unread_key) is not none
+
+task note_unread {
+  run while @is_unreadable
+
+  @has_unread = true
+}
+
+pub fn unread_text() -> Text? {
+  Storage.get(:local, if @is_unreadable { "town" } else { unread_key })
+}
+
 task guard_unsaved_changes {
   run while @store.has_failed
 

@@ -16,6 +16,11 @@ pub fn download() {
   Files.download(File([text], "{document.town.name}.json"))
 }
 
+pub fn download_unread() {
+  text = document.unread_text() else return toasts.show("This browser no longer has it.")
+  Files.download(File([text], "Unread town.json"))
+}
+
 pub action open(file: File) {
   queue if running
 

@@ -60,6 +60,11 @@ view TownMenu() {
     <MenuItem on.click={@is_editing = true}>"Name and scale…"</MenuItem>
     <MenuItem on.click={town_file.switch_to(Town("New town"))}>"Start an empty town"</MenuItem>
     <MenuItem on.click={town_file.switch_to(sample.wickerford())}>"Open the sample town"</MenuItem>
+    if document.has_unread {
+      <MenuItem on.click={town_file.download_unread()}>
+        "Download the town that couldn't be read"
+      </MenuItem>
+    }
   </Menu>
   if @is_editing { <TownDialog on.close={@is_editing = false}/> }
 }
