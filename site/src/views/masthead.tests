@@ -2,6 +2,7 @@ import json
 import test_tabs { BrowserTab, css, open_blank_tab, role }
 import ../pages { block_at, busy_hamlet, day_of, lane, open_hamlet, open_town, saved_town }
 import ../rules/fixtures { ann, bakery, block, hamlet_with }
+import ../rules/parts
 
 with test_tabs
 
@@ -133,4 +134,19 @@ test "there's no such download if the town could be read" {
   tab.click(css(".town"))
   expect tab.texts(role(:menuitem))
     == ["Name and scale…", "Start an empty town", "Open the sample town"]
+}
+
+// A long name stands in for thousands of blocks, which would be slow to draw.
+fn town_of_size(bytes: Int) -> Town {
+  var town = busy_hamlet()
+  padding = bytes - json.encode(town).size
+  town.put_person(parts.Person { ..town.people[2], name: "Cat{".".repeat(padding)}" })
+  town
+}
+
+test "a town of nearly 1 MB opens again after it's downloaded" {
+  tab = open_town(town_of_size(999_500))
+  tab.click("Download")
+  open_file(tab, tab.downloads()[0].text())
+  expect tab.is_visible("Replace Hamlet?")
 }
