@@ -150,3 +150,16 @@ test "a town of nearly 1 MB opens again after it's downloaded" {
   open_file(tab, tab.downloads()[0].text())
   expect tab.is_visible("Replace Hamlet?")
 }
+
+test "at any size, a download opens again or else the page says at once that it won't" {
+  set_time_limit(120s)
+  bytes = each(990_000, 1_000_000, 1_000_001)
+  tab = open_town(town_of_size(bytes))
+  tab.click("Download")
+  text = tab.downloads()[0].text()
+  expect json.try_decode<Town>(text) == town_of_size(bytes)
+  expect tab.count(css(".toast"), showing: "too large to open")
+    == if bytes > 1_000_000 { 1 } else { 0 }
+  open_file(tab, text)
+  expect tab.is_visible("Replace Hamlet?") == (bytes <= 1_000_000)
+}
