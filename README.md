@@ -17,7 +17,7 @@ It opens on Wickerford, a sample town with a few flaws to mend.
 - **Switch conditions on** to see that kind of day, or open **Every combination** for them all.
 - **Problems** lists impossible encounters, unstaffed shops and blocks that are never reached, each with its combinations. Click one to see that day.
 - **The map** plays the day out. Drag a place to change the walks to it.
-- The town is saved in the browser at each change, and can be downloaded and opened as JSON, of up to 1 MB. Undo takes back the last 200 changes, until a reload or a change in another tab. A tab that has slept through such a change catches up at its next edit, and asks for that edit again.
+- The town is saved in the browser at each change, and can be downloaded and opened as JSON, of up to 1 MB. A download is indented unless that would take it over, and the page warns if it's over anyway. Undo takes back the last 200 changes, until a reload or a change in another tab. A tab that has slept through such a change catches up at its next edit, and asks for that edit again.
 
 ## What it decides where the brief is silent
 

@@ -8,12 +8,19 @@ import ./document
 import ./preview
 import ./selection
 
-// That's room for some 4,000 blocks. Checking many more for overlaps would freeze the page.
+// That's room for some 10,000 blocks, or half that if it's indented. Checking many more for overlaps would freeze the page.
 const max_bytes = 1_000_000
 
 pub fn download() {
-  text = json.pretty(json.encode(document.town))
+  compact = json.encode(document.town)
+  indented = json.pretty(compact)
+
+  // Indenting doubles its size, which mustn't be what stops it from opening.
+  text = if indented.size <= max_bytes { indented } else { compact }
   Files.download(File([text], "{document.town.name}.json"))
+  if text.size > max_bytes {
+    toasts.show("That file is over 1 MB, so it's too large to open here.", kind: :warning, duration: 15s)
+  }
 }
 
 pub fn download_unread() {

@@ -2,7 +2,7 @@ import json
 import test_tabs { BrowserTab, css, open_blank_tab, role }
 import ../pages { block_at, busy_hamlet, day_of, lane, open_hamlet, open_town, saved_town }
 import ../rules/fixtures { ann, bakery, block, hamlet_with }
-import ../rules/parts
+import ../rules/parts { Person }
 
 with test_tabs
 
@@ -140,7 +140,7 @@ test "there's no such download if the town could be read" {
 fn town_of_size(bytes: Int) -> Town {
   var town = busy_hamlet()
   padding = bytes - json.encode(town).size
-  town.put_person(parts.Person { ..town.people[2], name: "Cat{".".repeat(padding)}" })
+  town.put_person(Person { ..town.people[2], name: "Cat{".".repeat(padding)}" })
   town
 }
 
