@@ -163,3 +163,9 @@ test "at any size, a download opens again or else the page says at once that it 
   open_file(tab, text)
   expect tab.is_visible("Replace Hamlet?") == (bytes <= 1_000_000)
 }
+
+test "a file that has a misspelled name is refused, and the name is given" {
+  tab = open_hamlet()
+  open_file(tab, json.encode(busy_hamlet()).replace(each("is_alone", "hours"), "typo"))
+  expect tab.count(css(".toast"), showing: "typo") == 1 and not tab.is_visible("Replace Hamlet?")
+}
