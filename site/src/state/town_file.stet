@@ -33,7 +33,7 @@ pub action open(file: File) {
 
   if Files.size(file) > max_bytes { return refuse("It's over 1 MB.") }
   text = await Files.read_text(file) else return refuse("It isn't text.")
-  opened = json.decode<Town>(text) catch problem { return refuse("It isn't a town: {problem}") }
+  opened = json.decode_strict<Town>(text) catch problem { return refuse("It isn't a town: {problem}") }
   switch_to(opened)
 }
 
