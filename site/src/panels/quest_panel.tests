@@ -1,5 +1,6 @@
 import test_tabs { css }
-import ../pages { bars, open_hamlet }
+import ../pages { bars, busy_hamlet, open_hamlet, open_town }
+import ../rules/fixtures { ann }
 
 with test_tabs
 
@@ -41,4 +42,12 @@ test "a quest's problems and its report go with it" {
   tab.click("Delete")
   expect tab.texts(css(".problems h3")) == ["Bakery is unstaffed"]
   expect tab.texts(css(".report h2")) == ["Bakery"]
+}
+
+test "someone whom a saved cast names twice is in it once" {
+  var town = busy_hamlet()
+  town.put_quest(Quest { ..town.quests[0], cast: [ann, ann] })
+  tab = open_town(town)
+  tab.click("Gossip")
+  expect tab.count(css(".chip")) == 1
 }
