@@ -11,6 +11,9 @@ import ./selection
 // That's room for some 10,000 blocks, or half that if it's indented. Checking many more for overlaps would freeze the page.
 const max_bytes = 1_000_000
 
+// The town that will take the place of this one, if the designer agrees.
+var offered: Town? = none
+
 pub fn download() {
   compact = json.encode(document.town)
   indented = json.pretty(compact)
@@ -37,8 +40,13 @@ pub action open(file: File) {
   switch_to(opened)
 }
 
-pub action switch_to(next: Town) {
-  queue if running
+pub fn switch_to(next: Town) { @offered = next }
+
+// A task asks, since an action's question is withdrawn when the control that called it is replaced,
+// as the file button's field is after each choice.
+task ask_to_switch {
+  run while @offered is not none
+  restart on @offered
 
   is_agreed = await dialog.confirm(
     "Replace {document.town.name}?",
@@ -46,8 +54,8 @@ pub action switch_to(next: Town) {
     accept: "Replace",
     is_destructive: true,
   )
-  if not is_agreed { return }
-  if not document.change(it => it = copy next) { return }
+  next = replace(edit @offered, none) else panic("no town was offered")
+  if not is_agreed or not document.change(it => it = copy next) { return }
   preview.show([])
   selection.start_over()
   toasts.show("Opened {next.name}. Undo brings back the town that you had.")
