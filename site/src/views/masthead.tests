@@ -164,8 +164,9 @@ test "at any size, a download opens again or else the page says at once that it 
   expect tab.is_visible("Replace Hamlet?") == (bytes <= 1_000_000)
 }
 
-test "a file that has a misspelled name is refused, and the name is given" {
+test "a file that has a misspelled name is refused, and the page says where" {
   tab = open_hamlet()
-  open_file(tab, json.encode(busy_hamlet()).replace(each("is_alone", "hours"), "typo"))
-  expect tab.count(css(".toast"), showing: "typo") == 1 and not tab.is_visible("Replace Hamlet?")
+  (name, part) = each(("is_alone", "quests[0]"), ("hours", "places[1]"))
+  open_file(tab, json.encode(busy_hamlet()).replace(name, "typo"))
+  expect tab.count(css(".toast"), showing: part) == 1 and not tab.is_visible("Replace Hamlet?")
 }
