@@ -1,8 +1,8 @@
 import json
 import test_tabs { BrowserTab, css, open_blank_tab, role }
 import ../pages { block_at, busy_hamlet, day_of, lane, open_hamlet, open_town, saved_town }
-import ../rules/fixtures { ann, bakery, block, hamlet_with }
-import ../rules/parts { Person }
+import ../rules/fixtures { ann, bakery, block, bob, hamlet_with }
+import ../rules/parts { Person, Quest }
 
 with test_tabs
 
@@ -162,6 +162,29 @@ test "at any size, a download opens again or else the page says at once that it 
     == if bytes > 1_000_000 { 1 } else { 0 }
   open_file(tab, text)
   expect tab.is_visible("Replace Hamlet?") == (bytes <= 1_000_000)
+}
+
+test "however a town comes in, each cast has everyone once, in the order that they're first named" {
+  (named, cast): (List<Int>, List<Int>) = each(
+    ([bob, ann, bob], [bob, ann]),
+    ([ann, ann, bob, bob], [ann, bob]),
+    ([bob, ann], [bob, ann]),
+  )
+  var given = busy_hamlet(), expected = busy_hamlet()
+  for id in [20, 21] {
+    given.put_quest(Quest { ..given.quests[0], id, cast: named })
+    expected.put_quest(Quest { ..expected.quests[0], id, cast })
+  }
+
+  is_file = each(true, false)
+  tab = open_town(if is_file { Town("Empty") } else { given })
+  if is_file {
+    open_file(tab, json.encode(given))
+    tab.click("Replace")
+  }
+
+  tab.click("Download")
+  expect json.try_decode<Town>(tab.downloads()[0].text()) == expected
 }
 
 test "a file that has a misspelled name is refused, and the page says where" {
