@@ -5,6 +5,7 @@ import extra/undo as history
 import widgets/toasts
 import ../rules/findings
 import ../rules/parts { Block, Id, Point }
+import ../rules/reading
 import ../rules/sample
 import ../rules/survey
 import ../rules/town { Refusal, Town, max_conditions }
@@ -16,7 +17,12 @@ var steps = history.History<Town>.new(200)
 pub var draft: Draft? = none
 
 // Undoing past another tab's change would erase that change.
-live store = storage.slot("town", sample.wickerford(), on.outside_change: @steps.clear())
+live store = storage.slot(
+  "town",
+  sample.wickerford(),
+  from_text: reading.from_storage,
+  on.outside_change: @steps.clear(),
+)
 
 pub live town = @store.value
 pub live is_unreadable = @store.is_unreadable
