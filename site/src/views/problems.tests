@@ -60,3 +60,14 @@ test "a sound town has no problems" {
   tab = open_town(hamlet_with([block(ann, "0-0", :work, bakery)]))
   expect tab.count(css(".problems li")) == 0 and tab.has_text(css(".problems"), "None.")
 }
+
+test "a couple who are up all day, but apart, aren't said to be always asleep" {
+  var town = hamlet_with([
+    block(ann, "22-6", :sleep, cottage),
+    block(bob, "22-6", :sleep, cottage),
+    block(ann, "6-22", :work, bakery),
+    block(bob, "6-22", :work, fixtures.inn),
+  ])
+  town.put_quest(Quest { id: 20, name: "Gossip", cast: [ann, bob], minutes: 30 })
+  expect open_town(town).texts(css(".grave p")) == ["Whenever they meet, one of them is asleep"]
+}
