@@ -22,7 +22,7 @@ test "each thing that a new quest asks for changes its answer" {
   expect bars(tab, "#quest-21 .strip")
     == ["A player who comes at 07:01 waits until 02:30", "Possible 02:30–08:00"]
   tab.type("Where", "Inn")
-  expect tab.texts(css("#quest-21 .strip")) == ["Someone in the cast is always awake at Inn"]
+  expect tab.texts(css("#quest-21 .strip")) == ["Whenever Ann is at Inn, they're awake"]
   tab.type("Where", "Anywhere")
   expect tab.texts(css("#quest-21 .figure")) == ["19 h 29 min"]
 }

@@ -13,6 +13,6 @@ test "an encounter shows its window and its longest wait, or why it has none" {
     == ["A player who comes at 01:31 waits until 22:20", "Possible 22:20–02:00"]
   expect tab.texts(css(".quest .figure")) == ["20 h 49 min"]
   toggle(tab, "Fair")
-  expect tab.texts(css(".quest .strip")) == ["Someone else is always there"]
+  expect tab.texts(css(".quest .strip")) == ["Whenever they meet awake, someone else is there"]
   expect tab.texts(css(".quest .figure")) == ["Impossible"]
 }

@@ -8,7 +8,8 @@ with test_tabs
 test "an impossible encounter is reported with its combination, which a click shows" {
   tab = open_hamlet()
   expect tab.texts(css(".problems h3")) == ["“Gossip” is impossible", "Bakery is unstaffed"]
-  expect tab.texts(css(".problems li p")) == ["Someone else is always there", "08:00–08:10"]
+  expect tab.texts(css(".problems li p"))
+    == ["Whenever they meet awake, someone else is there", "08:00–08:10"]
   expect tab.texts(css(".problems .grave button")) == ["Rain + Fair"]
   expect tab.texts(css(".problems li:not(.grave) button")) == ["Ordinary day", "Rain"]
   expect tab.texts(css(".problems li small"))

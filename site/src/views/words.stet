@@ -47,6 +47,14 @@ pub fn demand(town: Town, quest: Quest) -> Text {
   "{who}{how}{venue(town, quest)} for {clock.length_text(quest.minutes)}"
 }
 
+// As in "Whenever they meet awake at Inn". A reason needn't be true of any other time.
+fn whenever(town: Town, quest: Quest) -> Text {
+  state = if quest.alertness == :either { "" } else { " {quest.alertness.name}" }
+  [only] = quest.cast else return "Whenever they meet{state}{venue(town, quest)}"
+  lead = if quest.place is none { "Wherever" } else { "Whenever" }
+  "{lead} {person_name(town, only)} is{state}{venue(town, quest)}"
+}
+
 pub fn obstacle(town: Town, quest: Quest, obstacle: Obstacle) -> Text {
   match obstacle {
     :no_cast => "Nobody is in the cast"
@@ -54,10 +62,12 @@ pub fn obstacle(town: Town, quest: Quest, obstacle: Obstacle) -> Text {
     :never_meet if quest.cast.size == 1 =>
       "{person_name(town, quest.cast[0])} never arrives{venue(town, quest)}"
     :never_meet => "They never meet{venue(town, quest)}"
-    :wrong_alertness if quest.alertness == :asleep =>
-      "Someone in the cast is always awake{venue(town, quest)}"
-    :wrong_alertness => "Someone in the cast is always asleep{venue(town, quest)}"
-    :never_alone => "Someone else is always there"
+    :wrong_alertness => {
+      who = if quest.cast.size == 1 { "they're" } else { "one of them is" }
+      state = if quest.alertness == :asleep { "awake" } else { "asleep" }
+      "{whenever(town, Quest { ..quest, alertness: :either })}, {who} {state}"
+    }
+    :never_alone => "{whenever(town, quest)}, someone else is there"
     :too_short(longest) => "The best chance lasts {clock.length_text(longest)}, and it needs {clock.length_text(quest.minutes)}"
   }
 }
