@@ -30,6 +30,13 @@ test "Delete takes the block or the place that has the focus, and not what was p
   expect lane(tab).size == 2 and tab.count(css(".quest")) == 1
 }
 
+test "Delete on a person's row doesn't take the quest that was picked before" {
+  tab = open_hamlet()
+  tab.click("Gossip")
+  tab.press_in(css("#person-6 button"), "delete")
+  expect tab.count(css(".quest")) == 1 and tab.count(css(".person")) == 2
+}
+
 test "changes that the browser can't save stay on the page, to be downloaded" {
   tab = open_hamlet()
   tab.set_storage_full(true)
