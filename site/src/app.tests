@@ -1,5 +1,7 @@
 import test_tabs { css, open_tab }
-import ./pages { block_at, lane, open_hamlet }
+import ./pages { block_at, busy_hamlet, lane, open_hamlet, open_town, saved_town }
+import ./rules/fixtures { ann, bakery, block, cat, inn }
+import ./rules/parts { Quest }
 
 with test_tabs
 
@@ -35,6 +37,39 @@ test "Delete on a person's row doesn't take the quest that was picked before" {
   tab.click("Gossip")
   tab.press_in(css("#person-6 button"), "delete")
   expect tab.count(css(".quest")) == 1 and tab.count(css(".person")) == 2
+}
+
+test "Delete on any part of the town takes that part and no other" {
+  set_time_limit(120s)
+  var town = busy_hamlet()
+  town.put_quest(Quest { id: 21, name: "Duel", cast: [], minutes: 5 })
+  tab = open_town(town)
+  tab.click("Gossip")
+  target = match each("person", "shop", "quest", "place", "block") {
+    "person" => {
+      town.remove_person(cat)
+      css("#person-{cat} button")
+    }
+    "shop" => {
+      town.remove_place(bakery)
+      css("#shop-{bakery} button")
+    }
+    "quest" => {
+      town.remove_quest(21)
+      css("#quest-21 button")
+    }
+    "place" => {
+      town.remove_place(inn)
+      "Inn on the map"
+    }
+    else => {
+      town.remove_block(block(ann, "8-16", :work, bakery))
+      block_at("08:00–16:00")
+    }
+  }
+
+  tab.press_in(target, each("delete", "backspace"))
+  expect saved_town(tab) == town
 }
 
 test "changes that the browser can't save stay on the page, to be downloaded" {
