@@ -96,9 +96,7 @@ fn press_key(place: Place, key: KeyEvent) {
     "ArrowRight" => nudge(place, 10, 0)
     "ArrowUp" => nudge(place, 0, -10)
     "ArrowDown" => nudge(place, 0, 10)
-    // These go on to the page's shortcuts, which delete whatever is picked.
-    "Delete" | "Backspace" => return selection.pick(:place(place.id))
-    else => return
+    else => return selection.pick_at_delete(:place(place.id), key)
   }
 
   key.prevent_default()

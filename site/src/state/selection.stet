@@ -80,6 +80,12 @@ fn introduce(added: Subject, add: fn(edit Town) fails Refusal) {
   Window.focus("name")
 }
 
+// Delete goes on to the page's shortcuts, which take whatever is picked. So whatever has the focus
+// has to be picked first.
+pub fn pick_at_delete(focused: Subject, key: KeyEvent) {
+  if key.key is "Delete" | "Backspace" and document.draft is none { pick(focused) }
+}
+
 pub fn delete() {
   doomed = copy @subject
   is_gone = document.remove(town => match doomed {

@@ -55,9 +55,7 @@ fn press_key(block: Block, key: KeyEvent) {
   distance = match key.key {
     "ArrowLeft" => -reshaping.step
     "ArrowRight" => reshaping.step
-    // These go on to the page's shortcuts, which delete whatever is picked.
-    "Delete" | "Backspace" => return selection.pick(:block(block))
-    else => return
+    else => return selection.pick_at_delete(:block(block), key)
   }
 
   key.prevent_default()

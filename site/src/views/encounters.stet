@@ -37,6 +37,7 @@ view EncounterRow(quest: Quest, outcome: Outcome, dead_ends: Int) {
         aria-current={selection.subject == :quest(quest.id)}
         data-tip={words.demand(document.town, quest)}
         on.click={selection.pick(:quest(quest.id))}
+        on.keydown={selection.pick_at_delete(:quest(quest.id), event)}
       >
         <span>{quest.name}</span>
       </button>

@@ -35,6 +35,7 @@ view PersonRow(person: Person) {
         class="plain"
         aria-expanded={is_unfolded}
         on.click={selection.toggle_person(person.id)}
+        on.keydown={selection.pick_at_delete(:person(person.id), event)}
       >
         <Token person={person}/><span>{person.name}</span><Icon name={icons.chevron_right}/>
       </button>

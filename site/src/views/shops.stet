@@ -38,6 +38,7 @@ view ShopRow(place: Place, staffing: Staffing) {
         class="plain"
         aria-current={selection.subject == :place(place.id)}
         on.click={selection.pick(:place(place.id))}
+        on.keydown={selection.pick_at_delete(:place(place.id), event)}
       >
         <span>{place.name}</span>
       </button>
