@@ -43,3 +43,9 @@ test "a name that's been typed is kept when Escape closes its panel" {
   expect tab.count(css(".editor")) == 0
   expect tab.texts(css(".person .token + span")) == ["Ann", "Bob", "Cat", "Dee"]
 }
+
+test "the times of someone's walks can be read without a mouse" {
+  tab = open_hamlet()
+  tab.press_in(css("#person-4 button"), "enter")
+  expect tab.has_text(css(".editor"), "Walk to Bakery, 08:00–08:10")
+}
