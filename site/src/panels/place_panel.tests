@@ -66,3 +66,9 @@ test "a place goes by where the pointer is on the map as that's now drawn" {
   tab.pointer_up()
   expect tab.attribute("Bakery on the map", "transform") == "translate(210 220)"
 }
+
+test "the keys can put a place anywhere that a drag can" {
+  tab = open_hamlet()
+  for key in ["shift+right", "shift+up", "shift+up", "down"] { tab.press_in("Inn on the map", key) }
+  expect tab.attribute("Inn on the map", "transform") == "translate(351 108)"
+}
