@@ -13,10 +13,10 @@ It's a web page with no server, written in Stet. Stet's pages are experimental, 
 
 It opens on Wickerford, a sample town with a few flaws to mend.
 
-- **Click a person** to unfold their usual day, and a lane for each condition. Drag a block to move it, an edge to resize it, or empty space to draw one. Drags and the arrow keys go by 15 minutes, and a block's panel takes exact times.
+- **Click a person** to unfold their usual day, and a lane for each condition. Drag a block to move it, an edge to resize it, or empty space to draw one. Drags and the arrow keys go by 15 minutes, and a block's panel takes exact times. A person's panel lists their day with its walks, and a quest's lists its windows.
 - **Switch conditions on** to see that kind of day, or open **Every combination** for them all.
 - **Problems** lists impossible encounters, unstaffed shops and blocks that are never reached, each with its combinations. Click one to see that day.
-- **The map** plays the day out. Drag a place to change the walks to it.
+- **The map** plays the day out. Drag a place, or move it with the arrow keys, to change the walks to it.
 - The town is saved in the browser at each change, and can be downloaded and opened as JSON, of up to 1 MB. A download is indented unless that would take it over, and the page warns if it's over anyway. Undo takes back the last 200 changes, until a reload or a change in another tab. A tab that has slept through such a change catches up at its next edit, and asks for that edit again.
 
 ## What it decides where the brief is silent

@@ -80,8 +80,10 @@ aside {
 .times p { grid-column: 1 / -1; }
 .cast { display: grid; gap: 0.35rem; }
 
-.walks {
-  columns: 2;
+.walks { columns: 2; }
+.facts { max-height: 7.5rem; overflow-y: auto; }
+
+.walks, .facts {
   margin: 0;
   padding: 0;
   color: var(--muted-foreground);
@@ -89,7 +91,7 @@ aside {
   list-style: none;
 }
 
-.walks li { margin: 0; }
+:is(.walks, .facts) li { margin: 0; }
 .walks b { color: var(--foreground); font-weight: 500; }
 
 .condition { display: grid; flex: 1; grid-template-columns: minmax(0, 1fr) auto auto; gap: 0.4rem; }

@@ -90,12 +90,13 @@ view Landmark(place: Place) {
 
 fn press_key(place: Place, key: KeyEvent) {
   if key.ctrl or key.alt or key.meta or document.draft is not none { return }
+  step = if key.shift { 1 } else { 10 }
   match key.key {
     "Enter" | " " => selection.pick(:place(place.id))
-    "ArrowLeft" => nudge(place, -10, 0)
-    "ArrowRight" => nudge(place, 10, 0)
-    "ArrowUp" => nudge(place, 0, -10)
-    "ArrowDown" => nudge(place, 0, 10)
+    "ArrowLeft" => nudge(place, -step, 0)
+    "ArrowRight" => nudge(place, step, 0)
+    "ArrowUp" => nudge(place, 0, -step)
+    "ArrowDown" => nudge(place, 0, step)
     else => return selection.pick_at_delete(:place(place.id), key)
   }
 

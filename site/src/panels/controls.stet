@@ -19,6 +19,13 @@ pub view Panel(title: Str, children: view()) {
   </section>
 }
 
+// What a row's bars say on hover, for someone who has no mouse. It takes the focus to be scrolled.
+pub view Facts(label: Str, lines: [Text]) {
+  <ul class="facts" aria-label={label} tabindex="0">
+    for index, line in lines key index { <li>{line}</li> }
+  </ul>
+}
+
 // A name that's left blank goes back to what it was.
 pub view NameField(text: Text, on.rename: Text, ...input) {
   <input

@@ -1,7 +1,9 @@
 // The panel for the person who's picked.
 import ../rules/parts { Person }
 import ../state/document
-import ./controls { NameField, Panel }
+import ../state/preview
+import ../views/words
+import ./controls { Facts, NameField, Panel }
 
 pub view PersonPanel(person: Person) {
   <Panel title={person.name}>
@@ -22,6 +24,9 @@ pub view PersonPanel(person: Person) {
         />
       </label>
     </div>
+    if preview.days.first_where(day => day.person == person.id) is some(day) {
+      <Facts label="Their day" lines={day.legs().map(leg => words.leg(document.town, day, leg))}/>
+    }
     <p class="muted">
       "A walk eats into the block that it leads to. To have {person.name} arrive on time, leave a gap before the block."
     </p>

@@ -3,7 +3,9 @@ import text_search
 import widgets/combobox { MultiSelect, Option }
 import ../rules/parts { Alertness, Person, Quest }
 import ../state/document
-import ./controls { NameField, Panel }
+import ../state/preview
+import ../views/words
+import ./controls { Facts, NameField, Panel }
 
 pub view QuestPanel(quest: Quest) {
   <Panel title={quest.name}>
@@ -46,6 +48,11 @@ pub view QuestPanel(quest: Quest) {
       />
       "Alone, with nobody else there"
     </label>
+    if document.town.quests.find(quest) is some(index)
+        and preview.forecast.outcomes[index] is :possible(windows, wait) {
+      waits: List<Text> = if wait.minutes > 0 { [words.wait(wait)] } else { [] }
+      <Facts label="When it's possible" lines={waits + windows.map(words.window)}/>
+    }
   </Panel>
 }
 

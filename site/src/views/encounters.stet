@@ -59,7 +59,7 @@ pub view Chances(quest: Quest, outcome: Outcome) {
           <Bar span={Span { start: wait.from, length }} kind="wait" label={words.wait(wait)}/>
         }
         for span in windows key span.start {
-          <Bar span={span} kind="window" label="Possible {span.text()}">{span.text()}</Bar>
+          <Bar span={span} kind="window" label={words.window(span)}>{span.text()}</Bar>
         }
       }
       :impossible(obstacle) => <p class="remark">

@@ -72,6 +72,8 @@ pub fn obstacle(town: Town, quest: Quest, obstacle: Obstacle) -> Text {
   }
 }
 
+pub fn window(span: clock.Span) -> Text { "Possible {span.text()}" }
+
 pub fn wait(wait: Wait) -> Text {
   until = clock.time_text(clock.wrap(wait.from + wait.minutes))
   "A player who comes at {clock.time_text(wait.from)} waits until {until}"
