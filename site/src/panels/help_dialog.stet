@@ -12,7 +12,9 @@ pub view HelpDialog(on.close) {
         <p>
           "Click a person to unfold their lanes. Drag a block to move it, an edge to resize it, or empty space to draw a new one. A block that's dragged past midnight comes round the other side. With a finger, rest on it first."
         </p>
-        <p>"The arrow keys move a block, and with Shift they move its end. They move a place too, and with Shift by less."</p>
+        <p>
+          "The arrow keys move a block, and with Shift they move its end. They move a place too, and with Shift by less."
+        </p>
         <h3>"Override it"</h3>
         <p>
           "While a condition holds, the blocks in its lane replace the time that they cover. A lower lane wins over a higher one."

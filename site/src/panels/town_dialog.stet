@@ -5,7 +5,13 @@ import ../state/typing
 import ./controls { NameField }
 
 pub view TownDialog(on.close) {
-  <Dialog aria-label="Name and scale" on.close={await typing.finish(); await on.close()}>
+  <Dialog
+    aria-label="Name and scale"
+    on.close={
+      await typing.finish()
+      await on.close()
+    }
+  >
     <h2>"Name and scale"</h2>
     <label>
       "The town's name"

@@ -65,9 +65,7 @@ pub fn add_person() {
   })
 }
 
-pub fn add_place(place: Place) {
-  introduce(:place(place.id), town => town.put_place(place))
-}
+pub fn add_place(place: Place) { introduce(:place(place.id), town => town.put_place(place)) }
 
 pub fn add_quest() {
   quest = defaults.quest(document.town)

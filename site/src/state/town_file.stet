@@ -9,7 +9,8 @@ import ./document
 import ./preview
 import ./selection
 
-// That's room for some 10,000 blocks, or half that if it's indented. Checking many more for overlaps would freeze the page.
+// That's room for some 10,000 blocks, or half that if it's indented. Checking many more for
+// overlaps would freeze the page.
 const max_bytes = 1_000_000
 
 // The town that will take the place of this one, if the designer agrees.
@@ -23,7 +24,11 @@ pub fn download() {
   text = if indented.size <= max_bytes { indented } else { compact }
   Files.download(File([text], "{document.town.name}.json"))
   if text.size > max_bytes {
-    toasts.show("That file is over 1 MB, so it's too large to open here.", kind: :warning, duration: 15s)
+    toasts.show(
+      "That file is over 1 MB, so it's too large to open here.",
+      kind: :warning,
+      duration: 15s,
+    )
   }
 }
 
