@@ -22,6 +22,17 @@ pub fn reshape(span: Span, handle: Handle, distance: Int) -> Span {
       and (result.start - span.start - distance + 7).floor_mod(day_length) <= 14
   }
 
+  // So does an edge, unless the block has become as short or as long as a drag can make it.
+  claim if handle != :middle and min(15, span.length) < result.length < day_length {
+    (from, to) = if handle == :start {
+      (span.start, result.start)
+    } else {
+      (span.end(), result.end())
+    }
+
+    to % 15 == 0 and (to - from - distance + 7).floor_mod(day_length) <= 14
+  }
+
   end = span.start + span.length
   shortest = min(step, span.length)
   match handle {

@@ -1,6 +1,7 @@
 // A town, and every change that can be made to one. Each `put` adds a thing, or replaces the one
 // that has its id.
 import json { Json }
+import ./clock
 import ./painting { clash, paint }
 import ./parts { Block, Condition, Id, Lane, Person, Place, Point, Quest }
 
@@ -61,13 +62,44 @@ pub fn Town.new(name: Str) -> Town {
   Town { name, crossing: 60, places: [], people: [], conditions: [], blocks: [], quests: [] }
 }
 
-pub fn Town.place(self, id: Id) -> read Place? { @places.first_where(place => place.id == id) }
+// The Town's own claim says this by way of `clash`, which painting uses too. This doesn't.
+pub proof fn no_lane_has_two_blocks_at_once(town: Town, minute: clock.Minute) {
+  claim every i, a in town.blocks {
+    every j, b in town.blocks {
+      if a.lane == b.lane and a.span.has(minute) and b.span.has(minute) { i == j }
+    }
+  }
+}
 
-pub fn Town.person(self, id: Id) -> read Person? { @people.first_where(person => person.id == id) }
+// The claims below say when a change is refused by way of the lookups, so those need their own.
+spec fn is_found<T: Equal>(found: read T?, things: [T], id: Id, id_of: fn(T) -> Id) -> Bool {
+  match found {
+    some(thing) => things.has(thing) and id_of(thing) == id
+    none => not things.any(thing => id_of(thing) == id)
+  }
+}
 
-pub fn Town.quest(self, id: Id) -> read Quest? { @quests.first_where(quest => quest.id == id) }
+pub fn Town.place(self, id: Id) -> read Place? {
+  claim is_found(result, @places, id, it => it.id)
+
+  @places.first_where(place => place.id == id)
+}
+
+pub fn Town.person(self, id: Id) -> read Person? {
+  claim is_found(result, @people, id, it => it.id)
+
+  @people.first_where(person => person.id == id)
+}
+
+pub fn Town.quest(self, id: Id) -> read Quest? {
+  claim is_found(result, @quests, id, it => it.id)
+
+  @quests.first_where(quest => quest.id == id)
+}
 
 pub fn Town.condition(self, id: Id) -> read Condition? {
+  claim is_found(result, @conditions, id, it => it.id)
+
   @conditions.first_where(condition => condition.id == id)
 }
 
@@ -177,6 +209,12 @@ pub fn Town.put_quest(edit self, quest: Quest) {
 }
 
 fn Town.has_parts_for(self, block: Block) -> Bool {
+  // A block is never refused if all that it names is in the town.
+  claim result
+    == (@places.any(it => it.id == block.place)
+      and @people.any(it => it.id == block.lane.person)
+      and (block.lane.condition is none or @conditions.any(it => block.lane.condition == it.id)))
+
   @place(block.place) is not none
     and @person(block.lane.person) is not none
     and if block.lane.condition is some(id) { @condition(id) is not none } else { true }
