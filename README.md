@@ -9,6 +9,13 @@ It's a web page with no server, written in Stet. Stet's pages are experimental, 
     stet prove          # proves the claims
     stet release        # writes the site to site/dist
 
+## Open questions for the owner
+
+- **Should a save outlast a killed browser?** The town is in the browser's ordinary storage, where a crash can lose up to a minute of changes. Stet's `:unsent` area would keep them. But towns that are already saved would have to be moved there, and an older version of the page would then open a stale one.
+- **How large do towns get?** Every change checks every combination again, and the page waits for it. With six conditions that's up to a second for 30 people and 15 quests, about 3.5 seconds for 100 and 50, and 9 for 300 and 100. Each condition fewer halves it. Checking in the background would free the page, but Problems would lag behind the town.
+- **Should a block count as missed if a like one follows it?** Blocks that touch and have the same activity and place count as one. So five minutes' work that's all spent on the road isn't listed if more work there follows. Staffing and encounters are right either way.
+- **Should a wait allow for conditions that change?** Each wait supposes that its combination goes on holding. A player who comes on a dry day and meets a wet one may wait longer than either day's figure.
+
 ## Using it
 
 It opens on Wickerford, a sample town with a few flaws to mend.
@@ -17,7 +24,9 @@ It opens on Wickerford, a sample town with a few flaws to mend.
 - **Switch conditions on** to see that kind of day, or open **Every combination** for them all.
 - **Problems** lists impossible encounters, unstaffed shops and blocks that are never reached, each with its combinations. Click one to see that day.
 - **The map** plays the day out. Drag a place, or move it with the arrow keys, to change the walks to it.
-- The town is saved in the browser at each change, and can be downloaded and opened as JSON, of up to 1 MB. A download is indented unless that would take it over, and the page warns if it's over anyway. Undo takes back the last 200 changes, until a reload or a change in another tab. A tab that has slept through such a change catches up at its next edit, and asks for that edit again.
+- **The town is saved** in the browser at each change. A name or a number is saved when you leave its field in any way, and times when you press Set times. If a save fails, the page says so, and the browser asks before you leave.
+- **Download and Open** use JSON files of up to 1 MB, and the page asks before a file replaces the town. A download is indented unless that would take it over the limit, and the page warns if it's over anyway.
+- **Undo** takes back the last 200 changes, until a reload or a change in another tab. A tab that has slept through such a change catches up at its next edit, and asks for that edit again.
 
 ## What it decides where the brief is silent
 
@@ -30,7 +39,7 @@ It opens on Wickerford, a sample town with a few flaws to mend.
 - An encounter needs its whole length without a break. Its cast has to be awake unless the quest says otherwise. Anyone else at the place spoils "alone", even asleep.
 - A wait lasts until the encounter can start, so the longest begins a minute after a last chance to start.
 - A person or a place that a quest names can't be deleted until the quest is changed.
-- There can be six conditions, which is 64 combinations. Every change checks them all again. With 64 of them, 30 people and 15 quests, that held up the page for about 0.6 seconds.
+- There can be six conditions, which is 64 combinations.
 
 ## What's proved
 
@@ -44,7 +53,8 @@ These hold for every town, under every combination of its conditions. The claims
 - **Staffing.** A shop is staffed at just the minutes when someone has arrived and is working there, and its gaps are the rest of its opening hours, with no minute listed twice. It's a problem under just the combinations that leave a gap. (staffing, survey, promises)
 - **Missed blocks.** A block is listed as missed exactly when its person is on the road for all of it. (day, promises)
 - **Problems can be counted.** None is listed twice, or has a combination twice. When a problem is summed up by the conditions that it needs and lacks, those pick out just its combinations. (findings, promises)
-- **A town holds together.** No lane has two blocks at once, and no block or quest names something that's gone. Laying a block down loses nothing but what's under it. A person or a place can be deleted exactly when no quest names it, and takes only its own blocks along. Every other change alters just its own part, and one that's refused alters nothing. (town, painting)
+- **A town holds together.** No lane has two blocks at once, and no block or quest names something that's gone. A block can be laid down whenever all that it names is in the town, and that loses nothing but what's under it. A person or a place can be deleted exactly when no quest names it, and takes only its own blocks along. Every other change alters just its own part, and one that's refused alters nothing. (town, painting)
+- **A drag lands on the nearest quarter of an hour.** A moved block keeps its length. A moved edge leaves the other where it was, and may stop short once the block is as short or as long as a drag can make it. (reshaping)
 
 ### Where the proofs stop
 
@@ -60,8 +70,8 @@ A town that's read from a file or from the browser's storage is checked against 
 
 - That a problem is summed up whenever it can be. That's tried on every set of days under three conditions.
 - The order of the problems, a shop's total of unstaffed minutes, and how far along the road a walker is on the map.
-- How far an edge moves when it's dragged, reading and writing times, and what a new part starts as.
-- All that the page draws and does. Page tests read back its figures, lists, bars and map, and try drags, keys, forms, files, saving, Undo and its limit, a second tab and a phone's screen.
+- Where a drag stops an edge or draws a new block, that the arrow keys give back what they pass over, reading and writing times, dropping a cast's repeats, and what a new part starts as.
+- All that the page draws and does. Page tests read back its figures, lists, bars and map, and try drags, keys, forms, files, saving, Undo and its limit, a second tab that's awake or behind, a full store and a phone's screen.
 
 A claim can be wrong too, so the rules are also compared with a slow model, which acts out three days a minute at a time and calls none of their code (model.tests). They have to agree on everyone's day, and on every window, wait, reason, shift, missed block and problem. The random towns have places anywhere on the map, blocks at any minute, and up to four people and three conditions.
 
