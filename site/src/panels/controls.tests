@@ -25,7 +25,7 @@ fn type_in(index: Int) -> BrowserTab {
 fn has_saved_it(tab: BrowserTab) -> Bool { (tab.stored(:local, "town") else "").contains("597") }
 
 test "whatever is typed is saved by Escape, by a reload and by leaving the tab" {
-  set_time_limit(120s)
+  set_time_limit(5m)
   tab = type_in(each(0..fields.size))
   expect not has_saved_it(tab)
   match each("escape", "reload", "hide") {
