@@ -12,7 +12,7 @@ It's a web page with no server, written in Stet. Stet's pages are experimental, 
 ## Open questions for the owner
 
 - **Should a save outlast a killed browser?** The town is in the browser's ordinary storage, where a crash can lose up to a minute of changes. Stet's `:unsent` area would keep them. But towns that are already saved would have to be moved there, and an older version of the page would then open a stale one.
-- **How large do towns get?** Every change checks every combination again, and the page waits for it. With six conditions that's up to a second for 30 people and 15 quests, about 3.5 seconds for 100 and 50, and 9 for 300 and 100. Each condition fewer halves it. Checking in the background would free the page, but Problems would lag behind the town.
+- **How large do towns get?** Every change checks every combination again, and the page waits for it. With six conditions that's up to a second for 30 people and 15 quests, about 3.5 seconds for 100 and 50, and 9 for 300 and 100. With three conditions, the town of 100 takes 0.6. Checking in the background would free the page, but Problems would lag behind the town.
 - **Should a block count as missed if a like one follows it?** Blocks that touch and have the same activity and place count as one. So five minutes' work that's all spent on the road isn't listed if more work there follows. Staffing and encounters are right either way.
 - **Should a wait allow for conditions that change?** Each wait supposes that its combination goes on holding. A player who comes on a dry day and meets a wet one may wait longer than either day's figure.
 
@@ -54,7 +54,7 @@ These hold for every town, under every combination of its conditions. The claims
 - **Missed blocks.** A block is listed as missed exactly when its person is on the road for all of it. (day, promises)
 - **Problems can be counted.** None is listed twice, or has a combination twice. When a problem is summed up by the conditions that it needs and lacks, those pick out just its combinations. (findings, promises)
 - **A town holds together.** No lane has two blocks at once, and no block or quest names something that's gone. A block can be laid down whenever all that it names is in the town, and that loses nothing but what's under it. A person or a place can be deleted exactly when no quest names it, and takes only its own blocks along. Every other change alters just its own part, and one that's refused alters nothing. (town, painting)
-- **A drag lands on the nearest quarter of an hour.** A moved block keeps its length. A moved edge leaves the other where it was, and may stop short once the block is as short or as long as a drag can make it. (reshaping)
+- **A dragged block or edge lands on the nearest quarter of an hour.** A moved block keeps its length. A moved edge leaves the other where it was, and may stop short once the block is as short or as long as a drag can make it. (reshaping)
 
 ### Where the proofs stop
 
