@@ -9,12 +9,12 @@ It's a web page with no server, written in Stet. Stet's pages are experimental, 
     stet prove          # proves the claims
     stet release        # writes the site to site/dist
 
-## Open questions for the owner
+## Limits
 
-- **Should a save outlast a killed browser?** The town is in the browser's ordinary storage, where a crash can lose up to a minute of changes. Stet's `:unsent` area would keep them. But towns that are already saved would have to be moved there, and an older version of the page would then open a stale one.
-- **How large do towns get?** Every change checks every combination again, and the page waits for it. With six conditions that's up to a second for 30 people and 15 quests, about 3.5 seconds for 100 and 50, and 9 for 300 and 100. With three conditions, the town of 100 takes 0.6. Checking in the background would free the page, but Problems would lag behind the town.
-- **Should a block count as missed if a like one follows it?** Blocks that touch and have the same activity and place count as one. So five minutes' work that's all spent on the road isn't listed if more work there follows. Staffing and encounters are right either way.
-- **Should a wait allow for conditions that change?** Each wait supposes that its combination goes on holding. A player who comes on a dry day and meets a wet one may wait longer than either day's figure.
+- **A killed browser can lose up to a minute of changes.** The town is in the browser's ordinary storage.
+- **A large town is slow to edit.** Every change checks every combination again, and the page waits for it, so Problems never lags behind the town. With six conditions that's up to a second for 30 people and 15 quests, about 3.5 seconds for 100 and 50, and 9 for 300 and 100. With three conditions, the town of 100 takes 0.6.
+- **A block isn't missed if a like one follows it.** Blocks that touch and have the same activity and place count as one. So five minutes' work that's all spent on the road isn't listed if more work there follows. Staffing and encounters are right either way.
+- **A wait supposes that its combination goes on holding.** A player who comes on a dry day and meets a wet one may wait longer than either day's figure, and longer than the quest's limit.
 
 ## Using it
 
@@ -22,11 +22,31 @@ It opens on Wickerford, a sample town with a few flaws to mend.
 
 - **Click a person** to unfold their usual day, and a lane for each condition. Drag a block to move it, an edge to resize it, or empty space to draw one. Drags and the arrow keys go by 15 minutes, and a block's panel takes exact times. A person's panel lists their day with its walks, and a quest's lists its windows.
 - **Switch conditions on** to see that kind of day, or open **Every combination** for them all.
-- **Problems** lists impossible encounters, unstaffed shops and blocks that are never reached, each with its combinations. Click one to see that day.
+- **Show just one person** with the list at the timeline's top left, or from their panel, to have the shops and encounters right below their lanes. Choose Everyone to go back.
+- **Problems** lists impossible encounters, waits that are too long, unstaffed shops and blocks that are never reached, each with its combinations. Click one to see that day.
 - **The map** plays the day out. Drag a place, or move it with the arrow keys, to change the walks to it.
 - **The town is saved** in the browser at each change. A name or a number is saved when you leave its field in any way, and times when you press Set times. If a save fails, the page says so, and the browser asks before you leave.
-- **Download and Open** use JSON files of up to 1 MB, and the page asks before a file replaces the town. A download is indented unless that would take it over the limit, and the page warns if it's over anyway.
+- **Download and Open** use JSON files of up to 1 MB, and the page asks before a file replaces the town. A download is indented unless that would take it over the limit, and the page warns if it's over anyway. If a file is refused, the page says which part of it is wrong, and how.
 - **Undo** takes back the last 200 changes, until a reload or a change in another tab. A tab that has slept through such a change catches up at its next edit, and asks for that edit again.
+
+## Saying what's intended
+
+There are four settings. They're part of the town, so they're saved, downloaded and undone with it. The sample has none, and nor has a town from before there were any.
+
+- **Which days can happen,** under the pencil beside the conditions. A rule says that one condition comes "never with" another, which works both ways, or "only with" it, which works one way. A combination can happen if it breaks no rule. A repeated rule is refused, and so is one between a condition and itself.
+- **When a quest is on offer,** in its panel. Each condition is needed, ruled out or neither. A quest that isn't on offer is never among those that "can start now".
+- **When a shop is closed,** in its panel. It's closed all day when any of its chosen conditions holds. People and encounters there carry on.
+- **The longest acceptable wait,** in a quest's panel, from 0 to 1,439 minutes. A longer wait is a flaw, and an equal one isn't. Nor is an impossible encounter also a long wait.
+
+A flaw is **set aside** on a day that can't happen, or else where its quest isn't on offer or its shop is closed. Those are in a folded list under Problems, with their combinations and that reason. Only problems are red, or count in badges. A condition that holds on no day that can happen is a problem too, as is a quest that's on offer on no such day, and those are never set aside.
+
+A problem's summary picks out just its combinations among those that can happen, and names no condition that it can do without. The timeline and the report keep all their rows and figures, and mark those that can't happen, aren't on offer or are closed. A condition can't be deleted while a rule, a quest or a shop names it.
+
+These must always hold:
+
+- Under each combination, every flaw is either a problem or set aside for a true reason, never both and never neither.
+- An impossible encounter is reported with its combination, whatever is set.
+- No setting changes anyone's day, or any window, wait or staffed time.
 
 ## What it decides where the brief is silent
 
@@ -40,6 +60,12 @@ It opens on Wickerford, a sample town with a few flaws to mend.
 - A wait lasts until the encounter can start, so the longest begins a minute after a last chance to start.
 - A person or a place that a quest names can't be deleted until the quest is changed.
 - There can be six conditions, which is 64 combinations.
+- A quest's red badge counts the days on which it's impossible, and an amber one those with too long a wait. In the report they're out of the days that can happen and have it on offer, and "Always possible, within…" is said of those days too.
+- A quest's long waits have one entry in Problems, and one in Set aside for each reason. Each gives the worst wait of its own combinations.
+- A row that can't happen and is also closed, or not on offer, has both marks. A quest that's on offer "can start now" even on a day that can't happen.
+- A wait's limit is typed as "22 h 7 min", "22:07" or a number of minutes. A blank one is no limit.
+- A place that stops being a shop forgets when it was closed, as it does its hours.
+- Showing just one person isn't saved. It passes to a person who's added, and ends if they're deleted or another town is opened.
 
 ## What's proved
 
