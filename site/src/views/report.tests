@@ -24,7 +24,7 @@ test "every combination has its shop's staffing" {
   tab = open_hamlet()
   tab.click("Every combination")
   expect cells(tab, 2, 3) == ["08:10–16:00", "08:10–22:00", "03:20–21:00", "03:20–22:00"]
-  expect cells(tab, 2, 4) == ["10 min", "10 min", "Never", "Never"]
+  expect cells(tab, 2, 4) == ["10 min", "10 min", "No gaps", "No gaps"]
 }
 
 test "an encounter that's always possible has the worst of its waits" {

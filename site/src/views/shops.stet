@@ -64,7 +64,7 @@ pub view Shifts(place: Place, staffing: Staffing) {
 
 pub view Unstaffed(staffing: Staffing) {
   if staffing.gaps.is_empty() {
-    "Never"
+    "No gaps"
   } else {
     <span class="danger">{clock.length_text(staffing.unstaffed_minutes())}</span>
   }

@@ -10,5 +10,5 @@ test "a shop is unstaffed while its keeper walks there, unless someone covers" {
   expect tab.texts(css(".shop .figure")) == ["10 min"]
   toggle(tab, "Fair")
   expect bars(tab, "#shop-2 .strip") == ["Open 08:00–16:00", "Staffed 03:20–21:00"]
-  expect tab.texts(css(".shop .figure")) == ["Never"]
+  expect tab.texts(css(".shop .figure")) == ["No gaps"]
 }
