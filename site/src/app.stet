@@ -10,7 +10,7 @@ import ./panels/help_dialog { HelpDialog }
 import ./state/commands
 import ./state/document
 import ./state/preview
-import ./views/conditions { ConditionBar }
+import ./views/conditions { BrokenRule, ConditionBar }
 import ./views/masthead { Masthead }
 import ./views/problems { Problems }
 import ./views/report { Report }
@@ -37,6 +37,7 @@ view Page() {
         </tabs.Tabs>
         <ConditionBar/>
       </div>
+      <BrokenRule/>
       <tabs.Panel id="boards" class="board" key={preview.board}>
         match preview.board {
           :timeline => <Timeline/>

@@ -67,3 +67,13 @@ pub fn drawn_times(tab: BrowserTab, row: Str, bar: Str) -> Text {
   minutes = [part.x, part.x + part.width].map(x => (x - whole.x) / whole.width * 1440.0)
   minutes.map(edge => clock.time_text(clock.wrap(edge.round().to_int_clamped(0, 1440)))).join("–")
 }
+
+// Adds a rule in the conditions' dialog, as in `add_rule(tab, "Rain", "never with", "Fair")`.
+pub fn add_rule(tab: BrowserTab, condition: Str, bond: Str, other: Str) {
+  tab.click("Edit the conditions")
+  tab.type("The rule's condition", condition)
+  tab.type("How it comes", bond)
+  tab.type("The other condition", other)
+  tab.click("Add the rule")
+  tab.click("Done")
+}

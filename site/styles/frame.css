@@ -57,6 +57,9 @@ main {
   border-color: var(--primary);
 }
 
+.broken-rule { display: flex; align-items: center; gap: 0.5rem; margin: 0; padding-block: 0.4rem; }
+.broken-rule svg { flex: none; }
+
 .board, .panel {
   background: var(--paper);
   border: 1px solid var(--rule);

@@ -96,6 +96,17 @@ aside {
 
 .condition { display: grid; flex: 1; grid-template-columns: minmax(0, 1fr) auto auto; gap: 0.4rem; }
 
+dialog.conditions-dialog { width: 38rem; max-width: calc(100vw - 2rem); }
+.add-condition { justify-self: start; align-self: start; }
+.day-rules { padding-top: 0.9rem; border-top: 1px solid var(--rule); }
+.day-rules h3 { margin: 0; font-size: 1.05rem; }
+.day-rules p { margin: 0.2rem 0 0; }
+.day-rules ul { margin: 0.4rem 0; padding: 0; outline: none; list-style: none; }
+.day-rules li { display: flex; align-items: center; justify-content: space-between; margin: 0; }
+.day-rules li span { overflow-wrap: anywhere; }
+.day-rules form { display: flex; flex-flow: row wrap; gap: 0.4rem; }
+.day-rules select { flex: 1 1 7rem; width: 0; }
+
 dialog.help { width: 48rem; max-width: calc(100vw - 2rem); --column-width: 17rem; }
 .help h2 { outline: none; font-size: 1.4rem; }
 .help h3 { margin: 0.9rem 0 0.2rem; font-size: 1.05rem; }

@@ -9,11 +9,13 @@ import ../state/document
 import ../state/preview
 import ../state/typing
 import ./controls { NameField }
+import ./day_rules { DayRules }
 
 pub view ConditionsDialog(on.close) {
   live is_full = document.town.conditions.size == max_conditions
 
   <Dialog
+    class="conditions-dialog"
     aria-label="Conditions"
     on.close={
       await typing.finish()
@@ -36,12 +38,11 @@ pub view ConditionsDialog(on.close) {
     if @is_full {
       <p class="muted">"A town can have {max_conditions} conditions at most."</p>
     }
-    <footer>
-      <button disabled={@is_full} on.click={add()}>
-        <Icon name={icons.plus}/>"Add a condition"
-      </button>
-      <button class="primary" on.click={on.close()}>"Done"</button>
-    </footer>
+    <button class="add-condition" disabled={@is_full} on.click={add()}>
+      <Icon name={icons.plus}/>"Add a condition"
+    </button>
+    <DayRules/>
+    <footer><button class="primary" on.click={on.close()}>"Done"</button></footer>
   </Dialog>
 }
 

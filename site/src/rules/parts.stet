@@ -35,6 +35,22 @@ pub table ConditionKind | label: Str {
 // Something that holds for the whole day or not at all, such as rain.
 pub data Condition is Json { key id: Id, name: Text, kind: ConditionKind }
 
+pub table Bond | label: Str {
+  never_with   | "never with"
+  only_with    | "only with"
+}
+
+// Says which days can happen, as in "Snow never with Rain".
+pub data Rule is Json { condition: Id, bond: Bond, other: Id }
+
+pub fn Rule.names(self, id: Id) -> Bool { @condition == id or @other == id }
+
+// "Never with" works both ways, so it's the same rule when it's turned round.
+pub fn Rule.repeats(self, earlier: Rule) -> Bool {
+  self == earlier
+    or (@bond == :never_with and earlier == Rule { condition: @other, bond: @bond, other: @condition })
+}
+
 pub table Activity | label: Str {
   sleep            | "Sleep"
   work             | "Work"

@@ -3,14 +3,23 @@
 import json { Json }
 import ./clock
 import ./painting { clash, paint }
-import ./parts { Block, Condition, Id, Lane, Person, Place, Point, Quest }
+import ./parts { Block, Condition, Id, Lane, Person, Place, Point, Quest, Rule }
 
 // Each condition doubles the number of days that have to be worked out.
 pub const max_conditions = 6
 
 pub type Crossing = Int where 1 <= it <= 600, "must be from 1 to 600 minutes"
 
-pub type Refusal = missing_part | too_many_conditions | needed_by(quest: Text)
+// The settings that name a condition.
+pub data Mentions { rules: List<Rule> }
+
+pub type Refusal =
+  | missing_part
+  | too_many_conditions
+  | needed_by(quest: Text)
+  | named_by(Mentions)
+  | repeated_rule(earlier: Rule)
+  | rule_about_itself
 
 pub type Town {
   pub readonly name: Text,
@@ -22,6 +31,7 @@ pub type Town {
   pub readonly conditions: List<Condition>,
   pub readonly blocks: List<Block>,
   pub readonly quests: List<Quest>,
+  pub readonly rules: List<Rule> = [],
 }
   claim @conditions.size <= max_conditions
   // No lane has two blocks at once.
@@ -54,6 +64,17 @@ pub type Town {
   claim every quest in @quests {
     quest.cast.all(id => @people.any(person => person.id == id))
       and if quest.place is some(id) { @places.any(place => place.id == id) }
+  }
+  // Each rule is between two of the town's conditions, and none is there twice.
+  // allow(slow-guard): Six conditions have 45 rules at most.
+  claim every rule in @rules {
+    rule.condition != rule.other
+      and @conditions.any(condition => condition.id == rule.condition)
+      and @conditions.any(condition => condition.id == rule.other)
+  }
+  // allow(slow-guard): The same goes for this.
+  claim every i, a in @rules {
+    every j, b in @rules { i == j or not a.repeats(b) }
   }
 
 pub Town is Json
@@ -208,6 +229,34 @@ pub fn Town.put_quest(edit self, quest: Quest) {
   }
 }
 
+pub fn Town.add_rule(edit self, rule: Rule) {
+  spec turned = Rule { condition: rule.other, bond: :never_with, other: rule.condition }
+  claim succeeds
+    == (rule.condition != rule.other
+      and @condition(rule.condition) is not none
+      and @condition(rule.other) is not none
+      and not old @rules.has(rule)
+      and not (rule.bond == :never_with and old @rules.has(turned)))
+  claim self == if fails { old self } else { Town { ..old self, rules: old @rules + [rule] } }
+
+  if @condition(rule.condition) is none or @condition(rule.other) is none {
+    fail Refusal.missing_part
+  }
+
+  if rule.condition == rule.other { fail Refusal.rule_about_itself }
+  if @rules.first_where(it => rule.repeats(it)) is some(earlier) {
+    fail Refusal.repeated_rule(earlier)
+  }
+
+  @rules.push(rule)
+}
+
+pub fn Town.remove_rule(edit self, rule: Rule) {
+  claim self == Town { ..old self, rules: old @rules.filter(other => other != rule) }
+
+  @rules.retain(other => other != rule)
+}
+
 fn Town.has_parts_for(self, block: Block) -> Bool {
   // A block is never refused if all that it names is in the town.
   claim result
@@ -290,13 +339,22 @@ pub fn Town.remove_person(edit self, id: Id) {
   @people.retain(person => person.id != id)
 }
 
+// Quietly dropping a setting would change which flaws are problems, so what one names can't go.
 pub fn Town.remove_condition(edit self, id: Id) {
-  claim self == Town {
-    ..old self,
-    conditions: old @conditions.filter(condition => condition.id != id),
-    blocks: old @blocks.filter(block => block.lane.condition != id),
-  }
+  claim fails == old @rules.any(rule => rule.condition == id or rule.other == id)
+  claim self
+    == if fails {
+      old self
+    } else {
+      Town {
+        ..old self,
+        conditions: old @conditions.filter(condition => condition.id != id),
+        blocks: old @blocks.filter(block => block.lane.condition != id),
+      }
+    }
 
+  mentions = Mentions { rules: @rules.filter(rule => rule.names(id)) }
+  if not mentions.rules.is_empty() { fail Refusal.named_by(mentions) }
   @blocks.retain(block => block.lane.condition != id)
   @conditions.retain(condition => condition.id != id)
 }

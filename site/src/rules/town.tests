@@ -76,3 +76,15 @@ test "a town reads back from JSON, unless that breaks its rules" {
   expect json.try_decode<Town>(saved.replace(`"start":360`, `"start":359`)) is none
   expect json.try_decode<Town>(saved.replace(`"id":6`, `"id":5`)) is none
 }
+
+test "a rule is refused if it's a repeat, about one condition, or about one that's gone" {
+  var town = hamlet()
+  apart = Rule { condition: rain, bond: :never_with, other: fair }
+  along = Rule { ..apart, bond: :only_with }
+  for rule in [apart, along, Rule { ..along, condition: fair, other: rain }] { town.add_rule(rule) }
+  expect town.add_rule(along) fails :repeated_rule(_)
+  expect town.add_rule(Rule { ..apart, condition: fair, other: rain }) fails :repeated_rule(_)
+  expect town.add_rule(Rule { ..along, other: rain }) fails :rule_about_itself
+  expect town.add_rule(Rule { ..along, other: 99 }) fails :missing_part
+  expect town.rules.size == 3
+}

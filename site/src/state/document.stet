@@ -9,6 +9,7 @@ import ../rules/reading
 import ../rules/sample
 import ../rules/survey
 import ../rules/town { Refusal, Town, max_conditions }
+import ../views/words
 
 // What a drag would do if it ended now. A block that's being drawn has no `from`.
 pub type Draft = block(from: Block?, to: Block) | place(id: Id, to: Point)
@@ -133,5 +134,8 @@ fn explain(refusal: Refusal) -> Text {
     :missing_part => "That isn't in the town any more."
     :too_many_conditions => "A town can have {max_conditions} conditions at most."
     :needed_by(quest) => "That's needed by “{quest}”. Change or delete the quest first."
+    :named_by(mentions) => "That's named by {words.mentions(@town, mentions)}. Change that first."
+    :repeated_rule(earlier) => "That repeats the rule “{words.rule(@town, earlier)}”."
+    :rule_about_itself => "A rule has to be between two different conditions."
   }
 }

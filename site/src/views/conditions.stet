@@ -1,9 +1,11 @@
 // The switches that choose which kind of day is shown.
 import icons { Icon }
 import ../panels/conditions_dialog { ConditionsDialog }
+import ../rules/intent
 import ../state/document
 import ../state/preview
 import ./symbols { ConditionIcon }
+import ./words
 
 pub view ConditionBar() {
   var is_editing = false
@@ -31,4 +33,13 @@ pub view ConditionBar() {
     </button>
   </div>
   if @is_editing { <ConditionsDialog on.close={@is_editing = false}/> }
+}
+
+// Any day can be switched on, even one that breaks a rule.
+pub view BrokenRule() {
+  if intent.broken_rule(document.town, preview.holding) is some(rule) {
+    <p class="alert broken-rule" role="status">
+      <Icon name={icons.calendar_off}/>{words.breach(document.town, rule)}
+    </p>
+  }
 }

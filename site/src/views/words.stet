@@ -4,13 +4,15 @@ import ../rules/clock
 import ../rules/encounter { Obstacle }
 import ../rules/findings { Cause }
 import ../rules/marks { Wait }
-import ../rules/parts { Id, Lane, Quest }
+import ../rules/parts { Id, Lane, Quest, Rule }
 import ../rules/plan { Combination }
-import ../rules/town { Town }
+import ../rules/town { Mentions, Town }
 
 pub fn place_name(town: Town, id: Id) -> Text { town.place(id)?.name else "" }
 
 pub fn person_name(town: Town, id: Id) -> Text { town.person(id)?.name else "" }
+
+pub fn condition_name(town: Town, id: Id) -> Text { town.condition(id)?.name else "" }
 
 pub fn initial(name: Str) -> Text {
   for letter in name.chars { return "{letter}" }
@@ -94,6 +96,20 @@ pub fn lane(town: Town, lane: Lane) -> Text {
   owner = person_name(town, lane.person)
   id = lane.condition else return "{owner}, usual day"
   "{owner}, {town.condition(id)?.name else ""}"
+}
+
+// As in "Snow never with Rain".
+pub fn rule(town: Town, rule: Rule) -> Text {
+  "{condition_name(town, rule.condition)} {rule.bond.label} {condition_name(town, rule.other)}"
+}
+
+pub fn breach(town: Town, broken: Rule) -> Text {
+  (subject, other) = (condition_name(town, broken.condition), condition_name(town, broken.other))
+  "This day can't happen, since {subject} comes {broken.bond.label} {other}."
+}
+
+pub fn mentions(town: Town, mentions: Mentions) -> Text {
+  listed(mentions.rules.map(it => "the rule “{rule(town, it)}”"))
 }
 
 pub fn cause(town: Town, cause: Cause) -> Text {
