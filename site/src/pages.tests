@@ -77,3 +77,24 @@ pub fn add_rule(tab: BrowserTab, condition: Str, bond: Str, other: Str) {
   tab.click("Add the rule")
   tab.click("Done")
 }
+
+// Each entry of Problems, or of what's set aside, as its lines and then its combinations.
+fn entries(tab: BrowserTab, list: Str) -> List<Text> {
+  more = css("{list} .more")
+  while tab.count(more) > 0 { tab.click(css("{list} li:not(:has(.more) ~ li) .more")) }
+  List.filled_by(tab.count(css("{list} > li")), index => {
+    entry = "{list} > li:nth-child({index + 1})"
+    lines = tab.texts(css("{entry} :is(h3, p, small)"))
+    days = tab.texts(css("{entry} button"))
+    (if days.is_empty() { lines } else { lines + [days.join(", ")] }).join(" | ")
+  })
+}
+
+pub fn problems(tab: BrowserTab, about: Str = "") -> List<Text> {
+  entries(tab, ".problems > ul").filter(entry => entry.contains(about))
+}
+
+pub fn set_aside(tab: BrowserTab, about: Str = "") -> List<Text> {
+  if tab.count(css(".set-aside:not([open])")) == 1 { tab.click(css(".set-aside summary")) }
+  entries(tab, ".set-aside > ul").filter(entry => entry.contains(about))
+}

@@ -27,6 +27,11 @@ aside {
 .problems h3 { margin: 0; font: inherit; font-weight: 600; }
 .problems li small { color: inherit; font-size: 0.8rem; }
 .problems li p { margin: 0; color: var(--muted-foreground); font-size: 0.8rem; }
+.problems header small { display: grid; justify-items: end; line-height: 1.25; }
+
+.set-aside { margin: 0; padding: 0; border: 0; border-top: 1px solid var(--rule); border-radius: 0; }
+.set-aside summary { padding: 0.55rem 0 0; color: var(--muted-foreground); }
+.problems .set-aside li > svg { color: var(--muted-foreground); }
 
 .when { display: flex; flex-wrap: wrap; gap: 0.25rem; margin-top: 0.3rem; font-size: 0.75rem; }
 

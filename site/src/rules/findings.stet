@@ -37,7 +37,7 @@ spec fn have_no_repeats(forecasts: [Forecast]) -> Bool {
   forecasts.all_distinct(found => found.holding) and forecasts.all(found => found.has_no_repeats())
 }
 
-spec fn lists(problems: [Finding], flaw: Flaw, holding: Combination) -> Bool {
+pub spec fn lists(problems: [Finding], flaw: Flaw, holding: Combination) -> Bool {
   problems.any(finding => finding.flaw == flaw and finding.combinations.has(holding))
 }
 

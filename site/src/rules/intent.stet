@@ -1,6 +1,7 @@
 // What the designer's settings say of a combination. Nothing that works out a day looks at them.
-import ./parts { Rule }
+import ./parts { Id, Rule }
 import ./plan { Combination }
+import ./survey
 import ./town { Town }
 
 // The first rule that the combination breaks.
@@ -29,4 +30,36 @@ pub fn can_happen(town: Town, holding: Combination) -> Bool {
   claim if holding.is_empty() { result }
 
   not town.rules.any(rule => breaks(holding, rule))
+}
+
+pub fn possible_days(town: Town) -> List<Combination> {
+  claim every holding: Combination {
+    result.has(holding)
+      == (survey.is_combination(holding, town.conditions.map(condition => condition.id))
+        and can_happen(town, holding))
+  }
+
+  claim result.all_distinct(holding => holding)
+
+  survey.combinations(town.conditions.map(it => it.id)).filter(holding => can_happen(town, holding))
+}
+
+// Why a flaw is set aside.
+pub table Excuse | label: Str {
+  cannot_happen  | "Can't happen"
+}
+
+// Settings that leave no day for something. It's a problem whatever else is set.
+pub type Contradiction = never_holds(condition: Id)
+
+pub fn contradictions(town: Town) -> List<Contradiction> {
+  claim every id: Id {
+    result.has(:never_holds(id))
+      == (town.conditions.any(it => it.id == id)
+        and not possible_days(town).any(holding => holding.has(id)))
+  }
+
+  days = possible_days(town)
+  unseen = town.conditions.filter(it => not days.any(holding => holding.has(it.id)))
+  unseen.map(it => Contradiction.never_holds(it.id))
 }

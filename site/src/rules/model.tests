@@ -4,6 +4,7 @@ import ./clock { Span }
 import ./day { Leg, Progress }
 import ./encounter { Obstacle, Outcome }
 import ./findings { Flaw }
+import ./intent { Contradiction, Excuse }
 import ./marks { Wait }
 import ./parts { Id, Lane, Quest }
 import ./plan { Combination, Stop }
@@ -195,7 +196,7 @@ pub fn forecast(sketch: Sketch, holding: Combination) -> Forecast {
   }
 }
 
-pub fn problems(sketch: Sketch, forecasts: [Forecast]) -> Map<Flaw, List<Combination>> {
+pub fn flaws(sketch: Sketch, forecasts: [Forecast]) -> Map<Flaw, List<Combination>> {
   var listed = Map<Flaw, List<Combination>>()
   for found in forecasts {
     var flaws = found.misses.map(miss => Flaw.missed(miss.person, miss.span))
@@ -211,4 +212,28 @@ pub fn problems(sketch: Sketch, forecasts: [Forecast]) -> Map<Flaw, List<Combina
   }
 
   listed
+}
+
+// Strikes out the days that each rule forbids.
+pub fn possible_days(sketch: Sketch) -> List<Combination> {
+  var days = combinations(sketch)
+  for rule in sketch.rules {
+    days.retain(holding => match (rule.bond, holding.has(rule.condition), holding.has(rule.other)) {
+      (:never_with, true, true) | (:only_with, true, false) => false
+      else => true
+    })
+  }
+
+  days
+}
+
+pub fn excuse(sketch: Sketch, flaw: Flaw, holding: Combination) -> Excuse? {
+  if not possible_days(sketch).has(holding) { return :cannot_happen }
+  none
+}
+
+pub fn contradictions(sketch: Sketch) -> List<Contradiction> {
+  var unseen = sketch.conditions
+  for holding in possible_days(sketch) { unseen.retain(id => not holding.has(id)) }
+  unseen.map(id => Contradiction.never_holds(id))
 }

@@ -2,7 +2,7 @@
 // minute, though often near midnight or near the edge of another block.
 import random { Rng }
 import ./clock { Length, Span, wrap }
-import ./parts { Activity, Alertness, Block, Condition, Id, Lane, Person, Place, Point, Quest }
+import ./parts { Activity, Alertness, Block, Bond, Condition, Id, Lane, Person, Place, Point, Quest, Rule }
 import ./town { Crossing, Town }
 
 // What a designer drew. The strokes are in the order that they were laid down, and may overlap.
@@ -13,6 +13,7 @@ pub data Sketch {
   conditions: List<Id>,
   strokes: List<Block>,
   quests: List<Quest>,
+  rules: List<Rule> = [],
 }
 
 pub fn sketch(seed: Int) -> Sketch {
@@ -39,6 +40,18 @@ pub fn sketch(seed: Int) -> Sketch {
   Sketch { crossing: 1 + rng.below(longest), places, people, conditions, strokes, quests }
 }
 
+// The same town as `sketch` gives for this seed, with some settings.
+pub fn sketch_with_settings(seed: Int) -> Sketch {
+  var rng = random.new(~seed), drawn = sketch(seed)
+  for _ in 0..rng.below(5) {
+    [condition, other, ..] = some_of(edit rng, drawn.conditions, 0) else continue
+    rule = Rule { condition, bond: one_of(edit rng, Bond.all), other }
+    if not drawn.rules.any(earlier => rule.repeats(earlier)) { drawn.rules.push(rule) }
+  }
+
+  drawn
+}
+
 pub fn Sketch.town(self) -> Town {
   var built = Town("Sketch")
   built.set_crossing(@crossing)
@@ -50,6 +63,7 @@ pub fn Sketch.town(self) -> Town {
 
   for stroke in @strokes { built.paint(stroke) }
   for added in @quests { built.put_quest(added) }
+  for rule in @rules { built.add_rule(rule) }
   built
 }
 

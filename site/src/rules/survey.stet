@@ -33,7 +33,7 @@ pub fn combination_of(town: Town, chosen: Set<Id>) -> Combination {
   town.conditions.map(condition => condition.id).filter(id => chosen.has(id))
 }
 
-fn combinations(ids: [Id]) -> List<Combination> {
+pub fn combinations(ids: [Id]) -> List<Combination> {
   proved require ids.all_distinct(id => id)
   claim every chosen: Set<Id> { result.has(ids.filter(id => chosen.has(id))) }
   claim every holding in result { is_combination(holding, ids) }

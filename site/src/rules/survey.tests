@@ -1,9 +1,11 @@
 // The rules are compared with the slow model, on generated towns.
 import ./findings { Finding, Flaw }
 import ./fixtures { ann, bakery, block, bob, cat, cottage, fair, hamlet_with, inn, rain }
+import ./intent { Excuse }
 import ./model
 import ./parts { Activity, Alertness, Block, Lane }
-import ./sketches { Sketch, sketch }
+import ./sketches { Sketch, sketch, sketch_with_settings }
+import ./triage
 
 test "an encounter that only two conditions together rule out is reported with both" {
   var town = hamlet_with([
@@ -33,8 +35,32 @@ fn compare_survey(drawn: Sketch) {
   expected = model.combinations(drawn).map(holding => model.forecast(drawn, holding))
   expect forecasts == expected
 
-  problems = findings.findings(town, forecasts)
-  listed = model.problems(drawn, expected)
+  flaws = findings.findings(town, forecasts)
+  listed = model.flaws(drawn, expected)
+  compare_findings(flaws, listed)
+  compare_findings(triage.problems(town, flaws), having(none, drawn, listed))
+  for excuse in Excuse.all {
+    compare_findings(triage.set_aside(town, flaws, excuse), having(excuse, drawn, listed))
+  }
+
+  expect intent.possible_days(town) == model.possible_days(drawn)
+  expect intent.contradictions(town) == model.contradictions(drawn)
+}
+
+type Listing = Map<Flaw, List<Combination>>
+
+fn having(excuse: Excuse?, drawn: Sketch, listed: Listing) -> Listing {
+  var kept = Map<Flaw, List<Combination>>()
+  for flaw, holdings in listed {
+    for holding in holdings {
+      if model.excuse(drawn, flaw, holding) == excuse { kept.get_or_insert(flaw, []).push(holding) }
+    }
+  }
+
+  kept
+}
+
+fn compare_findings(problems: [Finding], listed: Listing) {
   expect problems.size == listed.size
   for flaw, holdings in listed {
     expect problems.has(Finding { flaw, combinations: holdings })
@@ -127,6 +153,20 @@ test "the rules agree with acting out a random town's days" (seed: Int) {
   set_time_limit(120s)
   compare_survey(sketch(seed))
   compare_preview(sketch(seed))
+}
+
+test "the rules agree with the model on a town that has settings, which change no figure" (
+  seed: Int,
+) {
+  set_time_limit(120s)
+  drawn = sketch_with_settings(seed)
+  compare_survey(drawn)
+  compare_preview(drawn)
+  (plain, town) = (sketch(seed).town(), drawn.town())
+  expect survey(town) == survey(plain)
+  for holding in model.combinations(drawn) {
+    expect day.days_of(town, holding) == day.days_of(plain, holding)
+  }
 }
 
 fn is_overnight(span: clock.Span) -> Bool { span.start + span.length > 1440 }

@@ -4,11 +4,13 @@ import storage
 import extra/undo as history
 import widgets/toasts
 import ../rules/findings
+import ../rules/intent
 import ../rules/parts { Block, Id, Point }
 import ../rules/reading
 import ../rules/sample
 import ../rules/survey
 import ../rules/town { Refusal, Town, max_conditions }
+import ../rules/triage
 import ../views/words
 
 // What a drag would do if it ended now. A block that's being drawn has no `from`.
@@ -33,7 +35,9 @@ pub live can_redo = @steps.can_redo()
 // One day is quick enough to follow a drag, but the survey of them all waits for the drop.
 pub live drafted = if @draft is some(draft) { with_draft(@town, draft) } else { @town }
 pub live forecasts = survey.survey(@town)
-pub live problems = findings.findings(@town, @forecasts)
+pub live flaws = findings.findings(@town, @forecasts)
+pub live problems = triage.problems(@town, @flaws)
+pub live possible_days = intent.possible_days(@town)
 
 // At the next save, the slot moves a text that it couldn't read to this key.
 const unread_key = "town.unread"

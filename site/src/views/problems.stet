@@ -1,29 +1,67 @@
 // The list of what's wrong, each with the combinations of conditions under which it goes wrong.
 import icons { Icon }
 import ../rules/findings { Finding, Flaw }
+import ../rules/intent { Contradiction, Excuse }
 import ../rules/plan { Combination }
 import ../rules/town { Town }
+import ../rules/triage
 import ../state/document
 import ../state/preview
 import ./words
 
 pub view Problems() {
+  live contradictions = intent.contradictions(document.town)
+  live set_aside = Excuse.all.flat_map(
+    excuse => triage.set_aside(document.town, document.flaws, excuse)
+      .map(finding => (excuse, finding))
+  )
+
   <section class="panel problems" aria-label="Problems">
     <header>
       <h2>"Problems"</h2>
       <small class="muted">
-        "{document.forecasts.size.with_noun("combination", "combinations")} checked"
+        <span>"{document.forecasts.size.with_noun("combination", "combinations")} checked"</span>
+        <span>"{document.possible_days.size} can happen"</span>
       </small>
     </header>
     <ul>
+      for found in @contradictions key found { <Contradicted found={found}/> }
       for finding in document.problems key finding.flaw { <Problem finding={finding}/> }
     </ul>
-    if document.problems.is_empty() {
+    if @contradictions.is_empty() and document.problems.is_empty() {
       <p class="success">
-        "None. Every encounter is possible, and every shop is staffed while it's open."
+        if @set_aside.is_empty() {
+          "None. Every encounter is possible, and every shop is staffed while it's open."
+        } else {
+          "None. Every flaw is set aside."
+        }
       </p>
     }
+    if not @set_aside.is_empty() {
+      <details class="set-aside">
+        <summary>"Set aside"</summary>
+        <ul>
+          for entry in @set_aside key (entry.0, entry.1.flaw) {
+            <Excused excuse={entry.0} finding={entry.1}/>
+          }
+        </ul>
+      </details>
+    }
   </section>
+}
+
+view Contradicted(found: Contradiction) {
+  (title, detail) = match found {
+    :never_holds(id) => (
+      "{words.condition_name(document.town, id)} can never happen",
+      "Every day with it breaks a rule",
+    )
+  }
+
+  <li class="grave">
+    <Icon name={icons.octagon_x}/>
+    <div><h3>{title}</h3><p>{detail}</p></div>
+  </li>
 }
 
 view Problem(finding: Finding) {
@@ -38,9 +76,23 @@ view Problem(finding: Finding) {
       if finding.cause(document.town) is some(cause) {
         <small>{words.cause(document.town, cause)}</small>
       }
-      if finding.combinations.size < document.forecasts.size {
+      if finding.combinations.size < document.possible_days.size {
         <Combinations all={finding.combinations}/>
       }
+    </div>
+  </li>
+}
+
+view Excused(excuse: Excuse, finding: Finding) {
+  (title, detail) = describe(document.town, finding.flaw)
+
+  <li>
+    <Icon name={icons.circle_minus}/>
+    <div>
+      <h3>{title}</h3>
+      <p>{detail}</p>
+      <small>{words.excuse(excuse)}</small>
+      <Combinations all={finding.combinations}/>
     </div>
   </li>
 }

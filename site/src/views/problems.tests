@@ -1,5 +1,5 @@
 import test_tabs { css }
-import ../pages { busy_hamlet, open_hamlet, open_town }
+import ../pages { add_rule, busy_hamlet, open_hamlet, open_town, problems, set_aside }
 import ../rules/fixtures { ann, bakery, block, bob, cat, cottage, fair, hamlet_with, rain }
 import ../rules/parts { Quest }
 
@@ -71,4 +71,31 @@ test "a couple who are up all day, but apart, aren't said to be always asleep" {
   ])
   town.put_quest(Quest { id: 20, name: "Gossip", cast: [ann, bob], minutes: 30 })
   expect open_town(town).texts(css(".grave p")) == ["Whenever they meet, one of them is asleep"]
+}
+
+test "a flaw on a day that can't happen is set aside, in a list that starts folded" {
+  tab = open_hamlet()
+  expect tab.is_visible("4 can happen") and not tab.is_visible("Set aside")
+  add_rule(tab, "Rain", "never with", "Fair")
+  expect tab.is_visible("4 combinations checked") and tab.is_visible("3 can happen")
+  expect problems(tab, about: "Gossip").is_empty()
+  expect tab.is_visible("Set aside") and not tab.is_visible("Rain + Fair")
+  expect set_aside(tab) == [
+    "“Gossip” is impossible | Whenever they meet awake, someone else is there | On a day that can't happen | Rain + Fair",
+  ]
+  tab.click("Rain + Fair")
+  expect tab.texts(css(".toggle[aria-pressed=true]")) == ["Rain", "Fair"]
+}
+
+test "a condition that can never happen is a problem, even if every flaw is set aside" {
+  tab = open_town(hamlet_with([
+    block(ann, "0-0", :work, bakery),
+    block(ann, "9-10", :sleep, bakery, when: rain),
+    block(ann, "9-10", :work, bakery, when: fair),
+  ]))
+  add_rule(tab, "Rain", "only with", "Fair")
+  expect tab.texts(css(".problems .success")) == ["None. Every flaw is set aside."]
+  add_rule(tab, "Rain", "never with", "Fair")
+  expect problems(tab) == ["Rain can never happen | Every day with it breaks a rule"]
+  expect tab.count(css(".problems .success")) == 0
 }

@@ -3,6 +3,7 @@ import ../rules/day { Day, Leg }
 import ../rules/clock
 import ../rules/encounter { Obstacle }
 import ../rules/findings { Cause }
+import ../rules/intent { Excuse }
 import ../rules/marks { Wait }
 import ../rules/parts { Id, Lane, Quest, Rule }
 import ../rules/plan { Combination }
@@ -106,6 +107,10 @@ pub fn rule(town: Town, rule: Rule) -> Text {
 pub fn breach(town: Town, broken: Rule) -> Text {
   (subject, other) = (condition_name(town, broken.condition), condition_name(town, broken.other))
   "This day can't happen, since {subject} comes {broken.bond.label} {other}."
+}
+
+pub table excuse(excuse: Excuse) -> Str {
+  :cannot_happen => "On a day that can't happen"
 }
 
 pub fn mentions(town: Town, mentions: Mentions) -> Text {

@@ -1,0 +1,38 @@
+// Which of a town's flaws are problems, and which are set aside.
+import ./findings { Finding, Flaw, lists }
+import ./intent { Excuse, can_happen }
+import ./plan { Combination }
+import ./town { Town }
+
+// It's none if the flaw is a problem on this day.
+pub fn excuse_for(town: Town, flaw: Flaw, holding: Combination) -> Excuse? {
+  if not can_happen(town, holding) { return :cannot_happen }
+  none
+}
+
+pub fn problems(town: Town, flaws: [Finding]) -> List<Finding> { sift(town, flaws, none) }
+
+pub fn set_aside(town: Town, flaws: [Finding], excuse: Excuse) -> List<Finding> {
+  sift(town, flaws, excuse)
+}
+
+// Each flaw keeps just the combinations that have this excuse, and goes if that leaves none.
+fn sift(town: Town, flaws: [Finding], wanted: Excuse?) -> List<Finding> {
+  claim never panics
+  claim terminates
+  claim every flaw: Flaw {
+    every holding: Combination {
+      lists(result, flaw, holding)
+        == (lists(flaws, flaw, holding) and excuse_for(town, flaw, holding) == wanted)
+    }
+  }
+
+  claim if flaws.all_distinct(it => it.flaw) { result.all_distinct(it => it.flaw) }
+  claim if flaws.all(it => it.can_be_counted(town)) { result.all(it => it.can_be_counted(town)) }
+
+  narrowed = flaws.map(finding => Finding {
+    ..finding,
+    combinations: finding.combinations.filter(holding => excuse_for(town, finding.flaw, holding) == wanted),
+  })
+  narrowed.filter(finding => not finding.combinations.is_empty())
+}
