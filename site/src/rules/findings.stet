@@ -156,69 +156,3 @@ pub spec fn Finding.can_be_counted(self, town: Town) -> Bool {
       survey.is_combination(holding, town.conditions.map(condition => condition.id))
     }
 }
-
-// A flaw shows exactly when all of `needs` hold, and none of `lacks` does.
-pub data Cause { needs: List<Id>, lacks: List<Id> }
-
-spec fn Cause.fits(self, holding: Combination) -> Bool {
-  @needs.all(id => holding.has(id)) and not @lacks.any(id => holding.has(id))
-}
-
-// It's none if the combinations can't be summed up so simply.
-pub fn Finding.cause(self, town: Town) -> Cause? {
-  claim if @can_be_counted(town) and result is some(cause) {
-    every holding: Combination {
-      if survey.is_combination(holding, town.conditions.map(condition => condition.id)) {
-        @combinations.has(holding) == cause.fits(holding)
-      }
-    }
-  }
-
-  ids = town.conditions.map(condition => condition.id)
-  needs = ids.filter(id => @combinations.all(holding => holding.has(id)))
-  lacks = ids.filter(id => not @combinations.any(holding => holding.has(id)))
-
-  // The other conditions make no difference only if every mix of them is listed.
-  if @combinations.size != 1 << (ids.size - needs.size - lacks.size) { return none }
-  cause = Cause { needs, lacks }
-  proof every_mix_is_listed(@combinations, ids, cause)
-  cause
-}
-
-// Each combination is a different one of the mixes, so if there are as many, none is left out.
-proof fn every_mix_is_listed(listed: [Combination], ids: [Id], cause: Cause) {
-  require cause.needs == ids.filter(id => listed.all(holding => holding.has(id)))
-  require cause.lacks == ids.filter(id => not listed.any(holding => holding.has(id)))
-  require cause.needs.size + cause.lacks.size <= ids.size
-  require listed.size == 1 << (ids.size - cause.needs.size - cause.lacks.size)
-
-  spec is_sound = listed.all_distinct(holding => holding)
-    and listed.all(holding => survey.is_combination(holding, ids))
-  claim if is_sound {
-    every holding in mixes(ids, cause) { listed.has(holding) }
-  }
-
-  if is_sound {
-    prove every id in ids { not (cause.needs.has(id) and cause.lacks.has(id)) }
-    prove ids.count(id => cause.needs.has(id)) == cause.needs.size
-    prove ids.count(id => cause.lacks.has(id)) == cause.lacks.size
-    prove mixes(ids, cause).size == listed.size
-    prove every holding in listed { cause.fits(holding) }
-    pigeonhole(listed, holding => holding, mixes(ids, cause))
-  }
-}
-
-// The combinations of these conditions that fit the cause.
-spec fn mixes(ids: [Id], cause: Cause) -> List<Combination> {
-  claim result.size == 1 << ids.count(id => not cause.needs.has(id) and not cause.lacks.has(id))
-  claim every holding: Combination {
-    if cause.fits(holding) { result.has(ids.filter(id => holding.has(id))) }
-  }
-
-  last = ids.last() else return [[]]
-  without_last = mixes(ids[..ids.size - 1], cause)
-  with_last = without_last.map(holding => holding + [last])
-  if cause.needs.has(last) { return with_last }
-  if cause.lacks.has(last) { return without_last }
-  without_last + with_last
-}

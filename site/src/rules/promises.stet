@@ -71,7 +71,7 @@ pub proof fn missed_blocks_are_listed(town: Town, chosen: Set<Id>, person: Id, s
   }
 }
 
-// The page counts a problem's combinations, and so does `Finding.cause`.
+// The page counts a problem's combinations.
 pub proof fn combinations_can_be_counted(town: Town) {
   claim if survey.survey(town) returns forecasts and findings(town, forecasts) returns problems {
     every problem in problems { problem.can_be_counted(town) }

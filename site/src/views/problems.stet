@@ -1,5 +1,6 @@
 // The list of what's wrong, each with the combinations of conditions under which it goes wrong.
 import icons { Icon }
+import ../rules/causes
 import ../rules/findings { Finding, Flaw }
 import ../rules/intent { Contradiction, Excuse }
 import ../rules/plan { Combination }
@@ -66,6 +67,7 @@ view Contradicted(found: Contradiction) {
 
 view Problem(finding: Finding) {
   (title, detail) = describe(document.town, finding.flaw)
+  conditions = document.town.conditions.map(condition => condition.id)
   is_grave = finding.flaw is :impossible(_, _)
 
   <li class.grave={is_grave}>
@@ -73,7 +75,7 @@ view Problem(finding: Finding) {
     <div>
       <h3>{title}</h3>
       <p>{detail}</p>
-      if finding.cause(document.town) is some(cause) {
+      if causes.cause_of(finding.combinations, document.possible_days, conditions) is some(cause) {
         <small>{words.cause(document.town, cause)}</small>
       }
       if finding.combinations.size < document.possible_days.size {

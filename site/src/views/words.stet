@@ -1,8 +1,8 @@
 // How the page puts things into words.
 import ../rules/day { Day, Leg }
+import ../rules/causes { Cause }
 import ../rules/clock
 import ../rules/encounter { Obstacle }
-import ../rules/findings { Cause }
 import ../rules/intent { Excuse }
 import ../rules/marks { Wait }
 import ../rules/parts { Id, Lane, Quest, Rule }
@@ -109,9 +109,7 @@ pub fn breach(town: Town, broken: Rule) -> Text {
   "This day can't happen, since {subject} comes {broken.bond.label} {other}."
 }
 
-pub table excuse(excuse: Excuse) -> Str {
-  :cannot_happen => "On a day that can't happen"
-}
+pub table excuse(excuse: Excuse) -> Str { :cannot_happen => "On a day that can't happen" }
 
 pub fn mentions(town: Town, mentions: Mentions) -> Text {
   listed(mentions.rules.map(it => "the rule “{rule(town, it)}”"))
