@@ -1,6 +1,7 @@
 // The designer's settings, tried on the sample town.
 import test_tabs { css, open_tab }
 import ./pages { add_rule, problems, set_aside, toggle }
+import ./rules/fixtures { at }
 
 with test_tabs
 
@@ -19,4 +20,46 @@ test "with the fair never with a curfew, the bribe is a problem on one day" {
   ]
   add_rule(tab, "Curfew", "never with", "Harvest fair")
   expect tab.has_text(css(".toast"), "That repeats the rule “Harvest fair never with Curfew”.")
+}
+
+test "with Sweethearts needing rain, its dry days are set aside" {
+  tab = open_tab("/")
+  tab.click("Sweethearts")
+  expect tab.value("Rain, for this quest") == "neither"
+  tab.type("Rain, for this quest", "Needed")
+  expect problems(tab, about: "Sweethearts").is_empty()
+  expect set_aside(tab) == [
+    "“Sweethearts” is impossible | The best chance lasts 29 min, and it needs 30 min | The quest isn't on offer | Harvest fair, Harvest fair + Curfew",
+  ]
+  tab.type("Time of day", "{at("18")}")
+  expect tab.texts(css(".ready")) == ["No encounter can start now."]
+  toggle(tab, "Rain")
+  expect tab.texts(css(".ready")) == ["Can start now: Sweethearts"]
+  tab.type("Rain, for this quest", "Ruled out")
+  expect tab.texts(css(".ready")) == ["No encounter can start now."]
+  expect problems(tab, about: "Sweethearts").size == 1 and set_aside(tab).is_empty()
+}
+
+test "rules can leave no day for a curfew, or for a quest that needs one" {
+  tab = open_tab("/")
+  add_rule(tab, "Curfew", "only with", "Harvest fair")
+  add_rule(tab, "Harvest fair", "only with", "Rain")
+  add_rule(tab, "Curfew", "never with", "Rain")
+  expect tab.is_visible("3 can happen")
+  expect problems(tab, about: "never")
+    == ["Curfew can never happen | Every day with it breaks a rule"]
+  tab.click("Loaded dice")
+  tab.type("Curfew, for this quest", "Needed")
+  expect problems(tab, about: "never")[1..]
+    == ["“Loaded dice” is never on offer | Every day that would offer it breaks a rule"]
+  toggle(tab, "Harvest fair")
+  expect tab.texts(css(".broken-rule"))
+    == ["This day can't happen, since Harvest fair comes only with Rain."]
+  expect pages.day_of(tab, 13).has("Work at Square, 11:15–18:00")
+  tab.click("Edit the conditions")
+  tab.click("Delete Curfew")
+  expect tab.has_text(
+    css(".toast"),
+    "That's named by the rule “Curfew only with Harvest fair”, the rule “Curfew never with Rain” and the quest “Loaded dice”.",
+  )
 }

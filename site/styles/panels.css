@@ -85,6 +85,13 @@ aside {
 .times p { grid-column: 1 / -1; }
 .cast { display: grid; gap: 0.35rem; }
 
+.editor fieldset { min-width: 0; margin: 0; padding: 0; border: 0; }
+.editor legend { margin-bottom: 0.25rem; padding: 0; font-size: inherit; font-weight: 500; }
+.offer { display: grid; grid-template-columns: repeat(3, minmax(0, 1fr)); gap: 0.35rem; }
+.offer label { grid-template-columns: minmax(0, 1fr); gap: 0.1rem; margin: 0; font-size: 0.8rem; }
+.offer span { overflow: hidden; font-weight: 400; text-overflow: ellipsis; white-space: nowrap; }
+.offer select { width: 100%; font-size: inherit; }
+
 .walks { columns: 2; }
 .facts { max-height: 7.5rem; overflow-y: auto; }
 

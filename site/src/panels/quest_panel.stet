@@ -1,7 +1,7 @@
 // The panel for the quest that's picked.
 import text_search
 import widgets/combobox { MultiSelect, Option }
-import ../rules/parts { Alertness, Person, Quest }
+import ../rules/parts { Alertness, Person, Quest, Stance }
 import ../state/document
 import ../state/preview
 import ../views/words
@@ -48,12 +48,31 @@ pub view QuestPanel(quest: Quest) {
       />
       "Alone, with nobody else there"
     </label>
+    if not document.town.conditions.is_empty() { <Offer quest={quest}/> }
     if document.town.quests.find(quest) is some(index)
         and preview.forecast.outcomes[index] is :possible(windows, wait) {
       waits: List<Text> = if wait.minutes > 0 { [words.wait(wait)] } else { [] }
       <Facts label="When it's possible" lines={waits + windows.map(words.window)}/>
     }
   </Panel>
+}
+
+view Offer(quest: Quest) {
+  <fieldset class="offer">
+    <legend>"When it's on offer"</legend>
+    for condition in document.town.conditions {
+      <label>
+        <span>{condition.name}</span>
+        <select
+          aria-label="{condition.name}, for this quest"
+          value={quest.stance_on(condition.id)}
+          on.change={save(quest.with_stance(condition.id, value))}
+        >
+          for stance in Stance.all { <option value={stance.name}>{stance.label}</option> }
+        </select>
+      </label>
+    }
+  </fieldset>
 }
 
 view Cast(quest: Quest) {

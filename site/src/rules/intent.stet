@@ -1,5 +1,5 @@
 // What the designer's settings say of a combination. Nothing that works out a day looks at them.
-import ./parts { Id, Rule }
+import ./parts { Id, Quest, Rule }
 import ./plan { Combination }
 import ./survey
 import ./town { Town }
@@ -44,13 +44,22 @@ pub fn possible_days(town: Town) -> List<Combination> {
   survey.combinations(town.conditions.map(it => it.id)).filter(holding => can_happen(town, holding))
 }
 
+pub fn is_on_offer(quest: Quest, holding: Combination) -> Bool {
+  claim result == every id: Id {
+    if holding.has(id) { not quest.rules_out.has(id) } else { not quest.needs.has(id) }
+  }
+
+  quest.needs.all(id => holding.has(id)) and not quest.rules_out.any(id => holding.has(id))
+}
+
 // Why a flaw is set aside.
 pub table Excuse | label: Str {
   cannot_happen  | "Can't happen"
+  not_on_offer | "Not on offer"
 }
 
 // Settings that leave no day for something. It's a problem whatever else is set.
-pub type Contradiction = never_holds(condition: Id)
+pub type Contradiction = never_holds(condition: Id) | never_offered(quest: Id)
 
 pub fn contradictions(town: Town) -> List<Contradiction> {
   claim every id: Id {
@@ -59,7 +68,15 @@ pub fn contradictions(town: Town) -> List<Contradiction> {
         and not possible_days(town).any(holding => holding.has(id)))
   }
 
+  claim every id: Id {
+    result.has(:never_offered(id)) == any quest in town.quests {
+      quest.id == id and not possible_days(town).any(holding => is_on_offer(quest, holding))
+    }
+  }
+
   days = possible_days(town)
   unseen = town.conditions.filter(it => not days.any(holding => holding.has(it.id)))
+  unoffered = town.quests.filter(quest => not days.any(holding => is_on_offer(quest, holding)))
   unseen.map(it => Contradiction.never_holds(it.id))
+    + unoffered.map(it => Contradiction.never_offered(it.id))
 }

@@ -227,13 +227,27 @@ pub fn possible_days(sketch: Sketch) -> List<Combination> {
   days
 }
 
+pub fn is_offered(quest: Quest, holding: Combination) -> Bool {
+  holding.count(id => quest.needs.has(id)) == quest.needs.size
+    and holding.count(id => quest.rules_out.has(id)) == 0
+}
+
 pub fn excuse(sketch: Sketch, flaw: Flaw, holding: Combination) -> Excuse? {
   if not possible_days(sketch).has(holding) { return :cannot_happen }
+  for quest in sketch.quests {
+    if flaw is :impossible(id, _) and id == quest.id and not is_offered(quest, holding) { return :not_on_offer }
+  }
+
   none
 }
 
 pub fn contradictions(sketch: Sketch) -> List<Contradiction> {
-  var unseen = sketch.conditions
-  for holding in possible_days(sketch) { unseen.retain(id => not holding.has(id)) }
+  var unseen = sketch.conditions, unoffered = sketch.quests
+  for holding in possible_days(sketch) {
+    unseen.retain(id => not holding.has(id))
+    unoffered.retain(quest => not is_offered(quest, holding))
+  }
+
   unseen.map(id => Contradiction.never_holds(id))
+    + unoffered.map(quest => Contradiction.never_offered(quest.id))
 }

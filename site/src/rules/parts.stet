@@ -69,7 +69,8 @@ pub table Alertness | label: Str {
 }
 
 // A quest's encounter needs all of its cast in one place for `minutes` without a break. If it's
-// `alone`, nobody else may be there, and if it has no `place`, anywhere will do.
+// `alone`, nobody else may be there, and if it has no `place`, anywhere will do. It's on offer when
+// all the conditions that it `needs` hold, and none that it `rules_out`.
 pub data Quest is Json {
   key id: Id,
   name: Text,
@@ -78,4 +79,34 @@ pub data Quest is Json {
   is_alone: Bool = false,
   place: Id? = none,
   alertness: Alertness = :awake,
+  needs: List<Id> = [],
+  rules_out: List<Id> = [],
+}
+
+// What a quest asks of a condition.
+pub table Stance | label: Str {
+  neither | "Neither"
+  needed | "Needed"
+  ruled_out | "Ruled out"
+}
+
+pub fn Quest.stance_on(self, condition: Id) -> Stance {
+  if @needs.has(condition) { return :needed }
+  if @rules_out.has(condition) { :ruled_out } else { :neither }
+}
+
+pub fn Quest.with_stance(self, condition: Id, stance: Stance) -> Quest {
+  claim result == Quest { ..self, needs: result.needs, rules_out: result.rules_out }
+  claim every id: Id {
+    result.needs.has(id) == if id == condition { stance == :needed } else { @needs.has(id) }
+  }
+
+  claim every id: Id {
+    result.rules_out.has(id) == if id == condition { stance == :ruled_out } else { @rules_out.has(id) }
+  }
+
+  var needs = @needs.filter(id => id != condition), rules_out = @rules_out.filter(id => id != condition)
+  if stance == :needed { needs.push(condition) }
+  if stance == :ruled_out { rules_out.push(condition) }
+  Quest { ..self, needs, rules_out }
 }

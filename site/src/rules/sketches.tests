@@ -49,6 +49,12 @@ pub fn sketch_with_settings(seed: Int) -> Sketch {
     if not drawn.rules.any(earlier => rule.repeats(earlier)) { drawn.rules.push(rule) }
   }
 
+  for edit quest in drawn.quests {
+    for id in drawn.conditions {
+      if rng.chance(0.2) { quest.needs.push(id) } else if rng.chance(0.2) { quest.rules_out.push(id) }
+    }
+  }
+
   drawn
 }
 

@@ -2,6 +2,7 @@
 import ./clock
 import ./day { Day }
 import ./encounter { Outcome }
+import ./intent { is_on_offer }
 import ./parts { Id, Quest }
 import ./plan { Combination }
 import ./staffing { Staffing }
@@ -98,12 +99,13 @@ fn misses_in(days: [Day]) -> List<Miss> {
   days.flat_map(lived => lived.missed().map(span => Miss { person: lived.person, span }))
 }
 
-// The quests whose encounters there's time to finish, if they start at this minute.
+// The quests on offer whose encounters there's time to finish, if they start at this minute.
 pub fn Forecast.ready_at(self, town: Town, start: clock.Minute) -> List<Quest> {
   require @outcomes.size == town.quests.size
   claim every quest: Quest {
     result.has(quest) == any index, listed in town.quests {
       listed == quest
+        and is_on_offer(quest, @holding)
         and @outcomes[index] is :possible(windows, _)
         and windows.any(window => window.covers(clock.Span { start, length: quest.minutes }))
     }
@@ -111,6 +113,7 @@ pub fn Forecast.ready_at(self, town: Town, start: clock.Minute) -> List<Quest> {
 
   var ready = List<Quest>()
   for index, quest in town.quests {
+    if not is_on_offer(quest, @holding) { continue }
     :possible(windows, _) = @outcomes[index] else continue
     if windows.any(window => window.covers(clock.Span { start, length: quest.minutes })) {
       ready.push(quest)
@@ -129,7 +132,9 @@ pub proof fn ready_means_it_can_start(
 ) {
   claim if forecast(town, holding, days) returns found {
     found.ready_at(town, start).has(quest)
-      == (town.quests.has(quest) and encounter.can_start(quest, days, start))
+      == (town.quests.has(quest)
+        and is_on_offer(quest, holding)
+        and encounter.can_start(quest, days, start))
   }
 }
 

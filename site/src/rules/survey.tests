@@ -88,7 +88,9 @@ fn compare_preview(drawn: Sketch) {
   found = forecast(town, holding, days)
   ready = List.filled_by(1440, minute => found.ready_at(town, minute))
   for quest in drawn.quests {
-    expect ready.map(quests => quests.has(quest)) == model.chances(quest, diaries)
+    is_offered = model.is_offered(quest, drawn.conditions)
+    expect ready.map(quests => quests.has(quest))
+      == model.chances(quest, diaries).map(can_start => can_start and is_offered)
   }
 }
 

@@ -11,7 +11,7 @@ pub const max_conditions = 6
 pub type Crossing = Int where 1 <= it <= 600, "must be from 1 to 600 minutes"
 
 // The settings that name a condition.
-pub data Mentions { rules: List<Rule> }
+pub data Mentions { rules: List<Rule>, quests: List<Text> }
 
 pub type Refusal =
   | missing_part
@@ -20,6 +20,7 @@ pub type Refusal =
   | named_by(Mentions)
   | repeated_rule(earlier: Rule)
   | rule_about_itself
+  | needed_and_ruled_out
 
 pub type Town {
   pub readonly name: Text,
@@ -64,6 +65,13 @@ pub type Town {
   claim every quest in @quests {
     quest.cast.all(id => @people.any(person => person.id == id))
       and if quest.place is some(id) { @places.any(place => place.id == id) }
+  }
+  // A quest's offer names only the town's conditions, and doesn't both need and rule out one.
+  // allow(slow-guard): There are six conditions at most.
+  claim every quest in @quests {
+    quest.needs.all(id => @conditions.any(condition => condition.id == id))
+      and quest.rules_out.all(id => @conditions.any(condition => condition.id == id))
+      and not quest.needs.any(id => quest.rules_out.has(id))
   }
   // Each rule is between two of the town's conditions, and none is there twice.
   // allow(slow-guard): Six conditions have 45 rules at most.
@@ -123,6 +131,8 @@ pub fn Town.condition(self, id: Id) -> read Condition? {
 
   @conditions.first_where(condition => condition.id == id)
 }
+
+fn Town.has_conditions(self, ids: [Id]) -> Bool { ids.all(id => @condition(id) is not none) }
 
 pub fn Town.blocks_in(self, lane: Lane) -> List<Block> {
   @blocks.filter(block => block.lane == lane).sorted_by(block => block.span.start)
@@ -217,12 +227,19 @@ pub fn Town.put_condition(edit self, condition: Condition) {
 pub fn Town.put_quest(edit self, quest: Quest) {
   claim succeeds
     == (quest.cast.all(id => @person(id) is not none)
+      and quest.needs.all(id => @condition(id) is not none and not quest.rules_out.has(id))
+      and quest.rules_out.all(id => @condition(id) is not none)
       and if quest.place is some(id) { @place(id) is not none })
   claim self == Town { ..old self, quests: @quests }
   claim if fails { self == old self } else { is_put(old @quests, @quests, quest, it => it.id) }
 
   if quest.cast.any(id => @person(id) is none) { fail Refusal.missing_part }
   if quest.place is some(id) and @place(id) is none { fail Refusal.missing_part }
+  if not @has_conditions(quest.needs) or not @has_conditions(quest.rules_out) {
+    fail Refusal.missing_part
+  }
+
+  if quest.needs.any(id => quest.rules_out.has(id)) { fail Refusal.needed_and_ruled_out }
   match @quests.find_where(other => other.id == quest.id) {
     some(index) => @quests[index] = quest
     none => @quests.push(quest)
@@ -341,7 +358,9 @@ pub fn Town.remove_person(edit self, id: Id) {
 
 // Quietly dropping a setting would change which flaws are problems, so what one names can't go.
 pub fn Town.remove_condition(edit self, id: Id) {
-  claim fails == old @rules.any(rule => rule.condition == id or rule.other == id)
+  claim fails
+    == (old @rules.any(rule => rule.condition == id or rule.other == id)
+      or old @quests.any(quest => quest.needs.has(id) or quest.rules_out.has(id)))
   claim self
     == if fails {
       old self
@@ -353,8 +372,12 @@ pub fn Town.remove_condition(edit self, id: Id) {
       }
     }
 
-  mentions = Mentions { rules: @rules.filter(rule => rule.names(id)) }
-  if not mentions.rules.is_empty() { fail Refusal.named_by(mentions) }
+  rules = @rules.filter(rule => rule.names(id))
+  quests = @quests.filter(quest => quest.stance_on(id) != :neither).map(quest => quest.name)
+  if not (rules.is_empty() and quests.is_empty()) {
+    fail Refusal.named_by(Mentions { rules, quests })
+  }
+
   @blocks.retain(block => block.lane.condition != id)
   @conditions.retain(condition => condition.id != id)
 }

@@ -88,3 +88,21 @@ test "a rule is refused if it's a repeat, about one condition, or about one that
   expect town.add_rule(Rule { ..along, other: 99 }) fails :missing_part
   expect town.rules.size == 3
 }
+
+test "a quest's offer has to make sense, and keeps the conditions that it names" {
+  var town = hamlet()
+  gossip = Quest { id: 20, name: "Gossip", cast: [ann], minutes: 5 }
+  expect town.put_quest(Quest { ..gossip, needs: [99] }) fails :missing_part
+  expect town.put_quest(Quest { ..gossip, rules_out: [99] }) fails :missing_part
+  expect town.put_quest(Quest {
+    ..gossip,
+    needs: [rain],
+    rules_out: [rain],
+  }) fails :needed_and_ruled_out
+
+  town.put_quest(Quest { ..gossip, needs: [rain], rules_out: [fair] })
+  expect town.remove_condition(each(rain, fair)) fails :named_by(Mentions {
+    quests: ["Gossip"],
+    ..,
+  })
+}

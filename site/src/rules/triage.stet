@@ -1,13 +1,16 @@
 // Which of a town's flaws are problems, and which are set aside.
 import ./findings { Finding, Flaw, lists }
-import ./intent { Excuse, can_happen }
+import ./intent { Excuse, can_happen, is_on_offer }
 import ./plan { Combination }
 import ./town { Town }
 
 // It's none if the flaw is a problem on this day.
 pub fn excuse_for(town: Town, flaw: Flaw, holding: Combination) -> Excuse? {
   if not can_happen(town, holding) { return :cannot_happen }
-  none
+  match flaw {
+    :impossible(id, _) if town.quest(id) is some(quest) and not is_on_offer(quest, holding) => :not_on_offer
+    else => none
+  }
 }
 
 pub fn problems(town: Town, flaws: [Finding]) -> List<Finding> { sift(town, flaws, none) }

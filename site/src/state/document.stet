@@ -141,5 +141,6 @@ fn explain(refusal: Refusal) -> Text {
     :named_by(mentions) => "That's named by {words.mentions(@town, mentions)}. Change that first."
     :repeated_rule(earlier) => "That repeats the rule “{words.rule(@town, earlier)}”."
     :rule_about_itself => "A rule has to be between two different conditions."
+    :needed_and_ruled_out => "A quest can't both need a condition and rule it out."
   }
 }

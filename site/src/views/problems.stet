@@ -3,6 +3,7 @@ import icons { Icon }
 import ../rules/causes
 import ../rules/findings { Finding, Flaw }
 import ../rules/intent { Contradiction, Excuse }
+import ../rules/parts { Id, Quest }
 import ../rules/plan { Combination }
 import ../rules/town { Town }
 import ../rules/triage
@@ -56,6 +57,10 @@ view Contradicted(found: Contradiction) {
     :never_holds(id) => (
       "{words.condition_name(document.town, id)} can never happen",
       "Every day with it breaks a rule",
+    )
+    :never_offered(id) => (
+      "“{quest_of(document.town, id).name}” is never on offer",
+      "Every day that would offer it breaks a rule",
     )
   }
 
@@ -123,7 +128,7 @@ view Combinations(all: [Combination]) {
 fn describe(town: Town, flaw: Flaw) -> (Text, Text) {
   match flaw {
     :impossible(id, obstacle) => {
-      quest = town.quest(id) else panic("a problem is about a quest that has gone")
+      quest = quest_of(town, id)
       ("“{quest.name}” is impossible", words.obstacle(town, quest, obstacle))
     }
     :unstaffed(shop, gaps) => ("{words.place_name(town, shop)} is unstaffed", words.spans(gaps))
@@ -132,4 +137,8 @@ fn describe(town: Town, flaw: Flaw) -> (Text, Text) {
       "They're on the road for all of {span.text()}",
     )
   }
+}
+
+fn quest_of(town: Town, id: Id) -> read Quest {
+  town.quest(id) else panic("a problem is about a quest that has gone")
 }

@@ -109,10 +109,14 @@ pub fn breach(town: Town, broken: Rule) -> Text {
   "This day can't happen, since {subject} comes {broken.bond.label} {other}."
 }
 
-pub table excuse(excuse: Excuse) -> Str { :cannot_happen => "On a day that can't happen" }
+pub table excuse(excuse: Excuse) -> Str {
+  :cannot_happen => "On a day that can't happen"
+  :not_on_offer => "The quest isn't on offer"
+}
 
 pub fn mentions(town: Town, mentions: Mentions) -> Text {
-  listed(mentions.rules.map(it => "the rule “{rule(town, it)}”"))
+  listed(mentions.rules.map(it => "the rule “{rule(town, it)}”")
+    + mentions.quests.map(name => "the quest “{name}”"))
 }
 
 pub fn cause(town: Town, cause: Cause) -> Text {
