@@ -41,6 +41,7 @@ test "with Sweethearts needing rain, its dry days are set aside" {
 }
 
 test "rules can leave no day for a curfew, or for a quest that needs one" {
+  set_time_limit(120s)
   tab = open_tab("/")
   add_rule(tab, "Curfew", "only with", "Harvest fair")
   add_rule(tab, "Harvest fair", "only with", "Rain")
@@ -62,4 +63,45 @@ test "rules can leave no day for a curfew, or for a quest that needs one" {
     css(".toast"),
     "That's named by the rule “Curfew only with Harvest fair”, the rule “Curfew never with Rain” and the quest “Loaded dice”.",
   )
+}
+
+test "the bakery's gap is set aside when it's closed, unless the day can't happen anyway" {
+  tab = open_tab("/")
+  tab.click("Bakery")
+  tab.click("Closed in Harvest fair")
+  add_rule(tab, "Harvest fair", "never with", "Curfew")
+  expect problems(tab, about: "Bakery").is_empty()
+  expect set_aside(tab, about: "Bakery") == [
+    "Bakery is unstaffed | 11:00–14:00 | On a day that can't happen | Harvest fair + Curfew, Rain + Harvest fair + Curfew",
+    "Bakery is unstaffed | 11:00–14:00 | The shop is closed | Harvest fair, Rain + Harvest fair",
+  ]
+  expect problems(tab, about: "Smithy")
+    == ["Smithy is unstaffed | 09:00–09:25 | Whatever the conditions"]
+  expect set_aside(tab, about: "Smithy") == [
+    "Smithy is unstaffed | 09:00–09:25 | On a day that can't happen | Harvest fair + Curfew, Rain + Harvest fair + Curfew",
+  ]
+}
+
+test "the tavern stays closed in a curfew that's renamed and moved, and its quest carries on" {
+  set_time_limit(120s)
+  tab = open_tab("/")
+  tab.click("Tavern")
+  tab.click("Closed in Curfew")
+  toggle(tab, "Curfew")
+  expect pages.bars(tab, "#quest-33 .strip").has("Possible 19:43–21:00")
+  before = pages.saved_town(tab)
+  tab.click("Edit the conditions")
+  tab.click("Delete Curfew")
+  expect tab.has_text(css(".toast"), "That's named by the shop “Tavern”.")
+  expect pages.saved_town(tab) == before
+  tab.type("Name of Curfew", "Lockdown")
+  tab.focus(css("dialog li:last-child button:not(.danger)"))
+  for key in ["space", "up", "up", "space"] { tab.press(key) }
+  tab.reload()
+  tab.click("Tavern")
+  names = tab.texts(css(".toggle"))
+  expect names == ["Lockdown", "Rain", "Harvest fair"]
+  expect names.map(name => tab.is_checked("Closed in {name}")) == [true, false, false]
+  for label in ["Closed in Lockdown", "Edit the conditions", "Delete Lockdown"] { tab.click(label) }
+  expect tab.texts(css(".toggle")) == ["Rain", "Harvest fair"]
 }

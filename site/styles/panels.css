@@ -91,6 +91,8 @@ aside {
 .offer label { grid-template-columns: minmax(0, 1fr); gap: 0.1rem; margin: 0; font-size: 0.8rem; }
 .offer span { overflow: hidden; font-weight: 400; text-overflow: ellipsis; white-space: nowrap; }
 .offer select { width: 100%; font-size: inherit; }
+.closings { display: flex; flex-flow: row wrap; gap: 0.25rem 0.9rem; }
+.closings label { margin: 0; overflow-wrap: anywhere; }
 
 .walks { columns: 2; }
 .facts { max-height: 7.5rem; overflow-y: auto; }

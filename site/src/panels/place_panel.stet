@@ -2,7 +2,7 @@
 import ../rules/clock
 import ../rules/day
 import ../rules/defaults
-import ../rules/parts { Place, PlaceKind }
+import ../rules/parts { Id, Place, PlaceKind }
 import ../state/document
 import ./controls { NameField, Panel, SpanForm }
 
@@ -28,15 +28,39 @@ pub view PlacePanel(place: Place) {
         on.change={save(Place {
           ..place,
           hours: if checked { defaults.opening_hours } else { none },
+          closed_in: [],
         })}
       />
       "A shop, with opening hours"
     </label>
     if place.hours is some(hours) {
       <SpanForm span={hours} on.set={save(Place { ..place, hours: value })}/>
+      if not document.town.conditions.is_empty() { <Closings shop={place}/> }
     }
     <Walks place={place}/>
   </Panel>
+}
+
+view Closings(shop: Place) {
+  fn set_closed(condition: Id, is_closed: Bool) {
+    others = shop.closed_in.filter(id => id != condition)
+    save(Place { ..shop, closed_in: if is_closed { others + [condition] } else { others } })
+  }
+
+  <fieldset class="closings">
+    <legend>"Closed all day in"</legend>
+    for condition in document.town.conditions {
+      <label>
+        <input
+          type="checkbox"
+          aria-label="Closed in {condition.name}"
+          checked={shop.closed_in.has(condition.id)}
+          on.change={set_closed(condition.id, checked)}
+        />
+        {condition.name}
+      </label>
+    }
+  </fieldset>
 }
 
 view Walks(place: Place) {

@@ -72,3 +72,14 @@ test "the keys can put a place anywhere that a drag can" {
   for key in ["shift+right", "shift+up", "shift+up", "down"] { tab.press_in("Inn on the map", key) }
   expect tab.attribute("Inn on the map", "transform") == "translate(351 108)"
 }
+
+test "a place that stops being a shop forgets when it was closed, until that's undone" {
+  tab = open_hamlet()
+  for label in ["Bakery on the map", "Closed in Rain", "A shop, with opening hours"] {
+    tab.click(label)
+  }
+
+  expect pages.saved_town(tab)?.places[1].closed_in == [] and not tab.is_visible("Closed in Rain")
+  tab.click("Undo")
+  expect tab.is_checked("Closed in Rain") and not tab.is_checked("Closed in Fair")
+}

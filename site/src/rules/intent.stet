@@ -1,5 +1,5 @@
 // What the designer's settings say of a combination. Nothing that works out a day looks at them.
-import ./parts { Id, Quest, Rule }
+import ./parts { Id, Place, Quest, Rule }
 import ./plan { Combination }
 import ./survey
 import ./town { Town }
@@ -52,10 +52,17 @@ pub fn is_on_offer(quest: Quest, holding: Combination) -> Bool {
   quest.needs.all(id => holding.has(id)) and not quest.rules_out.any(id => holding.has(id))
 }
 
+pub fn is_closed(shop: Place, holding: Combination) -> Bool {
+  claim result == any id in holding { shop.closed_in.has(id) }
+
+  shop.closed_in.any(id => holding.has(id))
+}
+
 // Why a flaw is set aside.
 pub table Excuse | label: Str {
   cannot_happen  | "Can't happen"
   not_on_offer | "Not on offer"
+  closed | "Closed"
 }
 
 // Settings that leave no day for something. It's a problem whatever else is set.

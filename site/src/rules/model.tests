@@ -238,6 +238,11 @@ pub fn excuse(sketch: Sketch, flaw: Flaw, holding: Combination) -> Excuse? {
     if flaw is :impossible(id, _) and id == quest.id and not is_offered(quest, holding) { return :not_on_offer }
   }
 
+  for shop in sketch.places {
+    closings = holding.count(id => shop.closed_in.has(id))
+    if flaw is :unstaffed(id, _) and id == shop.id and closings > 0 { return :closed }
+  }
+
   none
 }
 

@@ -20,8 +20,8 @@ pub table PlaceKind | label: Str {
   waterside         | "Waterside"
 }
 
-// A place that has opening hours is a shop.
-pub data Place is Json { key id: Id, name: Text, kind: PlaceKind, at: Point, hours: Span? = none }
+// A place that has opening hours is a shop, and is closed all day when any of `closed_in` holds.
+pub data Place is Json { key id: Id, name: Text, kind: PlaceKind, at: Point, hours: Span? = none, closed_in: List<Id> = [] }
 
 pub type Hue = Int where 0 <= it < 360
 

@@ -55,18 +55,24 @@ pub fn sketch_with_settings(seed: Int) -> Sketch {
     }
   }
 
+  for edit shop in drawn.places {
+    for id in drawn.conditions {
+      if shop.hours is not none and rng.chance(0.3) { shop.closed_in.push(id) }
+    }
+  }
+
   drawn
 }
 
 pub fn Sketch.town(self) -> Town {
   var built = Town("Sketch")
   built.set_crossing(@crossing)
-  for added in @places { built.put_place(added) }
   for id in @people { built.put_person(Person { id, name: "Person {id}", hue: 0 }) }
   for id in @conditions {
     built.put_condition(Condition { id, name: "Event {id}", kind: :story })
   }
 
+  for added in @places { built.put_place(added) }
   for stroke in @strokes { built.paint(stroke) }
   for added in @quests { built.put_quest(added) }
   for rule in @rules { built.add_rule(rule) }

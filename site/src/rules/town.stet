@@ -11,7 +11,7 @@ pub const max_conditions = 6
 pub type Crossing = Int where 1 <= it <= 600, "must be from 1 to 600 minutes"
 
 // The settings that name a condition.
-pub data Mentions { rules: List<Rule>, quests: List<Text> }
+pub data Mentions { rules: List<Rule>, quests: List<Text>, shops: List<Text> }
 
 pub type Refusal =
   | missing_part
@@ -21,6 +21,7 @@ pub type Refusal =
   | repeated_rule(earlier: Rule)
   | rule_about_itself
   | needed_and_ruled_out
+  | not_a_shop
 
 pub type Town {
   pub readonly name: Text,
@@ -72,6 +73,12 @@ pub type Town {
     quest.needs.all(id => @conditions.any(condition => condition.id == id))
       and quest.rules_out.all(id => @conditions.any(condition => condition.id == id))
       and not quest.needs.any(id => quest.rules_out.has(id))
+  }
+  // Only a shop is ever closed, and only in the town's conditions.
+  // allow(slow-guard): There are six conditions at most.
+  claim every place in @places {
+    (place.hours is not none or place.closed_in.is_empty())
+      and place.closed_in.all(id => @conditions.any(condition => condition.id == id))
   }
   // Each rule is between two of the town's conditions, and none is there twice.
   // allow(slow-guard): Six conditions have 45 rules at most.
@@ -178,9 +185,13 @@ spec fn is_put<T: Exact>(before: [T], after: [T], thing: T, id_of: fn(T) -> Id) 
 }
 
 pub fn Town.put_place(edit self, place: Place) {
+  claim succeeds
+    == place.closed_in.all(id => place.hours is not none and @condition(id) is not none)
   claim self == Town { ..old self, places: @places }
-  claim is_put(old @places, @places, place, it => it.id)
+  claim if fails { self == old self } else { is_put(old @places, @places, place, it => it.id) }
 
+  if not @has_conditions(place.closed_in) { fail Refusal.missing_part }
+  if place.hours is none and not place.closed_in.is_empty() { fail Refusal.not_a_shop }
   match @places.find_where(other => other.id == place.id) {
     some(index) => @places[index] = place
     none => @places.push(place)
@@ -360,7 +371,8 @@ pub fn Town.remove_person(edit self, id: Id) {
 pub fn Town.remove_condition(edit self, id: Id) {
   claim fails
     == (old @rules.any(rule => rule.condition == id or rule.other == id)
-      or old @quests.any(quest => quest.needs.has(id) or quest.rules_out.has(id)))
+      or old @quests.any(quest => quest.needs.has(id) or quest.rules_out.has(id))
+      or old @places.any(place => place.closed_in.has(id)))
   claim self
     == if fails {
       old self
@@ -374,8 +386,9 @@ pub fn Town.remove_condition(edit self, id: Id) {
 
   rules = @rules.filter(rule => rule.names(id))
   quests = @quests.filter(quest => quest.stance_on(id) != :neither).map(quest => quest.name)
-  if not (rules.is_empty() and quests.is_empty()) {
-    fail Refusal.named_by(Mentions { rules, quests })
+  shops = @places.filter(place => place.closed_in.has(id)).map(place => place.name)
+  if not (rules.is_empty() and quests.is_empty() and shops.is_empty()) {
+    fail Refusal.named_by(Mentions { rules, quests, shops })
   }
 
   @blocks.retain(block => block.lane.condition != id)

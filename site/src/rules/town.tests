@@ -106,3 +106,13 @@ test "a quest's offer has to make sense, and keeps the conditions that it names"
     ..,
   })
 }
+
+test "only a shop can be closed, and it keeps the conditions that close it" {
+  var town = hamlet()
+  expect town.put_place(Place { ..town.places[0], closed_in: [rain] }) fails :not_a_shop
+  expect town.put_place(Place { ..town.places[1], closed_in: [99] }) fails :missing_part
+  town.put_place(Place { ..town.places[1], closed_in: [rain] })
+  expect town.remove_condition(rain) fails :named_by(Mentions { shops: ["Bakery"], .. })
+  town.remove_place(bakery)
+  town.remove_condition(rain)
+}

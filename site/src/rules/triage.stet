@@ -1,6 +1,6 @@
 // Which of a town's flaws are problems, and which are set aside.
 import ./findings { Finding, Flaw, lists }
-import ./intent { Excuse, can_happen, is_on_offer }
+import ./intent { Excuse, can_happen, is_closed, is_on_offer }
 import ./plan { Combination }
 import ./town { Town }
 
@@ -9,6 +9,7 @@ pub fn excuse_for(town: Town, flaw: Flaw, holding: Combination) -> Excuse? {
   if not can_happen(town, holding) { return :cannot_happen }
   match flaw {
     :impossible(id, _) if town.quest(id) is some(quest) and not is_on_offer(quest, holding) => :not_on_offer
+    :unstaffed(id, _) if town.place(id) is some(shop) and is_closed(shop, holding) => :closed
     else => none
   }
 }

@@ -142,5 +142,6 @@ fn explain(refusal: Refusal) -> Text {
     :repeated_rule(earlier) => "That repeats the rule “{words.rule(@town, earlier)}”."
     :rule_about_itself => "A rule has to be between two different conditions."
     :needed_and_ruled_out => "A quest can't both need a condition and rule it out."
+    :not_a_shop => "Only a shop can be closed."
   }
 }
