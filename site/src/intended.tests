@@ -1,5 +1,5 @@
 // The designer's settings, tried on the sample town.
-import test_tabs { css, open_tab }
+import test_tabs { BrowserTab, css, open_tab }
 import ./pages { add_rule, problems, set_aside, toggle }
 import ./rules/fixtures { at }
 
@@ -104,4 +104,45 @@ test "the tavern stays closed in a curfew that's renamed and moved, and its ques
   expect names.map(name => tab.is_checked("Closed in {name}")) == [true, false, false]
   for label in ["Closed in Lockdown", "Edit the conditions", "Delete Lockdown"] { tab.click(label) }
   expect tab.texts(css(".toggle")) == ["Rain", "Harvest fair"]
+}
+
+fn limit_wait(tab: BrowserTab, limit: Str) {
+  tab.type("Longest acceptable wait", limit)
+  tab.press("enter")
+}
+
+test "the bribe's long waits are one entry, which has no equal wait and no impossible day" {
+  set_time_limit(120s)
+  tab = open_tab("/")
+  tab.click("The bribe")
+  limit_wait(tab, "22 h 7 min")
+  expect problems(tab, about: "wait") == [
+    "“The bribe” has too long a wait | The worst is 23 h 9 min, and the limit is 22 h 7 min | On every day with Curfew, but not Rain | Curfew, Harvest fair + Curfew",
+  ]
+  limit_wait(tab, "22 h 6 min")
+  expect problems(tab, about: "wait") == [
+    "“The bribe” has too long a wait | The worst is 23 h 9 min, and the limit is 22 h 6 min | Rain, Rain + Harvest fair, Curfew, Harvest fair + Curfew",
+  ]
+  limit_wait(tab, "22 h 7 min")
+  tab.type("Curfew, for this quest", "Ruled out")
+  expect problems(tab, about: "The bribe").is_empty()
+  expect set_aside(tab) == [
+    "“The bribe” is impossible | They never meet | The quest isn't on offer | Rain + Curfew",
+    "“The bribe” is impossible | Whenever they meet awake, someone else is there | The quest isn't on offer | Rain + Harvest fair + Curfew",
+    "“The bribe” has too long a wait | The worst is 23 h 9 min, and the limit is 22 h 7 min | The quest isn't on offer | Curfew, Harvest fair + Curfew",
+  ]
+}
+
+test "each entry of long waits has the worst of its own days" {
+  set_time_limit(120s)
+  tab = open_tab("/")
+  add_rule(tab, "Harvest fair", "never with", "Curfew")
+  tab.click("The bribe")
+  limit_wait(tab, "22 h 6 min")
+  tab.type("Curfew, for this quest", "Ruled out")
+  expect problems(tab, about: "wait") + set_aside(tab, about: "wait") == [
+    "“The bribe” has too long a wait | The worst is 22 h 7 min, and the limit is 22 h 6 min | On every day with Rain, but not Curfew | Rain, Rain + Harvest fair",
+    "“The bribe” has too long a wait | The worst is 23 h 8 min, and the limit is 22 h 6 min | On a day that can't happen | Harvest fair + Curfew",
+    "“The bribe” has too long a wait | The worst is 23 h 9 min, and the limit is 22 h 6 min | The quest isn't on offer | Curfew",
+  ]
 }

@@ -91,6 +91,7 @@ aside {
 .offer label { grid-template-columns: minmax(0, 1fr); gap: 0.1rem; margin: 0; font-size: 0.8rem; }
 .offer span { overflow: hidden; font-weight: 400; text-overflow: ellipsis; white-space: nowrap; }
 .offer select { width: 100%; font-size: inherit; }
+.editor .wait-limit { grid-template-columns: auto minmax(0, 1fr); align-items: center; gap: 0.5rem; }
 .closings { display: flex; flex-flow: row wrap; gap: 0.25rem 0.9rem; }
 .closings label { margin: 0; overflow-wrap: anywhere; }
 

@@ -9,6 +9,7 @@ const fields: List<(List<Text>, Text)> = [
   (["Inn on the map"], "Name"),
   (["Gossip"], "Name"),
   (["Gossip"], "Minutes needed"),
+  (["Gossip"], "Longest acceptable wait"),
   (["Edit the conditions"], "Name of Rain"),
   (["Town: Hamlet", "Name and scale…"], "The town's name"),
   (["Town: Hamlet", "Name and scale…"], "Minutes to walk across the map"),
@@ -39,7 +40,7 @@ test "whatever is typed is saved by Escape, by a reload and by leaving the tab" 
 
 test "whatever is typed in a panel is saved when a finger's drag brings up another" {
   set_time_limit(120s)
-  tab = type_in(each(0..4))
+  tab = type_in(each(0..5))
   strip = css("#lane-0 .strip")
   tab.finger_down(strip, 20.0, 12.0)
   wait(1s)

@@ -1,6 +1,8 @@
 // The panel for the quest that's picked.
 import text_search
 import widgets/combobox { MultiSelect, Option }
+import widgets/toasts
+import ../rules/clock
 import ../rules/parts { Alertness, Person, Quest, Stance }
 import ../state/document
 import ../state/preview
@@ -49,6 +51,7 @@ pub view QuestPanel(quest: Quest) {
       "Alone, with nobody else there"
     </label>
     if not document.town.conditions.is_empty() { <Offer quest={quest}/> }
+    <WaitLimit quest={quest}/>
     if document.town.quests.find(quest) is some(index)
         and preview.forecast.outcomes[index] is :possible(windows, wait) {
       waits: List<Text> = if wait.minutes > 0 { [words.wait(wait)] } else { [] }
@@ -73,6 +76,30 @@ view Offer(quest: Quest) {
       </label>
     }
   </fieldset>
+}
+
+view WaitLimit(quest: Quest) {
+  fn set_limit(typed: Str) {
+    wait_limit = clock.parse_length(typed)
+    if wait_limit is none and not typed.is_blank() {
+      return toasts.show(
+        "Write a wait from 0 to 23 h 59 min, such as 90 min or 2 h 30 min. Leave it blank for no limit.",
+        kind: :warning,
+      )
+    }
+
+    save(Quest { ..quest, wait_limit })
+  }
+
+  <label class="wait-limit">
+    "Longest acceptable wait"
+    <input
+      autocomplete="off"
+      placeholder="Any, or say 2 h 30 min"
+      value={if quest.wait_limit is some(limit) { clock.length_text(limit) } else { "" }}
+      on.change={set_limit(value)}
+    />
+  </label>
 }
 
 view Cast(quest: Quest) {

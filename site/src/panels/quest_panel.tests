@@ -51,3 +51,25 @@ test "someone whom a saved cast names twice is in it once" {
   tab.click("Gossip")
   expect tab.count(css(".chip")) == 1
 }
+
+test "a wait's limit is from 0 to 1,439 minutes, or blank for none" {
+  tab = open_hamlet()
+  tab.click("Gossip")
+  steps: List<(Text, Text, Int)> = [
+    ("0", "0 min", 1),
+    ("1440", "0 min", 1),
+    ("soon", "0 min", 1),
+    ("1439", "23 h 59 min", 0),
+    ("20:48", "20 h 48 min", 1),
+    (" ", "", 0),
+  ]
+  for step in steps {
+    (typed, shown, entries) = step
+    tab.type("Longest acceptable wait", typed)
+    tab.press("enter")
+    expect tab.value("Longest acceptable wait") == shown
+    expect pages.problems(tab, about: "too long a wait").size == entries
+  }
+
+  expect tab.count(css(".toast"), showing: "Write a wait from 0 to 23 h 59 min") > 0
+}

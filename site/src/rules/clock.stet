@@ -119,6 +119,17 @@ pub fn length_text(minutes: Int) -> Text {
   "{minutes / 60} h {minutes % 60} min"
 }
 
+// Reads a length of less than a day, as "22 h 7 min", "22h", "22:07" or a number of minutes.
+pub fn parse_length(text: Str) -> Minute? {
+  typed = text.trim().lower_ascii().replace(":", "h")
+  (front, back) = (typed.strip_suffix("min") else typed.strip_suffix("m") else typed).cut('h')
+  number = try front.trim().parse_digits(10)
+  rest = back else return Minute.of(number)
+  minutes = if rest.is_blank() { 0 } else { try rest.trim().parse_digits(10) }
+  if number > 23 or minutes > 59 { return none }
+  Minute.of(number * 60 + minutes)
+}
+
 pub fn Span.text(self) -> Text {
   if @length == day_length { "all day" } else { "{time_text(@start)}–{time_text(@end())}" }
 }

@@ -25,3 +25,14 @@ expect parse_time(each("24", "24:00", "0")) == 0
 expect parse_time(each("", "noon", "7:5", "7:60", "24:01", "25", "-1", "7:05:00")) is none
 expect [0, 59, 60, 125].map(length_text) == ["0 min", "59 min", "1 h", "2 h 5 min"]
 expect hours(9, 9).text() == "all day"
+
+test "a length reads back from how it's shown, or from its minutes" {
+  for minutes in 0..1440 {
+    expect parse_length(length_text(minutes)) == minutes and parse_length("{minutes}") == minutes
+  }
+
+  expect parse_length(each("22:07", "22h7", " 22H 7m ")) == 1327
+}
+
+expect parse_length(each("", "h", "min", "1440", "24 h", "1 h 60", "-1", "1.5 h", "22 7", "soon"))
+  is none

@@ -1,8 +1,8 @@
 // What a designer should look at, gathered from a survey of every combination.
-import ./clock { Span }
+import ./clock { Minute, Span }
 import ./day
-import ./encounter { Obstacle }
-import ./parts { Id }
+import ./encounter { Obstacle, Outcome }
+import ./parts { Id, Quest }
 import ./plan { Combination }
 import ./staffing
 import ./survey { Forecast }
@@ -12,6 +12,7 @@ part promises
 
 pub type Flaw =
   | impossible(quest: Id, obstacle: Obstacle)
+  | long_wait(quest: Id, limit: Minute)
   | unstaffed(shop: Id, gaps: List<Span>)
   | missed(person: Id, span: Span)
 
@@ -26,6 +27,12 @@ spec fn shows(town: Town, found: Forecast, flaw: Flaw) -> Bool {
   match flaw {
     :impossible(id, obstacle) => any index, quest in town.quests {
       quest.id == id and found.outcomes[index] == :impossible(obstacle)
+    }
+    :long_wait(id, limit) => any index, quest in town.quests {
+      quest.id == id
+        and quest.wait_limit == limit
+        and found.outcomes[index] is :possible(_, wait)
+        and wait.minutes > limit
     }
     :unstaffed(id, gaps) => not gaps.is_empty()
       and found.shops.any(shop => shop.place == id and shop.staffing.gaps == gaps)
@@ -131,6 +138,8 @@ fn flaws_in(town: Town, found: Forecast) -> List<Flaw> {
 
     if found.outcomes[index] is :impossible(obstacle) {
       flaws.push(:impossible(quest.id, obstacle))
+    } else if exceeded_limit(quest, found.outcomes[index]) is some(limit) {
+      flaws.push(:long_wait(quest.id, limit))
     }
   }
 
@@ -140,11 +149,19 @@ fn flaws_in(town: Town, found: Forecast) -> List<Flaw> {
     + found.misses.map(miss => Flaw.missed(miss.person, miss.span))
 }
 
+// The quest's limit, if a player could have to wait longer than that.
+pub fn exceeded_limit(quest: Quest, outcome: Outcome) -> Minute? {
+  :possible(_, wait) = outcome else return none
+  limit = try quest.wait_limit
+  if wait.minutes > limit { limit } else { none }
+}
+
 fn order(flaw: Flaw) -> (Int, Id) {
   match flaw {
     :impossible(quest, _) => (0, quest)
-    :unstaffed(shop, _) => (1, shop)
-    :missed(person, _) => (2, person)
+    :long_wait(quest, _) => (1, quest)
+    :unstaffed(shop, _) => (2, shop)
+    :missed(person, _) => (3, person)
   }
 }
 

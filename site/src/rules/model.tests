@@ -202,6 +202,9 @@ pub fn flaws(sketch: Sketch, forecasts: [Forecast]) -> Map<Flaw, List<Combinatio
     var flaws = found.misses.map(miss => Flaw.missed(miss.person, miss.span))
     for index, quest in sketch.quests {
       if found.outcomes[index] is :impossible(why) { flaws.push(:impossible(quest.id, why)) }
+      if found.outcomes[index] is :possible(_, wait) and quest.wait_limit is some(limit) {
+        if limit + 1 <= wait.minutes { flaws.push(:long_wait(quest.id, limit)) }
+      }
     }
 
     for shop in found.shops {
@@ -235,7 +238,7 @@ pub fn is_offered(quest: Quest, holding: Combination) -> Bool {
 pub fn excuse(sketch: Sketch, flaw: Flaw, holding: Combination) -> Excuse? {
   if not possible_days(sketch).has(holding) { return :cannot_happen }
   for quest in sketch.quests {
-    if flaw is :impossible(id, _) and id == quest.id and not is_offered(quest, holding) { return :not_on_offer }
+    if flaw is :impossible(id, _) | :long_wait(id, _) and id == quest.id and not is_offered(quest, holding) { return :not_on_offer }
   }
 
   for shop in sketch.places {

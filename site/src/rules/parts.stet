@@ -1,6 +1,6 @@
 // The things that a town is made of.
 import json { Json }
-import ./clock { Length, Span }
+import ./clock { Length, Minute, Span }
 
 pub type Id = Int
 
@@ -81,6 +81,8 @@ pub data Quest is Json {
   alertness: Alertness = :awake,
   needs: List<Id> = [],
   rules_out: List<Id> = [],
+  // The longest wait that's acceptable, in minutes.
+  wait_limit: Minute? = none,
 }
 
 // What a quest asks of a condition.

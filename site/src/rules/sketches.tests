@@ -50,6 +50,7 @@ pub fn sketch_with_settings(seed: Int) -> Sketch {
   }
 
   for edit quest in drawn.quests {
+    if rng.chance(0.7) { quest.wait_limit = one_of(edit rng, [0, rng.below(1440), 1439]) }
     for id in drawn.conditions {
       if rng.chance(0.2) { quest.needs.push(id) } else if rng.chance(0.2) { quest.rules_out.push(id) }
     }

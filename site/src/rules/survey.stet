@@ -179,6 +179,33 @@ pub fn dead_ends(forecasts: [Forecast], quest: Size) -> List<Combination> {
   forecasts.filter(found => found.outcomes[quest] is :impossible(_)).map(found => found.holding)
 }
 
+// The longest wait for the quest at this position under any of these combinations. It's none if
+// the quest is impossible under them all.
+pub fn worst_wait(forecasts: [Forecast], quest: Size, among: [Combination]) -> Int? {
+  require every found in forecasts { quest < found.outcomes.size }
+  claim every found in forecasts {
+    if among.has(found.holding) and found.outcomes[quest] is :possible(_, wait) {
+      result is some(worst) and wait.minutes <= worst
+    }
+  }
+
+  claim if result is some(worst) {
+    any found in forecasts {
+      among.has(found.holding)
+        and found.outcomes[quest] is :possible(_, wait)
+        and wait.minutes == worst
+    }
+  }
+
+  var worst: Int? = none
+  for found in forecasts {
+    :possible(_, wait) = found.outcomes[quest] else continue
+    if among.has(found.holding) { worst = max(worst else 0, wait.minutes) }
+  }
+
+  worst
+}
+
 // A combination is reported exactly when the encounter can't start at any minute of its day.
 pub proof fn every_dead_end_is_reported(town: Town, quest: Size, chosen: Set<Id>) {
   require quest < town.quests.size

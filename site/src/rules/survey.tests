@@ -23,8 +23,9 @@ test "an encounter that only two conditions together rule out is reported with b
 fn rank(flaw: Flaw) -> Int {
   match flaw {
     :impossible(_, _) => 0
-    :unstaffed(_, _) => 1
-    :missed(_, _) => 2
+    :long_wait(_, _) => 1
+    :unstaffed(_, _) => 2
+    :missed(_, _) => 3
   }
 }
 

@@ -8,7 +8,7 @@ import ./town { Town }
 pub fn excuse_for(town: Town, flaw: Flaw, holding: Combination) -> Excuse? {
   if not can_happen(town, holding) { return :cannot_happen }
   match flaw {
-    :impossible(id, _) if town.quest(id) is some(quest) and not is_on_offer(quest, holding) => :not_on_offer
+    :impossible(id, _) | :long_wait(id, _) if town.quest(id) is some(quest) and not is_on_offer(quest, holding) => :not_on_offer
     :unstaffed(id, _) if town.place(id) is some(shop) and is_closed(shop, holding) => :closed
     else => none
   }

@@ -1,10 +1,12 @@
 // The list of what's wrong, each with the combinations of conditions under which it goes wrong.
 import icons { Icon }
 import ../rules/causes
-import ../rules/findings { Finding, Flaw }
+import ../rules/clock
+import ../rules/findings { Finding }
 import ../rules/intent { Contradiction, Excuse }
 import ../rules/parts { Id, Quest }
 import ../rules/plan { Combination }
+import ../rules/survey
 import ../rules/town { Town }
 import ../rules/triage
 import ../state/document
@@ -71,7 +73,7 @@ view Contradicted(found: Contradiction) {
 }
 
 view Problem(finding: Finding) {
-  (title, detail) = describe(document.town, finding.flaw)
+  (title, detail) = describe(document.town, finding)
   conditions = document.town.conditions.map(condition => condition.id)
   is_grave = finding.flaw is :impossible(_, _)
 
@@ -91,7 +93,7 @@ view Problem(finding: Finding) {
 }
 
 view Excused(excuse: Excuse, finding: Finding) {
-  (title, detail) = describe(document.town, finding.flaw)
+  (title, detail) = describe(document.town, finding)
 
   <li>
     <Icon name={icons.circle_minus}/>
@@ -125,11 +127,20 @@ view Combinations(all: [Combination]) {
   </div>
 }
 
-fn describe(town: Town, flaw: Flaw) -> (Text, Text) {
-  match flaw {
+fn describe(town: Town, finding: Finding) -> (Text, Text) {
+  match finding.flaw {
     :impossible(id, obstacle) => {
       quest = quest_of(town, id)
       ("“{quest.name}” is impossible", words.obstacle(town, quest, obstacle))
+    }
+    :long_wait(id, limit) => {
+      quest = quest_of(town, id)
+      index = town.quests.find(quest) else panic("a quest isn't in its own town")
+      worst = survey.worst_wait(document.forecasts, index, finding.combinations) else panic("a long wait has no wait")
+      (
+        "“{quest.name}” has too long a wait",
+        "The worst is {clock.length_text(worst)}, and the limit is {clock.length_text(limit)}",
+      )
     }
     :unstaffed(shop, gaps) => ("{words.place_name(town, shop)} is unstaffed", words.spans(gaps))
     :missed(person, span) => (
