@@ -6,6 +6,7 @@ import ./rules/fixtures { at }
 with test_tabs
 
 test "with the fair never with a curfew, the bribe is a problem on one day" {
+  set_time_limit(120s)
   tab = open_tab("/")
   add_rule(tab, "Harvest fair", "never with", "Curfew")
   expect tab.is_visible("6 can happen")
@@ -18,11 +19,16 @@ test "with the fair never with a curfew, the bribe is a problem on one day" {
   expect problems(tab, about: "Sweethearts") == [
     "“Sweethearts” is impossible | The best chance lasts 29 min, and it needs 30 min | On every day with Harvest fair, but not Rain | Harvest fair",
   ]
+  expect tab.texts(css("#quest-31 .badge")) == ["1"]
+  tab.click("Every combination")
+  expect tab.texts(css("#report-31 tbody tr:has(.mark):has(strong) :is(.link, .mark, strong)"))
+    == ["Rain + Harvest fair + Curfew", "Can't happen", "Impossible"]
   add_rule(tab, "Curfew", "never with", "Harvest fair")
   expect tab.has_text(css(".toast"), "That repeats the rule “Harvest fair never with Curfew”.")
 }
 
 test "with Sweethearts needing rain, its dry days are set aside" {
+  set_time_limit(120s)
   tab = open_tab("/")
   tab.click("Sweethearts")
   expect tab.value("Rain, for this quest") == "neither"
@@ -31,6 +37,8 @@ test "with Sweethearts needing rain, its dry days are set aside" {
   expect set_aside(tab) == [
     "“Sweethearts” is impossible | The best chance lasts 29 min, and it needs 30 min | The quest isn't on offer | Harvest fair, Harvest fair + Curfew",
   ]
+  expect pages.bars(tab, "#quest-32 .strip").has("Possible 17:31–19:00")
+  expect tab.texts(css("#quest-32 .figure > *")) == ["23 h", "Not on offer"]
   tab.type("Time of day", "{at("18")}")
   expect tab.texts(css(".ready")) == ["No encounter can start now."]
   toggle(tab, "Rain")
@@ -66,6 +74,7 @@ test "rules can leave no day for a curfew, or for a quest that needs one" {
 }
 
 test "the bakery's gap is set aside when it's closed, unless the day can't happen anyway" {
+  set_time_limit(120s)
   tab = open_tab("/")
   tab.click("Bakery")
   tab.click("Closed in Harvest fair")

@@ -11,9 +11,11 @@
 }
 
 .report h2 { margin: 0; font-size: 1.25rem; }
+.report hgroup { margin-right: auto; }
 .report hgroup p { margin: 0; }
 .report td { font-size: 0.8rem; }
 .report .link { color: inherit; font: inherit; text-align: left; white-space: normal; }
+.report .day { display: flex; flex-wrap: wrap; align-items: baseline; gap: 0 0.5rem; }
 .report .strip { width: 100%; min-width: 11rem; }
 .report .scale { position: relative; height: 1rem; }
 

@@ -59,6 +59,11 @@ header.line { min-height: 2.4rem; }
   white-space: nowrap;
 }
 
+.mark { color: var(--muted-foreground); font-size: 0.7rem; font-style: italic; white-space: nowrap; }
+.figure:has(.mark) { line-height: 1.1; }
+.figure .mark { display: block; }
+.name .badge { flex: none; }
+
 header .figure, .legend { color: var(--muted-foreground); font-size: 0.75rem; }
 .legend { display: flex; gap: 0.9rem; margin: 0; padding: 0; list-style: none; }
 .legend li { display: flex; align-items: center; gap: 0.3rem; margin: 0; }
@@ -187,6 +192,7 @@ header .figure, .legend { color: var(--muted-foreground); font-size: 0.75rem; }
 .walk { --fill: repeating-linear-gradient(120deg, var(--walk) 0 2px, transparent 0 4px); }
 .window { --fill: var(--window); }
 .gap { --fill: var(--trouble); }
+.excused .gap { --fill: color-mix(in srgb, var(--walk) 35%, var(--well)); }
 
 /* A shop's hours and a player's wait are thin lines, beside the bars that they're compared with. */
 .hours { --fill: var(--walk); }

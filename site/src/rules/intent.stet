@@ -65,6 +65,21 @@ pub table Excuse | label: Str {
   closed | "Closed"
 }
 
+// Every excuse that a quest's flaws have on this day. They're problems if there's none.
+pub fn quest_excuses(town: Town, quest: Quest, holding: Combination) -> List<Excuse> {
+  var excuses = List<Excuse>()
+  if not can_happen(town, holding) { excuses.push(:cannot_happen) }
+  if not is_on_offer(quest, holding) { excuses.push(:not_on_offer) }
+  excuses
+}
+
+pub fn shop_excuses(town: Town, shop: Place, holding: Combination) -> List<Excuse> {
+  var excuses = List<Excuse>()
+  if not can_happen(town, holding) { excuses.push(:cannot_happen) }
+  if is_closed(shop, holding) { excuses.push(:closed) }
+  excuses
+}
+
 // Settings that leave no day for something. It's a problem whatever else is set.
 pub type Contradiction = never_holds(condition: Id) | never_offered(quest: Id)
 

@@ -44,6 +44,23 @@ fn compare_survey(drawn: Sketch) {
     compare_findings(triage.set_aside(town, flaws, excuse), having(excuse, drawn, listed))
   }
 
+  for index, quest in drawn.quests {
+    tally = triage.tally(town, forecasts, index)
+    var dead_ends = 0, long_waits = 0
+    for flaw, holdings in having(none, drawn, listed) {
+      if flaw is :impossible(id, _) and id == quest.id { dead_ends += holdings.size }
+      if flaw is :long_wait(id, _) and id == quest.id { long_waits += holdings.size }
+    }
+
+    days = model.possible_days(drawn).filter(holding => model.is_offered(quest, holding))
+    waits = expected.filter_map(found => match found.outcomes[index] {
+      :possible(_, wait) if days.has(found.holding) => some(wait.minutes)
+      else => none
+    })
+
+    expect tally == triage.Tally { days: days.size, dead_ends, long_waits, worst_wait: waits.max() }
+  }
+
   expect intent.possible_days(town) == model.possible_days(drawn)
   expect intent.contradictions(town) == model.contradictions(drawn)
 }

@@ -1,7 +1,9 @@
 // Which of a town's flaws are problems, and which are set aside.
-import ./findings { Finding, Flaw, lists }
+import ./findings { Finding, Flaw, exceeded_limit, lists }
 import ./intent { Excuse, can_happen, is_closed, is_on_offer }
+import ./parts { Quest }
 import ./plan { Combination }
+import ./survey { Forecast }
 import ./town { Town }
 
 // It's none if the flaw is a problem on this day.
@@ -39,4 +41,37 @@ fn sift(town: Town, flaws: [Finding], wanted: Excuse?) -> List<Finding> {
     combinations: finding.combinations.filter(holding => excuse_for(town, finding.flaw, holding) == wanted),
   })
   narrowed.filter(finding => not finding.combinations.is_empty())
+}
+
+// How a quest fares on the `days` that can happen and have it on offer.
+pub data Tally { days: Int, dead_ends: Int, long_waits: Int, worst_wait: Int? }
+
+// The quest is the one at this position in the town.
+pub fn tally(town: Town, forecasts: [Forecast], index: Size) -> Tally {
+  require index < town.quests.size and every found in forecasts { index < found.outcomes.size }
+
+  // Only problems are counted.
+  claim result.dead_ends == forecasts.count(
+    found => found.outcomes[index] is :impossible(obstacle)
+      and excuse_for(town, :impossible(town.quests[index].id, obstacle), found.holding) is none
+  )
+  claim result.long_waits == forecasts.count(
+    found => exceeded_limit(town.quests[index], found.outcomes[index]) is some(limit)
+      and excuse_for(town, :long_wait(town.quests[index].id, limit), found.holding) is none
+  )
+
+  quest = town.quests[index]
+  days = forecasts.map(found => found.holding).filter(holding => counts(town, quest, holding))
+  Tally {
+    days: days.size,
+    dead_ends: survey.dead_ends(forecasts, index).count(holding => counts(town, quest, holding)),
+    long_waits: forecasts.count(
+      found => exceeded_limit(quest, found.outcomes[index]) is not none and counts(town, quest, found.holding)
+    ),
+    worst_wait: survey.worst_wait(forecasts, index, days),
+  }
+}
+
+fn counts(town: Town, quest: Quest, holding: Combination) -> Bool {
+  intent.quest_excuses(town, quest, holding).is_empty()
 }

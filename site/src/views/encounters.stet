@@ -1,11 +1,14 @@
 // The timeline's rows for the quests' encounters.
 import ../rules/clock { Span }
 import ../rules/encounter { Outcome }
+import ../rules/findings
+import ../rules/intent
 import ../rules/parts { Quest }
-import ../rules/survey
+import ../rules/triage { Tally }
 import ../state/document
 import ../state/preview
 import ../state/selection
+import ./excuses { TimelineMarks }
 import ./heading { Heading }
 import ./strip { Bar }
 import ./words
@@ -20,7 +23,7 @@ pub view Encounters() {
       <EncounterRow
         quest={quest}
         outcome={preview.forecast.outcomes[index]}
-        dead_ends={survey.dead_ends(document.forecasts, index).size}
+        tally={triage.tally(document.town, document.forecasts, index)}
       />
     }
     if document.town.quests.is_empty() {
@@ -29,7 +32,9 @@ pub view Encounters() {
   </section>
 }
 
-view EncounterRow(quest: Quest, outcome: Outcome, dead_ends: Int) {
+view EncounterRow(quest: Quest, outcome: Outcome, tally: Tally) {
+  live excuses = intent.quest_excuses(document.town, quest, preview.holding)
+
   <div class="line quest" id="quest-{quest.id}">
     <div class="name">
       <button
@@ -41,18 +46,26 @@ view EncounterRow(quest: Quest, outcome: Outcome, dead_ends: Int) {
       >
         <span>{quest.name}</span>
       </button>
-      if dead_ends > 0 {
-        warning = "Impossible in {dead_ends.with_noun("combination", "combinations")}"
-        <b class="badge danger" role="img" aria-label={warning} data-tip={warning}>"{dead_ends}"</b>
-      }
+      <Badge tone="danger" flaw="Impossible" count={tally.dead_ends}/>
+      <Badge tone="warning" flaw="Too long a wait" count={tally.long_waits}/>
     </div>
-    <Chances quest={quest} outcome={outcome}/>
-    <div class="figure"><LongestWait outcome={outcome}/></div>
+    <Chances quest={quest} outcome={outcome} is_excused={not @excuses.is_empty()}/>
+    <div class="figure">
+      <LongestWait quest={quest} outcome={outcome} is_excused={not @excuses.is_empty()}/>
+      <TimelineMarks excuses={@excuses}/>
+    </div>
   </div>
 }
 
-pub view Chances(quest: Quest, outcome: Outcome) {
-  <div class="strip" class.impossible={outcome is :impossible(_)}>
+view Badge(tone: HtmlName, flaw: Str, count: Int) {
+  if count > 0 {
+    warning = "{flaw} in {count.with_noun("combination", "combinations")}"
+    <b class="badge {tone}" role="img" aria-label={warning} data-tip={warning}>"{count}"</b>
+  }
+}
+
+pub view Chances(quest: Quest, outcome: Outcome, is_excused: Bool) {
+  <div class="strip" class.impossible={outcome is :impossible(_) and not is_excused}>
     match outcome {
       :possible(windows, wait) => {
         if clock.Length.of(wait.minutes) is some(length) {
@@ -69,9 +82,12 @@ pub view Chances(quest: Quest, outcome: Outcome) {
   </div>
 }
 
-pub view LongestWait(outcome: Outcome) {
+pub view LongestWait(quest: Quest, outcome: Outcome, is_excused: Bool) {
   match outcome {
-    :possible(_, wait) => "{words.wait_length(wait.minutes)}"
-    :impossible(_) => <strong class="danger">"Impossible"</strong>
+    :possible(_, wait) => {
+      is_too_long = findings.exceeded_limit(quest, outcome) is not none
+      <span class.danger={is_too_long and not is_excused}>{words.wait_length(wait.minutes)}</span>
+    }
+    :impossible(_) => <strong class.danger={not is_excused}>"Impossible"</strong>
   }
 }

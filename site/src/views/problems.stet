@@ -136,7 +136,8 @@ fn describe(town: Town, finding: Finding) -> (Text, Text) {
     :long_wait(id, limit) => {
       quest = quest_of(town, id)
       index = town.quests.find(quest) else panic("a quest isn't in its own town")
-      worst = survey.worst_wait(document.forecasts, index, finding.combinations) else panic("a long wait has no wait")
+      worst = survey.worst_wait(document.forecasts, index, finding.combinations)
+        else panic("a long wait has no wait")
       (
         "“{quest.name}” has too long a wait",
         "The worst is {clock.length_text(worst)}, and the limit is {clock.length_text(limit)}",

@@ -2,11 +2,14 @@
 import fields { Fields }
 import extra/data_table { Column, column }
 import ../rules/clock
+import ../rules/intent { Excuse }
 import ../rules/parts { Place, Quest }
 import ../rules/survey { Forecast }
+import ../rules/triage { Tally }
 import ../state/document
 import ../state/preview
 import ./encounters { Chances, LongestWait }
+import ./excuses { Marks }
 import ./shops { Shifts, Unstaffed }
 import ./strip { Hours }
 import ./words
@@ -35,23 +38,43 @@ view QuestReport(quest: Quest, index: Size) {
     :impossible(_) => ("Never", clock.day_length)  // That sorts after any wait.
   })
 
-  live dead_ends = survey.dead_ends(document.forecasts, index).size
+  live excuses =
+    document.forecasts.map(found => intent.quest_excuses(document.town, quest, found.holding))
 
   <section id="report-{quest.id}">
     <header>
       <hgroup><h2>{quest.name}</h2><p>{words.demand(document.town, quest)}</p></hgroup>
-      if @dead_ends > 0 {
-        <span class="badge danger">"Impossible in {@dead_ends} of {@rows.size}"</span>
-      } else {
-        worst = @rows.map(row => row.minutes).max() else 0
-        <span class="badge success">"Always possible, within {clock.length_text(worst)}"</span>
-      }
+      <Badges quest={quest} tally={triage.tally(document.town, document.forecasts, index)}/>
     </header>
-    <Combinations label={quest.name} rows={@rows} times="Possible" figure="Longest wait">
-      view chart(found) { <Chances quest={quest} outcome={found.outcomes[index]}/> }
-      view amount(found) { <LongestWait outcome={found.outcomes[index]}/> }
+    <Combinations
+      label={quest.name}
+      rows={@rows}
+      excuses={@excuses}
+      times="Possible"
+      figure="Longest wait"
+    >
+      view chart(found, is_excused) {
+        <Chances quest={quest} outcome={found.outcomes[index]} is_excused={is_excused}/>
+      }
+      view amount(found, is_excused) {
+        <LongestWait quest={quest} outcome={found.outcomes[index]} is_excused={is_excused}/>
+      }
     </Combinations>
   </section>
+}
+
+view Badges(quest: Quest, tally: Tally) {
+  if tally.days == 0 { <span class="badge danger">"Never on offer"</span> }
+  if tally.dead_ends > 0 {
+    <span class="badge danger">"Impossible in {tally.dead_ends} of {tally.days}"</span>
+  }
+  if tally.long_waits > 0 {
+    <span class="badge warning">"Too long a wait in {tally.long_waits} of {tally.days}"</span>
+  }
+  if tally.dead_ends == 0 and tally.long_waits == 0 and tally.worst_wait is some(worst) {
+    when = if quest.needs.is_empty() and quest.rules_out.is_empty() { "" } else { " when on offer" }
+    <span class="badge success">"Always possible{when}, within {clock.length_text(worst)}"</span>
+  }
 }
 
 view ShopReport(place: Place, index: Size) {
@@ -63,15 +86,26 @@ view ShopReport(place: Place, index: Size) {
     )
   })
 
+  live excuses =
+    document.forecasts.map(found => intent.shop_excuses(document.town, place, found.holding))
+
   <section id="report-{place.id}" class="shop">
     <header>
       <hgroup><h2>{place.name}</h2><p>"Open {place.hours?.text() else ""}"</p></hgroup>
     </header>
-    <Combinations label={place.name} rows={@rows} times="Staffed" figure="Unstaffed">
-      view chart(found) {
-        <Shifts place={place} staffing={found.shops[index].staffing}/>
+    <Combinations
+      label={place.name}
+      rows={@rows}
+      excuses={@excuses}
+      times="Staffed"
+      figure="Unstaffed"
+    >
+      view chart(found, is_excused) {
+        <Shifts place={place} staffing={found.shops[index].staffing} is_excused={is_excused}/>
       }
-      view amount(found) { <Unstaffed staffing={found.shops[index].staffing}/> }
+      view amount(found, is_excused) {
+        <Unstaffed staffing={found.shops[index].staffing} is_excused={is_excused}/>
+      }
     </Combinations>
   </section>
 }
@@ -84,13 +118,15 @@ fn rows_of(sum_up: fn(Forecast) -> (Text, Int)) -> List<Row> {
   })
 }
 
+// `excuses` has a list for each position in the survey.
 view Combinations(
   label: Str,
   rows: List<Row>,
+  excuses: [List<Excuse>],
   times: Str,
   figure: Str,
-  chart: view(Forecast),
-  amount: view(Forecast),
+  chart: view(Forecast, Bool),
+  amount: view(Forecast, Bool),
 ) {
   live columns: List<Column> = [
     column("conditions", "Conditions"),
@@ -110,13 +146,15 @@ view Combinations(
     }
     view cell(row, field) {
       found = document.forecasts.get(row.forecast) else return
+      marks = excuses.get(row.forecast) else return
       match field {
-        "conditions" => <button class="link" on.click={preview.show(found.holding)}>
-          {row.conditions}
-        </button>
-        "chart" => chart(found)
+        "conditions" => <div class="day">
+          <button class="link" on.click={preview.show(found.holding)}>{row.conditions}</button>
+          <Marks excuses={marks}/>
+        </div>
+        "chart" => chart(found, not marks.is_empty())
         "times" => "{row.times}"
-        else => amount(found)
+        else => amount(found, not marks.is_empty())
       }
     }
   </data_table.Table>

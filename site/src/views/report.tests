@@ -1,6 +1,7 @@
 import test_tabs { BrowserTab, css }
 import ../pages { bars, busy_hamlet, open_hamlet, open_town }
-import ../rules/fixtures { bob, span }
+import ../rules/fixtures { bob, fair, rain, span }
+import ../rules/parts { Rule }
 
 with test_tabs
 
@@ -55,4 +56,63 @@ test "each quest and each shop has its own figures and drawings" {
   expect tab.count(css("#report-20 [aria-label='Possible 16:20–21:20']")) == 1
   expect tab.count(css("#report-21 [aria-label='Possible 03:00–12:00']")) == 4
   expect tab.count(css("#report-2 .gap")) == 2 and tab.count(css("#report-3 .gap")) == 8
+}
+
+// The hamlet's quest is impossible in Rain + Fair, and its shop has a gap unless there's a fair.
+fn open_report(quest: Quest, closed_in: List<Int> = [], rules: [Rule] = []) -> BrowserTab {
+  var town = busy_hamlet()
+  town.put_quest(quest)
+  town.put_place(Place { ..town.places[1], closed_in })
+  for rule in rules { town.add_rule(rule) }
+  tab = open_town(town)
+  tab.click("Every combination")
+  tab
+}
+
+fn gossip() -> Quest { busy_hamlet().quests[0] }
+
+const apart = Rule { condition: rain, bond: :never_with, other: fair }
+
+fn marks(tab: BrowserTab, id: Int) -> List<Text> {
+  List.filled_by(
+    4,
+    row => tab.texts(css("#report-{id} tbody tr:nth-child({row + 1} of :has(.day)) .mark"))
+      .join(", "),
+  )
+}
+
+test "settings mark rows, and take the red out of them, but leave every figure" {
+  tab = open_report(Quest { ..gossip(), needs: [rain], wait_limit: 0 }, closed_in: [rain], rules: [
+    apart,
+  ])
+  expect marks(tab, 20) == ["Not on offer", "", "Not on offer", "Can't happen"]
+  expect cells(tab, 20, 3) == ["16:20–02:00", "22:20–02:00", "16:20–21:20", "Never"]
+  expect cells(tab, 20, 4) == ["14 h 49 min", "20 h 49 min", "19 h 29 min", "Impossible"]
+  expect tab.texts(css("#report-20 :is(.danger, .impossible)")) == ["20 h 49 min"]
+  expect marks(tab, 2) == ["", "Closed", "", "Can't happen, Closed"]
+  expect cells(tab, 2, 4) == ["10 min", "10 min", "No gaps", "No gaps"]
+  expect tab.count(css("#report-2 .danger")) == 1 and tab.count(css("#report-2 .excused .gap")) == 1
+  tab.click("Longest wait")
+  expect marks(tab, 20) == ["Not on offer", "Not on offer", "", "Can't happen"]
+}
+
+test "a quest's badges are about the days that can happen and have it on offer" {
+  set_time_limit(120s)
+  (quest, rules, badges): (Quest, List<Rule>, List<Text>) = each(
+    (gossip(), [apart], ["Always possible, within 20 h 49 min"]),
+    (
+      Quest { ..gossip(), rules_out: [rain] },
+      [],
+      ["Always possible when on offer, within 19 h 29 min"],
+    ),
+    (Quest { ..gossip(), needs: [fair] }, [], ["Impossible in 1 of 2"]),
+    (Quest { ..gossip(), needs: [rain, fair] }, [apart], ["Never on offer"]),
+    (
+      Quest { ..gossip(), wait_limit: 900 },
+      [],
+      ["Impossible in 1 of 4", "Too long a wait in 2 of 4"],
+    ),
+    (Quest { ..gossip(), wait_limit: 1169 }, [apart], ["Too long a wait in 1 of 3"]),
+  )
+  expect open_report(quest, rules: rules).texts(css("#report-20 .badge")) == badges
 }

@@ -1,11 +1,13 @@
 // The timeline's rows for the shops.
 import ../rules/clock
 import ../rules/defaults
+import ../rules/intent
 import ../rules/parts { Place }
 import ../rules/staffing { Staffing }
 import ../state/document
 import ../state/preview
 import ../state/selection
+import ./excuses { TimelineMarks }
 import ./heading { Heading }
 import ./strip { Bar }
 
@@ -32,6 +34,8 @@ pub view Shops() {
 }
 
 view ShopRow(place: Place, staffing: Staffing) {
+  live excuses = intent.shop_excuses(document.town, place, preview.holding)
+
   <div class="line shop" id="shop-{place.id}">
     <div class="name">
       <button
@@ -43,13 +47,16 @@ view ShopRow(place: Place, staffing: Staffing) {
         <span>{place.name}</span>
       </button>
     </div>
-    <Shifts place={place} staffing={staffing}/>
-    <div class="figure"><Unstaffed staffing={staffing}/></div>
+    <Shifts place={place} staffing={staffing} is_excused={not @excuses.is_empty()}/>
+    <div class="figure">
+      <Unstaffed staffing={staffing} is_excused={not @excuses.is_empty()}/>
+      <TimelineMarks excuses={@excuses}/>
+    </div>
   </div>
 }
 
-pub view Shifts(place: Place, staffing: Staffing) {
-  <div class="strip">
+pub view Shifts(place: Place, staffing: Staffing, is_excused: Bool) {
+  <div class="strip" class.excused={is_excused}>
     if place.hours is some(hours) {
       <Bar span={hours} kind="hours" label="Open {hours.text()}"/>
     }
@@ -62,10 +69,10 @@ pub view Shifts(place: Place, staffing: Staffing) {
   </div>
 }
 
-pub view Unstaffed(staffing: Staffing) {
+pub view Unstaffed(staffing: Staffing, is_excused: Bool) {
   if staffing.gaps.is_empty() {
     "No gaps"
   } else {
-    <span class="danger">{clock.length_text(staffing.unstaffed_minutes())}</span>
+    <span class.danger={not is_excused}>{clock.length_text(staffing.unstaffed_minutes())}</span>
   }
 }
