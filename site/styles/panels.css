@@ -53,7 +53,8 @@ aside {
   color: var(--primary-text);
 }
 
-/* It sticks, so that it's in sight however far the problems have been scrolled. */
+/* It sticks, so that it's in sight however far the problems have been scrolled. It leaves room for
+   them too. */
 .editor {
   position: sticky;
   top: 0;
@@ -61,6 +62,8 @@ aside {
   display: grid;
   grid-template-columns: minmax(0, 1fr);
   gap: 0.65rem;
+  max-height: 70dvh;
+  overflow-y: auto;
   border-color: var(--primary-text);
 }
 
@@ -91,7 +94,7 @@ aside {
 .offer label { grid-template-columns: minmax(0, 1fr); gap: 0.1rem; margin: 0; font-size: 0.8rem; }
 .offer span { overflow: hidden; font-weight: 400; text-overflow: ellipsis; white-space: nowrap; }
 .offer select { width: 100%; font-size: inherit; }
-.editor .wait-limit { grid-template-columns: auto minmax(0, 1fr); align-items: center; gap: 0.5rem; }
+.editor .wait-limit { display: grid; grid-template-columns: auto minmax(0, 1fr); align-items: center; }
 .closings { display: flex; flex-flow: row wrap; gap: 0.25rem 0.9rem; }
 .closings label { margin: 0; overflow-wrap: anywhere; }
 
@@ -112,7 +115,7 @@ aside {
 .condition { display: grid; flex: 1; grid-template-columns: minmax(0, 1fr) auto auto; gap: 0.4rem; }
 
 dialog.conditions-dialog { width: 38rem; max-width: calc(100vw - 2rem); }
-.add-condition { justify-self: start; align-self: start; }
+.add-condition { margin-top: 0.6rem; }
 .day-rules { padding-top: 0.9rem; border-top: 1px solid var(--rule); }
 .day-rules h3 { margin: 0; font-size: 1.05rem; }
 .day-rules p { margin: 0.2rem 0 0; }

@@ -14,7 +14,6 @@
     inset: auto 0 0;
     z-index: 10;
     max-height: 50dvh;
-    overflow-y: auto;
     border-radius: 14px 14px 0 0;
     box-shadow: 0 -4px 24px #0003;
   }

@@ -13,6 +13,9 @@ test "a day that breaks a rule is drawn as before, and names the rule" {
   expect tab.texts(css(".people")) == before
   toggle(tab, "Rain")
   expect tab.count(css(".broken-rule")) == 0
+  add_rule(tab, "Fair", "never with", "Rain")
+  expect tab.texts(css(".broken-rule"))
+    == ["This day can't happen, since Fair never comes with Rain."]
 }
 
 test "a repeated rule is refused, and so is one between a condition and itself" {

@@ -106,7 +106,8 @@ pub fn rule(town: Town, rule: Rule) -> Text {
 
 pub fn breach(town: Town, broken: Rule) -> Text {
   (subject, other) = (condition_name(town, broken.condition), condition_name(town, broken.other))
-  "This day can't happen, since {subject} comes {broken.bond.label} {other}."
+  how = if broken.bond == :never_with { "never comes with" } else { "comes only with" }
+  "This day can't happen, since {subject} {how} {other}."
 }
 
 pub table excuse(excuse: Excuse) -> Str {
