@@ -3,6 +3,7 @@ import browser
 import json
 import widgets/dialog
 import widgets/toasts
+import ../rules/faults
 import ../rules/reading
 import ../rules/town { Town }
 import ./document
@@ -42,7 +43,7 @@ pub action open(file: File) {
 
   if Files.size(file) > max_bytes { return refuse("It's over 1 MB.") }
   text = await Files.read_text(file) else return refuse("It isn't text.")
-  opened = reading.from_file(text) catch problem { return refuse("It isn't a town: {problem}") }
+  opened = reading.from_file(text) catch problem { return refuse(faults.explain(text, problem)) }
   switch_to(opened)
 }
 

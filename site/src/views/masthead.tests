@@ -193,3 +193,23 @@ test "a file that has a misspelled name is refused, and the page says where" {
   open_file(tab, json.encode(busy_hamlet()).replace(name, "typo"))
   expect tab.count(css(".toast"), showing: part) == 1 and not tab.is_visible("Replace Hamlet?")
 }
+
+test "a refused file's fault is put in plain words" {
+  set_time_limit(120s)
+  tab = open_hamlet()
+  (from, to, reason) = each(
+    (
+      `"needs":[]`,
+      `"needs":[99]`,
+      "The quest “The bribe” needs a condition that isn't in the town",
+    ),
+    (
+      `"start":180`,
+      `"start":181`,
+      "Two of Odile's usual blocks overlap: 03:01–11:01 and 11:00–14:00.",
+    ),
+  )
+  open_file(tab, json.encode(sample.wickerford()).replace(from, to))
+  expect tab.has_text(css(".toast"), "That file wasn't opened. {reason}")
+  expect saved_town(tab) == busy_hamlet() and not tab.is_visible("Replace Hamlet?")
+}
