@@ -1,5 +1,5 @@
 // A town far larger than the sample, with as many conditions as there can be.
-import test_tabs { css }
+import test_tabs { css, wait }
 import ./pages { open_town }
 import ./rules/clock { Span, wrap }
 import ./rules/parts { Activity, Block, Condition, Lane, Person, Place, Point, Quest }
@@ -56,4 +56,28 @@ test "a large town can be edited" with test_tabs {
   for _ in 0..3 { tab.press("right") }
   expect pages.lane(tab)[2] == "Wander at Place 6, 08:45–12:45"
   expect tab.is_visible("64 combinations checked") and tab.count(css(".quest")) == 15
+}
+
+test "the first or the last of 30 people can be dragged with the shops right below" with test_tabs {
+  set_time_limit(120s)
+  var town = city()
+  for id in 2..=6 { town.remove_condition(id) }
+  tab = open_town(town)
+  tab.resize(1440, 700)
+  tab.scroll_by(css("#person-0"), 0.0, 2000.0)
+  wait(1s)
+  id = each(0, 29)
+  tab.type("People to show", "Just Person {id}")
+  (row, shop) = (tab.bounding_box(css("#person-{id}")), tab.bounding_box(css("#shop-7")))
+  expect row.y > tab.bounding_box(css(".ruler")).y and shop.y + shop.height < 700.0
+
+  before = tab.texts(css(".shop, .quest"))
+  strip = css("#lane-0 .strip")
+  hour = tab.bounding_box(strip).width / 24.0
+  tab.point_at(strip, (F64(id) / 4.0 + 6.0) * hour, 12.0)
+  tab.pointer_down()
+  tab.point_at(strip, (F64(id) / 4.0 + 8.0) * hour, 12.0)
+  expect tab.texts(css(".shop, .quest")) != before and tab.bounding_box(css("#shop-7")) == shop
+  tab.pointer_up()
+  expect tab.count(css(".person")) == 1 and not tab.is_disabled("Undo")
 }

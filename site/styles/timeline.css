@@ -72,6 +72,7 @@ header .figure, .legend { color: var(--muted-foreground); font-size: 0.75rem; }
 /* The ruler */
 
 .ruler { position: sticky; top: 0; z-index: 5; padding: 0.6rem 0 0.2rem; }
+.ruler select { width: 100%; min-width: 0; height: 1.9rem; min-height: 0; padding-block: 0; }
 
 .sky {
   position: relative;

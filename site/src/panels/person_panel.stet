@@ -2,10 +2,13 @@
 import ../rules/parts { Person }
 import ../state/document
 import ../state/preview
+import ../state/selection
 import ../views/words
 import ./controls { Facts, NameField, Panel }
 
 pub view PersonPanel(person: Person) {
+  live is_alone = selection.only_person == person.id
+
   <Panel title={person.name}>
     <div class="pair">
       <label>
@@ -27,6 +30,9 @@ pub view PersonPanel(person: Person) {
     if preview.days.first_where(day => day.person == person.id) is some(day) {
       <Facts label="Their day" lines={day.legs().map(leg => words.leg(document.town, day, leg))}/>
     }
+    <button class="small" on.click={selection.show_only(if @is_alone { none } else { person.id })}>
+      if @is_alone { "Show everyone" } else { "Show just {person.name}" }
+    </button>
     <p class="muted">
       "A walk eats into the block that it leads to. To have {person.name} arrive on time, leave a gap before the block."
     </p>

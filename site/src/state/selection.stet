@@ -15,6 +15,11 @@ var carry = Carry()
 // The person whose lanes are unfolded.
 pub var unfolded: Id? = document.town.people.first()?.id
 
+var singled_out: Id? = none
+
+// The one person whom the timeline shows, or none if it shows everyone.
+pub live only_person: Id? = if @singled_out is some(id) and exists(:person(id)) { id } else { none }
+
 // What was picked can go at any time, through Undo or another tab.
 pub live subject = if exists(@picked) { @picked } else { Subject.nothing }
 
@@ -31,7 +36,20 @@ fn exists(candidate: Subject) -> Bool {
 pub fn pick(next: Subject) {
   @picked = next
   if next is :block(block) { preview.include(block.lane) }
-  if next is :person(id) { @unfolded = id }
+  if next is :person(id) {
+    @unfolded = id
+
+    // Someone who has just been added has to be in sight.
+    @singled_out = if @only_person is none { none } else { id }
+  }
+}
+
+pub fn show_only(person: Id?) {
+  @singled_out = person
+  if person is none { return }
+  @unfolded = person
+  preview.open(:timeline)
+  Window.scroll_to("timeline")
 }
 
 pub fn toggle_person(id: Id) {
@@ -58,6 +76,8 @@ pub fn add_block(lane: Lane) {
 }
 
 pub fn add_person() {
+  // They may get the id of someone who was shown alone, and has gone.
+  @singled_out = @only_person
   person = defaults.person(document.town)
   introduce(:person(person.id), town => {
     town.put_person(person)
@@ -98,5 +118,5 @@ pub fn delete() {
 }
 
 pub fn start_over() {
-  (@picked, @unfolded) = (:nothing, document.town.people.first()?.id)
+  (@picked, @unfolded, @singled_out) = (:nothing, document.town.people.first()?.id, none)
 }

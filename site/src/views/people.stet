@@ -21,9 +21,24 @@ pub view People() {
       <li><i class="free"></i>"Free time"</li>
       <li><i class="walk"></i>"Walking, and at neither end"</li>
     </Heading>
-    for person in document.town.people { <PersonRow person={person}/> }
+    for person in document.town.people {
+      if (selection.only_person else person.id) == person.id { <PersonRow person={person}/> }
+    }
     if document.town.people.is_empty() { <p class="remark">"Add a person, to give them a day."</p> }
   </section>
+}
+
+// In a large town, this brings the shops and the encounters up under the lanes that are being
+// dragged on.
+pub view PeopleFilter() {
+  <select
+    aria-label="People to show"
+    value={selection.only_person}
+    on.change={selection.show_only(value)}
+  >
+    <option value="">"Everyone"</option>
+    for person in document.town.people { <option value={person.id}>"Just {person.name}"</option> }
+  </select>
 }
 
 view PersonRow(person: Person) {

@@ -1,4 +1,4 @@
-import test_tabs { css }
+import test_tabs { BrowserTab, css, open_tab }
 import ../pages { day_of, open_hamlet, toggle }
 import ../rules/fixtures { ann, cat }
 
@@ -34,4 +34,43 @@ test "a condition changes the days that it overrides" {
   expect day_of(tab, cat).size == 4
   toggle(tab, "Fair")
   expect day_of(tab, cat).is_empty()
+}
+
+fn names(tab: BrowserTab) -> List<Text> { tab.texts(css(".person .token + span")) }
+
+test "showing just Marta leaves everything else as it was" {
+  set_time_limit(120s)
+  tab = open_tab("/")
+  rest = css("#person-13 .strip, #person-13 .figure, .shop, .quest, .problems, .map")
+  before = tab.texts(rest)
+  tab.type("People to show", "Just Marta")
+  expect names(tab) == ["Marta"] and tab.count(css(".lane")) == 4
+  expect pages.lane(tab)[0] == "Work at Bakery, 06:00–14:00"
+  expect tab.count(css(".shop")) == 3 and tab.count(css(".quest")) == 4
+  expect tab.texts(rest) == before and tab.count(css(".pawn")) == 6 and tab.is_disabled("Undo")
+  tab.type("People to show", "Everyone")
+  expect names(tab).size == 6
+}
+
+test "a person's panel shows just them, and goes back" {
+  tab = open_hamlet()
+  tab.click(css("#person-5 button"))
+  tab.click("Show just Bob")
+  expect names(tab) == ["Bob"] and tab.value("People to show") == "5"
+  tab.click("Show everyone")
+  expect names(tab) == ["Ann", "Bob", "Cat"]
+}
+
+test "showing one person passes to someone new, and ends when they or their town go" {
+  tab = open_hamlet()
+  tab.type("People to show", "Just Bob")
+  tab.click("Add a person")
+  expect names(tab) == ["Newcomer"]
+  tab.click(each("Delete", "Undo"))
+  expect names(tab) == ["Ann", "Bob", "Cat"]
+  tab.click("Add a person")
+  expect names(tab).size == 4
+  tab.type("People to show", "Just Bob")
+  for label in ["Town: Hamlet", "Start an empty town", "Replace", "Undo"] { tab.click(label) }
+  expect names(tab).size == 4
 }

@@ -2,14 +2,14 @@
 import ../rules/clock
 import ../state/playback
 import ./encounters { Encounters }
-import ./people { People }
+import ./people { People, PeopleFilter }
 import ./shops { Shops }
 import ./strip { Hours }
 
 pub view Timeline() {
-  <div class="timeline">
+  <div class="timeline" id="timeline">
     <div class="line ruler">
-      <div class="name"></div>
+      <div class="name"><PeopleFilter/></div>
       <div class="sky">
         <Hours step={2}/>
         <input
