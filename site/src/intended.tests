@@ -1,7 +1,8 @@
 // The designer's settings, tried on the sample town.
-import test_tabs { BrowserTab, css, open_tab }
+import test_tabs { BrowserTab, css, open_blank_tab, open_tab }
 import ./pages { add_rule, problems, set_aside, toggle }
 import ./rules/fixtures { at }
+import ./rules/sample
 
 with test_tabs
 
@@ -154,4 +155,53 @@ test "each entry of long waits has the worst of its own days" {
     "“The bribe” has too long a wait | The worst is 23 h 8 min, and the limit is 22 h 6 min | On a day that can't happen | Harvest fair + Curfew",
     "“The bribe” has too long a wait | The worst is 23 h 9 min, and the limit is 22 h 6 min | The quest isn't on offer | Curfew",
   ]
+}
+
+fn set_one_of_each(tab: BrowserTab) {
+  add_rule(tab, "Harvest fair", "never with", "Curfew")
+  for label in ["Bakery", "Closed in Harvest fair", "Sweethearts"] { tab.click(label) }
+  tab.type("Rain, for this quest", "Needed")
+  limit_wait(tab, "23 h")
+}
+
+test "the settings go with a download to a fresh browser, and each is one step to undo" {
+  set_time_limit(120s)
+  tab = open_tab("/")
+  set_one_of_each(tab)
+  tab.click("Download")
+  fresh = open_tab("/", browser: "another")
+  expect set_aside(fresh).is_empty()
+  pages.open_file(fresh, tab.downloads()[0].text())
+  fresh.click("Replace")
+  expect pages.saved_town(fresh) == pages.saved_town(tab)
+  expect problems(fresh) == problems(tab) and problems(tab).size == 3
+  expect set_aside(fresh) == set_aside(tab) and set_aside(tab).size == 7
+  for _ in 0..4 { tab.click("Undo") }
+  expect pages.saved_town(tab) == sample.wickerford() and tab.is_disabled("Undo")
+}
+
+// The sample, as the page wrote it before there were any settings.
+const older_town: Str = embed "before_settings.json"
+
+test "an older town opens with the problems that it had, and nothing set aside" {
+  set_time_limit(120s)
+  is_file = each(true, false)
+  tab = open_blank_tab()
+  if not is_file { tab.store(:local, "town", older_town) }
+  tab.visit("/")
+  if is_file {
+    tab.click("Add a quest")
+    pages.open_file(tab, older_town)
+    tab.click("Replace")
+  }
+
+  expect pages.saved_town(tab) == sample.wickerford() and tab.count(css(".alert")) == 0
+  expect problems(tab) == [
+    "“The bribe” is impossible | They never meet | On every day with Rain and Curfew, but not Harvest fair | Rain + Curfew",
+    "“The bribe” is impossible | Whenever they meet awake, someone else is there | On every day with Rain, Harvest fair and Curfew | Rain + Harvest fair + Curfew",
+    "“Sweethearts” is impossible | The best chance lasts 29 min, and it needs 30 min | On every day with Harvest fair, but not Rain | Harvest fair, Harvest fair + Curfew",
+    "Bakery is unstaffed | 11:00–14:00 | On every day with Harvest fair | Harvest fair, Rain + Harvest fair, Harvest fair + Curfew, Rain + Harvest fair + Curfew",
+    "Smithy is unstaffed | 09:00–09:25 | Whatever the conditions",
+  ]
+  expect set_aside(tab).is_empty() and tab.is_visible("8 can happen")
 }

@@ -33,6 +33,11 @@ pub fn open_town(saved: Town) -> BrowserTab {
 
 pub fn open_hamlet() -> BrowserTab { open_town(busy_hamlet()) }
 
+pub fn open_file(tab: BrowserTab, text: Str) {
+  tab.add_file("town.json", "application/json", text.bytes)
+  tab.type(css("input[type=file]"), "town.json")
+}
+
 pub fn saved_town(tab: BrowserTab) -> Town? {
   json.try_decode<Town>(try tab.stored(:local, "town"))
 }

@@ -43,6 +43,8 @@ const edits: List<List<Text>> = [
   ["Edit the conditions", "Add a condition"],
   ["Edit the conditions", "Delete Rain"],
   ["Gossip", "Alone, with nobody else there"],
+  ["Edit the conditions", "Add the rule"],
+  ["Bakery on the map", "Closed in Rain"],
   ["Gossip", "Delete"],
   ["Inn on the map", "A shop, with opening hours"],
 ]

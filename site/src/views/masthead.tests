@@ -1,6 +1,6 @@
 import json
 import test_tabs { BrowserTab, css, open_blank_tab, role }
-import ../pages { block_at, busy_hamlet, day_of, lane, open_hamlet, open_town, saved_town }
+import ../pages { block_at, busy_hamlet, day_of, lane, open_file, open_hamlet, open_town, saved_town }
 import ../rules/fixtures { ann, bakery, block, bob, hamlet_with }
 import ../rules/parts { Person, Quest }
 
@@ -9,11 +9,6 @@ with test_tabs
 fn choose(tab: BrowserTab, item: Str) {
   tab.click(css(".town"))
   tab.click(item)
-}
-
-fn open_file(tab: BrowserTab, text: Str) {
-  tab.add_file("town.json", "application/json", text.bytes)
-  tab.type(css("input[type=file]"), "town.json")
 }
 
 test "the scale changes every walk" {
