@@ -110,3 +110,14 @@ test "the page fits a phone, with its panel in sight" {
   expect not tab.overflows_horizontally(css("html"))
     and not tab.overflows_horizontally(css(".timeline"))
 }
+
+test "the help explains the four settings" {
+  tab = open_hamlet()
+  tab.click("How it works")
+  expect tab.texts(css(".help b")) == [
+    "Which days can happen.",
+    "When a quest is on offer.",
+    "When a shop is closed.",
+    "The longest acceptable wait.",
+  ]
+}

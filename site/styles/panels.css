@@ -125,7 +125,7 @@ dialog.conditions-dialog { width: 38rem; max-width: calc(100vw - 2rem); }
 .day-rules form { display: flex; flex-flow: row wrap; gap: 0.4rem; }
 .day-rules select { flex: 1 1 7rem; width: 0; }
 
-dialog.help { width: 48rem; max-width: calc(100vw - 2rem); --column-width: 17rem; }
+dialog.help { width: 68rem; max-width: calc(100vw - 2rem); --column-width: 17rem; }
 .help h2 { outline: none; font-size: 1.4rem; }
 .help h3 { margin: 0.9rem 0 0.2rem; font-size: 1.05rem; }
 .help h3:first-child { margin-top: 0; }

@@ -15,6 +15,9 @@ pub view HelpDialog(on.close) {
         <p>
           "The arrow keys move a block, and with Shift they move its end. They move a place too, and with Shift by less."
         </p>
+        <p>
+          "In a large town, choose one person in the list at the timeline's top left, to have the shops and encounters right below them."
+        </p>
         <h3>"Override it"</h3>
         <p>
           "While a condition holds, the blocks in its lane replace the time that they cover. A lower lane wins over a higher one."
@@ -32,7 +35,37 @@ pub view HelpDialog(on.close) {
         <h3>"Keys"</h3>
         <shortcuts.Sheet commands={commands.all}/>
       </div>
+      <Settings/>
     </div>
     <footer><button class="primary" on.click={on.close()}>"Done"</button></footer>
   </Dialog>
+}
+
+view Settings() {
+  <div>
+    <h3>"Say what's intended"</h3>
+    <p>
+      <b>"Which days can happen. "</b>
+      "Under the pencil beside the conditions, say that one comes “never with” another, which works both ways, or “only with” it, which works one way. A day that breaks a rule can't happen."
+    </p>
+    <p>
+      <b>"When a quest is on offer. "</b>
+      "In its panel, make a condition needed or ruled out. It's on offer when all that it needs hold, and none that it rules out."
+    </p>
+    <p>
+      <b>"When a shop is closed. "</b>
+      "In its panel, tick the conditions that close it all day. People and encounters there carry on."
+    </p>
+    <p>
+      <b>"The longest acceptable wait. "</b>
+      "In a quest's panel, give a limit such as 2 h 30 min. A longer wait is a flaw, and an equal one isn't."
+    </p>
+    <h3>"See what's set aside"</h3>
+    <p>
+      "A flaw is set aside on a day that can't happen, or else where its quest isn't on offer or its shop is closed. It's then listed under Set aside, and isn't red. No setting changes anyone's day, or any figure."
+    </p>
+    <p>
+      "A condition that can never happen is always a problem, and so is a quest that's never on offer. A condition can't be deleted while a setting names it."
+    </p>
+  </div>
 }
