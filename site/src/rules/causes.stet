@@ -10,6 +10,11 @@ fn Cause.fits(self, holding: Combination) -> Bool {
 }
 
 fn Cause.without(self, id: Id) -> Cause {
+  claim every other: Id {
+    result.needs.has(other) == (other != id and @needs.has(other))
+      and result.lacks.has(other) == (other != id and @lacks.has(other))
+  }
+
   Cause { needs: @needs.filter(other => other != id), lacks: @lacks.filter(other => other != id) }
 }
 
@@ -20,6 +25,14 @@ spec fn picks_out(cause: Cause, listed: [Combination], days: [Combination]) -> B
     listed.has(holding)
       == ((every id in cause.needs { holding.has(id) })
         and (every id in cause.lacks { not holding.has(id) }))
+  }
+}
+
+spec fn fits_but_for(cause: Cause, spared: Id, holding: Combination) -> Bool {
+  every id: Id {
+    if id != spared {
+      if holding.has(id) { not cause.lacks.has(id) } else { not cause.needs.has(id) }
+    }
   }
 }
 
@@ -44,8 +57,19 @@ pub fn cause_of(listed: [Combination], days: [Combination], ids: [Id]) -> Cause?
   if others.any(holding => cause.fits(holding)) { return none }
 
   // Where either would do, "with Snow" reads better than "without Rain", so those go first.
-  for id in lacks + needs {
+  named = cause.lacks + cause.needs
+  for index, id in named {
+    invariant every holding in listed { cause.fits(holding) }
+    invariant not others.any(holding => cause.fits(holding))
+    invariant every kept in cause.needs + cause.lacks { named.has(kept) and ids.has(kept) }
+    invariant every kept in named[..index] {
+      if cause.needs.has(kept) or cause.lacks.has(kept) {
+        others.any(holding => fits_but_for(cause, kept, holding))
+      }
+    }
+
     shorter = cause.without(id)
+    prove every holding in others { shorter.fits(holding) == fits_but_for(cause, id, holding) }
     if not others.any(holding => shorter.fits(holding)) { cause = shorter }
   }
 

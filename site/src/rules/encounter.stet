@@ -221,3 +221,22 @@ fn obstacle_to(quest: Quest, days: [Day], gathered: Marks) -> Obstacle {
 
   :never_meet
 }
+
+// Windows and waits follow from when the cast is gathered, and no setting has a say in that.
+pub proof fn settings_change_no_encounter(quest: Quest, days: [Day], minute: Minute) {
+  spec plain = Quest { ..quest, needs: [], rules_out: [], wait_limit: none }
+  claim is_gathered(quest, days, minute) == is_gathered(plain, days, minute)
+  claim can_start(quest, days, minute) == can_start(plain, days, minute)
+  claim if outcome_of(quest, days) returns with_settings
+      and outcome_of(plain, days) returns without {
+    match (with_settings, without) {
+      (:possible(_, wait), :possible(_, plain_wait)) => wait.minutes == plain_wait.minutes
+      (:impossible(_), :impossible(_)) => true
+      else => false
+    }
+  }
+
+  prove every start: Minute {
+    can_start(quest, days, start) == can_start(plain, days, start)
+  }
+}

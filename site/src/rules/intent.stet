@@ -61,8 +61,8 @@ pub fn is_closed(shop: Place, holding: Combination) -> Bool {
 // Why a flaw is set aside.
 pub table Excuse | label: Str {
   cannot_happen  | "Can't happen"
-  not_on_offer | "Not on offer"
-  closed | "Closed"
+  not_on_offer   | "Not on offer"
+  closed         | "Closed"
 }
 
 // Every excuse that a quest's flaws have on this day. They're problems if there's none.

@@ -238,7 +238,11 @@ pub fn is_offered(quest: Quest, holding: Combination) -> Bool {
 pub fn excuse(sketch: Sketch, flaw: Flaw, holding: Combination) -> Excuse? {
   if not possible_days(sketch).has(holding) { return :cannot_happen }
   for quest in sketch.quests {
-    if flaw is :impossible(id, _) | :long_wait(id, _) and id == quest.id and not is_offered(quest, holding) { return :not_on_offer }
+    if flaw is :impossible(id, _) | :long_wait(id, _)
+        and id == quest.id
+        and not is_offered(quest, holding) {
+      return :not_on_offer
+    }
   }
 
   for shop in sketch.places {

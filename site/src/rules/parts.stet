@@ -21,7 +21,14 @@ pub table PlaceKind | label: Str {
 }
 
 // A place that has opening hours is a shop, and is closed all day when any of `closed_in` holds.
-pub data Place is Json { key id: Id, name: Text, kind: PlaceKind, at: Point, hours: Span? = none, closed_in: List<Id> = [] }
+pub data Place is Json {
+  key id: Id,
+  name: Text,
+  kind: PlaceKind,
+  at: Point,
+  hours: Span? = none,
+  closed_in: List<Id> = [],
+}
 
 pub type Hue = Int where 0 <= it < 360
 
@@ -48,7 +55,8 @@ pub fn Rule.names(self, id: Id) -> Bool { @condition == id or @other == id }
 // "Never with" works both ways, so it's the same rule when it's turned round.
 pub fn Rule.repeats(self, earlier: Rule) -> Bool {
   self == earlier
-    or (@bond == :never_with and earlier == Rule { condition: @other, bond: @bond, other: @condition })
+    or (@bond == :never_with
+      and earlier == Rule { condition: @other, bond: @bond, other: @condition })
 }
 
 pub table Activity | label: Str {
@@ -87,9 +95,9 @@ pub data Quest is Json {
 
 // What a quest asks of a condition.
 pub table Stance | label: Str {
-  neither | "Neither"
-  needed | "Needed"
-  ruled_out | "Ruled out"
+  neither        | "Neither"
+  needed         | "Needed"
+  ruled_out      | "Ruled out"
 }
 
 pub fn Quest.stance_on(self, condition: Id) -> Stance {
@@ -104,10 +112,12 @@ pub fn Quest.with_stance(self, condition: Id, stance: Stance) -> Quest {
   }
 
   claim every id: Id {
-    result.rules_out.has(id) == if id == condition { stance == :ruled_out } else { @rules_out.has(id) }
+    result.rules_out.has(id)
+      == if id == condition { stance == :ruled_out } else { @rules_out.has(id) }
   }
 
-  var needs = @needs.filter(id => id != condition), rules_out = @rules_out.filter(id => id != condition)
+  var needs = @needs.filter(id => id != condition)
+  var rules_out = @rules_out.filter(id => id != condition)
   if stance == :needed { needs.push(condition) }
   if stance == :ruled_out { rules_out.push(condition) }
   Quest { ..self, needs, rules_out }

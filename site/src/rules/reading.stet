@@ -13,7 +13,7 @@ pub fn from_storage(text: Str) -> Town? { tidied(try json.try_decode<Town>(text)
 fn tidied(given: Town) -> Town {
   var town = copy given
   for quest in given.quests {
-    town.put_quest(Quest { ..quest, cast: Set.of(quest.cast).keys() }) catch _ {
+    town.put_quest(Quest { ..copy quest, cast: Set.of(quest.cast).keys() }) catch _ {
       panic("a town's own quest names something that it lacks")
     }
   }

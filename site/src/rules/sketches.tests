@@ -2,7 +2,9 @@
 // minute, though often near midnight or near the edge of another block.
 import random { Rng }
 import ./clock { Length, Span, wrap }
-import ./parts { Activity, Alertness, Block, Bond, Condition, Id, Lane, Person, Place, Point, Quest, Rule }
+import ./parts {
+  Activity, Alertness, Block, Bond, Condition, Id, Lane, Person, Place, Point, Quest, Rule,
+}
 import ./town { Crossing, Town }
 
 // What a designer drew. The strokes are in the order that they were laid down, and may overlap.
@@ -50,9 +52,16 @@ pub fn sketch_with_settings(seed: Int) -> Sketch {
   }
 
   for edit quest in drawn.quests {
-    if rng.chance(0.7) { quest.wait_limit = one_of(edit rng, [0, rng.below(1440), 1439]) }
+    if rng.chance(0.7) {
+      quest.wait_limit = one_of(edit rng, [0, rng.below(1440), 1439])
+    }
+
     for id in drawn.conditions {
-      if rng.chance(0.2) { quest.needs.push(id) } else if rng.chance(0.2) { quest.rules_out.push(id) }
+      if rng.chance(0.2) {
+        quest.needs.push(id)
+      } else if rng.chance(0.2) {
+        quest.rules_out.push(id)
+      }
     }
   }
 

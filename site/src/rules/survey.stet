@@ -37,6 +37,7 @@ pub fn combination_of(town: Town, chosen: Set<Id>) -> Combination {
 pub fn combinations(ids: [Id]) -> List<Combination> {
   proved require ids.all_distinct(id => id)
   claim every chosen: Set<Id> { result.has(ids.filter(id => chosen.has(id))) }
+  claim every chosen: List<Id> { result.has(ids.filter(id => chosen.has(id))) }
   claim every holding in result { is_combination(holding, ids) }
   claim result.all_distinct(holding => holding) and result.size == 1 << ids.size
 
@@ -197,13 +198,19 @@ pub fn worst_wait(forecasts: [Forecast], quest: Size, among: [Combination]) -> I
     }
   }
 
-  var worst: Int? = none
-  for found in forecasts {
+  var waits = List<Int>()
+  for index, found in forecasts {
+    invariant every done in forecasts[..index] {
+      if among.has(done.holding) and done.outcomes[quest] is :possible(_, wait) {
+        waits.has(wait.minutes)
+      }
+    }
+
     :possible(_, wait) = found.outcomes[quest] else continue
-    if among.has(found.holding) { worst = max(worst else 0, wait.minutes) }
+    if among.has(found.holding) { waits.push(wait.minutes) }
   }
 
-  worst
+  waits.max()
 }
 
 // A combination is reported exactly when the encounter can't start at any minute of its day.

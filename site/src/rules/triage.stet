@@ -8,9 +8,20 @@ import ./town { Town }
 
 // It's none if the flaw is a problem on this day.
 pub fn excuse_for(town: Town, flaw: Flaw, holding: Combination) -> Excuse? {
+  claim (result == :cannot_happen) == not can_happen(town, holding)
+  claim (result == :not_on_offer)
+    == (can_happen(town, holding)
+      and flaw is :impossible(id, _) | :long_wait(id, _)
+      and town.quests.any(quest => quest.id == id and not is_on_offer(quest, holding)))
+  claim (result == :closed)
+    == (can_happen(town, holding)
+      and flaw is :unstaffed(id, _)
+      and town.places.any(shop => shop.id == id and is_closed(shop, holding)))
+
   if not can_happen(town, holding) { return :cannot_happen }
   match flaw {
-    :impossible(id, _) | :long_wait(id, _) if town.quest(id) is some(quest) and not is_on_offer(quest, holding) => :not_on_offer
+    :impossible(id, _) | :long_wait(id, _)
+      if town.quest(id) is some(quest) and not is_on_offer(quest, holding) => :not_on_offer
     :unstaffed(id, _) if town.place(id) is some(shop) and is_closed(shop, holding) => :closed
     else => none
   }
@@ -38,8 +49,11 @@ fn sift(town: Town, flaws: [Finding], wanted: Excuse?) -> List<Finding> {
 
   narrowed = flaws.map(finding => Finding {
     ..finding,
-    combinations: finding.combinations.filter(holding => excuse_for(town, finding.flaw, holding) == wanted),
+    combinations: finding.combinations.filter(
+      holding => excuse_for(town, finding.flaw, holding) == wanted
+    ),
   })
+
   narrowed.filter(finding => not finding.combinations.is_empty())
 }
 
@@ -66,7 +80,8 @@ pub fn tally(town: Town, forecasts: [Forecast], index: Size) -> Tally {
     days: days.size,
     dead_ends: survey.dead_ends(forecasts, index).count(holding => counts(town, quest, holding)),
     long_waits: forecasts.count(
-      found => exceeded_limit(quest, found.outcomes[index]) is not none and counts(town, quest, found.holding)
+      found => exceeded_limit(quest, found.outcomes[index]) is not none
+        and counts(town, quest, found.holding)
     ),
     worst_wait: survey.worst_wait(forecasts, index, days),
   }
@@ -74,4 +89,19 @@ pub fn tally(town: Town, forecasts: [Forecast], index: Size) -> Tally {
 
 fn counts(town: Town, quest: Quest, holding: Combination) -> Bool {
   intent.quest_excuses(town, quest, holding).is_empty()
+}
+
+// The timeline and the report take the red out of a row just when its flaws are set aside.
+pub proof fn marks_agree_with_excuses(town: Town, flaw: Flaw, holding: Combination) {
+  claim every quest in town.quests {
+    if flaw is :impossible(id, _) | :long_wait(id, _) and id == quest.id {
+      intent.quest_excuses(town, quest, holding).first() == excuse_for(town, flaw, holding)
+    }
+  }
+
+  claim every shop in town.places {
+    if flaw is :unstaffed(id, _) and id == shop.id {
+      intent.shop_excuses(town, shop, holding).first() == excuse_for(town, flaw, holding)
+    }
+  }
 }

@@ -1,6 +1,8 @@
 import json
 import test_tabs { BrowserTab, css, open_blank_tab, role }
-import ../pages { block_at, busy_hamlet, day_of, lane, open_file, open_hamlet, open_town, saved_town }
+import ../pages {
+  block_at, busy_hamlet, day_of, lane, open_file, open_hamlet, open_town, saved_town,
+}
 import ../rules/fixtures { ann, bakery, block, bob, hamlet_with }
 import ../rules/parts { Person, Quest }
 

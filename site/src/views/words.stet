@@ -112,14 +112,16 @@ pub fn breach(town: Town, broken: Rule) -> Text {
 
 pub table excuse(excuse: Excuse) -> Str {
   :cannot_happen => "On a day that can't happen"
-  :not_on_offer => "The quest isn't on offer"
-  :closed => "The shop is closed"
+  :not_on_offer  => "The quest isn't on offer"
+  :closed        => "The shop is closed"
 }
 
 pub fn mentions(town: Town, mentions: Mentions) -> Text {
-  listed(mentions.rules.map(it => "the rule “{rule(town, it)}”")
-    + mentions.quests.map(name => "the quest “{name}”")
-    + mentions.shops.map(name => "the shop “{name}”"))
+  listed(
+    mentions.rules.map(it => "the rule “{rule(town, it)}”")
+      + mentions.quests.map(name => "the quest “{name}”")
+      + mentions.shops.map(name => "the shop “{name}”")
+  )
 }
 
 pub fn cause(town: Town, cause: Cause) -> Text {
