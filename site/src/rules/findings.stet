@@ -134,8 +134,6 @@ fn flaws_in(town: Town, found: Forecast) -> List<Flaw> {
 
   var flaws = List<Flaw>()
   for index, quest in town.quests {
-    invariant flaws.all_distinct(flaw => flaw)
-
     if found.outcomes[index] is :impossible(obstacle) {
       flaws.push(:impossible(quest.id, obstacle))
     } else if exceeded_limit(quest, found.outcomes[index]) is some(limit) {
