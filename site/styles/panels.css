@@ -61,6 +61,7 @@ aside {
   z-index: 1;
   display: grid;
   grid-template-columns: minmax(0, 1fr);
+  grid-auto-rows: max-content;
   gap: 0.65rem;
   max-height: 70dvh;
   overflow-y: auto;
@@ -116,6 +117,7 @@ aside {
 
 dialog.conditions-dialog { width: 38rem; max-width: calc(100vw - 2rem); }
 .add-condition { margin-top: 0.6rem; }
+.conditions-dialog > .muted { margin: 0.6rem 0 0; }
 .day-rules { padding-top: 0.9rem; border-top: 1px solid var(--rule); }
 .day-rules h3 { margin: 0; font-size: 1.05rem; }
 .day-rules p { margin: 0.2rem 0 0; }

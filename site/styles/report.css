@@ -16,6 +16,7 @@
 .report td { font-size: 0.8rem; }
 .report .link { color: inherit; font: inherit; text-align: left; white-space: normal; }
 .report .day { display: flex; flex-wrap: wrap; align-items: baseline; gap: 0 0.5rem; }
+.day .link { max-width: 100%; }
 .report .strip { width: 100%; min-width: 11rem; }
 .report .scale { position: relative; height: 1rem; }
 

@@ -73,3 +73,11 @@ test "a wait's limit is from 0 to 1,439 minutes, or blank for none" {
 
   expect tab.count(css(".toast"), showing: "Write a wait from 0 to 23 h 59 min") > 0
 }
+
+test "in a low window the panel scrolls, and doesn't squeeze out its list of windows" {
+  tab = open_hamlet()
+  tab.resize(1280, 500)
+  tab.click("Gossip")
+  expect tab.bounding_box(css(".editor")).height <= 350.0
+  expect tab.bounding_box(css(".facts")).height > 30.0
+}

@@ -1,7 +1,7 @@
 import test_tabs { BrowserTab, css }
 import ../pages { bars, busy_hamlet, open_hamlet, open_town }
 import ../rules/fixtures { bob, fair, rain, span }
-import ../rules/parts { Rule }
+import ../rules/parts { Condition, Rule }
 
 with test_tabs
 
@@ -115,4 +115,18 @@ test "a quest's badges are about the days that can happen and have it on offer" 
     (Quest { ..gossip(), wait_limit: 1169 }, [apart], ["Too long a wait in 1 of 3"]),
   )
   expect open_report(quest, rules: rules).texts(css("#report-20 .badge")) == badges
+}
+
+test "a long combination's name wraps in its cell" {
+  var town = busy_hamlet()
+  town.put_condition(Condition {
+    ..town.conditions[0],
+    name: "Rain that goes on for forty long days",
+  })
+
+  tab = open_town(town)
+  tab.resize(1200, 800)
+  tab.click("Every combination")
+  row = "#report-20 tr:has(.impossible)"
+  expect tab.bounding_box(css("{row} .link")).width <= tab.bounding_box(css("{row} .day")).width
 }
