@@ -13,8 +13,9 @@ It's a web page with no server, written in Stet. Stet's pages are experimental, 
 
 - **A killed browser can lose up to a minute of changes.** The town is in the browser's ordinary storage.
 - **A large town is slow to edit.** Every change checks every combination again, and the page waits for it, so Problems never lags behind the town. With six conditions that's up to a second for 30 people and 15 quests, about 3.5 seconds for 100 and 50, and 9 for 300 and 100. With three conditions, the town of 100 takes 0.6.
-- **A block isn't missed if a like one follows it.** Blocks that touch and have the same activity and place count as one. So five minutes' work that's all spent on the road isn't listed if more work there follows. Staffing and encounters are right either way.
+- **A missed block can be hidden by a like one beside it.** Blocks that touch and have the same activity and place count as one. So five minutes' work that's all spent on the road isn't listed if more work there follows. Staffing and encounters are right either way.
 - **A wait supposes that its combination goes on holding.** A player who comes on a dry day and meets a wet one may wait longer than either day's figure, and longer than the quest's limit.
+- **An older version of the page doesn't know the settings.** It refuses a file that this one downloads, and drops them from the browser's town when it next saves.
 
 ## Using it
 
@@ -74,19 +75,23 @@ These hold for every town, under every combination of its conditions. The claims
 - **Everyone in town has one day, and it follows their blocks.** Each minute goes to their own block for the lowest condition that holds and covers it, or else to their usual day's. Free time is spent at the next block's place. Someone is out of town exactly when no block applies. (plan, day)
 - **A walker is at neither end.** Every change of place has a walk, as long as the straight line on the map to the nearest minute, and at least one. The walker is at no place for all of it, even past midnight. It starts when it's due or when the one before is over, and then they arrive, unless their walks add up to more than a day. (day, walking)
 - **Encounters and waits wrap at midnight.** An encounter is called possible exactly when there's a minute at which it could start and run its whole length, in one place. No player waits longer than the longest wait, and one waits just that long. (encounter, marks, clock)
-- **Windows are whole.** Each is long enough, has the cast there throughout, and is neither cut short nor listed twice. An encounter can start exactly when it would fit in one window, and just then it's among those that "can start now". (encounter, survey)
-- **An impossible encounter is reported with its combination.** The survey has each combination once. A quest is listed as impossible under one exactly when it can't start at any minute of that day, and the reason that's given is true. (encounter, survey, promises)
-- **Staffing.** A shop is staffed at just the minutes when someone has arrived and is working there, and its gaps are the rest of its opening hours, with no minute listed twice. It's a problem under just the combinations that leave a gap. (staffing, survey, promises)
+- **Windows are whole.** Each is long enough, has the cast there throughout, and is neither cut short nor listed twice. An encounter can start exactly when it would fit in one window, and it's among those that "can start now" exactly when it can and is on offer. (encounter, survey)
+- **An impossible encounter is reported with its combination.** The survey has each combination once. A quest is listed as impossible under one exactly when it can't start at any minute of that day, whatever is set, and the reason that's given is true. It's among the problems exactly when that day can happen and has it on offer, and otherwise it's set aside. (encounter, survey, promises)
+- **Long waits.** A quest has one under a combination exactly when it's possible there, and its longest wait is over its limit. The worst that's given for some combinations is the longest of their waits. (survey, promises)
+- **Staffing.** A shop is staffed at just the minutes when someone has arrived and is working there, and its gaps are the rest of its opening hours, with no minute listed twice. It's a flaw under just the combinations that leave a gap. (staffing, survey, promises)
 - **Missed blocks.** A block is listed as missed exactly when its person is on the road for all of it. (day, promises)
-- **Problems can be counted.** None is listed twice, or has a combination twice. When a problem is summed up by the conditions that it needs and lacks, those pick out just its combinations. (findings, promises)
-- **A town holds together.** No lane has two blocks at once, and no block or quest names something that's gone. A block can be laid down whenever all that it names is in the town, and that loses nothing but what's under it. A person or a place can be deleted exactly when no quest names it, and takes only its own blocks along. Every other change alters just its own part, and one that's refused alters nothing. (town, painting)
+- **Every flaw is a problem or set aside, never both and never neither.** It's set aside exactly when its day breaks a rule, or else its quest isn't on offer or its shop is closed, and that's the reason given. Nothing is set aside in a town with no settings. A row's marks begin with the same reason, and a quest's badges count just its problems. (intent, triage, promises)
+- **Settings that leave no day are reported.** A condition is reported exactly when it holds on no day that can happen, and a quest exactly when it's on offer on none. The ordinary day can always happen. (intent)
+- **A quest's settings don't change its encounter.** Given the same days, it can start at the same minutes, and its longest wait is as long. (encounter)
+- **Problems can be counted.** None is listed twice, or has a combination twice, and the same goes for what's set aside for each reason. A summary picks out just its problem's combinations among those that can happen, and wouldn't if any of its conditions were left out. (findings, triage, causes, promises)
+- **A town holds together.** No lane has two blocks at once, and no block, quest or setting names something that's gone. A rule is refused exactly when it's a repeat, is about one condition or names one that's gone. A block can be laid down whenever all that it names is in the town, and that loses nothing but what's under it. A person or a place can be deleted exactly when no quest names it, and a condition exactly when no rule, quest or shop does. Each takes only its own blocks along. Every other change alters just its own part, and one that's refused alters nothing. (town, painting)
 - **A dragged block or edge lands on the nearest quarter of an hour.** A moved block keeps its length. A moved edge leaves the other where it was, and may stop short once the block is as short or as long as a drag can make it. (reshaping)
 
 ### Where the proofs stop
 
 They're about the values that the rules work out. None says that the page passes them the right town, draws their answers rightly or words them well.
 
-Working out the survey and the list of problems is proved to end without a panic, given enough memory and stack. The other claims are about calls that return.
+Working out the survey and the flaws, and sorting those into problems and what's set aside, is proved to end without a panic, given enough memory and stack. The other claims are about calls that return.
 
 ## What's checked at run time
 
@@ -94,12 +99,15 @@ A town that's read from a file or from the browser's storage is checked against 
 
 ## What's only tested
 
-- That a problem is summed up whenever it can be. That's tried on every set of days under three conditions.
+- That a problem is summed up whenever it can be. That's tried on every set of days under three conditions, whichever of them can happen.
+- That a town with settings has just the days, windows, waits and staffing that it has without them. That's compared on random towns.
+- The words that say what's wrong with a file, and which settings are named when a condition can't be deleted.
+- The number of days that a report's badge is out of, and which days its "within" is taken over.
 - The order of the problems, a shop's total of unstaffed minutes, and how far along the road a walker is on the map.
-- Where a drag stops an edge or draws a new block, that the arrow keys give back what they pass over, reading and writing times, dropping a cast's repeats, and what a new part starts as.
-- All that the page draws and does. Page tests read back its figures, lists, bars and map, and try drags, keys, forms, files, saving, Undo and its limit, a second tab that's awake or behind, a full store and a phone's screen.
+- Where a drag stops an edge or draws a new block, that the arrow keys give back what they pass over, reading and writing times and lengths, dropping a cast's repeats, and what a new part starts as.
+- All that the page draws and does. Page tests read back its figures, lists, bars and map, and try drags, keys, forms, settings, showing one person, files old and new, saving, Undo and its limit, a second tab that's awake or behind, a full store and a phone's screen.
 
-A claim can be wrong too, so the rules are also compared with a slow model, which acts out three days a minute at a time and calls none of their code (model.tests). They have to agree on everyone's day, and on every window, wait, reason, shift, missed block and problem. The random towns have places anywhere on the map, blocks at any minute, and up to four people and three conditions.
+A claim can be wrong too, so the rules are also compared with a slow model, which acts out three days a minute at a time and calls none of their code (model.tests). They have to agree on everyone's day, and on every window, wait, reason, shift, missed block, problem, badge and flaw that's set aside. The random towns have places anywhere on the map, blocks at any minute, and up to four people and three conditions, with and without settings.
 
 ## Stet's parts
 
@@ -109,4 +117,5 @@ It uses the look, icons, tabs, menus, dialog, toasts, tooltips, shortcuts, Multi
 - **widgets/range_slider for blocks.** Its range can't wrap round midnight.
 - **extra/zoomable for the map.** The whole town is always in view, and a drag there moves a place.
 - **extra/panes.** The side column follows the window's width, and on a phone joins one scrolling column.
+- **MultiSelect for a shop's closings and a quest's offer.** There are six conditions at most, so they're all shown, and an offer has three choices for each.
 - **avatar.** It picks its own color, and here a designer chooses one that the map shares.
