@@ -30,6 +30,23 @@ It opens on Wickerford, a sample town with a few flaws to mend.
 - **Download and Open** use JSON files of up to 1 MB, and the page asks before a file replaces the town. A download is indented unless that would take it over the limit, and the page warns if it's over anyway. If a file is refused, the page says which part of it is wrong, and how.
 - **Undo** takes back the last 200 changes, until a reload or a change in another tab. A tab that has slept through such a change catches up at its next edit, and asks for that edit again.
 
+## Being away
+
+A block is Sleep, Work, Wander or **Away**. Change one to Away in its panel. It goes in any lane, and is dragged, trimmed, overridden, saved and undone like the others.
+
+- **An Away block has no place.** For all of its time its person is off the map, and can't staff a shop, be in an encounter or spoil "alone".
+- **Time away includes the travelling.** They vanish as it starts, and are at the next block's place as it ends, with no walk either way. None of it counts as "On the road".
+- **A gap before an Away block is spent away too.** A gap after one is spent at the next block's place.
+- **Someone who's away for a whole day is out of town on it.**
+- **It's never a missed block,** and deleting a place never takes it along.
+- **A block that's changed from Away** gets the place that a new block would. A town with no places refuses that, and says why.
+- **A file is refused** if an Away block has a place, or another block has none.
+
+These must always hold:
+
+- Nobody is counted at any place while they're away.
+- A town with no Away blocks opens as it did before there were any, with the same days, windows, waits, staffing and problems.
+
 ## Saying what's intended
 
 There are four settings. They're part of the town, so they're saved, downloaded and undone with it. The sample has none, and nor has a town from before there were any.
@@ -52,7 +69,8 @@ These must always hold:
 ## What it decides where the brief is silent
 
 - A person sets off when a block ends, so the walk eats into the next block. In a gap, they walk to the next block's place and wait there. Someone with no blocks on a day is out of town.
-- A walk is a straight line on the map, of at least a minute. It's always finished, so one that's too long for its block makes the next one late. Someone whose walks add up to more than a day never arrives anywhere.
+- A walk is a straight line on the map, of at least a minute. It's finished unless they go away first, so one that's too long for its block makes the next one late. Someone who's never away, and whose walks add up to more than a day, never arrives anywhere.
+- Going away ends a walk that's under way, and drops any that it was holding up. So however short an Away block is, they're on time after it. A block that they hadn't reached by then is missed.
 - A block is missed if its person is on the road for all of it. For that, blocks that touch and have the same activity and place count as one, and the parts that an override leaves count separately.
 - A condition holds for the whole day, and for the next while a player waits. Its blocks replace just the time that they cover, and the lower condition in the list wins.
 - A block that's dropped on others in its lane trims them. What the arrow keys take it over comes back as it moves on, unless something else was changed meanwhile.
@@ -61,7 +79,7 @@ These must always hold:
 - A wait lasts until the encounter can start, so the longest begins a minute after a last chance to start.
 - A person or a place that a quest names can't be deleted until the quest is changed.
 - There can be six conditions, which is 64 combinations.
-- A quest's red badge counts the days on which it's impossible, and an amber one those with too long a wait. In the report they're out of the days that can happen and have it on offer, and "Always possible, within…" is said of those days too.
+- A quest's red badge counts the days on which it's impossible, and an amber one those with too long a wait. In the report they're out of the days that can happen and have it on offer, and "Always possible, within…" is said of those days too. That ends "with no wait" if none of them has one.
 - A quest's long waits have one entry in Problems, and one in Set aside for each reason. Each gives the worst wait of its own combinations.
 - A row that can't happen and is also closed, or not on offer, has both marks. A quest that's on offer "can start now" even on a day that can't happen.
 - A wait's limit is typed as "22 h 7 min", "22:07" or a number of minutes. A blank one is no limit.
