@@ -73,7 +73,8 @@ view Badges(quest: Quest, tally: Tally) {
   }
   if tally.dead_ends == 0 and tally.long_waits == 0 and tally.worst_wait is some(worst) {
     when = if quest.needs.is_empty() and quest.rules_out.is_empty() { "" } else { " when on offer" }
-    <span class="badge success">"Always possible{when}, within {clock.length_text(worst)}"</span>
+    wait = if worst == 0 { "with no wait" } else { "within {clock.length_text(worst)}" }
+    <span class="badge success">"Always possible{when}, {wait}"</span>
   }
 }
 

@@ -36,6 +36,15 @@ test "an encounter that's always possible has the worst of its waits" {
   expect tab.texts(css("#report-20 .badge")) == ["Always possible, within 20 h 49 min"]
 }
 
+test "a badge says that there's no wait, and not that it's 0 min" {
+  stay = Quest { ..gossip(), cast: [bob], is_alone: false, alertness: :either }
+  (quest, badge) = each(
+    (stay, "Always possible, with no wait"),
+    (Quest { ..stay, needs: [rain] }, "Always possible when on offer, with no wait"),
+  )
+  expect open_report(quest).texts(css("#report-20 .badge")) == [badge]
+}
+
 test "a row opens its day on the timeline" {
   tab = open_hamlet()
   tab.click("Every combination")
