@@ -40,7 +40,7 @@
   .legend { flex-wrap: wrap; gap: 0 0.6rem; }
   .board { overflow: clip; }
   .ruler { padding-top: 0.6rem; }
-  .ruler > .name { padding: 0 0.75rem 0.6rem; }
+  .ruler > .name { margin-bottom: 0.6rem; padding: 0 0.75rem; }
   .playhead { inset-inline: 0.75rem; z-index: 4; }
   .report td:has(.strip) { grid-column: 1 / -1; flex-basis: 100%; }
 }

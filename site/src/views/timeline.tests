@@ -42,3 +42,14 @@ test "only problems are red, and rows that are closed or not on offer say so" wi
   expect tab.texts(css(".quest .figure strong")) == ["Impossible"]
   expect tab.attribute(css(".quest .badge"), "aria-label") == "Too long a wait in 1 combination"
 }
+
+// The cell that holds "Everyone" is opaque, and is drawn over the ruler.
+test "on a phone, nothing covers the time on the ruler" with test_tabs {
+  tab = open_hamlet()
+  tab.resize(390, 800)
+  expect tab.texts(css(".knob")) == ["17:12"]
+  knob = tab.bounding_box(css(".knob"))
+  (above, ruler) = (tab.bounding_box(css(".ruler > .name")), tab.bounding_box(css(".ruler")))
+  expect above.y + above.height <= knob.y and knob.y + knob.height <= ruler.y + ruler.height
+  expect ruler.x <= knob.x and knob.x + knob.width <= ruler.x + ruler.width
+}
