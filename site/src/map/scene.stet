@@ -37,7 +37,7 @@ fn walker(town: Town, day: Day, minute: Minute) -> Figure? {
 // Those who share a place stand in a row in front of it.
 fn stander(town: Town, days: [Day], day: Day, minute: Minute) -> Figure? {
   stop = try day.presence(minute)
-  place = try town.place(stop.place)
+  place = try town.place(try stop.place)
   crowd =
     days.filter_map(other => if other.is_at(place.id, minute) { some(other.person) } else { none })
   offset = F64(try crowd.find(day.person)) - F64(crowd.size - 1) / 2.0
@@ -59,7 +59,7 @@ pub fn roads(town: Town, days: [Day]) -> List<Road> {
   for day in days {
     for minute in 0..day_length {
       if day.walks[minute] == 0 { continue }
-      (from, to) = (day.stops[previous(minute)].place, day.stops[minute].place)
+      (from, to) = day.ends_of_walk(minute)
       pair = (min(from, to), max(from, to))
       if not pairs.has(pair) { pairs.push(pair) }
     }

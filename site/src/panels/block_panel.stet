@@ -9,7 +9,7 @@ import ./controls { Panel, SpanForm }
 pub view BlockPanel(block: Block) {
   <Panel title={words.lane(document.town, block.lane)}>
     <div class="segmented" role="group" aria-label="Activity">
-      for activity in Activity.all {
+      for activity in Activity.all.filter(it => it != :away) {
         <button
           aria-pressed={block.activity == activity}
           on.click={change_block(block, Block { ..block, activity })}

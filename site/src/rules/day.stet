@@ -1,43 +1,55 @@
 // A person's day as it really goes, which is their plan with the walks put in.
 import ./clock { Minute, Span, day_length, previous, until }
 import ./dividing { divide }
+import ./marks { Marks }
 import ./parts { Id }
 import ./plan { Combination, Plan, Stop }
 import ./town { Town }
-import ./walking { Backlog, Walks }
+import ./walking { Backlog, Walks, stays_in_town }
 
 pub type Day {
   pub readonly person: Id,
   pub readonly stops: Plan,
+  pub readonly away: Marks,
   pub readonly walks: Walks,
   pub readonly backlog: Backlog,
 }
-  // Every change of place has its walk, and that takes its full time.
+  claim every now: Minute { @away[now] == (@stops[now].place is none) }
+  // Every change from one place to another has its walk, and going away or coming back has none.
   claim every now: Minute {
-    (@walks[now] > 0) == (@stops[now].place != @stops[previous(now)].place)
+    (@walks[now] > 0)
+      == (@stops[now].place != @stops[previous(now)].place
+        and not (@away[now] or @away[previous(now)]))
   }
+  // A walk takes its full time, unless they go away first.
   claim every start: Minute {
     every now: Minute {
-      if until(start, now) < @walks[start] { @backlog[now] > 0 }
+      if until(start, now) < @walks[start] and stays_in_town(@away, start, now) {
+        @backlog[now] > 0
+      }
     }
   }
-  // Nobody is on the road for any longer than that, if their walks fit in a day at all.
-  claim if @walks.sum() <= day_length { @backlog.count(left => left > 0) == @walks.sum() }
-  // A walk begins when it's due, or as soon as the one before it is over.
-  claim if @walks.sum() <= day_length {
+  // Nobody is on the road for any longer than that.
+  claim @backlog.count(left => left > 0) <= @walks.sum()
+  claim if not @away.has(true) and @walks.sum() <= day_length {
+    @backlog.count(left => left > 0) == @walks.sum()
+  }
+  // A walk begins when it's due, or as soon as the one before it is over. Going away ends them all.
+  claim if @away.has(true) or @walks.sum() <= day_length {
     every now: Minute {
-      @backlog[now] == max(@backlog[previous(now)] - 1, 0) + @walks[now]
+      @backlog[now]
+        == if @away[now] { 0 } else { max(@backlog[previous(now)] - 1, 0) + @walks[now] }
     }
   } else {
     @backlog.all(left => left > 0)
   }
 
 // Whether that's how long it takes to get from one of the town's places to another.
-spec fn is_walk(town: Town, from: Id, to: Id, minutes: Int) -> Bool {
-  if from == to { return minutes == 0 }
+spec fn is_walk(town: Town, from: Id?, to: Id?, minutes: Int) -> Bool {
+  if from == to or from is none or to is none { return minutes == 0 }
   any start in town.places {
     any end in town.places {
-      start.id == from and end.id == to and walking.takes(start.at, end.at, town.crossing, minutes)
+      from == start.id and to == end.id and walking.takes(start.at, end.at, town.crossing, minutes)
     }
   }
 }
@@ -57,11 +69,15 @@ pub fn day_of(town: Town, person: Id, holding: Combination) -> Day? {
   claim if result is some(day) { day.person == person and is_lived_in(day, town, holding) }
 
   stops = try plan.plan_for(town.blocks, person, holding)
-  walks: Walks = List.filled_by(
-    day_length,
-    now => walk_between(town, stops[previous(now)].place, stops[now].place),
-  )
-  Day { person, stops, backlog: walking.backlog(walks), walks }
+  away = marks.mark(now => stops[now].place is none)
+  walks: Walks = List.filled_by(day_length, now => {
+    // Time away includes the travelling.
+    from = stops[previous(now)].place else return 0
+    to = stops[now].place else return 0
+    walk_between(town, from, to)
+  })
+
+  Day { person, stops, backlog: walking.backlog(walks, away), away, walks }
 }
 
 // The days of everyone who's in town.
@@ -120,18 +136,22 @@ pub fn Day.is_at(self, place: Id, minute: Minute) -> Bool {
 }
 
 pub proof fn a_walker_is_at_neither_end(day: Day, start: Minute, now: Minute, place: Id) {
-  claim if until(start, now) < day.walks[start] { not day.is_at(place, now) }
+  claim if until(start, now) < day.walks[start] and stays_in_town(day.away, start, now) {
+    not day.is_at(place, now)
+  }
 }
 
 // Someone who sets off on time, and has no other walk yet, is there as soon as this one is over.
 pub proof fn a_walker_arrives(day: Day, start: Minute, now: Minute) {
-  require day.walks.sum() <= day_length and day.backlog[previous(start)] <= 1
+  require day.away.has(true) or day.walks.sum() <= day_length
+  require day.backlog[previous(start)] <= 1 and stays_in_town(day.away, start, now)
   require every other: Minute {
     if 0 < until(start, other) <= until(start, now) { day.walks[other] == 0 }
   }
 
   claim day.backlog[now] == max(day.walks[start] - until(start, now), 0)
-  claim day.is_at(day.stops[now].place, now) == (until(start, now) >= day.walks[start])
+  claim day.stops[now].place is some(place)
+    and day.is_at(place, now) == (until(start, now) >= day.walks[start])
   decreases until(start, now)
 
   if now != start { a_walker_arrives(day, start, previous(now)) }
@@ -141,7 +161,7 @@ pub proof fn nobody_teleports(day: Day, from: Id, to: Id, minute: Minute) {
   claim if day.is_at(from, previous(minute)) and day.is_at(to, minute) { from == to }
 }
 
-// A stretch of doing one thing in one place, or of walking if it has no stop.
+// A stretch of doing one thing in one place, of being away, or of walking if it has no stop.
 pub data Leg { span: Span, stop: Stop? }
 
 // The whole day, in order of when each leg starts.
@@ -241,5 +261,15 @@ pub fn Day.progress(self, minute: Minute) -> Progress? {
   }
 
   length = @walks[due]
-  Progress { from: @stops[previous(due)].place, to: @stops[due].place, done: length - left, length }
+  (from, to) = @ends_of_walk(due)
+  Progress { from, to, done: length - left, length }
+}
+
+// Where the walk that's due at this minute goes from, and to.
+pub fn Day.ends_of_walk(self, due: Minute) -> (Id, Id) {
+  require @walks[due] > 0
+
+  from = @stops[previous(due)].place else panic("a walk starts nowhere")
+  to = @stops[due].place else panic("a walk ends nowhere")
+  (from, to)
 }

@@ -128,7 +128,9 @@ fn is_meeting(quest: Quest, cast: [Day], days: [Day], minute: Minute) -> Bool {
 
   lead = quest.cast.first() else return false
   cast.any(
-    day => day.person == lead and is_meeting_at(quest, cast, days, day.stops[minute].place, minute)
+    day => day.person == lead
+      and day.stops[minute].place is some(place)
+      and is_meeting_at(quest, cast, days, place, minute)
   )
 }
 

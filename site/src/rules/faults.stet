@@ -131,8 +131,14 @@ fn Contents.block_fault(self, block: Block) -> Text? {
     return "{owner}'s block of {times} is for {unknown}."
   }
 
-  if @has_place(block.place) { return none }
-  "One of {try @blocks_of(block.lane)}, {times}, is at {stranger("place", block.place)}."
+  subject = "One of {try @blocks_of(block.lane)}, {times},"
+  match (block.activity, block.place) {
+    (:away, none) => none
+    (:away, some(_)) => "{subject} is Away, so it can't have a place."
+    (_, none) => "{subject} has no place, and only an Away block can do without one."
+    (_, some(id)) if @has_place(id) => none
+    (_, some(id)) => "{subject} is at {stranger("place", id)}."
+  }
 }
 
 fn Contents.overlap(self) -> Text? {

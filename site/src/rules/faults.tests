@@ -30,6 +30,14 @@ test "a block that's wrong is named by its person and its times" {
     == "The block of 03:00–11:00 belongs to a person that isn't in the town (id 99)."
 }
 
+test "a block is refused if it's Away and has a place, or isn't and has none" {
+  expect after(it => it.blocks[4].activity = :away)
+    == "One of Odile's usual blocks, 23:30–02:00, is Away, so it can't have a place."
+  expect after(it => it.blocks[5].place = none)
+    == "One of Odile's blocks for Rain, 11:00–17:00, has no place, and only an Away block can do without one."
+  expect after(it => it.blocks[4] = Block { ..it.blocks[4], activity: :away, place: none }) is none
+}
+
 test "a quest or a shop that's wrong is named" {
   expect after(it => it.quests[0].needs = [21, 99])
     == "The quest “The bribe” needs a condition that isn't in the town (id 99)."

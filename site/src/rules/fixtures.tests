@@ -25,6 +25,10 @@ pub fn block(person: Id, times: Str, activity: Activity, place: Id, when: Id? = 
   Block { lane: Lane { person, condition: when }, span: span(times), activity, place }
 }
 
+pub fn away(person: Id, times: Str, when: Id? = none) -> Block {
+  Block { lane: Lane { person, condition: when }, span: span(times), activity: :away }
+}
+
 // Nobody has any blocks yet.
 pub fn hamlet() -> Town {
   var hamlet = Town("Hamlet")

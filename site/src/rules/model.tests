@@ -53,24 +53,27 @@ fn walk_length(sketch: Sketch, from: Id, to: Id) -> Int {
   max(1, (distance * F64(sketch.crossing) / 400.0).round().to_int() else panic("too far"))
 }
 
-// Gives their third day, by when their routine has settled. It's none if they have no blocks.
+const away = Stop { place: none, activity: :away }
+
+// Gives their third day, by when their routine has settled. It's none if they're out of town.
 fn act_out(sketch: Sketch, person: Id, painted: List<Stop?>) -> Diary? {
   var goals = painted + painted + painted + painted
   for minute in reverse 0..goals.size - 1 {
     if goals[minute] is none and goals[minute + 1] is some(next) {
-      goals[minute] = Stop { place: next.place, activity: none }
+      goals[minute] = if next == away { away } else { Stop { place: next.place, activity: none } }
     }
   }
 
   var diary = Diary { person, painted, seen: [], road: [] }
-  var heading = try goals[0]?.place, walks = List<Progress>()
+  var heading = (try goals[0]).place, walks = List<Progress>()
   for minute in 0..3 * 1440 {
     goal = try goals[minute]
-    if goal.place != heading {
-      length = walk_length(sketch, heading, goal.place)
-      walks.push(Progress { from: heading, to: goal.place, done: 0, length })
-      heading = goal.place
+    if goal == away { walks.clear() }
+    if heading is some(from) and goal.place is some(to) and from != to {
+      walks.push(Progress { from, to, done: 0, length: walk_length(sketch, from, to) })
     }
+
+    heading = goal.place
 
     if minute >= 2 * 1440 {
       diary.seen.push(if walks.is_empty() { goal } else { none })
@@ -81,6 +84,7 @@ fn act_out(sketch: Sketch, person: Id, painted: List<Stop?>) -> Diary? {
     walks.retain(walk => walk.done < walk.length)
   }
 
+  if diary.seen.all(stop => stop == away) { return none }
   diary
 }
 
@@ -111,7 +115,7 @@ pub fn Diary.legs(self) -> List<Leg> {
 fn Diary.misses(self) -> List<Miss> {
   two_days = @seen + @seen
   runs(@painted)
-    .filter(run => @painted[run.start] is not none)
+    .filter(run => @painted[run.start] is not none and @painted[run.start] != away)
     .filter(run => two_days[run.start..run.start + run.length].all(stop => stop is none))
     .map(span => Miss { person: @person, span })
 }

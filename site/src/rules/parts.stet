@@ -63,12 +63,14 @@ pub table Activity | label: Str {
   sleep            | "Sleep"
   work             | "Work"
   wander           | "Wander"
+  away             | "Away"
 }
 
 // One of a person's day strips. That's their override for a condition, or else their usual day.
 pub data Lane is Json { person: Id, condition: Id? = none }
 
-pub data Block is Json { lane: Lane, span: Span, activity: Activity, place: Id }
+// In a town, an Away block has no place, and every other block has one.
+pub data Block is Json { lane: Lane, span: Span, activity: Activity, place: Id? = none }
 
 pub table Alertness | label: Str {
   awake             | "Awake"

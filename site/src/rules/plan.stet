@@ -1,13 +1,14 @@
 // Where a person means to be at each minute, once their overrides are laid over their usual day.
 import ./clock { Minute, day_length, wrap }
 import ./marks
+import ./painting { have_no_clash }
 import ./parts { Activity, Block, Id }
 
 // The conditions that hold, from the weakest to the strongest.
 pub type Combination = List<Id>
 
-// A stop that has no activity is free time.
-pub data Stop { place: Id, activity: Activity? }
+// A stop that has no activity is free time, and one that has no place is time away.
+pub data Stop { place: Id?, activity: Activity? }
 
 pub type Plan = List<Stop> where it.size == day_length
 
@@ -55,7 +56,11 @@ fn top_stop(stacked: [Block], holding: Combination, minute: Minute) -> Stop? {
   Stop { place: top.place, activity: top.activity }
 }
 
-// Free time is spent going to the next block's place, and waiting there.
+// A gap is spent going to the next block's place and waiting there, or else away if that block is.
+spec fn gap_before(next: Stop) -> Stop {
+  if next.place is none { next } else { Stop { place: next.place, activity: none } }
+}
+
 fn fill_gaps(layered: Layered) -> Plan? {
   claim (result is none) == every minute: Minute { layered[minute] is none }
   claim if result is some(filled) {
@@ -63,7 +68,7 @@ fn fill_gaps(layered: Layered) -> Plan? {
       if layered[minute] is some(stop) {
         filled[minute] == stop
       } else {
-        filled[minute] == Stop { place: filled[(minute + 1) % day_length].place, activity: none }
+        filled[minute] == gap_before(filled[(minute + 1) % day_length])
       }
     }
   }
@@ -73,7 +78,11 @@ fn fill_gaps(layered: Layered) -> Plan? {
   free_for = marks.minutes_until(is_busy, true)
   List.filled_by(day_length, minute => {
     next = layered[wrap(minute + free_for[minute])] else panic("a busy minute has no stop")
-    if is_busy[minute] { next } else { Stop { place: next.place, activity: none } }
+    if is_busy[minute] or next.place is none {
+      next
+    } else {
+      Stop { place: next.place, activity: none }
+    }
   })
 }
 
@@ -93,33 +102,46 @@ spec fn overrides(upper: Block, lower: Block, holding: Combination) -> Bool {
   }
 }
 
-pub spec fn is_in_town(blocks: [Block], person: Id, holding: Combination) -> Bool {
-  any block in blocks { counts(block, person, holding) }
+// The block counts at this minute, and nothing overrides it then.
+pub spec fn prevails(
+  block: Block,
+  blocks: [Block],
+  person: Id,
+  holding: Combination,
+  minute: Minute,
+) -> Bool {
+  counts(block, person, holding) and block.span.has(minute) and not any other in blocks {
+    counts(other, person, holding) and other.span.has(minute) and overrides(other, block, holding)
+  }
 }
 
-// Each minute goes to a block that nothing overrides. One that has no block is free time, at the
-// place where they have to be next.
-pub spec fn is_plan_of(stops: Plan, blocks: [Block], person: Id, holding: Combination) -> Bool {
-  every minute: Minute {
-    if any block in blocks { counts(block, person, holding) and block.span.has(minute) } {
-      any block in blocks {
-        counts(block, person, holding)
-          and block.span.has(minute)
-          and stops[minute] == Stop { place: block.place, activity: block.activity }
-          and not any other in blocks {
-            counts(other, person, holding)
-              and other.span.has(minute)
-              and overrides(other, block, holding)
-          }
-      }
-    } else {
-      stops[minute] == Stop { place: stops[(minute + 1) % day_length].place, activity: none }
+// At some minute, their blocks have them at a place.
+pub spec fn is_in_town(blocks: [Block], person: Id, holding: Combination) -> Bool {
+  any minute: Minute {
+    any block in blocks {
+      block.place is not none and prevails(block, blocks, person, holding, minute)
     }
   }
 }
 
-// It's none for someone who has no blocks under these conditions, and so is out of town.
+// Each minute goes to a block that nothing overrides. One that has no block goes by what's next.
+pub spec fn is_plan_of(stops: Plan, blocks: [Block], person: Id, holding: Combination) -> Bool {
+  every minute: Minute {
+    if any block in blocks { counts(block, person, holding) and block.span.has(minute) } {
+      any block in blocks {
+        prevails(block, blocks, person, holding, minute)
+          and stops[minute] == Stop { place: block.place, activity: block.activity }
+      }
+    } else {
+      stops[minute] == gap_before(stops[(minute + 1) % day_length])
+    }
+  }
+}
+
+// It's none for someone who's out of town, since they have no blocks under these conditions, or are
+// away all day.
 pub fn plan_for(blocks: [Block], person: Id, holding: Combination) -> Plan? {
+  proved require have_no_clash(blocks)
   claim (result is not none) == is_in_town(blocks, person, holding)
   claim if result is some(stops) { is_plan_of(stops, blocks, person, holding) }
 
@@ -146,5 +168,7 @@ pub fn plan_for(blocks: [Block], person: Id, holding: Combination) -> Plan? {
     if counts(block, person, holding) { own.has(block) }
   }
 
-  fill_gaps(layer(own, holding))
+  layered = layer(own, holding)
+  if not layered.any(stop => stop?.place is not none) { return none }
+  fill_gaps(layered)
 }

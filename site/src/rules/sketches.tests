@@ -32,7 +32,7 @@ pub fn sketch(seed: Int) -> Sketch {
     strokes.push(Block {
       lane: Lane { person: one_of(edit rng, people), condition },
       span,
-      activity: one_of(edit rng, Activity.all),
+      activity: one_of(edit rng, [Activity.sleep, :work, :wander]),
       place: one_of(edit rng, places).id,
     })
   }

@@ -99,7 +99,7 @@ fn compare_preview(drawn: Sketch) {
 
   for index, lived in days {
     // Someone whose walks don't fit in a day is further behind each day, so no one day is right.
-    if lived.walks.sum() > 1440 { continue }
+    if lived.walks.sum() > 1440 and not lived.away.has(true) { continue }
     for minute in 0..1440 { expect lived.progress(minute) == diaries[index].road[minute] }
   }
 
@@ -135,7 +135,7 @@ fn Stroke.block(self) -> Block {
     lane: Lane { person: people[@person], condition: lanes[@lane] },
     span: clock.Span.between(@from * 20, @to * 20),
     activity: @activity,
-    place: places[@place],
+    place: if @activity == :away { none } else { places[@place] },
   }
 }
 
@@ -218,7 +218,7 @@ fn hard_cases(town: Town) -> Set<Text> {
     if found.shops.any(shop => shop.staffing.gaps.size > 1) { cases.add("several gaps") }
     if found.misses.any(miss => is_overnight(miss.span)) { cases.add("overnight miss") }
     for lived in day.days_of(town, found.holding) {
-      if lived.walks.sum() > 1440 { cases.add("endless walk") }
+      if lived.walks.sum() > 1440 and not lived.away.has(true) { cases.add("endless walk") }
     }
   }
 

@@ -22,6 +22,8 @@ pub type Refusal =
   | rule_about_itself
   | needed_and_ruled_out
   | not_a_shop
+  | needs_a_place
+  | away_at_a_place
 
 pub type Town {
   pub readonly name: Text,
@@ -58,7 +60,7 @@ pub type Town {
   // No block or quest refers to something that isn't there.
   // allow(slow-guard): These lists are short too.
   claim every block in @blocks {
-    @places.any(place => place.id == block.place)
+    (block.place is none or @places.any(place => block.place == place.id))
       and @people.any(person => person.id == block.lane.person)
       and if block.lane.condition is some(id) { @conditions.any(condition => condition.id == id) }
   }
@@ -67,6 +69,9 @@ pub type Town {
     quest.cast.all(id => @people.any(person => person.id == id))
       and if quest.place is some(id) { @places.any(place => place.id == id) }
   }
+  // An Away block has no place, and every other block has one.
+  // allow(slow-guard): It looks at each block once.
+  claim every block in @blocks { (block.place is none) == (block.activity == :away) }
   // A quest's offer names only the town's conditions, and doesn't both need and rule out one.
   // allow(slow-guard): There are six conditions at most.
   claim every quest in @quests {
@@ -288,27 +293,37 @@ pub fn Town.remove_rule(edit self, rule: Rule) {
 fn Town.has_parts_for(self, block: Block) -> Bool {
   // A block is never refused if all that it names is in the town.
   claim result
-    == (@places.any(it => it.id == block.place)
+    == ((block.place is none or @places.any(it => block.place == it.id))
       and @people.any(it => it.id == block.lane.person)
       and (block.lane.condition is none or @conditions.any(it => block.lane.condition == it.id)))
 
-  @place(block.place) is not none
+  (if block.place is some(id) { @place(id) is not none } else { true })
     and @person(block.lane.person) is not none
     and if block.lane.condition is some(id) { @condition(id) is not none } else { true }
 }
 
+spec fn Town.can_hold(self, block: Block) -> Bool {
+  @has_parts_for(block) and (block.place is none) == (block.activity == :away)
+}
+
+fn Town.check_block(self, block: Block) {
+  if not @has_parts_for(block) { fail Refusal.missing_part }
+  if block.activity != :away and block.place is none { fail Refusal.needs_a_place }
+  if block.activity == :away and block.place is not none { fail Refusal.away_at_a_place }
+}
+
 // Adds a block, which takes its time away from any others in its lane.
 pub fn Town.paint(edit self, block: Block) {
-  claim succeeds == old @has_parts_for(block)
+  claim succeeds == old @can_hold(block)
   claim self
     == if fails { old self } else { Town { ..old self, blocks: paint(old @blocks, block) } }
 
-  if not @has_parts_for(block) { fail Refusal.missing_part }
+  @check_block(block)
   @blocks = paint(@blocks, block)
 }
 
 pub fn Town.replace_block(edit self, from: Block, to: Block) {
-  claim succeeds == (old @blocks.has(from) and old @has_parts_for(to))
+  claim succeeds == (old @blocks.has(from) and old @can_hold(to))
   claim self
     == if fails {
       old self
@@ -316,7 +331,8 @@ pub fn Town.replace_block(edit self, from: Block, to: Block) {
       Town { ..old self, blocks: paint(old @blocks.filter(other => other != from), to) }
     }
 
-  if not @blocks.has(from) or not @has_parts_for(to) { fail Refusal.missing_part }
+  if not @blocks.has(from) { fail Refusal.missing_part }
+  @check_block(to)
   @remove_block(from)
   @paint(to)
 }

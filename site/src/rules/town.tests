@@ -1,4 +1,4 @@
-import ./fixtures { ann, bakery, block, bob, cottage, fair, hamlet, inn, rain }
+import ./fixtures { ann, away, bakery, block, bob, cottage, fair, hamlet, inn, rain }
 
 test "a block splits one that it lands in, and leaves other lanes alone" {
   var town = hamlet()
@@ -33,6 +33,15 @@ test "a block stays where it is if its move is refused" {
   town.remove_place(inn)
   expect town.replace_block(night, Block { ..night, place: inn }) fails :missing_part
   expect town.blocks == [night]
+}
+
+test "a block has a place unless it's Away, and an Away block outlasts every place" {
+  trip = away(ann, "22-6")
+  var town = fixtures.hamlet_with([trip])
+  expect town.paint(Block { ..trip, place: inn }) fails :away_at_a_place
+  expect town.replace_block(trip, Block { ..trip, activity: :sleep }) fails :needs_a_place
+  for id in [cottage, bakery, inn] { town.remove_place(id) }
+  expect town.blocks == [trip]
 }
 
 test "what a quest needs can't be removed" {

@@ -143,5 +143,7 @@ fn explain(refusal: Refusal) -> Text {
     :rule_about_itself => "A rule has to be between two different conditions."
     :needed_and_ruled_out => "A quest can't both need a condition and rule it out."
     :not_a_shop => "Only a shop can be closed."
+    :needs_a_place => "Only an Away block can do without a place. Add a place to the map first."
+    :away_at_a_place => "An Away block can't have a place."
   }
 }

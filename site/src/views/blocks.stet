@@ -10,8 +10,7 @@ import ./words
 
 pub view BlockButton(block: Block) {
   live is_selected = selection.subject == :block(block)
-  live label =
-    "{block.activity.label} at {words.place_name(document.town, block.place)}, {block.span.text()}"
+  live label = "{words.doing(document.town, block.activity, block.place)}, {block.span.text()}"
 
   fn grab(handle: Handle, press: PointerEvent) {
     press.stop_propagation()
@@ -47,7 +46,7 @@ pub view BlockButton(block: Block) {
 
 pub view BlockFace(block: Block) {
   <ActivityIcon activity={block.activity}/>
-  {words.place_name(document.town, block.place)}
+  {words.whereabouts(document.town, block.place)}
 }
 
 fn press_key(block: Block, key: KeyEvent) {

@@ -76,7 +76,7 @@ view Legs(day: Day) {
     label = words.leg(document.town, day, leg)
     if leg.stop is some(stop) and stop.activity is some(activity) {
       <Bar span={leg.span} kind={symbols.class_of(activity)} label={label}>
-        <ActivityIcon activity={activity}/>{words.place_name(document.town, stop.place)}
+        <ActivityIcon activity={activity}/>{words.whereabouts(document.town, stop.place)}
       </Bar>
     } else {
       <Bar span={leg.span} kind={if leg.stop is none { "walk" } else { "free" }} label={label}/>

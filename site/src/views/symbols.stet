@@ -14,6 +14,7 @@ pub view ActivityIcon(activity: Activity) {
     :sleep => <Icon name={icons.moon}/>
     :work => <Icon name={icons.hammer}/>
     :wander => <Icon name={icons.leaf}/>
+    :away => <Icon name={icons.signpost}/>
   }
 }
 
@@ -28,4 +29,5 @@ pub table class_of(activity: Activity) -> HtmlName {
   :sleep  => "sleep"
   :work   => "work"
   :wander => "wander"
+  :away   => "away"
 }

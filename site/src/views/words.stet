@@ -5,7 +5,7 @@ import ../rules/clock
 import ../rules/encounter { Obstacle }
 import ../rules/intent { Excuse }
 import ../rules/marks { Wait }
-import ../rules/parts { Id, Lane, Quest, Rule }
+import ../rules/parts { Activity, Id, Lane, Quest, Rule }
 import ../rules/plan { Combination }
 import ../rules/town { Mentions, Town }
 
@@ -20,13 +20,24 @@ pub fn initial(name: Str) -> Text {
   ""
 }
 
+// A place's name, or "Away" for none.
+pub fn whereabouts(town: Town, place: Id?) -> Text {
+  if place is some(id) { place_name(town, id) } else { Activity.away.label }
+}
+
+// As in "Work at Inn", "Free time at Inn" or "Away".
+pub fn doing(town: Town, activity: Activity?, place: Id?) -> Text {
+  what = activity?.label else "Free time"
+  if place is some(id) { "{what} at {place_name(town, id)}" } else { what }
+}
+
 pub fn leg(town: Town, day: Day, leg: Leg) -> Text {
-  doing = match leg.stop {
-    some(stop) => "{stop.activity?.label else "Free time"} at {place_name(town, stop.place)}"
-    none => "Walk to {place_name(town, day.stops[clock.previous(leg.span.end())].place)}"
+  what = match leg.stop {
+    some(stop) => doing(town, stop.activity, stop.place)
+    none => "Walk to {whereabouts(town, day.stops[clock.previous(leg.span.end())].place)}"
   }
 
-  "{doing}, {leg.span.text()}"
+  "{what}, {leg.span.text()}"
 }
 
 // As in "Ann, Bob and Cat".
