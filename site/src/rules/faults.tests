@@ -110,8 +110,8 @@ test "whichever number in a file is changed, a fault is found just when the file
   seed: Int,
 ) {
   var rng = random.new(seed)
-  var pieces =
-    json.encode(sketches.sketch_with_settings(seed).town()).split(':').list().map(it => "{it}")
+  drawn = each(sketches.sketch_with_settings(seed), sketches.sketch_with_time_away(seed))
+  var pieces = json.encode(drawn.town()).split(':').list().map(it => "{it}")
   edit piece = pieces[rng.below(pieces.size)]
   number = [1, 2, 11, 12, 21, 22, 31, 99, 700][rng.below(9)]
   start = if piece.starts_with("[") { 1 } else { 0 }

@@ -74,6 +74,19 @@ pub fn sketch_with_settings(seed: Int) -> Sketch {
   drawn
 }
 
+// A town with settings, and some of its blocks made Away. Its walks are often as slow as they can
+// be, so that they run into those blocks.
+pub fn sketch_with_time_away(seed: Int) -> Sketch {
+  var rng = random.new(seed ^ 1), drawn = sketch_with_settings(seed)
+  if rng.chance(0.3) { drawn.crossing = 600 }
+  share = one_of(edit rng, [0.1, 0.3])
+  for edit stroke in drawn.strokes {
+    if rng.chance(share) { stroke = Block { ..stroke, activity: :away, place: none } }
+  }
+
+  drawn
+}
+
 pub fn Sketch.town(self) -> Town {
   var built = Town("Sketch")
   built.set_crossing(@crossing)

@@ -4,7 +4,7 @@ import ./fixtures { ann, bakery, block, bob, cat, cottage, fair, hamlet_with, in
 import ./intent { Excuse }
 import ./model
 import ./parts { Activity, Alertness, Block, Lane }
-import ./sketches { Sketch, sketch, sketch_with_settings }
+import ./sketches { Sketch, sketch, sketch_with_settings, sketch_with_time_away }
 import ./triage
 
 test "an encounter that only two conditions together rule out is reported with both" {
@@ -189,6 +189,12 @@ test "the rules agree with the model on a town that has settings, which change n
   }
 }
 
+test "the rules agree with the model on a town whose people go away" (seed: Int) {
+  set_time_limit(120s)
+  compare_survey(sketch_with_time_away(seed))
+  compare_preview(sketch_with_time_away(seed))
+}
+
 fn is_overnight(span: clock.Span) -> Bool { span.start + span.length > 1440 }
 
 // The comparison shows little unless the towns have these.
@@ -217,30 +223,63 @@ fn hard_cases(town: Town) -> Set<Text> {
 
     if found.shops.any(shop => shop.staffing.gaps.size > 1) { cases.add("several gaps") }
     if found.misses.any(miss => is_overnight(miss.span)) { cases.add("overnight miss") }
-    for lived in day.days_of(town, found.holding) {
-      if lived.walks.sum() > 1440 and not lived.away.has(true) { cases.add("endless walk") }
+    days = day.days_of(town, found.holding)
+    for lived in days {
+      if lived.walks.sum() > 1440 {
+        cases.add(
+          if lived.away.has(true) { "endless walk but for going away" } else { "endless walk" }
+        )
+      }
+
+      for leg in lived.legs().filter(leg => lived.away[leg.span.start]) {
+        if is_overnight(leg.span) { cases.add("away overnight") }
+        left = lived.backlog[clock.previous(leg.span.start)] - 1
+        if left > 0 { cases.add("walk cut short") }
+        if left > leg.span.length { cases.add("walk that would outlast time away") }
+      }
+    }
+
+    for block in town.blocks.filter(block => block.lane.condition is none) {
+      if not days.any(lived => lived.person == block.lane.person) { cases.add("away all day") }
     }
   }
 
   cases
 }
 
+// Compares the first town that has each of these cases.
+fn compare_hard_cases(names: [Text], draw: fn(Int) -> Sketch) {
+  var wanted: List<Text> = names
+  for seed in 0..500 {
+    if wanted.is_empty() { break }
+    cases = hard_cases(draw(seed).town())
+    if not wanted.any(name => cases.has(name)) { continue }
+    wanted.retain(name => not cases.has(name))
+    compare_survey(draw(seed))
+    compare_preview(draw(seed))
+  }
+
+  expect wanted == []
+}
+
 test "the random towns have every hard case, and the rules agree on each" {
   set_time_limit(120s)
-  var wanted: List<Text> = [
+  wanted: List<Text> = [
     "overnight window", "overnight wait", "no wait", "no cast", "out of town", "never meet",
     "wrong alertness", "never alone", "too short", "overnight shift", "several gaps",
     "overnight miss", "endless walk",
   ]
+  compare_hard_cases(wanted, sketch)
+}
 
-  for seed in 0..500 {
-    if wanted.is_empty() { break }
-    cases = hard_cases(sketch(seed).town())
-    if not wanted.any(name => cases.has(name)) { continue }
-    wanted.retain(name => not cases.has(name))
-    compare_survey(sketch(seed))
-    compare_preview(sketch(seed))
-  }
-
-  expect wanted == []
+test "the random towns have every hard case of being away, and the rules agree on each" {
+  set_time_limit(120s)
+  wanted: List<Text> = [
+    "away overnight",
+    "away all day",
+    "walk cut short",
+    "walk that would outlast time away",
+    "endless walk but for going away",
+  ]
+  compare_hard_cases(wanted, sketch_with_time_away)
 }
