@@ -1,4 +1,5 @@
 // The panel for the block that's picked.
+import ../rules/defaults
 import ../rules/parts { Activity, Block }
 import ../state/document
 import ../state/selection { change_block }
@@ -9,21 +10,27 @@ import ./controls { Panel, SpanForm }
 pub view BlockPanel(block: Block) {
   <Panel title={words.lane(document.town, block.lane)}>
     <div class="segmented" role="group" aria-label="Activity">
-      for activity in Activity.all.filter(it => it != :away) {
+      for activity in Activity.all {
         <button
           aria-pressed={block.activity == activity}
-          on.click={change_block(block, Block { ..block, activity })}
+          on.click={change_block(block, defaults.with_activity(document.town, block, activity))}
         >
           <ActivityIcon activity={activity}/>{activity.label}
         </button>
       }
     </div>
-    <label>
-      "Place"
-      <select value={block.place} on.change={change_block(block, Block { ..block, place: value })}>
-        for place in document.town.places { <option value={place.id}>{place.name}</option> }
-      </select>
-    </label>
+    if block.place is some(id) {
+      <label>
+        "Place"
+        <select value={id} on.change={change_block(block, Block { ..block, place: value })}>
+          for place in document.town.places { <option value={place.id}>{place.name}</option> }
+        </select>
+      </label>
+    } else {
+      <p class="muted">
+        "They're off the map for all of this time, which includes the travelling."
+      </p>
+    }
     <SpanForm
       key={block.lane}
       span={block.span}

@@ -1,6 +1,6 @@
 import test_tabs { css, role }
-import ../pages { block_at, lane, open_hamlet }
-import ../rules/fixtures { rain }
+import ../pages { block_at, lane, open_hamlet, open_town, saved_town }
+import ../rules/fixtures { ann, away, bakery, cottage, hamlet_with, inn, rain }
 
 with test_tabs
 
@@ -42,4 +42,31 @@ test "a new block takes free time if there is any, and otherwise midday" {
   expect tab.is_visible("Ann, usual day")
   tab.click("Undo")
   expect not tab.is_visible("Ann, usual day")
+}
+
+test "a block keeps its place until it's Away, and then comes back where a new block would be" {
+  tab = open_hamlet()
+  tab.click(block_at("16:00–22:00"))
+  tab.click(role(:button, "Wander"))
+  expect lane(tab, condition: rain) == ["Wander at Bakery, 16:00–22:00"]
+  expect tab.count(css(".editor select")) == 1
+  tab.click(role(:button, "Away"))
+  expect lane(tab, condition: rain) == ["Away, 16:00–22:00"]
+  expect tab.count(css(".editor select")) == 0
+  tab.click(role(:button, "Work"))
+  expect lane(tab, condition: rain) == ["Work at Cottage, 16:00–22:00"]
+}
+
+test "a town with no places keeps an Away block as it is, and says why" {
+  var town = hamlet_with([away(ann, "8-16")])
+  for id in [cottage, bakery, inn] { town.remove_place(id) }
+  tab = open_town(town)
+  tab.click(block_at("08:00–16:00"))
+  tab.click(role(:button, "Sleep"))
+  expect tab.has_text(
+    css(".toast"),
+    "Only an Away block can do without a place. Add a place to the map first.",
+  )
+  expect saved_town(tab) == town and tab.is_disabled("Undo")
+  expect tab.texts(css(".editor [aria-pressed=true]")) == ["Away"]
 }

@@ -2,7 +2,7 @@ import random
 import test_tabs { BrowserTab, css, open_tab, wait }
 import ../pages { block_at, busy_hamlet, day_of, lane, open_hamlet, saved_town }
 import ../rules/clock { Span, wrap }
-import ../rules/fixtures { ann, bakery, block, fair }
+import ../rules/fixtures { ann, away, bakery, block, fair }
 
 with test_tabs
 
@@ -61,6 +61,21 @@ test "a drag on an empty lane draws an override through midnight, and switches i
   drag(tab, 22.0, 25.0, condition: fair)
   expect lane(tab, condition: fair) == ["Wander at Cottage, 22:00–01:00"]
   expect day_of(tab, ann).has("Wander at Cottage, 22:30–01:00")
+}
+
+test "an Away block is dragged, trimmed, nudged, undone and saved like any other" {
+  var town = busy_hamlet()
+  town.paint(away(ann, "2-8"))
+  tab = pages.open_town(town)
+  tab.resize(1440, 900)
+  drag(tab, 5.0, 6.0)
+  expect lane(tab) == ["Away, 03:00–09:00", "Work at Bakery, 09:00–16:00", usual[2]]
+  drag(tab, 9.1, 7.1)
+  tab.press_in(block_at("03:00–07:00"), "left")
+  expect lane(tab) == ["Away, 02:45–06:45", "Work at Bakery, 07:00–16:00", usual[2]]
+  tab.click("Undo")
+  tab.reload()
+  expect lane(tab) == ["Away, 03:00–07:00", "Work at Bakery, 07:00–16:00", usual[2]]
 }
 
 test "Escape abandons a drag" {
