@@ -121,3 +121,10 @@ test "the help explains the four settings" {
     "The longest acceptable wait.",
   ]
 }
+
+test "the help explains being away" {
+  tab = open_hamlet()
+  tab.click("How it works")
+  expect tab.is_visible("Send someone away")
+    and tab.has_text(css(".help"), "An Away block has no place.")
+}

@@ -6,6 +6,8 @@
   --sleep: #c9cdf0;
   --work: #f5cd85;
   --wander: #b9dfb4;
+  --away: #e8f0f4;
+  --away-edge: #5f7887;
   --free: #e2dbcb;
   --walk: #5c5344;
   --window: #8fd3cb;
@@ -21,6 +23,8 @@
     --sleep: #3b4178;
     --work: #7a5415;
     --wander: #2f5f37;
+    --away: #1f292f;
+    --away-edge: #8aa2b1;
     --free: #45413a;
     --walk: #cfc5b0;
     --window: #1d6a63;

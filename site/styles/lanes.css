@@ -14,6 +14,7 @@
 .person .strip { cursor: pointer; }
 
 .lane .bar { box-shadow: inset 0 0 0 1px color-mix(in srgb, var(--foreground) 30%, transparent); }
+.lane .away { box-shadow: none; }
 .lane .block { min-height: 0; padding: 0; cursor: grab; }
 .lane .block:hover { filter: brightness(1.05); }
 .lane .caption { margin-inline: 0.25rem; }

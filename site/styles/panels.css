@@ -72,7 +72,7 @@ aside {
 .editor h2 { overflow-wrap: anywhere; }
 .editor p { margin: 0; font-size: 0.8rem; }
 .editor .segmented { display: flex; width: 100%; }
-.editor .segmented button { flex: 1; }
+.editor .segmented button { flex: 1 1 auto; gap: 0.25rem; padding-inline: 0.2rem; }
 .editor :is(select, input:not([type="checkbox"])) { min-width: 0; }
 
 .editor :is(.times, .pair) {

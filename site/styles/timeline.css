@@ -166,6 +166,8 @@ header .figure, .legend { color: var(--muted-foreground); font-size: 0.75rem; }
 
 .bar.continues { border-start-end-radius: 0; border-end-end-radius: 0; }
 .bar.continued { border-start-start-radius: 0; border-end-start-radius: 0; }
+.bar.away.continues { border-inline-end: 0; }
+.bar.away.continued { border-inline-start: 0; }
 .bar.walk { inset-block: 28%; border-radius: 0; }
 
 .caption {
@@ -189,6 +191,7 @@ header .figure, .legend { color: var(--muted-foreground); font-size: 0.75rem; }
 .sleep { --fill: var(--sleep); }
 .work { --fill: var(--work); }
 .wander { --fill: var(--wander); }
+.away { --fill: var(--away); border: 1px dashed var(--away-edge); }
 .free { --fill: var(--free); }
 .walk { --fill: repeating-linear-gradient(120deg, var(--walk) 0 2px, transparent 0 4px); }
 .window { --fill: var(--window); }

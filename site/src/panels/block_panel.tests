@@ -70,3 +70,11 @@ test "a town with no places keeps an Away block as it is, and says why" {
   expect saved_town(tab) == town and tab.is_disabled("Undo")
   expect tab.texts(css(".editor [aria-pressed=true]")) == ["Away"]
 }
+
+test "the four kinds of block fit the narrowest panels" {
+  tab = open_hamlet()
+  tab.click(block_at("08:00–16:00"))
+  tab.resize(each(320, 1030), 800)
+  (row, last) = (tab.bounding_box(css(".segmented")), tab.bounding_box(role(:button, "Away")))
+  expect last.x + last.width <= row.x + row.width
+}

@@ -28,6 +28,13 @@ pub view HelpDialog(on.close) {
         </p>
       </div>
       <div>
+        <h3>"Send someone away"</h3>
+        <p>
+          "An Away block has no place. Its person is off the map, and can't staff a shop, be in an encounter or spoil “alone”. It includes the travelling, so they vanish as it starts, and are at the next block's place as it ends."
+        </p>
+        <p>
+          "A gap before it is spent away too. Someone who's away for a whole day is out of town on it."
+        </p>
         <h3>"Read the waits"</h3>
         <p>
           "An encounter needs its whole length without a break. The longest wait is that of a player who comes one minute too late to start it."

@@ -29,12 +29,14 @@ pub view PersonPanel(person: Person) {
     </div>
     if preview.days.first_where(day => day.person == person.id) is some(day) {
       <Facts label="Their day" lines={day.legs().map(leg => words.leg(document.town, day, leg))}/>
+    } else if preview.has_blocks(person.id) {
+      <Facts label="Their day" lines={[words.away_all_day]}/>
     }
     <button class="small" on.click={selection.show_only(if @is_alone { none } else { person.id })}>
       if @is_alone { "Show everyone" } else { "Show just {person.name}" }
     </button>
     <p class="muted">
-      "A walk eats into the block that it leads to. To have {person.name} arrive on time, leave a gap before the block."
+      "A walk eats into the block that it leads to. To have {person.name} arrive on time, leave a gap before the block. Time away includes the travelling, so it has no walks."
     </p>
   </Panel>
 }

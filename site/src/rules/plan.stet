@@ -19,6 +19,11 @@ fn applies(block: Block, person: Id, holding: Combination) -> Bool {
     and if block.lane.condition is some(id) { holding.has(id) } else { true }
 }
 
+// Someone who has blocks on a day, and is out of town all the same, is away for all of it.
+pub fn has_blocks(blocks: [Block], person: Id, holding: Combination) -> Bool {
+  blocks.any(block => applies(block, person, holding))
+}
+
 fn strength(block: Block, holding: Combination) -> Int {
   id = block.lane.condition else return -1
   holding.find(id) else -1

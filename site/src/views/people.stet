@@ -18,6 +18,7 @@ pub view People() {
       <li><i class="sleep"></i>"Sleep"</li>
       <li><i class="work"></i>"Work"</li>
       <li><i class="wander"></i>"Wander"</li>
+      <li><i class="away"></i>"Away"</li>
       <li><i class="free"></i>"Free time"</li>
       <li><i class="walk"></i>"Walking, and at neither end"</li>
     </Heading>
@@ -64,6 +65,12 @@ view PersonRow(person: Person) {
         <Legs day={day}/>
       </div>
       <div class="figure">{clock.length_text(day.backlog.count(left => left > 0))}</div>
+    } else if preview.has_blocks(person.id) {
+      <div class="strip">
+        <Bar span={clock.whole_day} kind="away" label={words.away_all_day}>
+          <ActivityIcon activity={:away}/>{words.away_all_day}
+        </Bar>
+      </div>
     } else {
       <div class="strip"><p class="remark">"Out of town, with no blocks on such a day"</p></div>
     }

@@ -1,6 +1,6 @@
 import test_tabs { BrowserTab, css, open_tab }
 import ../pages { day_of, open_hamlet, toggle }
-import ../rules/fixtures { ann, cat }
+import ../rules/fixtures { ann, away, cat, rain }
 
 with test_tabs
 
@@ -34,6 +34,36 @@ test "a condition changes the days that it overrides" {
   expect day_of(tab, cat).size == 4
   toggle(tab, "Fair")
   expect day_of(tab, cat).is_empty()
+}
+
+test "time away is drawn in its own way, has no walks, and is in the legend and the panel" {
+  var town = pages.busy_hamlet()
+  town.paint(away(ann, "18-2"))
+  tab = pages.open_town(town)
+  day: List<Text> = [
+    "Sleep at Cottage, 02:00–08:00",
+    "Walk to Bakery, 08:00–08:10",
+    "Work at Bakery, 08:10–16:00",
+    "Away, 16:00–02:00",
+  ]
+  expect day_of(tab, ann) == day and tab.texts(css("#person-4 .figure")) == ["10 min"]
+  expect tab.count(css("#person-4 .away")) == 2 and tab.count(css("#lane-0 .away")) == 2
+  expect tab.texts(css(".legend li:has(.away)")) == ["Away"]
+  tab.click(css("#person-4 button"))
+  expect tab.texts(css(".facts li")) == day
+}
+
+test "someone who's away all day is out of town, and isn't said to have no blocks" {
+  var town = pages.busy_hamlet()
+  town.paint(away(cat, "9-10", when: rain))
+  tab = pages.open_town(town)
+  tab.click(css("#person-6 button"))
+  said = css("#person-6 .strip, .facts li")
+  expect tab.texts(said) == ["Out of town, with no blocks on such a day"]
+  toggle(tab, "Rain")
+  expect tab.texts(said) == ["Out of town, and away all day", "Out of town, and away all day"]
+  toggle(tab, "Fair")
+  expect day_of(tab, cat).has("Work at Bakery, 03:20–21:00")
 }
 
 fn names(tab: BrowserTab) -> List<Text> { tab.texts(css(".person .token + span")) }

@@ -40,6 +40,8 @@ pub fn leg(town: Town, day: Day, leg: Leg) -> Text {
   "{what}, {leg.span.text()}"
 }
 
+pub const away_all_day = "Out of town, and away all day"
+
 // As in "Ann, Bob and Cat".
 pub fn listed(names: [Text]) -> Text {
   if names.size < 2 { return names.join("") }
