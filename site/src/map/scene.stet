@@ -1,5 +1,5 @@
 // Where things are drawn on the map at one minute.
-import ../rules/clock { Minute, day_length, previous }
+import ../rules/clock { Minute, day_length, wrap }
 import ../rules/day { Day }
 import ../rules/parts { Id, Person, Point }
 import ../rules/town { Town }
@@ -58,7 +58,7 @@ pub fn roads(town: Town, days: [Day]) -> List<Road> {
   var pairs = List<(Id, Id)>()
   for day in days {
     for minute in 0..day_length {
-      if day.walks[minute] == 0 { continue }
+      if day.walks[minute] == 0 or is_dropped(day, minute) { continue }
       (from, to) = day.ends_of_walk(minute)
       pair = (min(from, to), max(from, to))
       if not pairs.has(pair) { pairs.push(pair) }
@@ -69,6 +69,16 @@ pub fn roads(town: Town, days: [Day]) -> List<Road> {
     from: try town.place(from)?.at,
     to: try town.place(to)?.at,
   })
+}
+
+// Whether they go away while earlier walks are still holding up the one that's due at this minute.
+fn is_dropped(day: Day, due: Minute) -> Bool {
+  delay = day.backlog[due] - day.walks[due]
+  for passed in 1..=min(delay, day_length) {
+    if day.away[wrap(due + passed)] { return true }
+  }
+
+  false
 }
 
 // This is 0 from 07:30 to 18:30, and rises to 1 over the two and a half hours on either side.

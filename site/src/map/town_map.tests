@@ -1,6 +1,6 @@
 import test_tabs { BrowserTab, css, wait }
-import ../pages { open_hamlet, toggle }
-import ../rules/fixtures { at }
+import ../pages { open_hamlet, open_town, toggle }
+import ../rules/fixtures { ann, at, away, bakery, block, cottage, hamlet_with, inn }
 
 with test_tabs
 
@@ -19,6 +19,22 @@ test "the map has a walker on the road, and people who share a place side by sid
   expect tab.count(css(".pawn")) == 2 and tab.count(css(".road")) == 3
   toggle(tab, "Fair")
   expect tab.count(css(".pawn")) == 3
+}
+
+test "a walker vanishes as they go away, and there's no road for a walk that they never begin" {
+  // The walk to the inn is over at 09:30, and the one to the bakery has to wait for it.
+  (leaving, roads) = each(("9:30", 1), ("9:31", 2))
+  tab = open_town(hamlet_with([
+    block(ann, "0-9", :sleep, cottage),
+    block(ann, "9-9:10", :work, inn),
+    block(ann, "9:10-{leaving}", :work, bakery),
+    away(ann, "{leaving}-0"),
+  ]))
+  expect tab.count(css(".road")) == roads
+  set_time(tab, "9:29")
+  expect tab.attribute(css("#pawn-4"), "aria-label") == "Ann, walking from Cottage to Inn"
+  set_time(tab, leaving)
+  expect tab.count(css(".pawn")) == 0 and tab.count(css(".lit")) == 0
 }
 
 test "an encounter can start only while there's time to finish it" {
