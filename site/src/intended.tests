@@ -196,12 +196,6 @@ test "an older town opens with the problems that it had, and nothing set aside" 
   }
 
   expect pages.saved_town(tab) == sample.wickerford() and tab.count(css(".alert")) == 0
-  expect problems(tab) == [
-    "“The bribe” is impossible | They never meet | On every day with Rain and Curfew, but not Harvest fair | Rain + Curfew",
-    "“The bribe” is impossible | Whenever they meet awake, someone else is there | On every day with Rain, Harvest fair and Curfew | Rain + Harvest fair + Curfew",
-    "“Sweethearts” is impossible | The best chance lasts 29 min, and it needs 30 min | On every day with Harvest fair, but not Rain | Harvest fair, Harvest fair + Curfew",
-    "Bakery is unstaffed | 11:00–14:00 | On every day with Harvest fair | Harvest fair, Rain + Harvest fair, Harvest fair + Curfew, Rain + Harvest fair + Curfew",
-    "Smithy is unstaffed | 09:00–09:25 | Whatever the conditions",
-  ]
+  expect problems(tab) == pages.sample_problems
   expect set_aside(tab).is_empty() and tab.is_visible("8 can happen")
 }

@@ -103,3 +103,12 @@ pub fn set_aside(tab: BrowserTab, about: Str = "") -> List<Text> {
   if tab.count(css(".set-aside:not([open])")) == 1 { tab.click(css(".set-aside summary")) }
   entries(tab, ".set-aside > ul").filter(entry => entry.contains(about))
 }
+
+// The sample's problems, which are also those of its older files.
+pub const sample_problems: List<Text> = [
+  "“The bribe” is impossible | They never meet | On every day with Rain and Curfew, but not Harvest fair | Rain + Curfew",
+  "“The bribe” is impossible | Whenever they meet awake, someone else is there | On every day with Rain, Harvest fair and Curfew | Rain + Harvest fair + Curfew",
+  "“Sweethearts” is impossible | The best chance lasts 29 min, and it needs 30 min | On every day with Harvest fair, but not Rain | Harvest fair, Harvest fair + Curfew",
+  "Bakery is unstaffed | 11:00–14:00 | On every day with Harvest fair | Harvest fair, Rain + Harvest fair, Harvest fair + Curfew, Rain + Harvest fair + Curfew",
+  "Smithy is unstaffed | 09:00–09:25 | Whatever the conditions",
+]

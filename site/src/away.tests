@@ -1,0 +1,188 @@
+// Being away, tried on the sample town.
+import test_tabs { BrowserTab, css, open_tab, role }
+import ./pages { bars, block_at, day_of, lane, open_file, problems, saved_town, toggle }
+import ./rules/fixtures { at }
+import ./rules/sample
+
+with test_tabs
+
+const odile = 11
+const voss = 12
+const marta = 13
+const bram = 14
+const pedlar = 35
+
+const bribe = 31
+const steal_the_key = 34
+const buy_the_map = 36
+
+fn unfold(tab: BrowserTab, person: Int) { tab.click(css("#person-{person} button")) }
+
+fn change_to(tab: BrowserTab, activity: Str) { tab.click(role(:button, activity)) }
+
+fn add_block(tab: BrowserTab, lane_name: Str, activity: Str, from: Str, until: Str) {
+  tab.click("Add a block to {lane_name}")
+  change_to(tab, activity)
+  tab.type("From", from)
+  tab.type("Until", until)
+  tab.click("Set times")
+}
+
+fn on_the_road(tab: BrowserTab, person: Int) -> Text {
+  tab.texts(css("#person-{person} .figure"))[0]
+}
+
+// A quest's windows, or what's in its way, and then its longest wait.
+fn chances(tab: BrowserTab, quest: Int) -> List<Text> {
+  bars(tab, "#quest-{quest} .strip").filter(label => label.starts_with("Possible"))
+    + tab.texts(css("#quest-{quest} :is(.remark, .figure > *)"))
+}
+
+// He works at the square during the fair, and that's when his quest is on offer.
+fn open_with_pedlar() -> BrowserTab {
+  tab = open_tab("/")
+  tab.click("Add a person")
+  tab.type("Name", "Pedlar")
+  tab.click(block_at("22:00–07:00"))
+  tab.click("Delete")
+  add_block(tab, "Harvest fair", "Work", "10", "14")
+  tab.click("Add a quest")
+  tab.type("Name", "Buy the map")
+  tab.type("Minutes needed", "10")
+  tab.type("Cast", "Pedlar")
+  tab.click(role(:option, "Pedlar"))
+  tab.type("Harvest fair, for this quest", "Needed")
+  tab
+}
+
+test "a pedlar who's away for the rest of the day can be met only while he works" {
+  set_time_limit(120s)
+  tab = open_with_pedlar()
+  expect chances(tab, buy_the_map) == ["Possible all day", "No wait"]
+  tab.click("Every combination")
+  expect tab.texts(css("#report-{buy_the_map} .badge"))
+    == ["Always possible when on offer, with no wait"]
+  tab.click("One day")
+  add_block(tab, "Harvest fair", "Away", "14", "10")
+  expect chances(tab, buy_the_map) == ["Possible 10:00–14:00", "20 h 9 min"]
+  expect on_the_road(tab, pedlar) == "0 min"
+  tab.type("Time of day", "{at("13:59")}")
+  expect tab.attribute(css("#pawn-{pedlar}"), "aria-label") == "Pedlar, at Square"
+  tab.type("Time of day", "{at("14")}")
+  expect tab.count(css("#pawn-{pedlar}")) == 0
+}
+
+test "the pedlar's gap before Away is spent away, and the one after it at the square" {
+  set_time_limit(120s)
+  tab = open_with_pedlar()
+  add_block(tab, "Harvest fair", "Away", "18", "8")
+  expect day_of(tab, pedlar)
+    == ["Free time at Square, 08:00–10:00", "Work at Square, 10:00–14:00", "Away, 14:00–08:00"]
+  expect chances(tab, buy_the_map) == ["Possible 08:00–14:00", "18 h 9 min"]
+}
+
+test "a smith who's away all night is at work on time, and his old home can go" {
+  set_time_limit(120s)
+  tab = open_tab("/")
+  unfold(tab, bram)
+  tab.click(block_at("23:00–09:00"))
+  expect problems(tab, about: "Smithy").size == 1
+  change_to(tab, "Away")
+  expect day_of(tab, bram)[0] == "Work at Smithy, 09:00–17:00"
+  expect on_the_road(tab, bram) == "1 h 1 min" and problems(tab, about: "Smithy").is_empty()
+  tab.click("Every combination")
+  expect tab.count(css("#report-3 td", text: "No gaps")) == 8
+  for label in ["One day", "Cottages on the map", "Delete"] { tab.click(label) }
+  expect saved_town(tab)?.places.size == 8 and lane(tab).has("Away, 23:00–09:00")
+}
+
+test "a baker who's away neither staffs her shop nor disturbs the bribe" {
+  set_time_limit(120s)
+  tab = open_tab("/")
+  unfold(tab, marta)
+  add_block(tab, "Curfew", "Away", "8", "12")
+  expect bars(tab, "#shop-2 .strip")[3..] == ["Unstaffed 08:00–12:00"]
+  toggle(tab, "Harvest fair")
+  expect bars(tab, "#shop-2 .strip")[2..] == ["Unstaffed 08:00–14:00"]
+  expect chances(tab, bribe) == ["Possible 11:31–12:00", "Possible 15:19–16:30", "19 h 20 min"]
+  expect problems(tab, about: "The bribe") == [
+    "“The bribe” is impossible | They never meet | On every day with Rain and Curfew, but not Harvest fair | Rain + Curfew",
+  ]
+}
+
+test "a guard who's away all day is out of town, unless a later condition brings him back" {
+  set_time_limit(120s)
+  tab = open_tab("/")
+  unfold(tab, voss)
+  add_block(tab, "Rain", "Away", "0", "0")
+  for quest in [bribe, steal_the_key] {
+    expect chances(tab, quest) == ["Voss is out of town", "Impossible"]
+  }
+
+  toggle(tab, "Curfew")
+  expect day_of(tab, voss) == ["Away, 05:00–21:00", "Work at Square, 21:00–05:00"]
+  expect chances(tab, steal_the_key) == ["Voss never arrives at Gatehouse", "Impossible"]
+  expect problems(tab, about: "misses a block").is_empty()
+}
+
+// Odile's night at the jetty is spent away, and the town has been downloaded.
+fn open_with_odile_away() -> BrowserTab {
+  tab = open_tab("/")
+  tab.click(block_at("23:30–02:00"))
+  change_to(tab, "Away")
+  tab.click("Download")
+  tab
+}
+
+test "time away goes with a download, and only Undo brings back a block's old place" {
+  set_time_limit(120s)
+  tab = open_with_odile_away()
+  fresh = open_tab("/", browser: "another")
+  open_file(fresh, tab.downloads()[0].text())
+  fresh.click("Replace")
+  for shown in [tab, fresh] {
+    expect day_of(shown, odile)[0] == "Free time at Tavern, 02:00–03:00"
+    expect on_the_road(shown, odile) == "54 min"
+    expect chances(shown, bribe) == ["Possible 15:20–16:30", "23 h 9 min"]
+  }
+
+  expect saved_town(fresh) == saved_town(tab)
+  change_to(tab, "Wander")
+  expect lane(tab)[4] == "Wander at Square, 23:30–02:00"
+  for _ in 0..2 { tab.click("Undo") }
+  expect lane(tab)[4] == "Wander at Jetty, 23:30–02:00"
+}
+
+// The sample, as the page wrote it before there were Away blocks.
+const older_town: Str = embed "before_away.json"
+
+test "a file is refused if its Away block has a place, or another has none" {
+  set_time_limit(120s)
+  tab = open_with_odile_away()
+  before = saved_town(tab)
+  (file, reason) = each(
+    (
+      tab.downloads()[0].text().replace(`"away"`, `"away", "place": 8`),
+      "is Away, so it can't have a place.",
+    ),
+    (
+      older_town.replace(`150},"activity":"wander","place":8`, `150},"activity":"wander"`),
+      "has no place, and only an Away block can do without one.",
+    ),
+  )
+  open_file(tab, file)
+  expect tab.has_text(
+    css(".toast"),
+    "That file wasn't opened. One of Odile's usual blocks, 23:30–02:00, {reason}",
+  )
+  expect saved_town(tab) == before and not tab.is_visible("Replace")
+}
+
+test "a file from before there were Away blocks opens with the problems that it had" {
+  set_time_limit(120s)
+  tab = open_with_odile_away()
+  open_file(tab, older_town)
+  tab.click("Replace")
+  expect saved_town(tab) == sample.wickerford()
+  expect problems(tab) == pages.sample_problems
+}
