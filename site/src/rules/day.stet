@@ -2,7 +2,7 @@
 import ./clock { Minute, Span, day_length, previous, until }
 import ./dividing { divide }
 import ./marks { Marks }
-import ./parts { Id }
+import ./parts { Block, Id }
 import ./plan { Combination, Plan, Stop }
 import ./town { Town }
 import ./walking { Backlog, Walks, stays_in_town }
@@ -157,6 +157,37 @@ pub proof fn a_walker_arrives(day: Day, start: Minute, now: Minute) {
   if now != start { a_walker_arrives(day, start, previous(now)) }
 }
 
+// The harm would be someone who's counted at a place, or on the road, during their Away block.
+pub proof fn nobody_is_anywhere_while_away(
+  town: Town,
+  holding: Combination,
+  day: Day,
+  block: Block,
+  minute: Minute,
+) {
+  require is_lived_in(day, town, holding) and town.blocks.has(block) and block.activity == :away
+  require plan.prevails(block, town.blocks, day.person, holding, minute)
+  claim day.away[minute] and not day.is_walking(minute)
+  claim every place: Id { not day.is_at(place, minute) }
+}
+
+// However late they were when they left, they're at their next place as soon as they're back.
+pub proof fn time_away_includes_the_travelling(day: Day, now: Minute) {
+  claim if day.away[now] { not day.is_walking(now) }
+  claim if day.away[previous(now)] and day.stops[now].place is some(place) { day.is_at(place, now) }
+}
+
+// So in such a town, none of a Day's allowances for going away applies.
+pub proof fn nobody_is_away_without_an_away_block(town: Town, holding: Combination, person: Id) {
+  require every block in town.blocks { block.activity != :away }
+  claim if day_of(town, person, holding) returns found {
+    match found {
+      some(day) => not day.away.has(true)
+      none => not plan.has_blocks(town.blocks, person, holding)
+    }
+  }
+}
+
 pub proof fn nobody_teleports(day: Day, from: Id, to: Id, minute: Minute) {
   claim if day.is_at(from, previous(minute)) and day.is_at(to, minute) { from == to }
 }
@@ -200,6 +231,11 @@ pub spec fn Day.misses(self, span: Span) -> Bool {
 pub fn Day.missed(self) -> List<Span> {
   claim every span: Span { result.has(span) == @misses(span) }
   claim result.all_distinct(span => span.start)
+  claim every span in result {
+    every minute: Minute {
+      if span.has(minute) { not @away[minute] }
+    }
+  }
 
   spans = divide(now => @stops[now] != @stops[previous(now)])
   prove every span in spans {

@@ -1,7 +1,9 @@
 // What a new part is like, until its designer changes it.
 import ./clock { Span }
 import ./marks
-import ./parts { Activity, Block, Condition, Id, Lane, Person, Place, Point, Quest, map_height, map_width }
+import ./parts {
+  Activity, Block, Condition, Id, Lane, Person, Place, Point, Quest, map_height, map_width,
+}
 import ./town { Town }
 
 pub const opening_hours = Span.between(9 * 60, 17 * 60)
@@ -18,11 +20,15 @@ fn block_place(town: Town) -> Id? {
   (town.places.first_where(it => it.kind == :outdoors) else try town.places.first()).id
 }
 
-// A block loses its place when it becomes Away, and gets a new block's when it stops being so. A town
-// with no places has none to give, and refuses the block that comes of that.
+// A block loses its place when it becomes Away, and gets a new block's when it stops being so. A
+// town with no places has none to give, and refuses the block that comes of that.
 pub fn with_activity(town: Town, was: Block, activity: Activity) -> Block {
   if activity == :away { return Block { ..was, activity, place: none } }
-  Block { ..was, activity, place: if was.activity == :away { block_place(town) } else { was.place } }
+  Block {
+    ..was,
+    activity,
+    place: if was.activity == :away { block_place(town) } else { was.place },
+  }
 }
 
 fn room_among(blocks: [Block]) -> Span {

@@ -179,13 +179,15 @@ pub fn outcome_of(quest: Quest, days: [Day]) -> Outcome {
     }
   }
 
-  // A player is never sent to meet someone who's on the road, or out of town.
+  // A player is never sent to meet someone who's on the road, away or out of town.
   claim if result is :possible(windows, _) {
     every window in windows {
       every minute: Minute {
         every person in quest.cast {
           if window.has(minute) {
-            days.any(day => day.person == person and not day.is_walking(minute))
+            days.any(
+              day => day.person == person and not (day.is_walking(minute) or day.away[minute])
+            )
           }
         }
       }
@@ -222,6 +224,12 @@ fn obstacle_to(quest: Quest, days: [Day], gathered: Marks) -> Obstacle {
   }
 
   :never_meet
+}
+
+// Someone who's away might as well be out of town. They neither take part nor spoil being alone.
+pub proof fn nobody_away_has_a_say(quest: Quest, days: [Day], minute: Minute) {
+  claim is_gathered(quest, days, minute)
+    == is_gathered(quest, days.filter(day => not day.away[minute]), minute)
 }
 
 // Windows and waits follow from when the cast is gathered, and no setting has a say in that.

@@ -21,6 +21,8 @@ fn applies(block: Block, person: Id, holding: Combination) -> Bool {
 
 // Someone who has blocks on a day, and is out of town all the same, is away for all of it.
 pub fn has_blocks(blocks: [Block], person: Id, holding: Combination) -> Bool {
+  claim result == any block in blocks { counts(block, person, holding) }
+
   blocks.any(block => applies(block, person, holding))
 }
 
@@ -74,6 +76,14 @@ fn fill_gaps(layered: Layered) -> Plan? {
         filled[minute] == stop
       } else {
         filled[minute] == gap_before(filled[(minute + 1) % day_length])
+      }
+    }
+  }
+
+  claim if result is some(filled) {
+    every minute: Minute {
+      any busy: Minute {
+        layered[busy] is some(stop) and stop.place == filled[minute].place
       }
     }
   }

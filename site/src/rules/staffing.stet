@@ -24,6 +24,13 @@ pub fn staffing_of(shop: Id, hours: Span, days: [Day]) -> Staffing {
       == (hours.has(minute) and not has_worker(shop, days, minute))
   }
 
+  // Nobody staffs a shop while they're away.
+  claim every minute: Minute {
+    if result.staffed.any(span => span.has(minute)) {
+      days.any(day => not day.away[minute] and day.is_at(shop, minute))
+    }
+  }
+
   // No minute is listed twice, so none counts twice toward the time that it's unstaffed.
   claim marks.are_apart(result.staffed) and marks.are_apart(result.gaps)
 

@@ -357,6 +357,10 @@ pub fn Town.remove_place(edit self, id: Id) {
       }
     }
 
+  claim every block in old @blocks {
+    if block.activity == :away { @blocks.has(block) }
+  }
+
   if @quests.first_where(it => it.place == id) is some(quest) { fail Refusal.needed_by(quest.name) }
   @blocks.retain(block => block.place != id)
   @places.retain(place => place.id != id)
