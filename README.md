@@ -16,6 +16,7 @@ It's a web page with no server, written in Stet. Stet's pages are experimental, 
 - **A missed block can be hidden by a like one beside it.** Blocks that touch and have the same activity and place count as one. So five minutes' work that's all spent on the road isn't listed if more work there follows. Staffing and encounters are right either way.
 - **A wait supposes that its combination goes on holding.** A player who comes on a dry day and meets a wet one may wait longer than either day's figure, and longer than the quest's limit.
 - **An older version of the page doesn't know the settings.** It refuses a file that this one downloads, and drops them from the browser's town when it next saves.
+- **Nor does it know Away.** It refuses a file that has an Away block. If the browser's town has one, it shows the sample, and offers that town as one that couldn't be read.
 
 ## Using it
 
@@ -68,9 +69,10 @@ These must always hold:
 
 ## What it decides where the brief is silent
 
-- A person sets off when a block ends, so the walk eats into the next block. In a gap, they walk to the next block's place and wait there. Someone with no blocks on a day is out of town.
+- A person sets off when a block ends, so the walk eats into the next block. In a gap, they walk to the next block's place and wait there. Someone with no blocks on a day is out of town, and their row tells that apart from being away all day.
 - A walk is a straight line on the map, of at least a minute. It's finished unless they go away first, so one that's too long for its block makes the next one late. Someone who's never away, and whose walks add up to more than a day, never arrives anywhere.
 - Going away ends a walk that's under way, and drops any that it was holding up. So however short an Away block is, they're on time after it. A block that they hadn't reached by then is missed.
+- A new block is a Wander, so a town needs a place before any can be added, even one that's to be Away.
 - A block is missed if its person is on the road for all of it. For that, blocks that touch and have the same activity and place count as one, and the parts that an override leaves count separately.
 - A condition holds for the whole day, and for the next while a player waits. Its blocks replace just the time that they cover, and the lower condition in the list wins.
 - A block that's dropped on others in its lane trims them. What the arrow keys take it over comes back as it moves on, unless something else was changed meanwhile.
@@ -90,8 +92,9 @@ These must always hold:
 
 These hold for every town, under every combination of its conditions. The claims are in site/src/rules, in the files that are named, and promises.stet joins them up from a town to its list of problems.
 
-- **Everyone in town has one day, and it follows their blocks.** Each minute goes to their own block for the lowest condition that holds and covers it, or else to their usual day's. Free time is spent at the next block's place. Someone is out of town exactly when no block applies. (plan, day)
-- **A walker is at neither end.** Every change of place has a walk, as long as the straight line on the map to the nearest minute, and at least one. The walker is at no place for all of it, even past midnight. It starts when it's due or when the one before is over, and then they arrive, unless their walks add up to more than a day. (day, walking)
+- **Everyone in town has one day, and it follows their blocks.** Each minute goes to their own block for the lowest condition that holds and covers it, or else to their usual day's. A gap is spent at the next block's place, or away if that block is Away. Someone is out of town exactly when no minute of their day goes to a block that has a place. (plan, day)
+- **Nobody is anywhere while they're away.** They're at no place and not on the road, so they staff no shop, are in no encounter and spoil nobody's "alone". They're at their next place in the minute that they're back, and time away is never missed. In a town with no Away blocks nobody is ever away, and everyone who has a block on a day is in town. (day, encounter, staffing)
+- **A walker is at neither end.** Every change from one place straight to another has a walk, as long as the straight line on the map to the nearest minute, and at least one. The walker is at no place for all of it, even past midnight. It starts when it's due or when the one before is over, and then they arrive. Only going away cuts a walk short. Someone who's never away, and has more than a day of walks, never arrives. (day, walking)
 - **Encounters and waits wrap at midnight.** An encounter is called possible exactly when there's a minute at which it could start and run its whole length, in one place. No player waits longer than the longest wait, and one waits just that long. (encounter, marks, clock)
 - **Windows are whole.** Each is long enough, has the cast there throughout, and is neither cut short nor listed twice. An encounter can start exactly when it would fit in one window, and it's among those that "can start now" exactly when it can and is on offer. (encounter, survey)
 - **An impossible encounter is reported with its combination.** The survey has each combination once. A quest is listed as impossible under one exactly when it can't start at any minute of that day, whatever is set, and the reason that's given is true. It's among the problems exactly when that day can happen and has it on offer, and otherwise it's set aside. (encounter, survey, promises)
@@ -102,7 +105,7 @@ These hold for every town, under every combination of its conditions. The claims
 - **Settings that leave no day are reported.** A condition is reported exactly when it holds on no day that can happen, and a quest exactly when it's on offer on none. The ordinary day can always happen. (intent)
 - **A quest's settings don't change its encounter.** Given the same days, it can start at the same minutes, and its longest wait is as long. (encounter)
 - **Problems can be counted.** None is listed twice, or has a combination twice, and the same goes for what's set aside for each reason. A summary picks out just its problem's combinations among those that can happen, and wouldn't if any of its conditions were left out. (findings, triage, causes, promises)
-- **A town holds together.** No lane has two blocks at once, and no block, quest or setting names something that's gone. A rule is refused exactly when it's a repeat, is about one condition or names one that's gone. A block can be laid down whenever all that it names is in the town, and that loses nothing but what's under it. A person or a place can be deleted exactly when no quest names it, and a condition exactly when no rule, quest or shop does. Each takes only its own blocks along. Every other change alters just its own part, and one that's refused alters nothing. (town, painting)
+- **A town holds together.** No lane has two blocks at once, and no block, quest or setting names something that's gone. A rule is refused exactly when it's a repeat, is about one condition or names one that's gone. An Away block has no place, and every other has one. A block that keeps to that can be laid down whenever all that it names is in the town, and that loses nothing but what's under it. A person or a place can be deleted exactly when no quest names it, and a condition exactly when no rule, quest or shop does. Each takes only its own blocks along, so a place takes no Away block. Every other change alters just its own part, and one that's refused alters nothing. (town, painting)
 - **A dragged block or edge lands on the nearest quarter of an hour.** A moved block keeps its length. A moved edge leaves the other where it was, and may stop short once the block is as short or as long as a drag can make it. (reshaping)
 
 ### Where the proofs stop
@@ -119,13 +122,15 @@ A town that's read from a file or from the browser's storage is checked against 
 
 - That a problem is summed up whenever it can be. That's tried on every set of days under three conditions, whichever of them can happen.
 - That a town with settings has just the days, windows, waits and staffing that it has without them. That's compared on random towns.
+- That a file from before there were Away blocks opens as the same town, with the same problems.
+- The place that a block gets when it stops being Away, and that the map has no road for a walk that's never begun.
 - The words that say what's wrong with a file, and which settings are named when a condition can't be deleted.
 - The number of days that a report's badge is out of, and which days its "within" is taken over.
 - The order of the problems, a shop's total of unstaffed minutes, and how far along the road a walker is on the map.
 - Where a drag stops an edge or draws a new block, that the arrow keys give back what they pass over, reading and writing times and lengths, dropping a cast's repeats, and what a new part starts as.
 - All that the page draws and does. Page tests read back its figures, lists, bars and map, and try drags, keys, forms, settings, showing one person, files old and new, saving, Undo and its limit, a second tab that's awake or behind, a full store and a phone's screen.
 
-A claim can be wrong too, so the rules are also compared with a slow model, which acts out three days a minute at a time and calls none of their code (model.tests). They have to agree on everyone's day, and on every window, wait, reason, shift, missed block, problem, badge and flaw that's set aside. The random towns have places anywhere on the map, blocks at any minute, and up to four people and three conditions, with and without settings.
+A claim can be wrong too, so the rules are also compared with a slow model, which acts out three days a minute at a time and calls none of their code (model.tests). They have to agree on everyone's day, and on every window, wait, reason, shift, missed block, problem, badge and flaw that's set aside. The random towns have places anywhere on the map, blocks at any minute, and up to four people and three conditions, with and without settings and Away blocks.
 
 ## Stet's parts
 
