@@ -90,29 +90,34 @@ These must always hold:
 
 ## What's proved
 
-These hold for every town, under every combination of its conditions. The claims are in site/src/rules, in the files that are named, and promises.stet joins them up from a town to its list of problems.
+These hold for every town, under every combination of its conditions. The claims are in site/src/rules, in the files named in brackets.
 
-- **Everyone in town has one day, and it follows their blocks.** Each minute goes to their own block for the lowest condition that holds and covers it, or else to their usual day's. A gap is spent at the next block's place, or away if that block is Away. Someone is out of town exactly when no minute of their day goes to a block that has a place. (plan, day)
-- **Nobody is anywhere while they're away.** They're at no place and not on the road, so they staff no shop, are in no encounter and spoil nobody's "alone". They're at their next place in the minute that they're back, and time away is never missed. In a town with no Away blocks nobody is ever away, and everyone who has a block on a day is in town. (day, encounter, staffing)
-- **A walker is at neither end.** Every change from one place straight to another has a walk, as long as the straight line on the map to the nearest minute, and at least one. The walker is at no place for all of it, even past midnight. It starts when it's due or when the one before is over, and then they arrive. Only going away cuts a walk short. Someone who's never away, and has more than a day of walks, never arrives. (day, walking)
-- **Encounters and waits wrap at midnight.** An encounter is called possible exactly when there's a minute at which it could start and run its whole length, in one place. No player waits longer than the longest wait, and one waits just that long. (encounter, marks, clock)
-- **Windows are whole.** Each is long enough, has the cast there throughout, and is neither cut short nor listed twice. An encounter can start exactly when it would fit in one window, and it's among those that "can start now" exactly when it can and is on offer. (encounter, survey)
-- **An impossible encounter is reported with its combination.** The survey has each combination once. A quest is listed as impossible under one exactly when it can't start at any minute of that day, whatever is set, and the reason that's given is true. It's among the problems exactly when that day can happen and has it on offer, and otherwise it's set aside. (encounter, survey, promises)
-- **Long waits.** A quest has one under a combination exactly when it's possible there, and its longest wait is over its limit. The worst that's given for some combinations is the longest of their waits. (survey, promises)
-- **Staffing.** A shop is staffed at just the minutes when someone has arrived and is working there, and its gaps are the rest of its opening hours, with no minute listed twice. It's a flaw under just the combinations that leave a gap. (staffing, survey, promises)
-- **Missed blocks.** A block is listed as missed exactly when its person is on the road for all of it. (day, promises)
-- **Every flaw is a problem or set aside, never both and never neither.** It's set aside exactly when its day breaks a rule, or else its quest isn't on offer or its shop is closed, and that's the reason given. Nothing is set aside in a town with no settings. A row's marks begin with the same reason, and a quest's badges count just its problems. (intent, triage, promises)
-- **Settings that leave no day are reported.** A condition is reported exactly when it holds on no day that can happen, and a quest exactly when it's on offer on none. The ordinary day can always happen. (intent)
-- **A quest's settings don't change its encounter.** Given the same days, it can start at the same minutes, and its longest wait is as long. (encounter)
-- **Problems can be counted.** None is listed twice, or has a combination twice, and the same goes for what's set aside for each reason. A summary picks out just its problem's combinations among those that can happen, and wouldn't if any of its conditions were left out. (findings, triage, causes, promises)
-- **A town holds together.** No lane has two blocks at once, and no block, quest or setting names something that's gone. A rule is refused exactly when it's a repeat, is about one condition or names one that's gone. An Away block has no place, and every other has one. A block that keeps to that can be laid down whenever all that it names is in the town, and that loses nothing but what's under it. A person or a place can be deleted exactly when no quest names it, and a condition exactly when no rule, quest or shop does. Each takes only its own blocks along, so a place takes no Away block. Every other change alters just its own part, and one that's refused alters nothing. (town, painting)
-- **A dragged block or edge lands on the nearest quarter of an hour.** A moved block keeps its length. A moved edge leaves the other where it was, and may stop short once the block is as short or as long as a drag can make it. (reshaping)
+**They all suppose that the same day repeats.** Nothing is proved, or shown, about a wait, a walk or an encounter that runs past midnight into a day with other conditions. A player can then wait longer than the page says.
+
+- **Everyone in town has one day, and it follows their blocks.** A condition's block beats the usual day's, and of two conditions the one lower in the list wins. A gap is spent at the next block's place, or away if that block is Away. Someone is out of town exactly when they have no blocks that day, or are away for all of it. (plan, day)
+- **Nobody is anywhere while they're away.** They aren't on the road, staff no shop, are in no encounter and spoil nobody's "alone". They're at their next place the minute that they're back, and time away is never a missed block. In a town with no Away blocks, nobody is ever away. (day, encounter, staffing)
+- **A walker is at neither end.** Going from one place to another takes a walk, which lasts as long as the straight line on the map, to the nearest minute and at least one. It starts when it's due, or when the walk before it is over. The walker is at no place until it ends, even past midnight, and only going away cuts it short or drops it. Someone who's never away, and has more than a day of walks, never arrives. (day, walking)
+- **Encounters and waits wrap at midnight.** An encounter is called possible exactly when it could run its whole length in one place. The longest wait is exact: some player waits that long, and none waits longer. (encounter, marks, clock)
+- **Windows are whole.** Each is long enough, has the cast there throughout, and is neither cut short nor listed twice. An encounter can start exactly when it would fit in a window. It's listed under "Can start now" exactly when it can start and is on offer. (encounter, survey)
+- **An impossible encounter is reported with its combination.** Every combination is checked. A quest is listed as impossible under just those in which it can never start, with a true reason. That's a problem if the day can happen and has the quest on offer, and otherwise it's set aside. (encounter, survey, promises)
+- **Long waits are reported.** A quest has one exactly when it's possible and its longest wait is over its limit. Where one entry covers several combinations, its "worst" is the longest of their waits. (survey, promises)
+- **A shop is staffed just while someone has arrived and is working there.** The rest of its opening hours are its gaps, with no minute listed twice. It's listed as unstaffed under just the combinations that leave a gap. (staffing, survey, promises)
+- **A block is listed as missed exactly when its person is on the road for all of it, with two exceptions.** Blocks that touch and have the same activity and place count as one, so a short one can go unlisted. And each piece that an override leaves of a block counts by itself, so one piece can be listed though they get to another. (day, promises)
+- **Every flaw is a problem or set aside, never both and never neither.** It's set aside exactly when its day breaks a rule, or else its quest isn't on offer or its shop is closed. That's the reason given, and the report marks its row the same way. A quest's badges count only its problems. A town with no settings has nothing set aside. (intent, triage, promises)
+- **Settings that leave no day are reported.** A condition is reported exactly when no day with it can happen, and a quest exactly when no day that offers it can. The ordinary day can always happen. (intent)
+- **A quest's settings don't change its encounter.** Its offer and its wait's limit change neither when it can start nor its longest wait. That no setting changes anyone's day is only tested. (encounter)
+- **Nothing is listed twice.** That goes for problems, for what's set aside for each reason, and for the combinations of each. (findings, triage, promises)
+- **A summary is exact.** One such as "On every day with Rain" fits just its problem's combinations, among the days that can happen, and names no condition that it could do without. (causes)
+- **A town holds together.** No lane has two blocks at once, and no block, quest or setting names something that's gone. An Away block has no place, and every other block has one. (town)
+- **A change loses nothing else.** A block that's laid down takes only the time under it in its lane. Deleting a person, a place or a condition takes only its own blocks along, so a place takes no Away block. Any other change to one part leaves the rest alone, and a refused change alters nothing. Where "+ Block" lays its block is only tested, and in a full lane that's over whatever is at 12:00–14:00. (town, painting)
+- **These changes are refused only for good reason.** A person or a place can be deleted exactly when no quest names it, and a condition exactly when no rule, quest or shop does. A rule is refused exactly when it's a repeat, is about one condition or names one that's gone. A block is refused exactly when it names something that's gone, is Away and has a place, or isn't and has none. (town)
+- **A dragged block starts on the nearest quarter of an hour, and keeps its length.** A dragged edge leaves the other edge where it was. It lands on the nearest quarter of an hour too, unless the block ends up 15 minutes or less, or a whole day. Where it stops in those cases, and when they arise, is only tested. (reshaping)
 
 ### Where the proofs stop
 
-They're about the values that the rules work out. None says that the page passes them the right town, draws their answers rightly or words them well.
+They're about the answers that the rules work out. None says that the page gives the rules the right town or the right drag, or that it draws and words their answers rightly. Saving, files and Undo aren't proved either.
 
-Working out the survey and the flaws, and sorting those into problems and what's set aside, is proved to end without a panic, given enough memory and stack. The other claims are about calls that return.
+Checking every combination, and sorting the flaws into problems and what's set aside, is proved to finish without a crash, given enough memory and stack. For the rest, such as summaries and edits, the proofs say that an answer is right, and not that there always is one.
 
 ## What's checked at run time
 
