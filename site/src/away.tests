@@ -1,7 +1,8 @@
 // Being away, tried on the sample town.
 import test_tabs { BrowserTab, css, open_tab, role }
 import ./pages { bars, block_at, day_of, lane, open_file, problems, saved_town, toggle }
-import ./rules/fixtures { at }
+import ./rules/fixtures { at, away, block }
+import ./rules/parts { Block }
 import ./rules/sample
 
 with test_tabs
@@ -10,7 +11,14 @@ const odile = 11
 const voss = 12
 const marta = 13
 const bram = 14
+const pip = 15
 const pedlar = 35
+
+const cottages = 1
+const smithy = 3
+const tavern = 4
+const square = 5
+const fair = 22
 
 const bribe = 31
 const steal_the_key = 34
@@ -185,4 +193,82 @@ test "a file from before there were Away blocks opens with the problems that it 
   tab.click("Replace")
   expect saved_town(tab) == sample.wickerford()
   expect problems(tab) == pages.sample_problems
+}
+
+fn open_sample_with(blocks: [Block]) -> BrowserTab {
+  var town = sample.wickerford()
+  for added in blocks { town.paint(added) }
+  pages.open_town(town)
+}
+
+fn walks(tab: BrowserTab, person: Int) -> List<Text> {
+  day_of(tab, person).filter(leg => leg.starts_with("Walk"))
+}
+
+test "a short time away doesn't get Marta to the orchard any sooner" {
+  set_time_limit(120s)
+  tab = open_sample_with([away(marta, "18-18:15", when: fair)])
+  toggle(tab, "Harvest fair")
+  expect walks(tab, marta).has("Walk to Orchard, 18:15–18:31")
+  expect on_the_road(tab, marta) == "1 h 8 min"
+  tab.type("Time of day", "{at("18:14")}")
+  expect tab.count(css("#pawn-{marta}")) == 0
+  tab.type("Time of day", "{at("18:15")}")
+  expect tab.attribute(css("#pawn-{marta}"), "aria-label")
+    == "Marta, walking from Square to Orchard"
+  expect problems(tab) == pages.sample_problems
+}
+
+test "Bram's time away holds only as much of his walk to work as fits in it" {
+  set_time_limit(120s)
+  (times, drawn, gaps, total): (Text, List<Text>, List<Text>, Text) = each(
+    ("8:45-9", ["09:00–09:10"], ["09:00–09:10"], "1 h 52 min"),
+    ("8:36-9", ["09:00–09:01"], ["09:00–09:01"], "1 h 43 min"),
+    ("8:35-9", [], [], "1 h 42 min"),
+    ("9:05-9:06", ["09:00–09:05", "09:06–09:25"], ["09:00–09:25"], "2 h 6 min"),
+    ("12-12:01", ["09:00–09:25"], ["09:00–09:25", "12:00–12:01"], "2 h 7 min"),
+  )
+  tab = open_sample_with([away(bram, times)])
+  expect walks(tab, bram).filter(leg => leg.contains("Smithy"))
+    == drawn.map(span => "Walk to Smithy, {span}")
+  expect bars(tab, "#shop-{smithy} .strip").filter(bar => bar.starts_with("Unstaffed"))
+    == gaps.map(span => "Unstaffed {span}")
+  expect tab.has_text(css("#shop-{smithy} .figure"), "No gaps") == gaps.is_empty()
+  expect on_the_road(tab, bram) == total
+}
+
+test "what's left of a walk is drawn after a time away that spans midnight" {
+  set_time_limit(120s)
+  tab = open_sample_with([away(pip, "23:55-0:05"), block(pip, "0:05-2", :sleep, cottages)])
+  expect walks(tab, pip)[0] == "Walk to Cottages, 00:05–00:36"
+  expect on_the_road(tab, pip) == "2 h 13 min"
+}
+
+test "what's left of a walk can make someone miss a block" {
+  set_time_limit(120s)
+  tab = open_sample_with([away(pip, "14:55-15"), block(pip, "15:10-20", :work, tavern)])
+  expect walks(tab, pip).has("Walk to Tavern, 15:00–15:41")
+  [missed] = problems(tab, about: "Pip misses a block") else panic("it isn't listed once")
+  expect missed.contains("15:00–15:10") and missed.contains("| On every day without Rain |")
+}
+
+test "a walk is named for where it's leading in its last drawn minute" {
+  set_time_limit(120s)
+  detour = block(pip, "10:15-10:30", :wander, square)
+  tab = open_sample_with([detour, away(pip, "10:30-20")])
+  expect day_of(tab, pip)[2..]
+    == ["Walk to Jetty, 10:00–10:30", "Away, 10:30–20:00", "Work at Tavern, 20:00–02:00"]
+}
+
+test "going away drops none of the walks that are waiting" {
+  set_time_limit(120s)
+  tab = open_sample_with([block(pip, "10:15-10:30", :wander, square), away(pip, "10:30-10:45")])
+  expect walks(tab, pip)[1..3] == ["Walk to Jetty, 10:00–10:30", "Walk to Jetty, 10:45–11:58"]
+  expect on_the_road(tab, pip) == "3 h 10 min"
+  for (time, walk) in [
+    ("10:55", "Cottages to Jetty"), ("10:56", "Jetty to Square"), ("11:27", "Square to Jetty"),
+  ] {
+    tab.type("Time of day", "{at(time)}")
+    expect tab.attribute(css("#pawn-{pip}"), "aria-label") == "Pip, walking from {walk}"
+  }
 }
