@@ -136,9 +136,29 @@ pub fn Day.is_at(self, place: Id, minute: Minute) -> Bool {
 }
 
 pub proof fn a_walker_is_at_neither_end(day: Day, start: Minute, now: Minute, place: Id) {
-  claim if until(start, now) < day.walks[start] and stays_in_town(day.away, start, now) {
-    not day.is_at(place, now)
+  claim if until(start, now) < day.walks[start] { not day.is_at(place, now) }
+}
+
+// The harm would be someone who's seen at one place and then at another, sooner than they could
+// walk it. If their blocks name a third place in between, they make other walks than this one.
+pub proof fn nobody_outruns_a_walk(
+  town: Town,
+  holding: Combination,
+  day: Day,
+  from: Id,
+  to: Id,
+  seen: Minute,
+  seen_again: Minute,
+) {
+  require is_lived_in(day, town, holding) and from != to
+  require day.is_at(from, seen) and day.is_at(to, seen_again)
+  require every minute: Minute {
+    if until(seen, minute) < until(seen, seen_again) and day.stops[minute].place is some(place) {
+      place == from or place == to
+    }
   }
+
+  claim any minutes: Int { is_walk(town, from, to, minutes) and minutes < until(seen, seen_again) }
 }
 
 // Someone who sets off on time, and has no other walk yet, is there as soon as this one is over.

@@ -65,26 +65,31 @@ fn act_out(sketch: Sketch, person: Id, painted: List<Stop?>) -> Diary? {
   }
 
   var diary = Diary { person, painted, seen: [], road: [] }
-  var heading = (try goals[0]).place, walks = List<Progress>()
+  places = goals.map(goal => goal?.place)
+  var heading = try places.filter_map(place => place).first(), walks = List<Progress>()
   for minute in 0..3 * 1440 {
     goal = try goals[minute]
-    if goal == away { walks.clear() }
-    if heading is some(from) and goal.place is some(to) and from != to {
-      walks.push(Progress { from, to, done: 0, length: walk_length(sketch, from, to) })
+
+    // As they go away, they set off for wherever they'll be next.
+    var ahead = minute
+    if goal == away and minute > 0 and goals[minute - 1] != away {
+      while places[ahead] is none { ahead += 1 }
     }
 
-    heading = goal.place
+    if places[ahead] is some(to) and to != heading {
+      walks.push(Progress { from: heading, to, done: 0, length: walk_length(sketch, heading, to) })
+      heading = to
+    }
 
     if minute >= 2 * 1440 {
-      diary.seen.push(if walks.is_empty() { goal } else { none })
-      diary.road.push(walks.first())
+      diary.seen.push(if walks.is_empty() or goal == away { goal } else { none })
+      diary.road.push(if goal == away { none } else { walks.first() })
     }
 
     if not walks.is_empty() { walks[0].done += 1 }
     walks.retain(walk => walk.done < walk.length)
   }
 
-  if diary.seen.all(stop => stop == away) { return none }
   diary
 }
 

@@ -6,6 +6,7 @@ import ./model
 import ./parts { Activity, Alertness, Block, Lane }
 import ./sketches { Sketch, sketch, sketch_with_settings, sketch_with_time_away }
 import ./triage
+import ../views/words
 
 test "an encounter that only two conditions together rule out is reported with both" {
   var town = hamlet_with([
@@ -98,8 +99,14 @@ fn compare_preview(drawn: Sketch) {
     == diaries.map(diary => (diary.person, diary.legs()))
 
   for index, lived in days {
+    for leg in lived.legs().filter(leg => leg.stop is none and leg.span.length < 1440) {
+      last = lived.progress(clock.previous(leg.span.end())) else panic("they aren't walking")
+      expect words.leg(town, lived, leg)
+        == "Walk to {words.place_name(town, last.to)}, {leg.span.text()}"
+    }
+
     // Someone whose walks don't fit in a day is further behind each day, so no one day is right.
-    if lived.walks.sum() > 1440 and not lived.away.has(true) { continue }
+    if lived.walks.sum() > 1440 { continue }
     for minute in 0..1440 { expect lived.progress(minute) == diaries[index].road[minute] }
   }
 
