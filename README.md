@@ -36,7 +36,8 @@ It opens on Wickerford, a sample town with a few flaws to mend.
 A block is Sleep, Work, Wander or **Away**. Change one to Away in its panel. It goes in any lane, and is dragged, trimmed, overridden, saved and undone like the others.
 
 - **An Away block has no place.** For all of its time its person is off the map, and can't staff a shop, be in an encounter or spoil "alone".
-- **Time away includes the travelling.** They vanish as it starts, and are at the next block's place as it ends, with no walk either way. None of it counts as "On the road".
+- **Time away holds only as much travelling as fits in it.** Every change of place takes its full walk, and going away never ends or drops one. The walk to the next place starts as the time away does, or once an earlier walk is over. Coming back to the same place takes none.
+- **While they're away, no walk is drawn or counted.** What's left when they're back is drawn, on the map too, counts as "On the road", and can make them miss a block.
 - **A gap before an Away block is spent away too.** A gap after one is spent at the next block's place.
 - **Someone who's away for a whole day is out of town on it.**
 - **It's never a missed block,** and deleting a place never takes it along.
@@ -46,6 +47,7 @@ A block is Sleep, Work, Wander or **Away**. Change one to Away in its panel. It 
 These must always hold:
 
 - Nobody is counted at any place while they're away.
+- Nobody gets from one place to another in less time than the walk takes.
 - A town with no Away blocks opens as it did before there were any, with the same days, windows, waits, staffing and problems.
 
 ## Saying what's intended
@@ -70,8 +72,10 @@ These must always hold:
 ## What it decides where the brief is silent
 
 - A person sets off when a block ends, so the walk eats into the next block. In a gap, they walk to the next block's place and wait there. Someone with no blocks on a day is out of town, and their row tells that apart from being away all day.
-- A walk is a straight line on the map, of at least a minute. It's finished unless they go away first, so one that's too long for its block makes the next one late. Someone who's never away, and whose walks add up to more than a day, never arrives anywhere.
-- Going away ends a walk that's under way, and drops any that it was holding up. So however short an Away block is, they're on time after it. A block that they hadn't reached by then is missed.
+- A walk is a straight line on the map, of at least a minute. It's always finished, so one that's too long for its block makes the next one late. Someone whose walks add up to more than a day never arrives anywhere, away or not.
+- Each walk is rounded by itself. So going by way of a missed block's place, which is two walks, can take a minute less than the straight line does.
+- What's drawn of a walk is named for the place that they're walking to in its last drawn minute. One that lasts all day has no last minute, and is named for where their blocks have them at 23:59.
+- The map has a road for each walk that any part of is drawn, and for every walk of someone who never arrives.
 - A new block is a Wander, so a town needs a place before any can be added, even one that's to be Away.
 - A block is missed if its person is on the road for all of it. For that, blocks that touch and have the same activity and place count as one, and the parts that an override leaves count separately.
 - A condition holds for the whole day, and for the next while a player waits. Its blocks replace just the time that they cover, and the lower condition in the list wins.
@@ -95,8 +99,9 @@ These hold for every town, under every combination of its conditions. The claims
 **They all suppose that the same day repeats.** Nothing is proved, or shown, about a wait, a walk or an encounter that runs past midnight into a day with other conditions. A player can then wait longer than the page says.
 
 - **Everyone in town has one day, and it follows their blocks.** A condition's block beats the usual day's, and of two conditions the one lower in the list wins. A gap is spent at the next block's place, or away if that block is Away. Someone is out of town exactly when they have no blocks that day, or are away for all of it. (plan, day)
-- **Nobody is anywhere while they're away.** They aren't on the road, staff no shop, are in no encounter and spoil nobody's "alone". They're at their next place the minute that they're back, and time away is never a missed block. In a town with no Away blocks, nobody is ever away. (day, encounter, staffing)
-- **A walker is at neither end.** Going from one place to another takes a walk, which lasts as long as the straight line on the map, to the nearest minute and at least one. It starts when it's due, or when the walk before it is over. The walker is at no place until it ends, even past midnight, and only going away cuts it short or drops it. Someone who's never away, and has more than a day of walks, never arrives. (day, walking)
+- **Nobody is anywhere while they're away.** They aren't on the road, staff no shop, are in no encounter and spoil nobody's "alone". Time away is never a missed block. In a town with no Away blocks, nobody is ever away. (day, encounter, staffing)
+- **A walk takes its full time, with the walker at neither end, away or not.** Every change of place takes a walk, which lasts as long as the straight line on the map, to the nearest minute and at least one. It's due as their blocks name the new place, or as a time away before that starts. It begins then, or when the walk before it is over. The walker is at no place until it ends, even past midnight. Someone who has more than a day of walks never arrives. (day, walking)
+- **Nobody outruns a walk.** Someone who's at one place and later at another has had the whole walk's time in between. If their blocks name a third place meanwhile, that's proved of each walk on the way, and not of the straight line. (day)
 - **Encounters and waits wrap at midnight.** An encounter is called possible exactly when it could run its whole length in one place. The longest wait is exact: some player waits that long, and none waits longer. (encounter, marks, clock)
 - **Windows are whole.** Each is long enough, has the cast there throughout, and is neither cut short nor listed twice. An encounter can start exactly when it would fit in a window. It's listed under "Can start now" exactly when it can start and is on offer. (encounter, survey)
 - **An impossible encounter is reported with its combination.** Every combination is checked. A quest is listed as impossible under just those in which it can never start, with a true reason. That's a problem if the day can happen and has the quest on offer, and otherwise it's set aside. (encounter, survey, promises)
@@ -128,7 +133,7 @@ A town that's read from a file or from the browser's storage is checked against 
 - That a problem is summed up whenever it can be. That's tried on every set of days under three conditions, whichever of them can happen.
 - That a town with settings has just the days, windows, waits and staffing that it has without them. That's compared on random towns.
 - That a file from before there were Away blocks opens as the same town, with the same problems.
-- The place that a block gets when it stops being Away, and that the map has no road for a walk that's never begun.
+- The place that a block gets when it stops being Away, what a walk is named, the total of "On the road", and that the map has no road for a walk that's all spent away.
 - The words that say what's wrong with a file, and which settings are named when a condition can't be deleted.
 - The number of days that a report's badge is out of, and which days its "within" is taken over.
 - The order of the problems, a shop's total of unstaffed minutes, and how far along the road a walker is on the map.

@@ -127,4 +127,5 @@ test "the help explains being away" {
   tab.click("How it works")
   expect tab.is_visible("Send someone away")
     and tab.has_text(css(".help"), "An Away block has no place.")
+  expect tab.has_text(css(".help"), "It holds only as much travelling as fits in it.")
 }

@@ -53,12 +53,12 @@ fn stander(town: Town, days: [Day], day: Day, minute: Minute) -> Figure? {
 
 pub data Road { from: Point, to: Point }
 
-// There's a road wherever someone walks on this day.
+// There's a road wherever someone is seen to walk on this day.
 pub fn roads(town: Town, days: [Day]) -> List<Road> {
   var pairs = List<(Id, Id)>()
   for day in days {
     for minute in 0..day_length {
-      if day.walks[minute] == 0 or is_dropped(day, minute) { continue }
+      if day.walks[minute] == 0 or is_hidden(day, minute) { continue }
       (from, to) = day.ends_of_walk(minute)
       pair = (min(from, to), max(from, to))
       if not pairs.has(pair) { pairs.push(pair) }
@@ -71,14 +71,14 @@ pub fn roads(town: Town, days: [Day]) -> List<Road> {
   })
 }
 
-// Whether they go away while earlier walks are still holding up the one that's due at this minute.
-fn is_dropped(day: Day, due: Minute) -> Bool {
-  delay = day.backlog[due] - day.walks[due]
-  for passed in 1..=min(delay, day_length) {
-    if day.away[wrap(due + passed)] { return true }
+// Whether they're away for all of the walk that's due at this minute. Someone whose walks don't fit
+// in a day is further behind each day, so any of those may show.
+fn is_hidden(day: Day, due: Minute) -> Bool {
+  for passed in day.backlog[due] - day.walks[due]..day.backlog[due] {
+    if not day.away[wrap(due + passed)] { return false }
   }
 
-  false
+  day.walks.sum() <= day_length
 }
 
 // This is 0 from 07:30 to 18:30, and rises to 1 over the two and a half hours on either side.

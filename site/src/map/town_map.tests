@@ -21,14 +21,15 @@ test "the map has a walker on the road, and people who share a place side by sid
   expect tab.count(css(".pawn")) == 3
 }
 
-test "a walker vanishes as they go away, and there's no road for a walk that they never begin" {
-  // The walk to the inn is over at 09:30, and the one to the bakery has to wait for it.
-  (leaving, roads) = each(("9:30", 1), ("9:31", 2))
+test "a walker vanishes as they go away, and there's no road for a walk that's all out of sight" {
+  // The walk to the inn is over at 09:30, the one to the bakery at 09:50 and the one home at 10:00.
+  (leaving, back, roads) =
+    each(("9:30", "0", 1), ("9:31", "0", 2), ("9:30", "10", 1), ("9:30", "9:59", 2))
   tab = open_town(hamlet_with([
-    block(ann, "0-9", :sleep, cottage),
+    block(ann, "{back}-9", :sleep, cottage),
     block(ann, "9-9:10", :work, inn),
     block(ann, "9:10-{leaving}", :work, bakery),
-    away(ann, "{leaving}-0"),
+    away(ann, "{leaving}-{back}"),
   ]))
   expect tab.count(css(".road")) == roads
   set_time(tab, "9:29")

@@ -28,7 +28,7 @@ pub view BlockPanel(block: Block) {
       </label>
     } else {
       <p class="muted">
-        "They're off the map for all of this time, which includes the travelling."
+        "They're off the map for all of this time. It holds as much of the walk to their next place as fits, and they walk the rest when they're back."
       </p>
     }
     <SpanForm

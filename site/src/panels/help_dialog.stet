@@ -30,10 +30,13 @@ pub view HelpDialog(on.close) {
       <div>
         <h3>"Send someone away"</h3>
         <p>
-          "An Away block has no place. Its person is off the map, and can't staff a shop, be in an encounter or spoil “alone”. It includes the travelling, so they vanish as it starts, and are at the next block's place as it ends."
+          "An Away block has no place. Its person is off the map, and can't staff a shop, be in an encounter or spoil “alone”."
         </p>
         <p>
-          "A gap before it is spent away too. Someone who's away for a whole day is out of town on it."
+          "It holds only as much travelling as fits in it. The walk to their next place starts as they go away, or once an earlier walk is over. What's left when they're back is drawn, and counts as on the road."
+        </p>
+        <p>
+          "A gap before an Away block is spent away too. Someone who's away for a whole day is out of town on it."
         </p>
         <h3>"Read the waits"</h3>
         <p>

@@ -36,7 +36,7 @@ pub view PersonPanel(person: Person) {
       if @is_alone { "Show everyone" } else { "Show just {person.name}" }
     </button>
     <p class="muted">
-      "A walk eats into the block that it leads to. To have {person.name} arrive on time, leave a gap before the block. Time away includes the travelling, so it has no walks."
+      "A walk eats into the block that it leads to. To have {person.name} arrive on time, leave a gap before the block. Time away holds only as much of a walk as fits in it."
     </p>
   </Panel>
 }

@@ -1,55 +1,56 @@
 // A person's day as it really goes, which is their plan with the walks put in.
-import ./clock { Minute, Span, day_length, previous, until }
+import ./clock { Minute, Span, day_length, previous, until, wrap }
 import ./dividing { divide }
 import ./marks { Marks }
 import ./parts { Block, Id }
 import ./plan { Combination, Plan, Stop }
 import ./town { Town }
-import ./walking { Backlog, Walks, stays_in_town }
+import ./walking { Backlog, Walks }
 
+// The place that someone means to be at in each minute, or to come back to if they're away.
+type Goals = List<Id> where it.size == day_length
+
+spec fn are_goals_of(goals: Goals, stops: Plan) -> Bool {
+  every now: Minute {
+    goals[now] == (stops[now].place else goals[(now + 1) % day_length])
+  }
+}
+
+// The walks go on whether or not they're away, which only hides them.
 pub type Day {
   pub readonly person: Id,
   pub readonly stops: Plan,
   pub readonly away: Marks,
+  pub readonly goals: Goals,
   pub readonly walks: Walks,
   pub readonly backlog: Backlog,
 }
   claim every now: Minute { @away[now] == (@stops[now].place is none) }
-  // Every change from one place to another has its walk, and going away or coming back has none.
-  claim every now: Minute {
-    (@walks[now] > 0)
-      == (@stops[now].place != @stops[previous(now)].place
-        and not (@away[now] or @away[previous(now)]))
-  }
-  // A walk takes its full time, unless they go away first.
+  claim are_goals_of(@goals, @stops)
+  // Every change of place has its walk, and that takes its full time.
+  claim every now: Minute { (@walks[now] > 0) == (@goals[now] != @goals[previous(now)]) }
   claim every start: Minute {
     every now: Minute {
-      if until(start, now) < @walks[start] and stays_in_town(@away, start, now) {
-        @backlog[now] > 0
-      }
+      if until(start, now) < @walks[start] { @backlog[now] > 0 }
     }
   }
-  // Nobody is on the road for any longer than that.
-  claim @backlog.count(left => left > 0) <= @walks.sum()
-  claim if not @away.has(true) and @walks.sum() <= day_length {
-    @backlog.count(left => left > 0) == @walks.sum()
-  }
-  // A walk begins when it's due, or as soon as the one before it is over. Going away ends them all.
-  claim if @away.has(true) or @walks.sum() <= day_length {
+  // Nobody is between places for any longer than that, if their walks fit in a day at all.
+  claim if @walks.sum() <= day_length { @backlog.count(left => left > 0) == @walks.sum() }
+  // A walk begins when it's due, or as soon as the one before it is over.
+  claim if @walks.sum() <= day_length {
     every now: Minute {
-      @backlog[now]
-        == if @away[now] { 0 } else { max(@backlog[previous(now)] - 1, 0) + @walks[now] }
+      @backlog[now] == max(@backlog[previous(now)] - 1, 0) + @walks[now]
     }
   } else {
     @backlog.all(left => left > 0)
   }
 
 // Whether that's how long it takes to get from one of the town's places to another.
-spec fn is_walk(town: Town, from: Id?, to: Id?, minutes: Int) -> Bool {
-  if from == to or from is none or to is none { return minutes == 0 }
+spec fn is_walk(town: Town, from: Id, to: Id, minutes: Int) -> Bool {
+  if from == to { return minutes == 0 }
   any start in town.places {
     any end in town.places {
-      from == start.id and to == end.id and walking.takes(start.at, end.at, town.crossing, minutes)
+      start.id == from and end.id == to and walking.takes(start.at, end.at, town.crossing, minutes)
     }
   }
 }
@@ -59,7 +60,7 @@ pub spec fn is_lived_in(day: Day, town: Town, holding: Combination) -> Bool {
   plan.is_in_town(town.blocks, day.person, holding)
     and plan.is_plan_of(day.stops, town.blocks, day.person, holding)
     and every now: Minute {
-      is_walk(town, day.stops[previous(now)].place, day.stops[now].place, day.walks[now])
+      is_walk(town, day.goals[previous(now)], day.goals[now], day.walks[now])
     }
 }
 
@@ -70,14 +71,21 @@ pub fn day_of(town: Town, person: Id, holding: Combination) -> Day? {
 
   stops = try plan.plan_for(town.blocks, person, holding)
   away = marks.mark(now => stops[now].place is none)
-  walks: Walks = List.filled_by(day_length, now => {
-    // Time away includes the travelling.
-    from = stops[previous(now)].place else return 0
-    to = stops[now].place else return 0
-    walk_between(town, from, to)
-  })
+  goals = goals_of(stops, away)
+  walks: Walks =
+    List.filled_by(day_length, now => walk_between(town, goals[previous(now)], goals[now]))
+  Day { person, stops, away, goals, backlog: walking.backlog(walks), walks }
+}
 
-  Day { person, stops, backlog: walking.backlog(walks, away), away, walks }
+fn goals_of(stops: Plan, away: Marks) -> Goals {
+  proved require every now: Minute { away[now] == (stops[now].place is none) }
+  claim are_goals_of(result, stops)
+
+  back_in = marks.minutes_until(away, false)
+  List.filled_by(
+    day_length,
+    now => stops[wrap(now + back_in[now])].place else panic("they never come back"),
+  )
 }
 
 // The days of everyone who's in town.
@@ -119,7 +127,10 @@ pub fn walk_between(town: Town, from: Id, to: Id) -> walking.WalkLength {
   walking.minutes_between(start, end, town.crossing)
 }
 
-pub fn Day.is_walking(self, minute: Minute) -> Bool { @backlog[minute] > 0 }
+// Whether they're on the road, which they never are while they're away.
+pub fn Day.is_walking(self, minute: Minute) -> Bool { @backlog[minute] > 0 and not @away[minute] }
+
+pub fn Day.minutes_on_the_road(self) -> Int { marks.mark(now => @is_walking(now)).count(it => it) }
 
 // Where they are and what they're doing. Someone who's walking is at neither end.
 pub fn Day.presence(self, minute: Minute) -> Stop? {
@@ -152,26 +163,48 @@ pub proof fn nobody_outruns_a_walk(
 ) {
   require is_lived_in(day, town, holding) and from != to
   require day.is_at(from, seen) and day.is_at(to, seen_again)
-  require every minute: Minute {
-    if until(seen, minute) < until(seen, seen_again) and day.stops[minute].place is some(place) {
+  require has_no_detour(day, from, to, seen, seen_again)
+  claim any minutes: walking.WalkLength {
+    is_walk(town, from, to, minutes) and minutes < until(seen, seen_again)
+  }
+
+  a_walk_falls_due(day, from, to, seen, seen_again)
+}
+
+spec fn has_no_detour(day: Day, from: Id, to: Id, start: Minute, end: Minute) -> Bool {
+  every minute: Minute {
+    if until(start, minute) < until(start, end) and day.stops[minute].place is some(place) {
       place == from or place == to
     }
   }
+}
 
-  claim any minutes: Int { is_walk(town, from, to, minutes) and minutes < until(seen, seen_again) }
+// Going back from a minute when they're making for `to` leads to the one when they left `from`.
+proof fn a_walk_falls_due(day: Day, from: Id, to: Id, start: Minute, now: Minute) {
+  require from != to and day.goals[start] == from and day.goals[now] == to
+  require has_no_detour(day, from, to, start, now)
+  claim any due: Minute {
+    until(due, now) < until(start, now)
+      and day.goals[previous(due)] == from
+      and day.goals[due] == to
+  }
+
+  decreases until(start, now)
+
+  if day.goals[previous(now)] == to { a_walk_falls_due(day, from, to, start, previous(now)) }
 }
 
 // Someone who sets off on time, and has no other walk yet, is there as soon as this one is over.
 pub proof fn a_walker_arrives(day: Day, start: Minute, now: Minute) {
-  require day.away.has(true) or day.walks.sum() <= day_length
-  require day.backlog[previous(start)] <= 1 and stays_in_town(day.away, start, now)
+  require day.walks.sum() <= day_length and day.backlog[previous(start)] <= 1
   require every other: Minute {
     if 0 < until(start, other) <= until(start, now) { day.walks[other] == 0 }
   }
 
   claim day.backlog[now] == max(day.walks[start] - until(start, now), 0)
-  claim day.stops[now].place is some(place)
-    and day.is_at(place, now) == (until(start, now) >= day.walks[start])
+  claim day.goals[now] == day.goals[start]
+  claim day.is_at(day.goals[start], now)
+    == (until(start, now) >= day.walks[start] and not day.away[now])
   decreases until(start, now)
 
   if now != start { a_walker_arrives(day, start, previous(now)) }
@@ -191,13 +224,16 @@ pub proof fn nobody_is_anywhere_while_away(
   claim every place: Id { not day.is_at(place, minute) }
 }
 
-// However late they were when they left, they're at their next place as soon as they're back.
-pub proof fn time_away_includes_the_travelling(day: Day, now: Minute) {
-  claim if day.away[now] { not day.is_walking(now) }
-  claim if day.away[previous(now)] and day.stops[now].place is some(place) { day.is_at(place, now) }
+// So a walk is due as a time away starts, unless they're coming back to the same place.
+pub proof fn no_walk_is_due_later_in_a_time_away(day: Day, now: Minute) {
+  claim if day.away[previous(now)] { day.walks[now] == 0 }
 }
 
-// So in such a town, none of a Day's allowances for going away applies.
+pub proof fn too_many_walks_never_end(day: Day, place: Id, now: Minute) {
+  claim if day.walks.sum() > day_length { not day.is_at(place, now) }
+}
+
+// So in such a town, no walk is ever hidden, and each is due just as their plan names a new place.
 pub proof fn nobody_is_away_without_an_away_block(town: Town, holding: Combination, person: Id) {
   require every block in town.blocks { block.activity != :away }
   claim if day_of(town, person, holding) returns found {
@@ -321,11 +357,17 @@ pub fn Day.progress(self, minute: Minute) -> Progress? {
   Progress { from, to, done: length - left, length }
 }
 
+// Where they're walking to in a walking leg's last minute. One that lasts all day has no last
+// minute, so it goes by where they mean to be as the day ends.
+pub fn Day.destination(self, leg: Span) -> Id {
+  last = previous(leg.end())
+  if leg.length == day_length { return @goals[last] }
+  @progress(last)?.to else panic("they aren't walking")
+}
+
 // Where the walk that's due at this minute goes from, and to.
 pub fn Day.ends_of_walk(self, due: Minute) -> (Id, Id) {
   require @walks[due] > 0
 
-  from = @stops[previous(due)].place else panic("a walk starts nowhere")
-  to = @stops[due].place else panic("a walk ends nowhere")
-  (from, to)
+  (@goals[previous(due)], @goals[due])
 }

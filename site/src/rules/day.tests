@@ -70,38 +70,45 @@ test "someone whose walks add up to more than a day never arrives" {
   ])
   town.set_crossing(500)
   expect story(anns_day(town)) == ["all day walk"]
+  expect anns_day(town).destination(clock.whole_day) == cottage
   expect anns_day(town).missed() == ["0-1", "1-2", "2-3", "3-0"].map(times => span(times))
 }
 
-test "there's no walk into time away or out of it, however short it is" {
+test "time away hides as much of a walk as fits in it" {
   day = anns_day(hamlet_with([
     block(ann, "9-17", :work, inn), away(ann, "17-17:01"),
     block(ann, "17:01-23", :sleep, cottage), away(ann, "23-9"),
   ]))
-  expect story(day)
-    == ["09:00–17:00 work", "17:00–17:01 away", "17:01–23:00 sleep", "23:00–09:00 away"]
-  expect not day.is_at(each(cottage, inn), at(each("17:00", "23:00", "8:59")))
-  expect day.missed().is_empty()
+  expect story(day) == [
+    "09:00–17:00 work", "17:00–17:01 away", "17:01–17:30 walk", "17:30–23:00 sleep",
+    "23:00–09:00 away",
+  ]
+  expect not day.is_at(each(cottage, inn), at(each("17:00", "17:29", "23:00", "8:59")))
+  expect day.missed().is_empty() and day.minutes_on_the_road() == 29
 }
 
-test "going away cuts a walk short, and none of it is left when they come back" {
+test "a walk carries on while they're away, and the next one waits for it" {
   day = anns_day(hamlet_with([
     block(ann, "0:05-23:50", :sleep, cottage),
     block(ann, "23:50-0", :work, inn),
     away(ann, "0-0:05"),
   ]))
-  expect story(day) == ["00:00–00:05 away", "00:05–23:50 sleep", "23:50–00:00 walk"]
+  expect story(day)
+    == ["00:00–00:05 away", "00:05–00:50 walk", "00:50–23:50 sleep", "23:50–00:00 walk"]
   expect day.missed() == [span("23:50-0")]
   expect day.progress(at("23:59")) == Progress { from: cottage, to: inn, done: 9, length: 30 }
+  expect day.progress(at("0:04")) is none
+  expect day.progress(at("0:05")) == Progress { from: cottage, to: inn, done: 15, length: 30 }
+  expect day.progress(at("0:20")) == Progress { from: inn, to: cottage, done: 0, length: 30 }
 }
 
-test "someone whose walks add up to more than a day does arrive after being away" {
+test "someone whose walks add up to more than a day doesn't arrive after being away either" {
   var town = hamlet_with([
     block(ann, "0-1", :work, inn), block(ann, "1-2", :sleep, cottage),
     block(ann, "2-3", :work, inn), block(ann, "3-0", :sleep, cottage), away(ann, "12-13"),
   ])
   town.set_crossing(500)
-  expect story(anns_day(town)) == ["00:00–12:00 walk", "12:00–13:00 away", "13:00–00:00 sleep"]
+  expect story(anns_day(town)) == ["12:00–13:00 away", "13:00–12:00 walk"]
 }
 
 test "a walk goes in a straight line, to the nearest minute" {

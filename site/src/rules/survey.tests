@@ -105,6 +105,8 @@ fn compare_preview(drawn: Sketch) {
         == "Walk to {words.place_name(town, last.to)}, {leg.span.text()}"
     }
 
+    expect lived.minutes_on_the_road() == diaries[index].seen.count(stop => stop is none)
+
     // Someone whose walks don't fit in a day is further behind each day, so no one day is right.
     if lived.walks.sum() > 1440 { continue }
     for minute in 0..1440 { expect lived.progress(minute) == diaries[index].road[minute] }
@@ -233,16 +235,18 @@ fn hard_cases(town: Town) -> Set<Text> {
     days = day.days_of(town, found.holding)
     for lived in days {
       if lived.walks.sum() > 1440 {
-        cases.add(
-          if lived.away.has(true) { "endless walk but for going away" } else { "endless walk" }
-        )
+        cases.add(if lived.away.has(true) { "endless walk with time away" } else { "endless walk" })
       }
 
       for leg in lived.legs().filter(leg => lived.away[leg.span.start]) {
         if is_overnight(leg.span) { cases.add("away overnight") }
         left = lived.backlog[clock.previous(leg.span.start)] - 1
-        if left > 0 { cases.add("walk cut short") }
-        if left > leg.span.length { cases.add("walk that would outlast time away") }
+        if left > 0 { cases.add("gone while walking") }
+        if lived.walks.sum() > 1440 { continue }
+        if left > leg.span.length { cases.add("earlier walk that outlasts time away") }
+        if left <= 0 and lived.walks[leg.span.start] > 0 {
+          cases.add(if lived.is_walking(leg.span.end()) { "back too soon" } else { "hidden walk" })
+        }
       }
     }
 
@@ -284,9 +288,11 @@ test "the random towns have every hard case of being away, and the rules agree o
   wanted: List<Text> = [
     "away overnight",
     "away all day",
-    "walk cut short",
-    "walk that would outlast time away",
-    "endless walk but for going away",
+    "gone while walking",
+    "earlier walk that outlasts time away",
+    "back too soon",
+    "hidden walk",
+    "endless walk with time away",
   ]
   compare_hard_cases(wanted, sketch_with_time_away)
 }

@@ -1,7 +1,6 @@
-// When a person is on the road. They set off when their plan names a new place, and finish a walk
-// unless they go away first, so one that's too long for its block holds up the next.
+// When a person is between places. They set off when their plan names a new one, and always finish
+// a walk, so one that's too long for its block holds up the next.
 import ./clock { Length, Minute, day_length, previous, until }
-import ./marks { Marks }
 import ./parts { Point, map_width }
 import ./town { Crossing }
 
@@ -38,61 +37,44 @@ proof fn squares_keep_order(low: Int, high: Int) {
   claim if 0 <= low <= high { low * low <= high * high }
 }
 
-// They aren't away at any minute from `start` up to and including `now`.
-pub spec fn stays_in_town(away: Marks, start: Minute, now: Minute) -> Bool {
-  every minute: Minute {
-    if until(start, minute) <= until(start, now) { not away[minute] }
-  }
-}
-
-// `away` marks the minutes when they're away, which put an end to any walking that's left.
-pub fn backlog(walks: Walks, away: Marks) -> Backlog {
-  // Every walk takes its full time, even past midnight, unless they go away first.
+pub fn backlog(walks: Walks) -> Backlog {
+  // Every walk takes its full time, even past midnight.
   claim every start: Minute {
-    every now: Minute {
-      if stays_in_town(away, start, now) { result[now] >= walks[start] - until(start, now) }
-    }
+    every now: Minute { result[now] >= walks[start] - until(start, now) }
   }
 
   // Each minute takes one off the backlog, and the minute after midnight is no different.
-  claim if away.has(true) or walks.sum() <= day_length {
+  claim if walks.sum() <= day_length {
     every now: Minute {
-      result[now] == if away[now] { 0 } else { max(result[previous(now)] - 1, 0) + walks[now] }
+      result[now] == max(result[previous(now)] - 1, 0) + walks[now]
     }
   }
 
-  // The time on the road is never more than the walks add up to, and only going away makes it less.
-  claim result.count(left => left > 0) <= walks.sum()
-  claim if not away.has(true) and walks.sum() <= day_length {
-    result.count(left => left > 0) == walks.sum()
-  }
+  // The time on the road is just what the walks add up to.
+  claim if walks.sum() <= day_length { result.count(left => left > 0) == walks.sum() }
 
-  // Someone who's never away, and whose walks don't fit in a day, never arrives.
-  claim if not away.has(true) and walks.sum() > day_length { result.all(left => left > 0) }
+  // Someone whose walks don't fit in a day never arrives.
+  claim if walks.sum() > day_length { result.all(left => left > 0) }
 
   // The first lap only finds out what's left over from yesterday.
-  left_over = lap(walks, away, 0)[day_length - 1]
-  proof catches_up(walks, away, day_length, left_over)
-  lap(walks, away, left_over)
+  left_over = lap(walks, 0)[day_length - 1]
+  proof catches_up(walks, day_length, left_over)
+  lap(walks, left_over)
 }
 
-fn lap(walks: Walks, away: Marks, left_over: Int) -> Backlog {
+fn lap(walks: Walks, left_over: Int) -> Backlog {
   proved require left_over >= 0
-  claim every now: Minute { result[now] == left_after(walks, away, now + 1, left_over) }
-
-  spec walked = walks.sum() + max(left_over - 1, 0) - max(result[day_length - 1] - 1, 0)
-  claim result.count(left => left > 0) <= walked
-  claim away.has(true) or result.count(left => left > 0) == walked
+  claim every now: Minute { result[now] == left_after(walks, now + 1, left_over) }
+  claim result.count(left => left > 0)
+    == walks.sum() + max(left_over - 1, 0) - max(result[day_length - 1] - 1, 0)
 
   var lefts = List<Int>(), left = left_over
   for now, walk in walks {
-    invariant left == left_after(walks, away, now, left_over)
+    invariant left == left_after(walks, now, left_over)
     invariant lefts.count(it => it > 0)
-      <= walks[..now].sum() + max(left_over - 1, 0) - max(left - 1, 0)
-    invariant away.has(true)
-      or lefts.count(it => it > 0) == walks[..now].sum() + max(left_over - 1, 0) - max(left - 1, 0)
+      == walks[..now].sum() + max(left_over - 1, 0) - max(left - 1, 0)
 
-    left = if away[now] { 0 } else { max(left - 1, 0) + walk }
+    left = max(left - 1, 0) + walk
     lefts.push(left)
   }
 
@@ -100,31 +82,20 @@ fn lap(walks: Walks, away: Marks, left_over: Int) -> Backlog {
 }
 
 // The backlog in the last of the day's first so many minutes.
-spec fn left_after(walks: Walks, away: Marks, minutes: Int, left_over: Int) -> Int {
+spec fn left_after(walks: Walks, minutes: Int, left_over: Int) -> Int {
   require 0 <= minutes <= day_length and left_over >= 0
-  claim result >= 0
-  claim (any minute in 0..minutes { away[minute] }) or result >= left_over - minutes
-  claim every start in 0..minutes {
-    (any minute in start..minutes { away[minute] })
-      or result >= walks[start] - (minutes - 1 - start)
-  }
+  claim result >= 0 and result >= left_over - minutes
+  claim every start in 0..minutes { result >= walks[start] - (minutes - 1 - start) }
 
   if minutes == 0 { return left_over }
-  if away[minutes - 1] { return 0 }
-  max(left_after(walks, away, minutes - 1, left_over) - 1, 0) + walks[minutes - 1]
+  max(left_after(walks, minutes - 1, left_over) - 1, 0) + walks[minutes - 1]
 }
 
-// What was left over from yesterday matters only until the walker first catches up, or goes away.
-proof fn catches_up(walks: Walks, away: Marks, minutes: Int, left_over: Int) {
+// What was left over from yesterday matters only until the walker first catches up.
+proof fn catches_up(walks: Walks, minutes: Int, left_over: Int) {
   require 0 <= minutes <= day_length and left_over >= 0
+  claim left_after(walks, minutes, left_over)
+    == max(left_after(walks, minutes, 0), left_over + walks[..minutes].sum() - minutes)
 
-  spec fresh = left_after(walks, away, minutes, 0)
-  claim left_after(walks, away, minutes, left_over)
-    == if any minute in 0..minutes { away[minute] } {
-      fresh
-    } else {
-      max(fresh, left_over + walks[..minutes].sum() - minutes)
-    }
-
-  if minutes > 0 { catches_up(walks, away, minutes - 1, left_over) }
+  if minutes > 0 { catches_up(walks, minutes - 1, left_over) }
 }

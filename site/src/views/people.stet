@@ -64,7 +64,7 @@ view PersonRow(person: Person) {
       >
         <Legs day={day}/>
       </div>
-      <div class="figure">{clock.length_text(day.backlog.count(left => left > 0))}</div>
+      <div class="figure">{clock.length_text(day.minutes_on_the_road())}</div>
     } else if preview.has_blocks(person.id) {
       <div class="strip">
         <Bar span={clock.whole_day} kind="away" label={words.away_all_day}>

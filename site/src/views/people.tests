@@ -36,7 +36,7 @@ test "a condition changes the days that it overrides" {
   expect day_of(tab, cat).is_empty()
 }
 
-test "time away is drawn in its own way, has no walks, and is in the legend and the panel" {
+test "time away is drawn in its own way, hides the walk in it, and is in the legend and the panel" {
   var town = pages.busy_hamlet()
   town.paint(away(ann, "18-2"))
   tab = pages.open_town(town)

@@ -34,7 +34,7 @@ pub fn doing(town: Town, activity: Activity?, place: Id?) -> Text {
 pub fn leg(town: Town, day: Day, leg: Leg) -> Text {
   what = match leg.stop {
     some(stop) => doing(town, stop.activity, stop.place)
-    none => "Walk to {whereabouts(town, day.stops[clock.previous(leg.span.end())].place)}"
+    none => "Walk to {place_name(town, day.destination(leg.span))}"
   }
 
   "{what}, {leg.span.text()}"
