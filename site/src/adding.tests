@@ -1,6 +1,11 @@
 // Adding a block with "+ Block", above all to a lane that's full.
+import random
 import test_tabs { BrowserTab, css, open_tab, role }
 import ./pages { lane, problems, saved_town }
+import ./rules/clock { Span, time_text }
+import ./rules/fixtures { ann, bakery, inn, rain }
+import ./rules/parts { Activity, Block, Id, Lane }
+import ./rules/town { Town }
 
 with test_tabs
 
@@ -69,4 +74,45 @@ test "a lane that has free time gets its block at once" {
   tab = open_bram()
   tab.click("Add a block to Harvest fair")
   expect lane(tab, condition: fair) == ["Wander at Square, 12:00–14:00"]
+}
+
+// What the lane's block has them doing at each minute.
+fn minutes_of(town: Town, of: Lane) -> List<(Activity, Id?)?> {
+  own = town.blocks_in(of)
+  List.filled_by(
+    1440,
+    minute => own.first_where(it => it.span.has(minute)).map(it => (it.activity, it.place)),
+  )
+}
+
+test "whatever a lane holds, adding a block cuts others only at the times that are chosen" {
+  set_time_limit(120s)
+  var rng = random.new(each(0..3))
+  (name, condition): (Text, Id?) = each(("Usual day", none), ("Rain", rain))
+  target = Lane { person: ann, condition }
+  var town = fixtures.hamlet()
+
+  // The first block leaves this much of the day free, and the others may take some of that.
+  for length in [1440 - each(0, 1, 600), 1 + rng.below(300), 1 + rng.below(300)] {
+    span = Span { start: rng.below(1440), length }
+    town.paint(Block { lane: target, span, activity: :work, place: [bakery, inn][rng.below(2)] })
+  }
+
+  chosen = Span { start: rng.below(1440), length: 1 + rng.below(300) }
+  tab = pages.open_town(town)
+  tab.click("Add a block to {name}")
+  tab.type("From", time_text(chosen.start))
+  tab.type("Until", time_text(chosen.end()))
+  tab.click(role(:button, "Sleep"))
+  tab.type("Place", "Inn")
+  before = minutes_of(town, target)
+  for minute, doing in minutes_of(saved_town(tab) else panic("the town has gone"), target) {
+    expect before[minute] is none or doing == before[minute]
+  }
+
+  tab.click("Set times")
+  for minute, doing in minutes_of(saved_town(tab) else panic("the town has gone"), target) {
+    expect doing
+      == if chosen.has(minute) { some((Activity.sleep, some(inn))) } else { before[minute] }
+  }
 }

@@ -32,6 +32,9 @@ pub fn with_activity(town: Town, was: Block, activity: Activity) -> Block {
 }
 
 fn room_among(blocks: [Block]) -> Span {
+  // Nobody chose these times, so no block may lose any of its own to them.
+  claim every other in blocks { not other.span.overlaps(result) }
+
   if not blocks.any(other => other.span.overlaps(midday)) { return midday }
   free = marks.stretches(marks.mark(minute => not blocks.any(other => other.span.has(minute))))
   widest = free.max_by(span => span.length) else return midday
