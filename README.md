@@ -23,6 +23,7 @@ It's a web page with no server, written in Stet. Stet's pages are experimental, 
 It opens on Wickerford, a sample town with a few flaws to mend.
 
 - **Click a person** to unfold their usual day, and a lane for each condition. Drag a block to move it, an edge to resize it, or empty space to draw one. Drags and the arrow keys go by 15 minutes, and a block's panel takes exact times. A person's panel lists their day with its walks, and a quest's lists its windows.
+- **"+ Block"** adds a block in a lane's free time. In a full lane it only opens the new block's panel. Set times lays it down, as one step to undo, and leaving the panel first adds nothing. Adding a block must never cut others except at times that the designer chose.
 - **Switch conditions on** to see that kind of day, or open **Every combination** for them all.
 - **Show just one person** with the list at the timeline's top left, or from their panel, to have the shops and encounters right below their lanes. Choose Everyone to go back.
 - **Problems** lists impossible encounters, waits that are too long, unstaffed shops and blocks that are never reached, each with its combinations. Click one to see that day.
@@ -76,7 +77,7 @@ These must always hold:
 - Each walk is rounded by itself. So going by way of a missed block's place, which is two walks, can take a minute less than the straight line does.
 - What's drawn of a walk is named for the place that they're walking to in its last drawn minute. One that lasts all day has no last minute, and is named for where their blocks have them at 23:59.
 - The map has a road for each walk that any part of is drawn, and for every walk of someone who never arrives.
-- A new block is a Wander, so a town needs a place before any can be added, even one that's to be Away.
+- A new block is a Wander, so a town needs a place before any can be added, even one that's to be Away. In a full lane its panel suggests 12:00–14:00, and closes if its person, place or condition goes.
 - A block is missed if its person is on the road for all of it. For that, blocks that touch and have the same activity and place count as one, and the parts that an override leaves count separately.
 - A condition holds for the whole day, and for the next while a player waits. Its blocks replace just the time that they cover, and the lower condition in the list wins.
 - A block that's dropped on others in its lane trims them. What the arrow keys take it over comes back as it moves on, unless something else was changed meanwhile.
@@ -114,7 +115,8 @@ These hold for every town, under every combination of its conditions. The claims
 - **Nothing is listed twice.** That goes for problems, for what's set aside for each reason, and for the combinations of each. (findings, triage, promises)
 - **A summary is exact.** One such as "On every day with Rain" fits just its problem's combinations, among the days that can happen, and names no condition that it could do without. (causes)
 - **A town holds together.** No lane has two blocks at once, and no block, quest or setting names something that's gone. An Away block has no place, and every other block has one. (town)
-- **A change loses nothing else.** A block that's laid down takes only the time under it in its lane. Deleting a person, a place or a condition takes only its own blocks along, so a place takes no Away block. Any other change to one part leaves the rest alone, and a refused change alters nothing. Where "+ Block" lays its block is only tested, and in a full lane that's over whatever is at 12:00–14:00. (town, painting)
+- **A change loses nothing else.** A block that's laid down takes only the time under it in its lane. Deleting a person, a place or a condition takes only its own blocks along, so a place takes no Away block. Any other change to one part leaves the rest alone, and a refused change alters nothing. (town, painting)
+- **The times that "+ Block" picks cut no other block.** It finds some exactly when the lane isn't full. That the page then waits for Set times is only tested. (defaults)
 - **These changes are refused only for good reason.** A person or a place can be deleted exactly when no quest names it, and a condition exactly when no rule, quest or shop does. A rule is refused exactly when it's a repeat, is about one condition or names one that's gone. A block is refused exactly when it names something that's gone, is Away and has a place, or isn't and has none. (town)
 - **A dragged block starts on the nearest quarter of an hour, and keeps its length.** A dragged edge leaves the other edge where it was. It lands on the nearest quarter of an hour too, unless the block ends up 15 minutes or less, or a whole day. Where it stops in those cases, and when they arise, is only tested. (reshaping)
 

@@ -29,11 +29,16 @@ test "a time that can't be read changes nothing, and doesn't follow to the next 
   expect tab.value("From") == "02:00" and tab.count(css(".editor [role=alert]")) == 0
 }
 
-test "a new block takes free time if there is any, and otherwise midday" {
+test "a new block takes free time if there is any, and otherwise waits for Set times" {
   tab = open_hamlet()
   tab.click("Add a block to Usual day")
   expect lane(tab)[2] == "Wander at Cottage, 16:00–18:00"
+  full = lane(tab)
   tab.click("Add a block to Usual day")
+  expect lane(tab) == full and tab.has_text(css(".editor"), "Set times lays it down")
+  tab.click("Set times")
+  expect not tab.has_text(css(".editor"), "Set times lays it down")
+  expect tab.is_focused(block_at("12:00–14:00"))
   expect lane(tab)[1..4] == [
     "Work at Bakery, 08:00–12:00",
     "Wander at Cottage, 12:00–14:00",
@@ -42,6 +47,18 @@ test "a new block takes free time if there is any, and otherwise midday" {
   expect tab.is_visible("Ann, usual day")
   tab.click("Undo")
   expect not tab.is_visible("Ann, usual day")
+}
+
+test "a new block that's waiting goes with its place, and can't stop being Away without one" {
+  var town = hamlet_with([away(ann, "0-0")])
+  for id in [cottage, bakery, inn] { town.remove_place(id) }
+  tab = open_town(town)
+  for label in ["Add a place", "Add a block to Usual day", "Undo"] { tab.click(label) }
+  expect tab.count(css(".editor")) == 0
+  for label in ["Redo", "Add a block to Usual day"] { tab.click(label) }
+  for label in ["Away", "Undo", "Sleep"] { tab.click(role(:button, label)) }
+  expect tab.has_text(css(".toast"), "Add a place to the map first.") and saved_town(tab) == town
+  expect tab.texts(css(".editor [aria-pressed=true]")) == ["Away"]
 }
 
 test "a block keeps its place until it's Away, and then comes back where a new block would be" {

@@ -13,6 +13,9 @@ pub view HelpDialog(on.close) {
           "Click a person to unfold their lanes. Drag a block to move it, an edge to resize it, or empty space to draw a new one. A block that's dragged past midnight comes round the other side. With a finger, rest on it first."
         </p>
         <p>
+          "“+ Block” adds one in free time. In a full lane it opens the new block's panel, and adds nothing until you press Set times."
+        </p>
+        <p>
           "The arrow keys move a block, and with Shift they move its end. They move a place too, and with Shift by less."
         </p>
         <p>

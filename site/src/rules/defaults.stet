@@ -1,5 +1,5 @@
 // What a new part is like, until its designer changes it.
-import ./clock { Span }
+import ./clock { Minute, Span }
 import ./marks
 import ./parts {
   Activity, Block, Condition, Id, Lane, Person, Place, Point, Quest, map_height, map_width,
@@ -10,10 +10,10 @@ pub const opening_hours = Span.between(9 * 60, 17 * 60)
 
 const midday = Span { start: 12 * 60, length: 2 * 60 }
 
-// Some wandering, outdoors and in free time if possible. It's none in a town that has no places.
+// Some wandering at midday, outdoors if possible. It's none in a town that has no places.
 pub fn block(town: Town, lane: Lane) -> Block? {
   place = try block_place(town)
-  Block { lane, span: room_among(town.blocks_in(lane)), activity: :wander, place }
+  Block { lane, span: midday, activity: :wander, place }
 }
 
 fn block_place(town: Town) -> Id? {
@@ -31,13 +31,22 @@ pub fn with_activity(town: Town, was: Block, activity: Activity) -> Block {
   }
 }
 
-fn room_among(blocks: [Block]) -> Span {
-  // Nobody chose these times, so no block may lose any of its own to them.
-  claim every other in blocks { not other.span.overlaps(result) }
+// Free time for a new block, at midday if possible. It's none in a full lane.
+pub fn room_in(town: Town, lane: Lane) -> Span? {
+  claim (result is none) == every minute: Minute {
+    any other in town.blocks { other.lane == lane and other.span.has(minute) }
+  }
 
+  // Nobody chose these times, so no block may lose any of its own to them.
+  claim every other in town.blocks {
+    if other.lane == lane and result is some(room) { not other.span.overlaps(room) }
+  }
+
+  blocks = town.blocks.filter(other => other.lane == lane)
   if not blocks.any(other => other.span.overlaps(midday)) { return midday }
   free = marks.stretches(marks.mark(minute => not blocks.any(other => other.span.has(minute))))
-  widest = free.max_by(span => span.length) else return midday
+  widest = try free.max_by(span => span.length)
+  prove widest.has(widest.start)
   Span { ..widest, length: min(widest.length, midday.length) }
 }
 

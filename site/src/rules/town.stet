@@ -290,7 +290,7 @@ pub fn Town.remove_rule(edit self, rule: Rule) {
   @rules.retain(other => other != rule)
 }
 
-fn Town.has_parts_for(self, block: Block) -> Bool {
+pub fn Town.has_parts_for(self, block: Block) -> Bool {
   // A block is never refused if all that it names is in the town.
   claim result
     == ((block.place is none or @places.any(it => block.place == it.id))
@@ -306,7 +306,7 @@ spec fn Town.can_hold(self, block: Block) -> Bool {
   @has_parts_for(block) and (block.place is none) == (block.activity == :away)
 }
 
-fn Town.check_block(self, block: Block) {
+pub fn Town.check_block(self, block: Block) {
   if not @has_parts_for(block) { fail Refusal.missing_part }
   if block.activity != :away and block.place is none { fail Refusal.needs_a_place }
   if block.activity == :away and block.place is not none { fail Refusal.away_at_a_place }

@@ -7,7 +7,8 @@ import ../rules/town { Refusal, Town }
 import ./document
 import ./preview
 
-pub type Subject = nothing | block(Block) | person(Id) | place(Id) | quest(Id)
+// A new block isn't in the town yet. It waits in its panel for the designer to set its times.
+pub type Subject = nothing | block(Block) | new_block(Block) | person(Id) | place(Id) | quest(Id)
 
 var picked = Subject.nothing
 var carry = Carry()
@@ -27,6 +28,7 @@ fn exists(candidate: Subject) -> Bool {
   match candidate {
     :nothing => true
     :block(block) => document.town.blocks.has(block)
+    :new_block(block) => document.town.has_parts_for(block)
     :person(id) => document.town.person(id) is not none
     :place(id) => document.town.place(id) is not none
     :quest(id) => document.town.quest(id) is not none
@@ -72,7 +74,21 @@ pub fn focus_block() { Window.focus("selected-block") }
 pub fn add_block(lane: Lane) {
   block =
     defaults.block(document.town, lane) else return toasts.show("Add a place to the map first.")
-  if document.change(town => town.paint(block)) { pick(:block(block)) }
+  match defaults.room_in(document.town, lane) {
+    some(span) => lay_block(Block { ..block, span })
+    none => pick(:new_block(block))
+  }
+}
+
+// The town stays as it is, but refuses a block that it couldn't hold, and says why.
+pub fn revise_new_block(to: Block) {
+  if document.change(town => town.check_block(to)) { pick(:new_block(to)) }
+}
+
+pub fn lay_block(block: Block) -> ignorable Bool {
+  if not document.change(town => town.paint(block)) { return false }
+  pick(:block(block))
+  true
 }
 
 pub fn add_person() {
@@ -107,7 +123,7 @@ pub fn pick_at_delete(focused: Subject, key: KeyEvent) {
 pub fn delete() {
   doomed = copy @subject
   is_gone = document.remove(town => match doomed {
-    :nothing => {}
+    :nothing | :new_block(_) => {}
     :block(block) => town.remove_block(block)
     :person(id) => town.remove_person(id)
     :place(id) => town.remove_place(id)
