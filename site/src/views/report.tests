@@ -1,6 +1,6 @@
 import test_tabs { BrowserTab, css }
 import ../pages { bars, busy_hamlet, open_hamlet, open_town }
-import ../rules/fixtures { bob, fair, rain, span }
+import ../rules/fixtures { ann, away, block, bob, fair, hamlet_with, inn, rain, span }
 import ../rules/parts { Condition, Rule }
 
 with test_tabs
@@ -138,4 +138,35 @@ test "a long combination's name wraps in its cell" {
   tab.click("Every combination")
   row = "#report-20 tr:has(.impossible)"
   expect tab.bounding_box(css("{row} .link")).width <= tab.bounding_box(css("{row} .day")).width
+}
+
+const proviso =
+  "Every wait supposes that the next day has the same conditions, and can be longer if they change."
+
+// A player who comes at 01:51 on a dry day before a wet one waits 44 h 9 min.
+test "a wait that a change of weather could double is said to suppose that there's none" {
+  set_time_limit(120s)
+  var town = hamlet_with([
+    block(ann, "1-2", :wander, inn),
+    away(ann, "2-1"),
+    block(ann, "22-23", :wander, inn, when: rain),
+    away(ann, "23-22", when: rain),
+  ])
+  town.remove_condition(fair)
+  town.put_quest(Quest { id: 20, name: "Chat", cast: [ann], minutes: 10 })
+  tab = open_town(town)
+  width = each(390, 1440)
+  tab.resize(width, 800)
+  tab.click("Every combination")
+  expect cells(tab, 20, 4).map(cell => cell.ends_with("23 h 9 min")) == [true, true]
+  expect tab.texts(css("#report-20 .badge")) == ["Always possible, within 23 h 9 min"]
+  expect tab.is_visible(proviso)
+  line = css(".report p", text: proviso)
+  box = tab.bounding_box(line)
+  expect box.y >= 0.0 and box.y + box.height <= tab.bounding_box(css("#report-20")).y
+  expect box.x >= 0.0 and box.x + box.width <= F64(width) and not tab.overflows_horizontally(line)
+  for label in ["Edit the conditions", "Delete Rain", "Done"] { tab.click(label) }
+  expect not tab.is_visible(proviso)
+  tab.click("How it works")
+  expect tab.has_text(css(".help"), proviso)
 }
