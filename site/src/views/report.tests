@@ -2,6 +2,7 @@ import test_tabs { BrowserTab, css }
 import ../pages { bars, busy_hamlet, open_hamlet, open_town }
 import ../rules/fixtures { ann, away, block, bob, fair, hamlet_with, inn, rain, span }
 import ../rules/parts { Condition, Rule }
+import ../rules/sketches
 
 with test_tabs
 
@@ -169,4 +170,15 @@ test "a wait that a change of weather could double is said to suppose that there
   expect not tab.is_visible(proviso)
   tab.click("How it works")
   expect tab.has_text(css(".help"), proviso)
+}
+
+test "whatever the town, its report begins with that limit exactly when it has conditions" {
+  set_time_limit(120s)
+  count = each(0..=3)
+  var seed = each(0, 100)
+  while sketches.sketch(seed).conditions.size != count { seed += 1 }
+  tab = open_town(sketches.sketch_with_time_away(seed).town())
+  tab.click("Every combination")
+  expect tab.texts(css(".report"))[0].starts_with(proviso) == (count > 0)
+  expect tab.is_visible(proviso) == (count > 0)
 }
