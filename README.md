@@ -14,7 +14,7 @@ It's a web page with no server, written in Stet. Stet's pages are experimental, 
 - **A killed browser can lose up to a minute of changes.** The town is in the browser's ordinary storage.
 - **A large town is slow to edit.** Every change checks every combination again, and the page waits for it, so Problems never lags behind the town. With six conditions that's up to a second for 30 people and 15 quests, about 3.5 seconds for 100 and 50, and 9 for 300 and 100. With three conditions, the town of 100 takes 0.6.
 - **A missed block can be hidden by a like one beside it.** Blocks that touch and have the same activity and place count as one. So five minutes' work that's all spent on the road isn't listed if more work there follows. Staffing and encounters are right either way.
-- **A wait supposes that its combination goes on holding.** A player who comes on a dry day and meets a wet one may wait longer than either day's figure, and longer than the quest's limit.
+- **A wait supposes that its combination goes on holding.** A player who comes on a dry day and meets a wet one may wait longer than either day's figure, and longer than the quest's limit. The help says so, as does a line above the report if the town has any conditions.
 - **An older version of the page doesn't know the settings.** It refuses a file that this one downloads, and drops them from the browser's town when it next saves.
 - **Nor does it know Away.** It refuses a file that has an Away block. If the browser's town has one, it shows the sample, and offers that town as one that couldn't be read.
 
@@ -97,7 +97,7 @@ These must always hold:
 
 These hold for every town, under every combination of its conditions. The claims are in site/src/rules, in the files named in brackets.
 
-**They all suppose that the same day repeats.** Nothing is proved, or shown, about a wait, a walk or an encounter that runs past midnight into a day with other conditions. A player can then wait longer than the page says.
+**They all suppose that the same day repeats.** Nothing is proved, or worked out, about a wait, a walk or an encounter that runs past midnight into a day with other conditions. A player can then wait longer than the page says.
 
 - **Everyone in town has one day, and it follows their blocks.** A condition's block beats the usual day's, and of two conditions the one lower in the list wins. A gap is spent at the next block's place, or away if that block is Away. Someone is out of town exactly when they have no blocks that day, or are away for all of it. (plan, day)
 - **Nobody is anywhere while they're away.** They aren't on the road, staff no shop, are in no encounter and spoil nobody's "alone". Time away is never a missed block. In a town with no Away blocks, nobody is ever away. (day, encounter, staffing)

@@ -1,5 +1,6 @@
 .report section { padding: 0.9rem 1rem; }
-.report section + section { border-top: 1px solid var(--rule); }
+.report :is(section, .proviso) + section { border-top: 1px solid var(--rule); }
+.report .proviso { margin: 0; padding: 0.6rem 1rem; color: var(--muted-foreground); }
 
 .report header {
   display: flex;

@@ -2,6 +2,7 @@
 import widgets/dialog { Dialog }
 import widgets/shortcuts
 import ../state/commands
+import ../views/words
 
 pub view HelpDialog(on.close) {
   <Dialog class="help" aria-label="How it works" on.close={on.close()}>
@@ -45,6 +46,7 @@ pub view HelpDialog(on.close) {
         <p>
           "An encounter needs its whole length without a break. The longest wait is that of a player who comes one minute too late to start it."
         </p>
+        <p>{words.wait_proviso}</p>
         <h3>"Keys"</h3>
         <shortcuts.Sheet commands={commands.all}/>
       </div>

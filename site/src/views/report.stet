@@ -19,6 +19,7 @@ data Row is Fields { forecast: Int, conditions: Text, times: Text, minutes: Int 
 
 pub view Report() {
   <div class="report">
+    if not document.town.conditions.is_empty() { <p class="proviso">{words.wait_proviso}</p> }
     for index, quest in document.town.quests { <QuestReport quest={quest} index={index}/> }
     for index, shop in preview.forecast.shops {
       place = document.town.place(shop.place) else continue
