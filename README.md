@@ -128,7 +128,7 @@ Checking every combination, and sorting the flaws into problems and what's set a
 
 ## What's checked at run time
 
-A town that's read from a file or from the browser's storage is checked against the rules of a town as it's read, and refused if it breaks one. So is a file with a field that a town doesn't have. Someone who's named twice in a cast is read as being in it once. A saved town that's refused can be downloaded from the town's menu, to be mended by hand.
+A town that's read from a file or from the browser's storage is checked against the rules of a town as it's read, and refused if it breaks one. So is a file with a field that a town doesn't have. Someone who's named twice in a cast is read as being in it once. The latest saved town that was refused can be downloaded from the town's menu, to be mended by hand, even after an edit or a reload. Earlier ones stay in the browser's storage.
 
 ## What's only tested
 

@@ -12,6 +12,7 @@ import ../rules/survey
 import ../rules/town { Refusal, Town, max_conditions }
 import ../rules/triage
 import ../views/words
+import ./unread
 
 // What a drag would do if it ended now. A block that's being drawn has no `from`.
 pub type Draft = block(from: Block?, to: Block) | place(id: Id, to: Point)
@@ -39,19 +40,12 @@ pub live flaws = findings.findings(@town, @forecasts)
 pub live problems = triage.problems(@town, @flaws)
 pub live possible_days = intent.possible_days(@town)
 
-// At the next save, the slot moves a text that it couldn't read to this key.
-const unread_key = "town.unread"
-
-pub var has_unread = Storage.get(:local, unread_key) is not none
+pub var has_unread = unread.has_kept_any()
 
 task note_unread {
   run while @is_unreadable
 
   @has_unread = true
-}
-
-pub fn unread_text() -> Text? {
-  Storage.get(:local, if @is_unreadable { "town" } else { unread_key })
 }
 
 task guard_unsaved_changes {
@@ -79,7 +73,7 @@ pub fn change(make_change: fn(edit Town) fails Refusal) -> ignorable Bool {
 
   if changed != @town {
     @steps.record(@town)
-    @store.set(changed)
+    save(changed)
   }
 
   true
@@ -100,13 +94,18 @@ pub fn remove(make_change: fn(edit Town) fails Refusal) -> ignorable Bool {
 pub fn undo() {
   @store.read_again()
   var earlier = copy @town
-  if @steps.undo(edit earlier) { @store.set(earlier) }
+  if @steps.undo(edit earlier) { save(earlier) }
 }
 
 pub fn redo() {
   @store.read_again()
   var later = copy @town
-  if @steps.redo(edit later) { @store.set(later) }
+  if @steps.redo(edit later) { save(later) }
+}
+
+fn save(next: Town) {
+  if @is_unreadable { unread.keep() }
+  @store.set(next)
 }
 
 pub fn try_out(proposed: Draft) { @draft = proposed }

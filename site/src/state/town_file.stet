@@ -9,6 +9,7 @@ import ../rules/town { Town }
 import ./document
 import ./preview
 import ./selection
+import ./unread
 
 // That's room for some 10,000 blocks, or half that if it's indented. Checking many more for
 // overlaps would freeze the page.
@@ -34,7 +35,7 @@ pub fn download() {
 }
 
 pub fn download_unread() {
-  text = document.unread_text() else return toasts.show("This browser no longer has it.")
+  text = unread.latest() else return toasts.show("This browser no longer has it.")
   Files.download(File([text], "Unread town.json"))
 }
 

@@ -1,7 +1,7 @@
 // Getting back a saved town that couldn't be read.
 import json
 import random
-import test_tabs { BrowserTab, css, open_blank_tab }
+import test_tabs { BrowserTab, css, open_blank_tab, wait }
 import ../rules/sample
 
 with test_tabs
@@ -15,9 +15,12 @@ fn unreadable(name: Str) -> Text {
 }
 
 fn download(tab: BrowserTab) -> Text {
+  // The browser drops a page's downloads after ten in quick succession.
+  wait(2s)
+  earlier = tab.downloads().size
   tab.click(css(".town"))
   tab.click("Download the town that couldn't be read")
-  tab.downloads().last()?.text() else panic("nothing was downloaded")
+  tab.downloads().get(earlier)?.text() else panic("nothing was downloaded")
 }
 
 test "the download is the latest town that couldn't be read, after an edit and a reload too" {
@@ -63,4 +66,30 @@ test "it's the latest in a tab that has slept through another's setting it aside
   tab.store(:local, "town.unread.2", "Second", is_heard: false)
   tab.store(:local, "town", json.encode(sample.wickerford()), is_heard: false)
   expect download(tab) == "Second"
+}
+
+test "it's the latest of those that an older version of the page kept, and none is lost" {
+  tab = open_blank_tab()
+  keys: List<Text> = ["town.unread", "town.unread.2", "town.unread.3"]
+  tab.store(:local, keys[0], "First")
+  tab.store(:local, keys[1], "Second")
+  tab.visit("/")
+  expect download(tab) == "Second"
+  tab.store(:local, "town", "Third")
+  tab.click("Add a quest")
+  expect keys.filter_map(key => tab.stored(:local, key)) == ["First", "Second", "Third"]
+  expect tab.stored(:local, "town.unread.4") is none
+}
+
+test "a town that comes back is the latest, even if the first save over it fails" {
+  tab = open_blank_tab()
+  tab.store(:local, "town.unread", "First")
+  tab.store(:local, "town.unread.2", "Second")
+  tab.store(:local, "town", "First")
+  tab.visit("/")
+  tab.set_storage_full(true)
+  tab.click("Add a quest")
+  tab.set_storage_full(false)
+  tab.click(each("Add a quest", "Undo"))
+  expect tab.stored(:local, "town") != "First" and download(tab) == "First"
 }

@@ -95,7 +95,8 @@ pub fn wait(wait: Wait) -> Text {
   "A player who comes at {clock.time_text(wait.from)} waits until {until}"
 }
 
-pub const wait_proviso = "Every wait supposes that the next day has the same conditions, and can be longer if they change."
+pub const wait_proviso =
+  "Every wait supposes that the next day has the same conditions, and can be longer if they change."
 
 pub fn wait_length(minutes: Int) -> Text {
   if minutes == 0 { "No wait" } else { clock.length_text(minutes) }
