@@ -1,6 +1,6 @@
 import json
-import test_tabs { BrowserTab, css }
-import ../pages { busy_hamlet, open_hamlet, saved_town }
+import test_tabs { BrowserTab, css, open_tab, role }
+import ../pages { block_at, busy_hamlet, open_hamlet, saved_town }
 import ../rules/parts { Condition, Person, Place, Quest }
 
 with test_tabs
@@ -72,4 +72,19 @@ test "the browser asks before changes that it couldn't save are left, and only t
   tab.click("Dismiss")
   tab.reload()
   expect tab.browser_messages() == ["Leave site?"]
+}
+
+test "choosing what a block already has keeps all that can be redone" {
+  set_time_limit(120s)
+  tab = open_tab("/")
+  for _ in 0..3 { tab.click("Add a quest") }
+  for _ in 0..3 { tab.click("Undo") }
+  tab.click(block_at("17:00–23:30"))
+  tab.click(role(:button, "Work"))
+  tab.click("Set times")
+  expect tab.is_disabled("Undo")
+  for quests in 5..=7 {
+    tab.click("Redo")
+    expect tab.count(css(".quest")) == quests
+  }
 }
