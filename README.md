@@ -30,7 +30,7 @@ It opens on Wickerford, a sample town with a few flaws to mend.
 - **The map** plays the day out. Drag a place, or move it with the arrow keys, to change the walks to it.
 - **The town is saved** in the browser at each change. A name or a number is saved when you leave its field in any way, and times when you press Set times. If a save fails, the page says so, and the browser asks before you leave.
 - **Download and Open** use JSON files of up to 1 MB, and the page asks before a file replaces the town. A download is indented unless that would take it over the limit, and the page warns if it's over anyway. If a file is refused, the page says which part of it is wrong, and how.
-- **Undo** takes back the last 200 changes, until a reload or a change in another tab. A tab that has slept through such a change catches up at its next edit, and asks for that edit again.
+- **Undo** takes back the last 200 changes, until a reload or a change in another tab. Whatever leaves the town as it was adds no step, and keeps all that can be redone. A tab that has slept through another's change catches up at its next edit, and asks for that edit again.
 
 ## Being away
 
@@ -117,6 +117,7 @@ These hold for every town, under every combination of its conditions. The claims
 - **A town holds together.** No lane has two blocks at once, and no block, quest or setting names something that's gone. An Away block has no place, and every other block has one. (town)
 - **A change loses nothing else.** A block that's laid down takes only the time under it in its lane. Deleting a person, a place or a condition takes only its own blocks along, so a place takes no Away block. Any other change to one part leaves the rest alone, and a refused change alters nothing. (town, painting)
 - **The times that "+ Block" picks cut no other block.** It finds some exactly when the lane isn't full. That the page then waits for Set times is only tested. (defaults)
+- **A real change is never taken for none.** Two towns count as the same only if they differ in nothing but the order of their blocks, or of the conditions that a shop or a quest names. That Undo then gains no step, and Redo loses none, is only tested. (town, parts)
 - **These changes are refused only for good reason.** A person or a place can be deleted exactly when no quest names it, and a condition exactly when no rule, quest or shop does. A rule is refused exactly when it's a repeat, is about one condition or names one that's gone. A block is refused exactly when it names something that's gone, is Away and has a place, or isn't and has none. (town)
 - **A dragged block starts on the nearest quarter of an hour, and keeps its length.** A dragged edge leaves the other edge where it was. It lands on the nearest quarter of an hour too, unless the block ends up 15 minutes or less, or a whole day. Where it stops in those cases, and when they arise, is only tested. (reshaping)
 

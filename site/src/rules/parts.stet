@@ -30,6 +30,13 @@ pub data Place is Json {
   closed_in: List<Id> = [],
 }
 
+pub fn Place.in_order(self) -> Place {
+  claim result == Place { ..self, closed_in: result.closed_in }
+  claim is_permutation(result.closed_in, @closed_in)
+
+  Place { ..self, closed_in: @closed_in.sorted() }
+}
+
 pub type Hue = Int where 0 <= it < 360
 
 pub data Person is Json { key id: Id, name: Text, hue: Hue }
@@ -93,6 +100,13 @@ pub data Quest is Json {
   rules_out: List<Id> = [],
   // The longest wait that's acceptable, in minutes.
   wait_limit: Minute? = none,
+}
+
+pub fn Quest.in_order(self) -> Quest {
+  claim result == Quest { ..self, needs: result.needs, rules_out: result.rules_out }
+  claim is_permutation(result.needs, @needs) and is_permutation(result.rules_out, @rules_out)
+
+  Quest { ..self, needs: @needs.sorted(), rules_out: @rules_out.sorted() }
 }
 
 // What a quest asks of a condition.

@@ -166,6 +166,31 @@ pub fn Town.new_id(self) -> Id {
   id
 }
 
+// Whether it's the same town to a designer. Nothing shows the order of its blocks, or of the
+// conditions that a shop or a quest names, and an edit can change those and nothing else.
+pub fn Town.is_like(self, other: Town) -> Bool {
+  // The harm would be a real change that's taken for none, and so is never saved.
+  claim if result {
+    other == Town { ..self, places: other.places, blocks: other.blocks, quests: other.quests }
+      and (every block: Block { @blocks.has(block) == other.blocks.has(block) })
+      and other.places.size == @places.size
+      and (every index, place in @places { place.in_order() == other.places[index].in_order() })
+      and other.quests.size == @quests.size
+      and (every index, quest in @quests { quest.in_order() == other.quests[index].in_order() })
+  }
+
+  claim if other == Town { ..self, blocks: other.blocks }
+      and is_permutation(@blocks, other.blocks) {
+    result
+  }
+
+  (@name == other.name and @crossing == other.crossing and @rules == other.rules)
+    and (@people == other.people and @conditions == other.conditions)
+    and @places.map(it => it.in_order()) == other.places.map(it => it.in_order())
+    and @quests.map(it => it.in_order()) == other.quests.map(it => it.in_order())
+    and Set.of(@blocks) == Set.of(other.blocks)
+}
+
 pub fn Town.rename(edit self, name: Str) {
   claim self == Town { ..old self, name: @name } and @name == name
 

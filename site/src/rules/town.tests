@@ -69,6 +69,22 @@ test "conditions can be put in order, and there are six at most" {
   }) fails :too_many_conditions
 }
 
+test "a town isn't like one whose parts are in another order that shows, or whose settings differ" {
+  var town = hamlet()
+  gossip = Quest { id: 20, name: "Gossip", cast: [ann, bob], minutes: 5, needs: [rain] }
+  town.put_quest(gossip)
+  var other = copy town
+  match each(0..5) {
+    0 => other.move_condition(rain, 1)
+    1 => other.put_quest(Quest { ..gossip, cast: [bob, ann] })
+    2 => other.put_quest(Quest { ..gossip, needs: [], rules_out: [rain] })
+    3 => other.put_quest(Quest { ..gossip, needs: [rain, fair] })
+    else => other.put_place(Place { ..town.places[1], closed_in: [rain] })
+  }
+
+  expect not town.is_like(other) and not other.is_like(town)
+}
+
 test "a town that has the largest id can still be added to" {
   var town = hamlet()
   town.put_quest(Quest { id: Int.max_value(), name: "Gossip", cast: [ann], minutes: 5 })

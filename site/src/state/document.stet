@@ -54,7 +54,8 @@ task guard_unsaved_changes {
   await router.ask_before_leaving("Leave, and lose the changes that couldn't be saved?")
 }
 
-// Makes a change as one step to undo. If it's refused, this says why and returns false.
+// Makes a change as one step to undo, unless it leaves the town as it was. If it's refused, this
+// says why and returns false.
 pub fn change(make_change: fn(edit Town) fails Refusal) -> ignorable Bool {
   var changed = copy @town
 
@@ -71,7 +72,7 @@ pub fn change(make_change: fn(edit Town) fails Refusal) -> ignorable Bool {
     return false
   }
 
-  if changed != @town {
+  if not changed.is_like(@town) {
     @steps.record(@town)
     save(changed)
   }
