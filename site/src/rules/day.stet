@@ -1,5 +1,5 @@
 // A person's day as it really goes, which is their plan with the walks put in.
-import ./clock { Minute, Span, day_length, previous, until, wrap }
+import ./clock { Minute, Span, day_length, previous, until }
 import ./dividing { divide }
 import ./marks { Marks }
 import ./parts { Block, Id }
@@ -71,21 +71,37 @@ pub fn day_of(town: Town, person: Id, holding: Combination) -> Day? {
 
   stops = try plan.plan_for(town.blocks, person, holding)
   away = marks.mark(now => stops[now].place is none)
-  goals = goals_of(stops, away)
+  goals = goals_of(stops)
+  prove every now: Minute { town.place(goals[now]) is not none }
   walks: Walks =
     List.filled_by(day_length, now => walk_between(town, goals[previous(now)], goals[now]))
   Day { person, stops, away, goals, backlog: walking.backlog(walks), walks }
 }
 
-fn goals_of(stops: Plan, away: Marks) -> Goals {
-  proved require every now: Minute { away[now] == (stops[now].place is none) }
+fn goals_of(stops: Plan) -> Goals {
   claim are_goals_of(result, stops)
+  claim every now: Minute {
+    any then: Minute { stops[then].place == result[now] }
+  }
 
-  back_in = marks.minutes_until(away, false)
-  List.filled_by(
-    day_length,
-    now => stops[wrap(now + back_in[now])].place else panic("they never come back"),
-  )
+  // Late in the evening, their next place is the first of tomorrow.
+  first_back = stops.find_where(stop => stop.place is not none) else panic("they're out of town")
+  first = stops[first_back].place else panic("they aren't back")
+  var goals = List.filled(day_length, first), next = first
+  for now in reverse 0..day_length {
+    invariant next == goals[now % day_length] and goals[0] == first
+    invariant if now <= first_back { next == first }
+    invariant every done: Minute {
+      if done >= now {
+        goals[done] == (stops[done].place else goals[(done + 1) % day_length])
+      }
+    }
+
+    next = stops[now].place else next
+    goals[now] = next
+  }
+
+  goals
 }
 
 // The days of everyone who's in town.
@@ -143,7 +159,7 @@ pub fn Day.presence(self, minute: Minute) -> Stop? {
 pub fn Day.is_at(self, place: Id, minute: Minute) -> Bool {
   claim result == (@presence(minute)?.place == place)
 
-  not @is_walking(minute) and @stops[minute].place == place
+  @stops[minute].place == place and not @is_walking(minute)
 }
 
 pub proof fn a_walker_is_at_neither_end(day: Day, start: Minute, now: Minute, place: Id) {
