@@ -141,7 +141,7 @@ A town that's read from a file or from the browser's storage is checked against 
 - The number of days that a report's badge is out of, and which days its "within" is taken over.
 - The order of the problems, a shop's total of unstaffed minutes, and how far along the road a walker is on the map.
 - Where a drag stops an edge or draws a new block, that the arrow keys give back what they pass over, reading and writing times and lengths, dropping a cast's repeats, and what a new part starts as.
-- All that the page draws and does. Page tests read back its figures, lists, bars and map, and try drags, keys, forms, settings, showing one person, files old and new, saving, Undo and its limit, a second tab that's awake or behind, a full store and a phone's screen.
+- All that the page draws and does. Page tests read back its figures, lists, bars and map, and try drags, keys, forms, settings, showing one person, adding to a full lane, files old and new, saving, towns that can't be read, Undo and its limit, edits that change nothing, a second tab that's awake or behind, a full store and a phone's screen.
 
 A claim can be wrong too, so the rules are also compared with a slow model, which acts out three days a minute at a time and calls none of their code (model.tests). They have to agree on everyone's day, and on every window, wait, reason, shift, missed block, problem, badge and flaw that's set aside. The random towns have places anywhere on the map, blocks at any minute, and up to four people and three conditions, with and without settings and Away blocks.
 
