@@ -1,7 +1,9 @@
 // Adding a block with "+ Block", above all to a lane that's full.
 import random
 import test_tabs { BrowserTab, css, open_tab, role }
-import ./pages { lane, problems, saved_town }
+import ./pages {
+  add_block, click_person, lane, open_town, problems, sample_problems, saved_town, set_activity,
+}
 import ./rules/clock { Span, time_text }
 import ./rules/fixtures { ann, bakery, inn, rain }
 import ./rules/parts { Activity, Block, Id, Lane }
@@ -21,23 +23,19 @@ const brams_day: List<Text> = [
 
 fn open_bram() -> BrowserTab {
   tab = open_tab("/")
-  tab.click(css("#person-{bram} button"))
+  click_person(tab, bram)
   tab
 }
 
-fn begin_time_away(tab: BrowserTab) {
-  tab.click("Add a block to Usual day")
-  tab.click(role(:button, "Away"))
-}
-
 fn is_untouched(tab: BrowserTab) -> Bool {
-  lane(tab) == brams_day and problems(tab) == pages.sample_problems and tab.is_disabled("Undo")
+  lane(tab) == brams_day and problems(tab) == sample_problems and tab.is_disabled("Undo")
 }
 
 test "a new block in a full lane changes nothing, however its panel is left" {
   set_time_limit(120s)
   tab = open_bram()
-  begin_time_away(tab)
+  tab.click("Add a block to Usual day")
+  set_activity(tab, "Away")
   expect is_untouched(tab) and tab.texts(css(".editor [aria-pressed=true]")) == ["Away"]
   tab.type("From", "20:00")
   match each("Close", "Delete", "escape", "delete", "reload") {
@@ -48,17 +46,14 @@ test "a new block in a full lane changes nothing, however its panel is left" {
   }
 
   expect tab.count(css(".editor")) == 0 and saved_town(tab) is none
-  tab.click(css("#person-{bram} button"))
+  click_person(tab, bram)
   expect is_untouched(tab)
 }
 
 test "Set times lays a new block down where the designer says, as one step to undo" {
   set_time_limit(120s)
   tab = open_bram()
-  begin_time_away(tab)
-  tab.type("From", "20:00")
-  tab.type("Until", "21:00")
-  tab.click("Set times")
+  add_block(tab, "Usual day", "Away", "20:00", "21:00")
   expect lane(tab) == [
     brams_day[0], brams_day[1], "Wander at Tavern, 19:00–20:00", "Away, 20:00–21:00",
     "Wander at Tavern, 21:00–23:00", brams_day[3],
@@ -99,11 +94,11 @@ test "whatever a lane holds, adding a block cuts others only at the times that a
   }
 
   chosen = Span { start: rng.below(1440), length: 1 + rng.below(300) }
-  tab = pages.open_town(town)
+  tab = open_town(town)
   tab.click("Add a block to {name}")
   tab.type("From", time_text(chosen.start))
   tab.type("Until", time_text(chosen.end()))
-  tab.click(role(:button, "Sleep"))
+  set_activity(tab, "Sleep")
   tab.type("Place", "Inn")
   before = minutes_of(town, target)
   for minute, doing in minutes_of(saved_town(tab) else panic("the town has gone"), target) {

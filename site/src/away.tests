@@ -1,8 +1,11 @@
 // Being away, tried on the sample town.
 import test_tabs { BrowserTab, css, open_tab, role }
-import ./pages { bars, block_at, day_of, lane, open_file, problems, saved_town, toggle }
-import ./rules/fixtures { at, away, block }
-import ./rules/parts { Block }
+import ./pages {
+  add_block, bars, block_at, chances, click_person, day_of, lane, on_the_road, open_file,
+  open_sample_with, pawn, problems, sample_problems, saved_town, set_activity, set_time, toggle,
+  walks,
+}
+import ./rules/fixtures { away, block }
 import ./rules/sample
 
 with test_tabs
@@ -23,28 +26,6 @@ const fair = 22
 const bribe = 31
 const steal_the_key = 34
 const buy_the_map = 36
-
-fn unfold(tab: BrowserTab, person: Int) { tab.click(css("#person-{person} button")) }
-
-fn change_to(tab: BrowserTab, activity: Str) { tab.click(role(:button, activity)) }
-
-fn add_block(tab: BrowserTab, lane_name: Str, activity: Str, from: Str, until: Str) {
-  tab.click("Add a block to {lane_name}")
-  change_to(tab, activity)
-  tab.type("From", from)
-  tab.type("Until", until)
-  tab.click("Set times")
-}
-
-fn on_the_road(tab: BrowserTab, person: Int) -> Text {
-  tab.texts(css("#person-{person} .figure"))[0]
-}
-
-// A quest's windows, or what's in its way, and then its longest wait.
-fn chances(tab: BrowserTab, quest: Int) -> List<Text> {
-  bars(tab, "#quest-{quest} .strip").filter(label => label.starts_with("Possible"))
-    + tab.texts(css("#quest-{quest} :is(.remark, .figure > *)"))
-}
 
 // He works at the square during the fair, and that's when his quest is on offer.
 fn open_with_pedlar() -> BrowserTab {
@@ -74,9 +55,9 @@ test "a pedlar who's away for the rest of the day can be met only while he works
   add_block(tab, "Harvest fair", "Away", "14", "10")
   expect chances(tab, buy_the_map) == ["Possible 10:00–14:00", "20 h 9 min"]
   expect on_the_road(tab, pedlar) == "0 min"
-  tab.type("Time of day", "{at("13:59")}")
-  expect tab.attribute(css("#pawn-{pedlar}"), "aria-label") == "Pedlar, at Square"
-  tab.type("Time of day", "{at("14")}")
+  set_time(tab, "13:59")
+  expect pawn(tab, pedlar) == "Pedlar, at Square"
+  set_time(tab, "14")
   expect tab.count(css("#pawn-{pedlar}")) == 0
 }
 
@@ -92,10 +73,10 @@ test "the pedlar's gap before Away is spent away, and the one after it at the sq
 test "a smith who's away all night is at work on time, and his old home can go" {
   set_time_limit(120s)
   tab = open_tab("/")
-  unfold(tab, bram)
+  click_person(tab, bram)
   tab.click(block_at("23:00–09:00"))
   expect problems(tab, about: "Smithy").size == 1
-  change_to(tab, "Away")
+  set_activity(tab, "Away")
   expect day_of(tab, bram)[0] == "Work at Smithy, 09:00–17:00"
   expect on_the_road(tab, bram) == "1 h 1 min" and problems(tab, about: "Smithy").is_empty()
   tab.click("Every combination")
@@ -107,7 +88,7 @@ test "a smith who's away all night is at work on time, and his old home can go" 
 test "a baker who's away neither staffs her shop nor disturbs the bribe" {
   set_time_limit(120s)
   tab = open_tab("/")
-  unfold(tab, marta)
+  click_person(tab, marta)
   add_block(tab, "Curfew", "Away", "8", "12")
   expect bars(tab, "#shop-2 .strip")[3..] == ["Unstaffed 08:00–12:00"]
   toggle(tab, "Harvest fair")
@@ -121,7 +102,7 @@ test "a baker who's away neither staffs her shop nor disturbs the bribe" {
 test "a guard who's away all day is out of town, unless a later condition brings him back" {
   set_time_limit(120s)
   tab = open_tab("/")
-  unfold(tab, voss)
+  click_person(tab, voss)
   add_block(tab, "Rain", "Away", "0", "0")
   for quest in [bribe, steal_the_key] {
     expect chances(tab, quest) == ["Voss is out of town", "Impossible"]
@@ -137,7 +118,7 @@ test "a guard who's away all day is out of town, unless a later condition brings
 fn open_with_odile_away() -> BrowserTab {
   tab = open_tab("/")
   tab.click(block_at("23:30–02:00"))
-  change_to(tab, "Away")
+  set_activity(tab, "Away")
   tab.click("Download")
   tab
 }
@@ -155,7 +136,7 @@ test "time away goes with a download, and only Undo brings back a block's old pl
   }
 
   expect saved_town(fresh) == saved_town(tab)
-  change_to(tab, "Wander")
+  set_activity(tab, "Wander")
   expect lane(tab)[4] == "Wander at Square, 23:30–02:00"
   for _ in 0..2 { tab.click("Undo") }
   expect lane(tab)[4] == "Wander at Jetty, 23:30–02:00"
@@ -192,17 +173,7 @@ test "a file from before there were Away blocks opens with the problems that it 
   open_file(tab, older_town)
   tab.click("Replace")
   expect saved_town(tab) == sample.wickerford()
-  expect problems(tab) == pages.sample_problems
-}
-
-fn open_sample_with(blocks: [Block]) -> BrowserTab {
-  var town = sample.wickerford()
-  for added in blocks { town.paint(added) }
-  pages.open_town(town)
-}
-
-fn walks(tab: BrowserTab, person: Int) -> List<Text> {
-  day_of(tab, person).filter(leg => leg.starts_with("Walk"))
+  expect problems(tab) == sample_problems
 }
 
 test "a short time away doesn't get Marta to the orchard any sooner" {
@@ -211,12 +182,11 @@ test "a short time away doesn't get Marta to the orchard any sooner" {
   toggle(tab, "Harvest fair")
   expect walks(tab, marta).has("Walk to Orchard, 18:15–18:31")
   expect on_the_road(tab, marta) == "1 h 8 min"
-  tab.type("Time of day", "{at("18:14")}")
+  set_time(tab, "18:14")
   expect tab.count(css("#pawn-{marta}")) == 0
-  tab.type("Time of day", "{at("18:15")}")
-  expect tab.attribute(css("#pawn-{marta}"), "aria-label")
-    == "Marta, walking from Square to Orchard"
-  expect problems(tab) == pages.sample_problems
+  set_time(tab, "18:15")
+  expect pawn(tab, marta) == "Marta, walking from Square to Orchard"
+  expect problems(tab) == sample_problems
 }
 
 test "Bram's time away holds only as much of his walk to work as fits in it" {
@@ -268,7 +238,7 @@ test "going away drops none of the walks that are waiting" {
   for (time, walk) in [
     ("10:55", "Cottages to Jetty"), ("10:56", "Jetty to Square"), ("11:27", "Square to Jetty"),
   ] {
-    tab.type("Time of day", "{at(time)}")
-    expect tab.attribute(css("#pawn-{pip}"), "aria-label") == "Pip, walking from {walk}"
+    set_time(tab, time)
+    expect pawn(tab, pip) == "Pip, walking from {walk}"
   }
 }

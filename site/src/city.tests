@@ -1,6 +1,6 @@
 // A town far larger than the sample, with as many conditions as there can be.
 import test_tabs { css, wait }
-import ./pages { open_town }
+import ./pages { block_at, hold, lane, open_town }
 import ./rules/clock { Span, wrap }
 import ./rules/parts { Activity, Block, Condition, Lane, Person, Place, Point, Quest }
 import ./rules/town { Town }
@@ -52,9 +52,9 @@ fn city() -> Town {
 test "a large town can be edited" with test_tabs {
   set_time_limit(120s)
   tab = open_town(city())
-  tab.focus(pages.block_at("08:00–12:00"))
+  tab.focus(block_at("08:00–12:00"))
   for _ in 0..3 { tab.press("right") }
-  expect pages.lane(tab)[2] == "Wander at Place 6, 08:45–12:45"
+  expect lane(tab)[2] == "Wander at Place 6, 08:45–12:45"
   expect tab.is_visible("64 combinations checked") and tab.count(css(".quest")) == 15
 }
 
@@ -72,11 +72,7 @@ test "the first or the last of 30 people can be dragged with the shops right bel
   expect row.y > tab.bounding_box(css(".ruler")).y and shop.y + shop.height < 700.0
 
   before = tab.texts(css(".shop, .quest"))
-  strip = css("#lane-0 .strip")
-  hour = tab.bounding_box(strip).width / 24.0
-  tab.point_at(strip, (F64(id) / 4.0 + 6.0) * hour, 12.0)
-  tab.pointer_down()
-  tab.point_at(strip, (F64(id) / 4.0 + 8.0) * hour, 12.0)
+  hold(tab, F64(id) / 4.0 + 6.0, F64(id) / 4.0 + 8.0)
   expect tab.texts(css(".shop, .quest")) != before and tab.bounding_box(css("#shop-7")) == shop
   tab.pointer_up()
   expect tab.count(css(".person")) == 1 and not tab.is_disabled("Undo")

@@ -1,7 +1,9 @@
 // The designer's settings, tried on the sample town.
 import test_tabs { BrowserTab, css, open_blank_tab, open_tab }
-import ./pages { add_rule, problems, set_aside, toggle }
-import ./rules/fixtures { at }
+import ./pages {
+  add_rule, bars, day_of, limit_wait, open_file, problems, sample_problems, saved_town, set_aside,
+  set_time, toggle,
+}
 import ./rules/sample
 
 with test_tabs
@@ -38,9 +40,9 @@ test "with Sweethearts needing rain, its dry days are set aside" {
   expect set_aside(tab) == [
     "“Sweethearts” is impossible | The best chance lasts 29 min, and it needs 30 min | The quest isn't on offer | Harvest fair, Harvest fair + Curfew",
   ]
-  expect pages.bars(tab, "#quest-32 .strip").has("Possible 17:31–19:00")
+  expect bars(tab, "#quest-32 .strip").has("Possible 17:31–19:00")
   expect tab.texts(css("#quest-32 .figure > *")) == ["23 h", "Not on offer"]
-  tab.type("Time of day", "{at("18")}")
+  set_time(tab, "18")
   expect tab.texts(css(".ready")) == ["No encounter can start now."]
   toggle(tab, "Rain")
   expect tab.texts(css(".ready")) == ["Can start now: Sweethearts"]
@@ -65,7 +67,7 @@ test "rules can leave no day for a curfew, or for a quest that needs one" {
   toggle(tab, "Harvest fair")
   expect tab.texts(css(".broken-rule"))
     == ["This day can't happen, since Harvest fair comes only with Rain."]
-  expect pages.day_of(tab, 13).has("Work at Square, 11:15–18:00")
+  expect day_of(tab, 13).has("Work at Square, 11:15–18:00")
   tab.click("Edit the conditions")
   tab.click("Delete Curfew")
   expect tab.has_text(
@@ -98,27 +100,22 @@ test "the tavern stays closed in a curfew that's renamed and moved, and its ques
   tab.click("Tavern")
   tab.click("Closed in Curfew")
   toggle(tab, "Curfew")
-  expect pages.bars(tab, "#quest-33 .strip").has("Possible 19:43–21:00")
-  before = pages.saved_town(tab)
+  expect bars(tab, "#quest-33 .strip").has("Possible 19:43–21:00")
+  before = saved_town(tab)
   tab.click("Edit the conditions")
   tab.click("Delete Curfew")
   expect tab.has_text(css(".toast"), "That's named by the shop “Tavern”.")
-  expect pages.saved_town(tab) == before
+  expect saved_town(tab) == before
   tab.type("Name of Curfew", "Lockdown")
   tab.focus(css("dialog li:last-child button:not(.danger)"))
   for key in ["space", "up", "up", "space"] { tab.press(key) }
   tab.reload()
   tab.click("Tavern")
-  names = tab.texts(css(".toggle"))
-  expect names == ["Lockdown", "Rain", "Harvest fair"]
-  expect names.map(name => tab.is_checked("Closed in {name}")) == [true, false, false]
+  toggles = tab.texts(css(".toggle"))
+  expect toggles == ["Lockdown", "Rain", "Harvest fair"]
+  expect toggles.map(name => tab.is_checked("Closed in {name}")) == [true, false, false]
   for label in ["Closed in Lockdown", "Edit the conditions", "Delete Lockdown"] { tab.click(label) }
   expect tab.texts(css(".toggle")) == ["Rain", "Harvest fair"]
-}
-
-fn limit_wait(tab: BrowserTab, limit: Str) {
-  tab.type("Longest acceptable wait", limit)
-  tab.press("enter")
 }
 
 test "the bribe's long waits are one entry, which has no equal wait and no impossible day" {
@@ -171,13 +168,13 @@ test "the settings go with a download to a fresh browser, and each is one step t
   tab.click("Download")
   fresh = open_tab("/", browser: "another")
   expect set_aside(fresh).is_empty()
-  pages.open_file(fresh, tab.downloads()[0].text())
+  open_file(fresh, tab.downloads()[0].text())
   fresh.click("Replace")
-  expect pages.saved_town(fresh) == pages.saved_town(tab)
+  expect saved_town(fresh) == saved_town(tab)
   expect problems(fresh) == problems(tab) and problems(tab).size == 3
   expect set_aside(fresh) == set_aside(tab) and set_aside(tab).size == 7
   for _ in 0..4 { tab.click("Undo") }
-  expect pages.saved_town(tab) == sample.wickerford() and tab.is_disabled("Undo")
+  expect saved_town(tab) == sample.wickerford() and tab.is_disabled("Undo")
 }
 
 // The sample, as the page wrote it before there were any settings.
@@ -191,11 +188,11 @@ test "an older town opens with the problems that it had, and nothing set aside" 
   tab.visit("/")
   if is_file {
     tab.click("Add a quest")
-    pages.open_file(tab, older_town)
+    open_file(tab, older_town)
     tab.click("Replace")
   }
 
-  expect pages.saved_town(tab) == sample.wickerford() and tab.count(css(".alert")) == 0
-  expect problems(tab) == pages.sample_problems
+  expect saved_town(tab) == sample.wickerford() and tab.count(css(".alert")) == 0
+  expect problems(tab) == sample_problems
   expect set_aside(tab).is_empty() and tab.is_visible("8 can happen")
 }

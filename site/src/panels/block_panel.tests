@@ -1,5 +1,5 @@
 import test_tabs { css, role }
-import ../pages { block_at, lane, open_hamlet, open_town, saved_town }
+import ../pages { block_at, lane, open_hamlet, open_town, saved_town, set_activity }
 import ../rules/fixtures { ann, away, bakery, cottage, hamlet_with, inn, rain }
 
 with test_tabs
@@ -8,7 +8,7 @@ test "a block's activity, place and times are changed in its panel" {
   tab = open_hamlet()
   tab.click(block_at("16:00–22:00"))
   expect tab.is_visible("Ann, Rain") and tab.texts(css(".toggle[aria-pressed=true]")) == ["Rain"]
-  tab.click(role(:button, "Sleep"))
+  set_activity(tab, "Sleep")
   tab.type("Place", "Cottage")
   tab.type("From", "23:07")
   tab.type("Until", "4")
@@ -64,13 +64,13 @@ test "a new block that's waiting goes with its place, and can't stop being Away 
 test "a block keeps its place until it's Away, and then comes back where a new block would be" {
   tab = open_hamlet()
   tab.click(block_at("16:00–22:00"))
-  tab.click(role(:button, "Wander"))
+  set_activity(tab, "Wander")
   expect lane(tab, condition: rain) == ["Wander at Bakery, 16:00–22:00"]
   expect tab.count(css(".editor select")) == 1
-  tab.click(role(:button, "Away"))
+  set_activity(tab, "Away")
   expect lane(tab, condition: rain) == ["Away, 16:00–22:00"]
   expect tab.count(css(".editor select")) == 0
-  tab.click(role(:button, "Work"))
+  set_activity(tab, "Work")
   expect lane(tab, condition: rain) == ["Work at Cottage, 16:00–22:00"]
 }
 
@@ -79,7 +79,7 @@ test "a town with no places keeps an Away block as it is, and says why" {
   for id in [cottage, bakery, inn] { town.remove_place(id) }
   tab = open_town(town)
   tab.click(block_at("08:00–16:00"))
-  tab.click(role(:button, "Sleep"))
+  set_activity(tab, "Sleep")
   expect tab.has_text(
     css(".toast"),
     "Only an Away block can do without a place. Add a place to the map first.",

@@ -1,5 +1,5 @@
-import test_tabs { BrowserTab, css, open_tab, wait }
-import ../pages { busy_hamlet, open_hamlet, saved_town }
+import test_tabs { BrowserTab, css, open_tab }
+import ../pages { busy_hamlet, drag_by_finger, open_hamlet, saved_town }
 
 with test_tabs
 
@@ -41,11 +41,7 @@ test "whatever is typed is saved by Escape, by a reload and by leaving the tab" 
 test "whatever is typed in a panel is saved when a finger's drag brings up another" {
   set_time_limit(120s)
   tab = type_in(each(0..5))
-  strip = css("#lane-0 .strip")
-  tab.finger_down(strip, 20.0, 12.0)
-  wait(1s)
-  tab.finger_move(strip, 100.0, 12.0)
-  tab.finger_up()
+  drag_by_finger(tab, 0.75, 3.75)
   expect tab.has_text(css(".editor h2"), "usual day") and has_saved_it(tab)
 }
 

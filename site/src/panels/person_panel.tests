@@ -1,5 +1,5 @@
 import test_tabs { css }
-import ../pages { lane, open_hamlet }
+import ../pages { click_person, lane, names, open_hamlet }
 
 with test_tabs
 
@@ -10,16 +10,16 @@ test "a new person has a night's sleep, and can be named and deleted" {
   expect tab.is_focused("Name") and tab.value("Name") == "Newcomer 2"
   expect lane(tab) == ["Sleep at Cottage, 22:00–07:00"]
   tab.type("Name", " Dee ")
-  tab.click(css("#person-5 button"))
+  click_person(tab, 5)
   expect tab.value("Name") == "Bob"
-  tab.click(css("#person-21 button"))
+  click_person(tab, 21)
   tab.click("Delete")
-  expect tab.texts(css(".person .token + span")) == ["Ann", "Bob", "Cat", "Dee"]
+  expect names(tab) == ["Ann", "Bob", "Cat", "Dee"]
 }
 
 test "a blank name is turned down, and someone in a quest's cast can't be deleted" {
   tab = open_hamlet()
-  tab.click(css("#person-5 button"))
+  click_person(tab, 5)
   tab.type("Name", "  ")
   tab.press("enter")
   expect tab.value("Name") == "Bob"
@@ -41,7 +41,7 @@ test "a name that's been typed is kept when Escape closes its panel" {
   tab.type("Name", "Dee")
   tab.press("escape")
   expect tab.count(css(".editor")) == 0
-  expect tab.texts(css(".person .token + span")) == ["Ann", "Bob", "Cat", "Dee"]
+  expect names(tab) == ["Ann", "Bob", "Cat", "Dee"]
 }
 
 test "the times of someone's walks can be read without a mouse" {

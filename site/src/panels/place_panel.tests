@@ -1,5 +1,5 @@
 import test_tabs { css, wait }
-import ../pages { bars, day_of, lane, open_hamlet }
+import ../pages { bars, day_of, lane, open_hamlet, saved_town, set_times }
 import ../rules/fixtures { ann }
 
 with test_tabs
@@ -9,9 +9,7 @@ test "a place becomes a shop whose hours run past midnight" {
   tab.click("Inn on the map")
   expect tab.texts(css(".walks li")) == ["20 min to Bakery", "30 min to Cottage"]
   tab.click("A shop, with opening hours")
-  tab.type("From", "20")
-  tab.type("Until", "3:45")
-  tab.click("Set times")
+  set_times(tab, "20", "3:45")
   expect bars(tab, "#shop-3 .strip")
     == ["Open 20:00–03:45", "Staffed 12:00–03:00", "Unstaffed 03:00–03:45"]
   tab.click("A shop, with opening hours")
@@ -79,7 +77,7 @@ test "a place that stops being a shop forgets when it was closed, until that's u
     tab.click(label)
   }
 
-  expect pages.saved_town(tab)?.places[1].closed_in == [] and not tab.is_visible("Closed in Rain")
+  expect saved_town(tab)?.places[1].closed_in == [] and not tab.is_visible("Closed in Rain")
   tab.click("Undo")
   expect tab.is_checked("Closed in Rain") and not tab.is_checked("Closed in Fair")
 }

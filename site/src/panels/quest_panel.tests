@@ -1,5 +1,5 @@
 import test_tabs { css }
-import ../pages { bars, busy_hamlet, open_hamlet, open_town }
+import ../pages { bars, busy_hamlet, limit_wait, open_hamlet, open_town, problems }
 import ../rules/fixtures { ann }
 
 with test_tabs
@@ -65,10 +65,9 @@ test "a wait's limit is from 0 to 1,439 minutes, or blank for none" {
   ]
   for step in steps {
     (typed, shown, entries) = step
-    tab.type("Longest acceptable wait", typed)
-    tab.press("enter")
+    limit_wait(tab, typed)
     expect tab.value("Longest acceptable wait") == shown
-    expect pages.problems(tab, about: "too long a wait").size == entries
+    expect problems(tab, about: "too long a wait").size == entries
   }
 
   expect tab.count(css(".toast"), showing: "Write a wait from 0 to 23 h 59 min") > 0

@@ -1,14 +1,10 @@
-import json
-import test_tabs { BrowserTab, css, open_tab, role }
-import ../pages { block_at, busy_hamlet, open_hamlet, saved_town }
+import test_tabs { css, open_tab }
+import ../pages {
+  block_at, busy_hamlet, names, open_hamlet, save_unheard, saved_town, set_activity,
+}
 import ../rules/parts { Condition, Person, Place, Quest }
 
 with test_tabs
-
-// A tab that was frozen in the background doesn't hear what the others save.
-fn save_unheard(tab: BrowserTab, theirs: Town) {
-  tab.store(:local, "town", json.encode(theirs), is_heard: false)
-}
 
 test "a tab that's behind doesn't put its new person in place of another tab's" {
   tab = open_hamlet()
@@ -16,7 +12,7 @@ test "a tab that's behind doesn't put its new person in place of another tab's" 
   theirs.put_person(Person { id: theirs.new_id(), name: "Dee", hue: 0 })
   save_unheard(tab, theirs)
   tab.click("Add a person")
-  expect tab.texts(css(".person .token + span")).has("Dee")
+  expect names(tab).has("Dee")
 }
 
 // Every part of it differs from the hamlet's, and it has one more of each under the next id.
@@ -80,7 +76,7 @@ test "choosing what a block already has keeps all that can be redone" {
   for _ in 0..3 { tab.click("Add a quest") }
   for _ in 0..3 { tab.click("Undo") }
   tab.click(block_at("17:00–23:30"))
-  tab.click(role(:button, "Work"))
+  set_activity(tab, "Work")
   tab.click("Set times")
   expect tab.is_disabled("Undo")
   for quests in 5..=7 {

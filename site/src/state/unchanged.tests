@@ -1,7 +1,7 @@
 // Whatever leaves the town as it was adds no step to undo, and keeps all that can be redone.
 import json
-import test_tabs { BrowserTab, css, role }
-import ../pages { block_at, open_file, open_town, saved_town }
+import test_tabs { BrowserTab, css }
+import ../pages { add_block, block_at, hold, open_file, open_town, point, saved_town, set_activity }
 import ../rules/fixtures { ann, away, bakery, block, bob, cottage, fair, inn, rain }
 import ../rules/parts { Block, Id, Place, Quest }
 import ../rules/town { Town }
@@ -42,7 +42,7 @@ test "any block can be given the activity, the place and the times that it has" 
   tab = open_with_a_step_to_redo()
   for own in blocks()[..4] {
     tab.press_in(block_at(own.span.text()), "enter")
-    tab.click(role(:button, own.activity.label))
+    set_activity(tab, own.activity.label)
     if own.place is not none { tab.type("Place", tab.value("Place")) }
     tab.click("Set times")
   }
@@ -54,11 +54,8 @@ test "a block can be dragged away and back, or be too short for the keys to shor
   set_time_limit(120s)
   tab = open_with_a_step_to_redo()
   tab.press_in(block_at("08:00–08:15"), "shift+left")
-  strip = css("#lane-0 .strip")
-  hour = tab.bounding_box(strip).width / 24.0
-  tab.point_at(strip, 12.0 * hour, 12.0)
-  tab.pointer_down()
-  for to in [14.0, 12.0] { tab.point_at(strip, to * hour, 12.0) }
+  hold(tab, 12.0, 14.0)
+  point(tab, 12.0)
   tab.pointer_up()
   expect_no_step(tab)
 }
@@ -88,11 +85,7 @@ test "any field can be given what it holds" {
 test "a new block can be laid over its twin" {
   set_time_limit(120s)
   tab = open_with_a_step_to_redo()
-  tab.click("Add a block to Usual day")
-  tab.click(role(:button, "Away"))
-  tab.type("From", "16")
-  tab.type("Until", "22")
-  tab.click("Set times")
+  add_block(tab, "Usual day", "Away", "16", "22")
   expect_no_step(tab)
 }
 

@@ -1,7 +1,8 @@
 // Getting back a saved town that couldn't be read.
 import json
 import random
-import test_tabs { BrowserTab, css, open_blank_tab, wait }
+import test_tabs { BrowserTab, open_blank_tab, wait }
+import ../pages { choose }
 import ../rules/sample
 
 with test_tabs
@@ -18,8 +19,7 @@ fn download(tab: BrowserTab) -> Text {
   // The browser drops a page's downloads after ten in quick succession.
   wait(2s)
   earlier = tab.downloads().size
-  tab.click(css(".town"))
-  tab.click("Download the town that couldn't be read")
+  choose(tab, "Download the town that couldn't be read")
   tab.downloads().get(earlier)?.text() else panic("nothing was downloaded")
 }
 

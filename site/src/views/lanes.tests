@@ -1,6 +1,9 @@
 import random
 import test_tabs { BrowserTab, css, open_tab, wait }
-import ../pages { block_at, busy_hamlet, day_of, lane, open_hamlet, saved_town }
+import ../pages {
+  block_at, busy_hamlet, day_of, drag, drag_by_finger, hold, lane, open_hamlet, open_town, point,
+  saved_town,
+}
 import ../rules/clock { Span, wrap }
 import ../rules/fixtures { ann, away, bakery, block, fair }
 
@@ -16,22 +19,6 @@ fn open_wide() -> BrowserTab {
   tab = open_hamlet()
   tab.resize(1440, 900)
   tab
-}
-
-fn point(tab: BrowserTab, hour: F64, condition: Int = 0) {
-  target = css("#lane-{condition} .strip")
-  tab.point_at(target, tab.bounding_box(target).width * hour / 24.0, 12.0)
-}
-
-fn hold(tab: BrowserTab, from: F64, to: F64, condition: Int = 0) {
-  point(tab, from, condition: condition)
-  tab.pointer_down()
-  point(tab, to, condition: condition)
-}
-
-fn drag(tab: BrowserTab, from: F64, to: F64, condition: Int = 0) {
-  hold(tab, from, to, condition: condition)
-  tab.pointer_up()
 }
 
 test "a dragged block shows its effect at once, trims what it covers, and is one step to undo" {
@@ -66,7 +53,7 @@ test "a drag on an empty lane draws an override through midnight, and switches i
 test "an Away block is dragged, trimmed, nudged, undone and saved like any other" {
   var town = busy_hamlet()
   town.paint(away(ann, "2-8"))
-  tab = pages.open_town(town)
+  tab = open_town(town)
   tab.resize(1440, 900)
   drag(tab, 5.0, 6.0)
   expect lane(tab) == ["Away, 03:00–09:00", "Work at Bakery, 09:00–16:00", usual[2]]
@@ -100,12 +87,7 @@ test "a drag whose lanes are folded away still ends at its drop" {
 
 test "a finger rests on a block to drag it" {
   tab = open_wide()
-  target = css("#lane-0 .strip")
-  hour = tab.bounding_box(target).width / 24.0
-  tab.finger_down(target, 12.0 * hour, 12.0)
-  wait(1s)
-  tab.finger_move(target, 14.0 * hour, 12.0)
-  tab.finger_up()
+  drag_by_finger(tab, 12.0, 14.0)
   expect lane(tab)[1] == "Work at Bakery, 10:00–18:00"
 }
 

@@ -1,17 +1,12 @@
 import json
-import test_tabs { BrowserTab, css, open_blank_tab, role }
+import test_tabs { css, open_blank_tab, role }
 import ../pages {
-  block_at, busy_hamlet, day_of, lane, open_file, open_hamlet, open_town, saved_town,
+  block_at, busy_hamlet, choose, day_of, lane, open_file, open_hamlet, open_town, saved_town,
 }
 import ../rules/fixtures { ann, bakery, block, bob, hamlet_with }
 import ../rules/parts { Person, Quest }
 
 with test_tabs
-
-fn choose(tab: BrowserTab, item: Str) {
-  tab.click(css(".town"))
-  tab.click(item)
-}
 
 test "the scale changes every walk" {
   tab = open_hamlet()

@@ -1,5 +1,7 @@
-import test_tabs { BrowserTab, css, open_tab }
-import ../pages { day_of, open_hamlet, toggle }
+import test_tabs { css, open_tab }
+import ../pages {
+  busy_hamlet, choose, click_person, day_of, lane, names, open_hamlet, open_town, toggle,
+}
 import ../rules/fixtures { ann, away, cat, rain }
 
 with test_tabs
@@ -37,9 +39,9 @@ test "a condition changes the days that it overrides" {
 }
 
 test "time away is drawn in its own way, hides the walk in it, and is in the legend and the panel" {
-  var town = pages.busy_hamlet()
+  var town = busy_hamlet()
   town.paint(away(ann, "18-2"))
-  tab = pages.open_town(town)
+  tab = open_town(town)
   day: List<Text> = [
     "Sleep at Cottage, 02:00–08:00",
     "Walk to Bakery, 08:00–08:10",
@@ -49,15 +51,15 @@ test "time away is drawn in its own way, hides the walk in it, and is in the leg
   expect day_of(tab, ann) == day and tab.texts(css("#person-4 .figure")) == ["10 min"]
   expect tab.count(css("#person-4 .away")) == 2 and tab.count(css("#lane-0 .away")) == 2
   expect tab.texts(css(".legend li:has(.away)")) == ["Away"]
-  tab.click(css("#person-4 button"))
+  click_person(tab, 4)
   expect tab.texts(css(".facts li")) == day
 }
 
 test "someone who's away all day is out of town, and isn't said to have no blocks" {
-  var town = pages.busy_hamlet()
+  var town = busy_hamlet()
   town.paint(away(cat, "9-10", when: rain))
-  tab = pages.open_town(town)
-  tab.click(css("#person-6 button"))
+  tab = open_town(town)
+  click_person(tab, 6)
   said = css("#person-6 .strip, .facts li")
   expect tab.texts(said) == ["Out of town, with no blocks on such a day"]
   toggle(tab, "Rain")
@@ -66,8 +68,6 @@ test "someone who's away all day is out of town, and isn't said to have no block
   expect day_of(tab, cat).has("Work at Bakery, 03:20–21:00")
 }
 
-fn names(tab: BrowserTab) -> List<Text> { tab.texts(css(".person .token + span")) }
-
 test "showing just Marta leaves everything else as it was" {
   set_time_limit(120s)
   tab = open_tab("/")
@@ -75,7 +75,7 @@ test "showing just Marta leaves everything else as it was" {
   before = tab.texts(rest)
   tab.type("People to show", "Just Marta")
   expect names(tab) == ["Marta"] and tab.count(css(".lane")) == 4
-  expect pages.lane(tab)[0] == "Work at Bakery, 06:00–14:00"
+  expect lane(tab)[0] == "Work at Bakery, 06:00–14:00"
   expect tab.count(css(".shop")) == 3 and tab.count(css(".quest")) == 4
   expect tab.texts(rest) == before and tab.count(css(".pawn")) == 6 and tab.is_disabled("Undo")
   tab.type("People to show", "Everyone")
@@ -84,7 +84,7 @@ test "showing just Marta leaves everything else as it was" {
 
 test "a person's panel shows just them, and goes back" {
   tab = open_hamlet()
-  tab.click(css("#person-5 button"))
+  click_person(tab, 5)
   tab.click("Show just Bob")
   expect names(tab) == ["Bob"] and tab.value("People to show") == "5"
   tab.click("Show everyone")
@@ -101,6 +101,7 @@ test "showing one person passes to someone new, and ends when they or their town
   tab.click("Add a person")
   expect names(tab).size == 4
   tab.type("People to show", "Just Bob")
-  for label in ["Town: Hamlet", "Start an empty town", "Replace", "Undo"] { tab.click(label) }
+  choose(tab, "Start an empty town")
+  for label in ["Replace", "Undo"] { tab.click(label) }
   expect names(tab).size == 4
 }

@@ -1,7 +1,6 @@
 import test_tabs { css }
 import ../pages { add_rule, busy_hamlet, open_hamlet, open_town, problems, set_aside }
 import ../rules/fixtures { ann, bakery, block, bob, cat, cottage, fair, hamlet_with, rain }
-import ../rules/parts { Quest }
 
 with test_tabs
 

@@ -1,5 +1,5 @@
 import test_tabs { css }
-import ../pages { drawn_times, open_hamlet }
+import ../pages { bars, busy_hamlet, drawn_times, open_hamlet, open_town, toggle }
 import ../rules/fixtures { fair, rain }
 import ../rules/parts { Place, Quest }
 
@@ -22,22 +22,22 @@ test "what a person's or a quest's bars say on hover, their panel says for that 
   row = each("#person-4", "#person-5", "#quest-20")
   tab.press_in(css("{row} button"), "enter")
   for _ in 0..2 {
-    expect tab.texts(css(".editor .facts li")) == pages.bars(tab, "{row} .strip")
-    pages.toggle(tab, "Rain")
+    expect tab.texts(css(".editor .facts li")) == bars(tab, "{row} .strip")
+    toggle(tab, "Rain")
   }
 }
 
 test "only problems are red, and rows that are closed or not on offer say so" with test_tabs {
-  var town = pages.busy_hamlet()
+  var town = busy_hamlet()
   town.put_quest(Quest { ..town.quests[0], rules_out: [fair], wait_limit: 900 })
   town.put_place(Place { ..town.places[1], closed_in: [rain] })
-  tab = pages.open_town(town)
+  tab = open_town(town)
   (red, marks) = (css(".timeline :is(.figure .danger, .impossible)"), css(".timeline .mark"))
   expect tab.texts(red) == ["10 min"] and tab.count(marks) == 0 and tab.count(css(".excused")) == 0
-  pages.toggle(tab, "Rain")
+  toggle(tab, "Rain")
   expect tab.texts(red) == ["20 h 49 min"] and tab.texts(marks) == ["Closed"]
   expect tab.texts(css(".shop .figure span")) == ["10 min"] and tab.count(css(".excused .gap")) == 1
-  pages.toggle(tab, "Fair")
+  toggle(tab, "Fair")
   expect tab.count(red) == 0 and tab.texts(marks) == ["Closed", "Not on offer"]
   expect tab.texts(css(".quest .figure strong")) == ["Impossible"]
   expect tab.attribute(css(".quest .badge"), "aria-label") == "Too long a wait in 1 combination"
