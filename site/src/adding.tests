@@ -7,12 +7,10 @@ import ./pages {
 import ./rules/clock { Span, time_text }
 import ./rules/fixtures { ann, bakery, inn, rain }
 import ./rules/parts { Activity, Block, Id, Lane }
+import ./rules/sample
 import ./rules/town { Town }
 
 with test_tabs
-
-const bram = 14
-const fair = 22
 
 const brams_day: List<Text> = [
   "Work at Smithy, 09:00–17:00",
@@ -23,7 +21,7 @@ const brams_day: List<Text> = [
 
 fn open_bram() -> BrowserTab {
   tab = open_tab("/")
-  click_person(tab, bram)
+  click_person(tab, sample.bram)
   tab
 }
 
@@ -46,7 +44,7 @@ test "a new block in a full lane changes nothing, however its panel is left" {
   }
 
   expect tab.count(css(".editor")) == 0 and saved_town(tab) is none
-  click_person(tab, bram)
+  click_person(tab, sample.bram)
   expect is_untouched(tab)
 }
 
@@ -68,7 +66,7 @@ test "a lane that has free time gets its block at once" {
   set_time_limit(120s)
   tab = open_bram()
   tab.click("Add a block to Harvest fair")
-  expect lane(tab, condition: fair) == ["Wander at Square, 12:00–14:00"]
+  expect lane(tab, condition: sample.fair) == ["Wander at Square, 12:00–14:00"]
 }
 
 // What the lane's block has them doing at each minute.

@@ -1,5 +1,5 @@
 import test_tabs { css, open_tab }
-import ./pages { block_at, busy_hamlet, lane, open_hamlet, open_town, saved_town }
+import ./pages { block_at, busy_hamlet, lane, next_id, open_hamlet, open_town, saved_town }
 import ./rules/fixtures { ann, bakery, block, cat, inn }
 import ./rules/parts { Quest }
 
@@ -35,14 +35,14 @@ test "Delete takes the block or the place that has the focus, and not what was p
 test "Delete on a person's row doesn't take the quest that was picked before" {
   tab = open_hamlet()
   tab.click("Gossip")
-  tab.press_in(css("#person-6 button"), "delete")
+  tab.press_in(css("#person-{cat} button"), "delete")
   expect tab.count(css(".quest")) == 1 and tab.count(css(".person")) == 2
 }
 
 test "Delete on any part of the town takes that part and no other" {
   set_time_limit(120s)
   var town = busy_hamlet()
-  town.put_quest(Quest { id: 21, name: "Duel", cast: [], minutes: 5 })
+  town.put_quest(Quest { id: next_id, name: "Duel", cast: [], minutes: 5 })
   tab = open_town(town)
   tab.click("Gossip")
   target = match each("person", "shop", "quest", "place", "block") {
@@ -55,8 +55,8 @@ test "Delete on any part of the town takes that part and no other" {
       css("#shop-{bakery} button")
     }
     "quest" => {
-      town.remove_quest(21)
-      css("#quest-21 button")
+      town.remove_quest(next_id)
+      css("#quest-{next_id} button")
     }
     "place" => {
       town.remove_place(inn)

@@ -10,21 +10,8 @@ import ./rules/sample
 
 with test_tabs
 
-const odile = 11
-const voss = 12
-const marta = 13
-const bram = 14
-const pip = 15
+// These are the next ids that the sample gives out.
 const pedlar = 35
-
-const cottages = 1
-const smithy = 3
-const tavern = 4
-const square = 5
-const fair = 22
-
-const bribe = 31
-const steal_the_key = 34
 const buy_the_map = 36
 
 // He works at the square during the fair, and that's when his quest is on offer.
@@ -73,14 +60,14 @@ test "the pedlar's gap before Away is spent away, and the one after it at the sq
 test "a smith who's away all night is at work on time, and his old home can go" {
   set_time_limit(120s)
   tab = open_tab("/")
-  click_person(tab, bram)
+  click_person(tab, sample.bram)
   tab.click(block_at("23:00–09:00"))
   expect problems(tab, about: "Smithy").size == 1
   set_activity(tab, "Away")
-  expect day_of(tab, bram)[0] == "Work at Smithy, 09:00–17:00"
-  expect on_the_road(tab, bram) == "1 h 1 min" and problems(tab, about: "Smithy").is_empty()
+  expect day_of(tab, sample.bram)[0] == "Work at Smithy, 09:00–17:00"
+  expect on_the_road(tab, sample.bram) == "1 h 1 min" and problems(tab, about: "Smithy").is_empty()
   tab.click("Every combination")
-  expect tab.count(css("#report-3 td", text: "No gaps")) == 8
+  expect tab.count(css("#report-{sample.smithy} td", text: "No gaps")) == 8
   for label in ["One day", "Cottages on the map", "Delete"] { tab.click(label) }
   expect saved_town(tab)?.places.size == 8 and lane(tab).has("Away, 23:00–09:00")
 }
@@ -88,12 +75,13 @@ test "a smith who's away all night is at work on time, and his old home can go" 
 test "a baker who's away neither staffs her shop nor disturbs the bribe" {
   set_time_limit(120s)
   tab = open_tab("/")
-  click_person(tab, marta)
+  click_person(tab, sample.marta)
   add_block(tab, "Curfew", "Away", "8", "12")
-  expect bars(tab, "#shop-2 .strip")[3..] == ["Unstaffed 08:00–12:00"]
+  expect bars(tab, "#shop-{sample.bakery} .strip")[3..] == ["Unstaffed 08:00–12:00"]
   toggle(tab, "Harvest fair")
-  expect bars(tab, "#shop-2 .strip")[2..] == ["Unstaffed 08:00–14:00"]
-  expect chances(tab, bribe) == ["Possible 11:31–12:00", "Possible 15:19–16:30", "19 h 20 min"]
+  expect bars(tab, "#shop-{sample.bakery} .strip")[2..] == ["Unstaffed 08:00–14:00"]
+  expect chances(tab, sample.bribe)
+    == ["Possible 11:31–12:00", "Possible 15:19–16:30", "19 h 20 min"]
   expect problems(tab, about: "The bribe") == [
     "“The bribe” is impossible | They never meet | On every day with Rain and Curfew, but not Harvest fair | Rain + Curfew",
   ]
@@ -102,15 +90,15 @@ test "a baker who's away neither staffs her shop nor disturbs the bribe" {
 test "a guard who's away all day is out of town, unless a later condition brings him back" {
   set_time_limit(120s)
   tab = open_tab("/")
-  click_person(tab, voss)
+  click_person(tab, sample.voss)
   add_block(tab, "Rain", "Away", "0", "0")
-  for quest in [bribe, steal_the_key] {
+  for quest in [sample.bribe, sample.steal_the_key] {
     expect chances(tab, quest) == ["Voss is out of town", "Impossible"]
   }
 
   toggle(tab, "Curfew")
-  expect day_of(tab, voss) == ["Away, 05:00–21:00", "Work at Square, 21:00–05:00"]
-  expect chances(tab, steal_the_key) == ["Voss never arrives at Gatehouse", "Impossible"]
+  expect day_of(tab, sample.voss) == ["Away, 05:00–21:00", "Work at Square, 21:00–05:00"]
+  expect chances(tab, sample.steal_the_key) == ["Voss never arrives at Gatehouse", "Impossible"]
   expect problems(tab, about: "misses a block").is_empty()
 }
 
@@ -130,9 +118,9 @@ test "time away goes with a download, and only Undo brings back a block's old pl
   open_file(fresh, tab.downloads()[0].text())
   fresh.click("Replace")
   for shown in [tab, fresh] {
-    expect day_of(shown, odile)[0] == "Free time at Tavern, 02:00–03:00"
-    expect on_the_road(shown, odile) == "54 min"
-    expect chances(shown, bribe) == ["Possible 15:20–16:30", "23 h 9 min"]
+    expect day_of(shown, sample.odile)[0] == "Free time at Tavern, 02:00–03:00"
+    expect on_the_road(shown, sample.odile) == "54 min"
+    expect chances(shown, sample.bribe) == ["Possible 15:20–16:30", "23 h 9 min"]
   }
 
   expect saved_town(fresh) == saved_town(tab)
@@ -178,14 +166,14 @@ test "a file from before there were Away blocks opens with the problems that it 
 
 test "a short time away doesn't get Marta to the orchard any sooner" {
   set_time_limit(120s)
-  tab = open_sample_with([away(marta, "18-18:15", when: fair)])
+  tab = open_sample_with([away(sample.marta, "18-18:15", when: sample.fair)])
   toggle(tab, "Harvest fair")
-  expect walks(tab, marta).has("Walk to Orchard, 18:15–18:31")
-  expect on_the_road(tab, marta) == "1 h 8 min"
+  expect walks(tab, sample.marta).has("Walk to Orchard, 18:15–18:31")
+  expect on_the_road(tab, sample.marta) == "1 h 8 min"
   set_time(tab, "18:14")
-  expect tab.count(css("#pawn-{marta}")) == 0
+  expect tab.count(css("#pawn-{sample.marta}")) == 0
   set_time(tab, "18:15")
-  expect pawn(tab, marta) == "Marta, walking from Square to Orchard"
+  expect pawn(tab, sample.marta) == "Marta, walking from Square to Orchard"
   expect problems(tab) == sample_problems
 }
 
@@ -198,47 +186,57 @@ test "Bram's time away holds only as much of his walk to work as fits in it" {
     ("9:05-9:06", ["09:00–09:05", "09:06–09:25"], ["09:00–09:25"], "2 h 6 min"),
     ("12-12:01", ["09:00–09:25"], ["09:00–09:25", "12:00–12:01"], "2 h 7 min"),
   )
-  tab = open_sample_with([away(bram, times)])
-  expect walks(tab, bram).filter(leg => leg.contains("Smithy"))
+  tab = open_sample_with([away(sample.bram, times)])
+  expect walks(tab, sample.bram).filter(leg => leg.contains("Smithy"))
     == drawn.map(span => "Walk to Smithy, {span}")
-  expect bars(tab, "#shop-{smithy} .strip").filter(bar => bar.starts_with("Unstaffed"))
+  expect bars(tab, "#shop-{sample.smithy} .strip").filter(bar => bar.starts_with("Unstaffed"))
     == gaps.map(span => "Unstaffed {span}")
-  expect tab.has_text(css("#shop-{smithy} .figure"), "No gaps") == gaps.is_empty()
-  expect on_the_road(tab, bram) == total
+  expect tab.has_text(css("#shop-{sample.smithy} .figure"), "No gaps") == gaps.is_empty()
+  expect on_the_road(tab, sample.bram) == total
 }
 
 test "what's left of a walk is drawn after a time away that spans midnight" {
   set_time_limit(120s)
-  tab = open_sample_with([away(pip, "23:55-0:05"), block(pip, "0:05-2", :sleep, cottages)])
-  expect walks(tab, pip)[0] == "Walk to Cottages, 00:05–00:36"
-  expect on_the_road(tab, pip) == "2 h 13 min"
+  tab = open_sample_with([
+    away(sample.pip, "23:55-0:05"),
+    block(sample.pip, "0:05-2", :sleep, sample.cottages),
+  ])
+  expect walks(tab, sample.pip)[0] == "Walk to Cottages, 00:05–00:36"
+  expect on_the_road(tab, sample.pip) == "2 h 13 min"
 }
 
 test "what's left of a walk can make someone miss a block" {
   set_time_limit(120s)
-  tab = open_sample_with([away(pip, "14:55-15"), block(pip, "15:10-20", :work, tavern)])
-  expect walks(tab, pip).has("Walk to Tavern, 15:00–15:41")
+  tab = open_sample_with([
+    away(sample.pip, "14:55-15"),
+    block(sample.pip, "15:10-20", :work, sample.tavern),
+  ])
+  expect walks(tab, sample.pip).has("Walk to Tavern, 15:00–15:41")
   [missed] = problems(tab, about: "Pip misses a block") else panic("it isn't listed once")
   expect missed.contains("15:00–15:10") and missed.contains("| On every day without Rain |")
 }
 
 test "a walk is named for where it's leading in its last drawn minute" {
   set_time_limit(120s)
-  detour = block(pip, "10:15-10:30", :wander, square)
-  tab = open_sample_with([detour, away(pip, "10:30-20")])
-  expect day_of(tab, pip)[2..]
+  detour = block(sample.pip, "10:15-10:30", :wander, sample.square)
+  tab = open_sample_with([detour, away(sample.pip, "10:30-20")])
+  expect day_of(tab, sample.pip)[2..]
     == ["Walk to Jetty, 10:00–10:30", "Away, 10:30–20:00", "Work at Tavern, 20:00–02:00"]
 }
 
 test "going away drops none of the walks that are waiting" {
   set_time_limit(120s)
-  tab = open_sample_with([block(pip, "10:15-10:30", :wander, square), away(pip, "10:30-10:45")])
-  expect walks(tab, pip)[1..3] == ["Walk to Jetty, 10:00–10:30", "Walk to Jetty, 10:45–11:58"]
-  expect on_the_road(tab, pip) == "3 h 10 min"
+  tab = open_sample_with([
+    block(sample.pip, "10:15-10:30", :wander, sample.square),
+    away(sample.pip, "10:30-10:45"),
+  ])
+  expect walks(tab, sample.pip)[1..3]
+    == ["Walk to Jetty, 10:00–10:30", "Walk to Jetty, 10:45–11:58"]
+  expect on_the_road(tab, sample.pip) == "3 h 10 min"
   for (time, walk) in [
     ("10:55", "Cottages to Jetty"), ("10:56", "Jetty to Square"), ("11:27", "Square to Jetty"),
   ] {
     set_time(tab, time)
-    expect pawn(tab, pip) == "Pip, walking from {walk}"
+    expect pawn(tab, sample.pip) == "Pip, walking from {walk}"
   }
 }

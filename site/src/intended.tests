@@ -22,10 +22,11 @@ test "with the fair never with a curfew, the bribe is a problem on one day" {
   expect problems(tab, about: "Sweethearts") == [
     "“Sweethearts” is impossible | The best chance lasts 29 min, and it needs 30 min | On every day with Harvest fair, but not Rain | Harvest fair",
   ]
-  expect tab.texts(css("#quest-31 .badge")) == ["1"]
+  expect tab.texts(css("#quest-{sample.bribe} .badge")) == ["1"]
   tab.click("Every combination")
-  expect tab.texts(css("#report-31 tbody tr:has(.mark):has(strong) :is(.link, .mark, strong)"))
-    == ["Rain + Harvest fair + Curfew", "Can't happen", "Impossible"]
+  expect tab.texts(
+    css("#report-{sample.bribe} tbody tr:has(.mark):has(strong) :is(.link, .mark, strong)")
+  ) == ["Rain + Harvest fair + Curfew", "Can't happen", "Impossible"]
   add_rule(tab, "Curfew", "never with", "Harvest fair")
   expect tab.has_text(css(".toast"), "That repeats the rule “Harvest fair never with Curfew”.")
 }
@@ -40,8 +41,8 @@ test "with Sweethearts needing rain, its dry days are set aside" {
   expect set_aside(tab) == [
     "“Sweethearts” is impossible | The best chance lasts 29 min, and it needs 30 min | The quest isn't on offer | Harvest fair, Harvest fair + Curfew",
   ]
-  expect bars(tab, "#quest-32 .strip").has("Possible 17:31–19:00")
-  expect tab.texts(css("#quest-32 .figure > *")) == ["23 h", "Not on offer"]
+  expect bars(tab, "#quest-{sample.sweethearts} .strip").has("Possible 17:31–19:00")
+  expect tab.texts(css("#quest-{sample.sweethearts} .figure > *")) == ["23 h", "Not on offer"]
   set_time(tab, "18")
   expect tab.texts(css(".ready")) == ["No encounter can start now."]
   toggle(tab, "Rain")
@@ -67,7 +68,7 @@ test "rules can leave no day for a curfew, or for a quest that needs one" {
   toggle(tab, "Harvest fair")
   expect tab.texts(css(".broken-rule"))
     == ["This day can't happen, since Harvest fair comes only with Rain."]
-  expect day_of(tab, 13).has("Work at Square, 11:15–18:00")
+  expect day_of(tab, sample.marta).has("Work at Square, 11:15–18:00")
   tab.click("Edit the conditions")
   tab.click("Delete Curfew")
   expect tab.has_text(
@@ -100,7 +101,7 @@ test "the tavern stays closed in a curfew that's renamed and moved, and its ques
   tab.click("Tavern")
   tab.click("Closed in Curfew")
   toggle(tab, "Curfew")
-  expect bars(tab, "#quest-33 .strip").has("Possible 19:43–21:00")
+  expect bars(tab, "#quest-{sample.loaded_dice} .strip").has("Possible 19:43–21:00")
   before = saved_town(tab)
   tab.click("Edit the conditions")
   tab.click("Delete Curfew")

@@ -9,6 +9,11 @@ import ./rules/town { Town }
 
 // Towns
 
+pub const gossip = 20
+
+// The id of whatever is added to the busy hamlet first.
+pub const next_id = 21
+
 // Ann bakes and then drinks past midnight. Bob keeps the inn, and Cat only comes for the fair.
 // Rain takes away the first half of Ann's time with Bob, and the fair takes the second.
 pub fn busy_hamlet() -> Town {
@@ -23,7 +28,14 @@ pub fn busy_hamlet() -> Town {
     block(cat, "3-21", :work, bakery, when: fair),
   ])
 
-  hamlet.put_quest(Quest { id: 20, name: "Gossip", cast: [ann, bob], minutes: 30, is_alone: true })
+  hamlet.put_quest(Quest {
+    id: gossip,
+    name: "Gossip",
+    cast: [ann, bob],
+    minutes: 30,
+    is_alone: true,
+  })
+
   hamlet
 }
 

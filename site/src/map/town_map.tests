@@ -1,19 +1,19 @@
 import test_tabs { css, wait }
 import ../pages { open_hamlet, open_town, pawn, set_time, toggle }
-import ../rules/fixtures { ann, away, bakery, block, cottage, hamlet_with, inn }
+import ../rules/fixtures { ann, away, bakery, block, bob, cottage, hamlet_with, inn }
 
 with test_tabs
 
 test "the map has a walker on the road, and people who share a place side by side" {
   tab = open_hamlet()
   set_time(tab, "2:10")
-  expect pawn(tab, 4) == "Ann, walking from Inn to Cottage"
-  expect tab.attribute(css("#pawn-4"), "transform") == "translate(245 100)"
+  expect pawn(tab, ann) == "Ann, walking from Inn to Cottage"
+  expect tab.attribute(css("#pawn-{ann}"), "transform") == "translate(245 100)"
   set_time(tab, "2:30")
-  expect pawn(tab, 4) == "Ann, asleep at Cottage"
+  expect pawn(tab, ann) == "Ann, asleep at Cottage"
   set_time(tab, "23:59")
-  expect tab.attribute(css("#pawn-4"), "transform") == "translate(343 100)"
-  expect tab.attribute(css("#pawn-5"), "transform") == "translate(357 100)"
+  expect tab.attribute(css("#pawn-{ann}"), "transform") == "translate(343 100)"
+  expect tab.attribute(css("#pawn-{bob}"), "transform") == "translate(357 100)"
   expect tab.count(css(".pawn")) == 2 and tab.count(css(".road")) == 3
   toggle(tab, "Fair")
   expect tab.count(css(".pawn")) == 3
@@ -31,7 +31,7 @@ test "a walker vanishes as they go away, and there's no road for a walk that's a
   ]))
   expect tab.count(css(".road")) == roads
   set_time(tab, "9:29")
-  expect pawn(tab, 4) == "Ann, walking from Cottage to Inn"
+  expect pawn(tab, ann) == "Ann, walking from Cottage to Inn"
   set_time(tab, leaving)
   expect tab.count(css(".pawn")) == 0 and tab.count(css(".lit")) == 0
 }

@@ -1,5 +1,6 @@
 import test_tabs { css }
-import ../pages { click_person, lane, names, open_hamlet }
+import ../pages { click_person, lane, names, next_id, open_hamlet }
+import ../rules/fixtures { ann, bob }
 
 with test_tabs
 
@@ -10,16 +11,16 @@ test "a new person has a night's sleep, and can be named and deleted" {
   expect tab.is_focused("Name") and tab.value("Name") == "Newcomer 2"
   expect lane(tab) == ["Sleep at Cottage, 22:00–07:00"]
   tab.type("Name", " Dee ")
-  click_person(tab, 5)
+  click_person(tab, bob)
   expect tab.value("Name") == "Bob"
-  click_person(tab, 21)
+  click_person(tab, next_id)
   tab.click("Delete")
   expect names(tab) == ["Ann", "Bob", "Cat", "Dee"]
 }
 
 test "a blank name is turned down, and someone in a quest's cast can't be deleted" {
   tab = open_hamlet()
-  click_person(tab, 5)
+  click_person(tab, bob)
   tab.type("Name", "  ")
   tab.press("enter")
   expect tab.value("Name") == "Bob"
@@ -46,6 +47,6 @@ test "a name that's been typed is kept when Escape closes its panel" {
 
 test "the times of someone's walks can be read without a mouse" {
   tab = open_hamlet()
-  tab.press_in(css("#person-4 button"), "enter")
+  tab.press_in(css("#person-{ann} button"), "enter")
   expect tab.has_text(css(".editor"), "Walk to Bakery, 08:00–08:10")
 }

@@ -1,6 +1,6 @@
 import test_tabs { css, wait }
 import ../pages { bars, day_of, lane, open_hamlet, saved_town, set_times }
-import ../rules/fixtures { ann }
+import ../rules/fixtures { ann, inn }
 
 with test_tabs
 
@@ -10,7 +10,7 @@ test "a place becomes a shop whose hours run past midnight" {
   expect tab.texts(css(".walks li")) == ["20 min to Bakery", "30 min to Cottage"]
   tab.click("A shop, with opening hours")
   set_times(tab, "20", "3:45")
-  expect bars(tab, "#shop-3 .strip")
+  expect bars(tab, "#shop-{inn} .strip")
     == ["Open 20:00–03:45", "Staffed 12:00–03:00", "Unstaffed 03:00–03:45"]
   tab.click("A shop, with opening hours")
   expect tab.texts(css(".shop button")) == ["Bakery"]

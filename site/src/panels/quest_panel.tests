@@ -1,5 +1,5 @@
 import test_tabs { css }
-import ../pages { bars, busy_hamlet, limit_wait, open_hamlet, open_town, problems }
+import ../pages { bars, busy_hamlet, limit_wait, next_id, open_hamlet, open_town, problems }
 import ../rules/fixtures { ann }
 
 with test_tabs
@@ -7,24 +7,25 @@ with test_tabs
 test "each thing that a new quest asks for changes its answer" {
   tab = open_hamlet()
   tab.click("Add a quest")
-  expect tab.texts(css("#quest-21 .strip")) == ["Nobody is in the cast"]
+  expect tab.texts(css("#quest-{next_id} .strip")) == ["Nobody is in the cast"]
   tab.type("Cast", "an")
   tab.press("enter")
-  expect bars(tab, "#quest-21 .strip")[1..] == ["Possible 08:10–16:00", "Possible 16:20–02:00"]
+  expect bars(tab, "#quest-{next_id} .strip")[1..]
+    == ["Possible 08:10–16:00", "Possible 16:20–02:00"]
   tab.type("Name", "Ambush")
   tab.click("Alone, with nobody else there")
-  expect tab.texts(css("#quest-21 button")) == ["Ambush"]
-  expect bars(tab, "#quest-21 .strip")[1..] == ["Possible 08:10–16:00"]
+  expect tab.texts(css("#quest-{next_id} button")) == ["Ambush"]
+  expect bars(tab, "#quest-{next_id} .strip")[1..] == ["Possible 08:10–16:00"]
   expect tab.texts(css(".quest .badge")) == ["1", "1"]
   tab.type("They must be", "Asleep")
   tab.type("Minutes needed", "60")
   tab.press("enter")
-  expect bars(tab, "#quest-21 .strip")
+  expect bars(tab, "#quest-{next_id} .strip")
     == ["A player who comes at 07:01 waits until 02:30", "Possible 02:30–08:00"]
   tab.type("Where", "Inn")
-  expect tab.texts(css("#quest-21 .strip")) == ["Whenever Ann is at Inn, they're awake"]
+  expect tab.texts(css("#quest-{next_id} .strip")) == ["Whenever Ann is at Inn, they're awake"]
   tab.type("Where", "Anywhere")
-  expect tab.texts(css("#quest-21 .figure")) == ["19 h 29 min"]
+  expect tab.texts(css("#quest-{next_id} .figure")) == ["19 h 29 min"]
 }
 
 test "a length that can't be is turned down" {

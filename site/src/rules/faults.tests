@@ -20,7 +20,7 @@ fn after(damage: fn(edit Contents)) -> Text? {
 test "a block that's wrong is named by its person and its times" {
   expect after(it => it.blocks[1].span.start = 600)
     == "Two of Odile's usual blocks overlap: 03:00–11:00 and 10:00–13:00."
-  expect after(it => it.blocks[6].lane.condition = 21)
+  expect after(it => it.blocks[6].lane.condition = sample.rain)
     == "Two of Odile's blocks for Rain overlap: 11:00–17:00 and 09:00–14:00."
   expect after(it => it.blocks[0].place = 99)
     == "One of Odile's usual blocks, 03:00–11:00, is at a place that isn't in the town (id 99)."
@@ -39,11 +39,12 @@ test "a block is refused if it's Away and has a place, or isn't and has none" {
 }
 
 test "a quest or a shop that's wrong is named" {
-  expect after(it => it.quests[0].needs = [21, 99])
+  expect after(it => it.quests[0].needs = [sample.rain, 99])
     == "The quest “The bribe” needs a condition that isn't in the town (id 99)."
   expect after(it => it.quests[1].rules_out = [99])
     == "The quest “Sweethearts” rules out a condition that isn't in the town (id 99)."
-  expect after(it => it.quests[0] = Quest { ..it.quests[0], needs: [21], rules_out: [21] })
+  torn = Quest { ..sample.wickerford().quests[0], needs: [sample.rain], rules_out: [sample.rain] }
+  expect after(it => it.quests[0] = copy torn)
     == "The quest “The bribe” both needs Rain and rules it out."
   expect after(it => it.quests[0].cast = [99])
     == "The quest “The bribe” has in its cast a person that isn't in the town (id 99)."
@@ -51,22 +52,25 @@ test "a quest or a shop that's wrong is named" {
     == "The quest “The bribe” is at a place that isn't in the town (id 99)."
   expect after(it => it.places[1].closed_in = [99])
     == "The shop “Bakery” is closed in a condition that isn't in the town (id 99)."
-  expect after(it => it.places[0].closed_in = [21])
+  expect after(it => it.places[0].closed_in = [sample.rain])
     == "The place “Cottages” is closed in some conditions, but has no opening hours."
-  expect after(it => it.people[1].id = 11) == "The people “Odile” and “Voss” have the same id, 11."
+  expect after(it => it.people[1].id = sample.odile)
+    == "The people “Odile” and “Voss” have the same id, 11."
 }
 
 test "a rule that's wrong is spelled out, and too many conditions are counted" {
-  apart = Rule { condition: 21, bond: :never_with, other: 23 }
+  apart = Rule { condition: sample.rain, bond: :never_with, other: sample.curfew }
   expect after(it => it.rules = [apart]) is none
-  expect after(it => it.rules = [apart, Rule { ..apart, condition: 23, other: 21 }])
-    == "The rule “Curfew never with Rain” repeats “Rain never with Curfew”."
-  expect after(it => it.rules = [Rule { ..apart, other: 21 }])
+  expect after(it => it.rules = [
+    apart,
+    Rule { ..apart, condition: sample.curfew, other: sample.rain },
+  ]) == "The rule “Curfew never with Rain” repeats “Rain never with Curfew”."
+  expect after(it => it.rules = [Rule { ..apart, other: sample.rain }])
     == "The rule “Rain never with Rain” is between a condition and itself."
   expect after(it => it.rules = [Rule { ..apart, other: 99 }])
     == "The rule “Rain never with ?” names a condition that isn't in the town (id 99)."
   expect after(it => it.conditions =
-      List.filled_by(7, n => Condition { id: 21 + n, name: "", kind: :story }))
+      List.filled_by(7, n => Condition { id: sample.rain + n, name: "", kind: :story }))
     == "It has 7 conditions, and a town can have 6 at most."
 }
 

@@ -3,26 +3,32 @@ import ./clock { Span }
 import ./parts { Activity, Block, Condition, Id, Lane, Person, Place, Point, Quest }
 import ./town { Town }
 
-const cottages = 1
-const bakery = 2
-const smithy = 3
-const tavern = 4
-const square = 5
-const chapel = 6
-const tower = 7
-const jetty = 8
-const orchard = 9
+// Tests write these ids in full, as in `sample.fair`, since their own hamlet has a fair too.
+pub const cottages = 1
+pub const bakery = 2
+pub const smithy = 3
+pub const tavern = 4
+pub const square = 5
+pub const chapel = 6
+pub const tower = 7
+pub const jetty = 8
+pub const orchard = 9
 
-const odile = 11
-const voss = 12
-const marta = 13
-const bram = 14
-const pip = 15
-const anselm = 16
+pub const odile = 11
+pub const voss = 12
+pub const marta = 13
+pub const bram = 14
+pub const pip = 15
+pub const anselm = 16
 
-const rain = 21
-const fair = 22
-const curfew = 23
+pub const rain = 21
+pub const fair = 22
+pub const curfew = 23
+
+pub const bribe = 31
+pub const sweethearts = 32
+pub const loaded_dice = 33
+pub const steal_the_key = 34
 
 const places: List<Place> = [
   Place { id: cottages, name: "Cottages", kind: :home, at: point(60, 115) },
@@ -52,11 +58,17 @@ const conditions: List<Condition> = [
 ]
 
 const quests: List<Quest> = [
-  Quest { id: 31, name: "The bribe", cast: [odile, voss], minutes: 20, is_alone: true },
-  Quest { id: 32, name: "Sweethearts", cast: [marta, bram], minutes: 30, is_alone: true },
-  Quest { id: 33, name: "Loaded dice", cast: [bram, anselm, odile], minutes: 60, place: tavern },
+  Quest { id: bribe, name: "The bribe", cast: [odile, voss], minutes: 20, is_alone: true },
+  Quest { id: sweethearts, name: "Sweethearts", cast: [marta, bram], minutes: 30, is_alone: true },
   Quest {
-    id: 34,
+    id: loaded_dice,
+    name: "Loaded dice",
+    cast: [bram, anselm, odile],
+    minutes: 60,
+    place: tavern,
+  },
+  Quest {
+    id: steal_the_key,
     name: "Steal the key",
     cast: [voss],
     minutes: 15,

@@ -1,7 +1,9 @@
 // Whatever leaves the town as it was adds no step to undo, and keeps all that can be redone.
 import json
 import test_tabs { BrowserTab, css }
-import ../pages { add_block, block_at, hold, open_file, open_town, point, saved_town, set_activity }
+import ../pages {
+  add_block, block_at, gossip, hold, open_file, open_town, point, saved_town, set_activity,
+}
 import ../rules/fixtures { ann, away, bakery, block, bob, cottage, fair, inn, rain }
 import ../rules/parts { Block, Id, Place, Quest }
 import ../rules/town { Town }
@@ -20,7 +22,7 @@ fn blocks() -> List<Block> {
 fn hamlet(laid: [Block], conditions: List<Id>) -> Town {
   var built = fixtures.hamlet_with(laid)
   built.put_place(Place { ..built.places[1], closed_in: conditions })
-  built.put_quest(Quest { id: 20, name: "Gossip", cast: [ann], minutes: 5, needs: conditions })
+  built.put_quest(Quest { id: gossip, name: "Gossip", cast: [ann], minutes: 5, needs: conditions })
   built.put_quest(Quest { id: 21, name: "Duel", cast: [bob], minutes: 5, rules_out: conditions })
   built
 }

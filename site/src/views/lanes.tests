@@ -77,7 +77,7 @@ test "Escape abandons a drag" {
 test "a drag whose lanes are folded away still ends at its drop" {
   tab = open_wide()
   hold(tab, 12.0, 11.0)
-  for _ in 0..2 { tab.press_in(css("#person-4 button"), "enter") }
+  for _ in 0..2 { tab.press_in(css("#person-{ann} button"), "enter") }
   expect tab.count(css(".lane")) == 0
   tab.pointer_up()
   expect tab.texts(css(".shop .figure")) == ["1 h"]

@@ -2,7 +2,8 @@ import test_tabs { css, open_tab }
 import ../pages {
   busy_hamlet, choose, click_person, day_of, lane, names, open_hamlet, open_town, toggle,
 }
-import ../rules/fixtures { ann, away, cat, rain }
+import ../rules/fixtures { ann, away, bob, cat, rain }
+import ../rules/sample
 
 with test_tabs
 
@@ -19,9 +20,9 @@ test "a day is shown with its walks" {
 test "a bar over midnight is drawn at both ends of its strip" {
   tab = open_hamlet()
   tab.resize(1440, 900)
-  whole = tab.bounding_box(css("#person-4 .strip"))
-  evening = tab.bounding_box(css("#person-4 .continues"))
-  morning = tab.bounding_box(css("#person-4 .continued"))
+  whole = tab.bounding_box(css("#person-{ann} .strip"))
+  evening = tab.bounding_box(css("#person-{ann} .continues"))
+  morning = tab.bounding_box(css("#person-{ann} .continued"))
   edges = [evening.x, evening.x + evening.width, morning.x, morning.x + morning.width]
   expect edges.map(x => ((x - whole.x) / whole.width * 24.0).to_fixed(1))
     == ["18.0", "24.0", "0.0", "2.0"]
@@ -29,7 +30,7 @@ test "a bar over midnight is drawn at both ends of its strip" {
 
 test "a condition changes the days that it overrides" {
   tab = open_hamlet()
-  expect tab.has_text(css("#person-6"), "Out of town")
+  expect tab.has_text(css("#person-{cat}"), "Out of town")
   toggle(tab, "Rain")
   toggle(tab, "Fair")
   expect day_of(tab, ann)[3..5] == ["Work at Bakery, 08:10–22:00", "Walk to Inn, 22:00–22:20"]
@@ -48,10 +49,10 @@ test "time away is drawn in its own way, hides the walk in it, and is in the leg
     "Work at Bakery, 08:10–16:00",
     "Away, 16:00–02:00",
   ]
-  expect day_of(tab, ann) == day and tab.texts(css("#person-4 .figure")) == ["10 min"]
-  expect tab.count(css("#person-4 .away")) == 2 and tab.count(css("#lane-0 .away")) == 2
+  expect day_of(tab, ann) == day and tab.texts(css("#person-{ann} .figure")) == ["10 min"]
+  expect tab.count(css("#person-{ann} .away")) == 2 and tab.count(css("#lane-0 .away")) == 2
   expect tab.texts(css(".legend li:has(.away)")) == ["Away"]
-  click_person(tab, 4)
+  click_person(tab, ann)
   expect tab.texts(css(".facts li")) == day
 }
 
@@ -59,8 +60,8 @@ test "someone who's away all day is out of town, and isn't said to have no block
   var town = busy_hamlet()
   town.paint(away(cat, "9-10", when: rain))
   tab = open_town(town)
-  click_person(tab, 6)
-  said = css("#person-6 .strip, .facts li")
+  click_person(tab, cat)
+  said = css("#person-{cat} .strip, .facts li")
   expect tab.texts(said) == ["Out of town, with no blocks on such a day"]
   toggle(tab, "Rain")
   expect tab.texts(said) == ["Out of town, and away all day", "Out of town, and away all day"]
@@ -71,7 +72,9 @@ test "someone who's away all day is out of town, and isn't said to have no block
 test "showing just Marta leaves everything else as it was" {
   set_time_limit(120s)
   tab = open_tab("/")
-  rest = css("#person-13 .strip, #person-13 .figure, .shop, .quest, .problems, .map")
+  rest = css(
+    "#person-{sample.marta} .strip, #person-{sample.marta} .figure, .shop, .quest, .problems, .map"
+  )
   before = tab.texts(rest)
   tab.type("People to show", "Just Marta")
   expect names(tab) == ["Marta"] and tab.count(css(".lane")) == 4
@@ -84,9 +87,9 @@ test "showing just Marta leaves everything else as it was" {
 
 test "a person's panel shows just them, and goes back" {
   tab = open_hamlet()
-  click_person(tab, 5)
+  click_person(tab, bob)
   tab.click("Show just Bob")
-  expect names(tab) == ["Bob"] and tab.value("People to show") == "5"
+  expect names(tab) == ["Bob"] and tab.value("People to show") == "{bob}"
   tab.click("Show everyone")
   expect names(tab) == ["Ann", "Bob", "Cat"]
 }

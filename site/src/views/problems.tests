@@ -1,5 +1,5 @@
 import test_tabs { css }
-import ../pages { add_rule, busy_hamlet, open_hamlet, open_town, problems, set_aside }
+import ../pages { add_rule, busy_hamlet, gossip, open_hamlet, open_town, problems, set_aside }
 import ../rules/fixtures { ann, bakery, block, bob, cat, cottage, fair, hamlet_with, rain }
 
 with test_tabs
@@ -53,7 +53,7 @@ test "a quest that fails for two reasons has each listed with its own combinatio
   expect tab.texts(css(".grave:nth-child(2) button")) == ["Fair"]
   expect tab.texts(css(".quest .badge")) == ["3"]
   tab.click("Every combination")
-  expect tab.texts(css("#report-20 .badge")) == ["Impossible in 3 of 4"]
+  expect tab.texts(css("#report-{gossip} .badge")) == ["Impossible in 3 of 4"]
 }
 
 test "a sound town has no problems" {
@@ -68,7 +68,7 @@ test "a couple who are up all day, but apart, aren't said to be always asleep" {
     block(ann, "6-22", :work, bakery),
     block(bob, "6-22", :work, fixtures.inn),
   ])
-  town.put_quest(Quest { id: 20, name: "Gossip", cast: [ann, bob], minutes: 30 })
+  town.put_quest(Quest { id: gossip, name: "Gossip", cast: [ann, bob], minutes: 30 })
   expect open_town(town).texts(css(".grave p")) == ["Whenever they meet, one of them is asleep"]
 }
 

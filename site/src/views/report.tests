@@ -1,6 +1,6 @@
 import test_tabs { BrowserTab, css }
-import ../pages { bars, busy_hamlet, open_hamlet, open_town }
-import ../rules/fixtures { ann, away, block, bob, fair, hamlet_with, inn, rain, span }
+import ../pages { bars, busy_hamlet, gossip, next_id, open_hamlet, open_town }
+import ../rules/fixtures { ann, away, bakery, block, bob, fair, hamlet_with, inn, rain, span }
 import ../rules/parts { Condition, Rule }
 import ../rules/sketches
 
@@ -13,20 +13,20 @@ fn cells(tab: BrowserTab, id: Int, position: Int) -> List<Text> {
 test "every combination has its windows and its longest wait" {
   tab = open_hamlet()
   tab.click("Every combination")
-  expect cells(tab, 20, 1) == ["Ordinary day", "Rain", "Fair", "Rain + Fair"]
-  expect cells(tab, 20, 3) == ["16:20–02:00", "22:20–02:00", "16:20–21:20", "Never"]
-  expect cells(tab, 20, 4) == ["14 h 49 min", "20 h 49 min", "19 h 29 min", "Impossible"]
-  expect tab.texts(css("#report-20 .badge")) == ["Impossible in 1 of 4"]
+  expect cells(tab, gossip, 1) == ["Ordinary day", "Rain", "Fair", "Rain + Fair"]
+  expect cells(tab, gossip, 3) == ["16:20–02:00", "22:20–02:00", "16:20–21:20", "Never"]
+  expect cells(tab, gossip, 4) == ["14 h 49 min", "20 h 49 min", "19 h 29 min", "Impossible"]
+  expect tab.texts(css("#report-{gossip} .badge")) == ["Impossible in 1 of 4"]
   tab.click("Longest wait")
-  expect cells(tab, 20, 1) == ["Ordinary day", "Fair", "Rain", "Rain + Fair"]
-  expect cells(tab, 20, 4) == ["14 h 49 min", "19 h 29 min", "20 h 49 min", "Impossible"]
+  expect cells(tab, gossip, 1) == ["Ordinary day", "Fair", "Rain", "Rain + Fair"]
+  expect cells(tab, gossip, 4) == ["14 h 49 min", "19 h 29 min", "20 h 49 min", "Impossible"]
 }
 
 test "every combination has its shop's staffing" {
   tab = open_hamlet()
   tab.click("Every combination")
-  expect cells(tab, 2, 3) == ["08:10–16:00", "08:10–22:00", "03:20–21:00", "03:20–22:00"]
-  expect cells(tab, 2, 4) == ["10 min", "10 min", "No gaps", "No gaps"]
+  expect cells(tab, bakery, 3) == ["08:10–16:00", "08:10–22:00", "03:20–21:00", "03:20–22:00"]
+  expect cells(tab, bakery, 4) == ["10 min", "10 min", "No gaps", "No gaps"]
 }
 
 test "an encounter that's always possible has the worst of its waits" {
@@ -34,38 +34,38 @@ test "an encounter that's always possible has the worst of its waits" {
   town.put_quest(Quest { ..town.quests[0], is_alone: false })
   tab = open_town(town)
   tab.click("Every combination")
-  expect tab.texts(css("#report-20 .badge")) == ["Always possible, within 20 h 49 min"]
+  expect tab.texts(css("#report-{gossip} .badge")) == ["Always possible, within 20 h 49 min"]
 }
 
 test "a badge says that there's no wait, and not that it's 0 min" {
-  stay = Quest { ..gossip(), cast: [bob], is_alone: false, alertness: :either }
+  stay = Quest { ..gossip_quest(), cast: [bob], is_alone: false, alertness: :either }
   (quest, badge) = each(
     (stay, "Always possible, with no wait"),
     (Quest { ..stay, needs: [rain] }, "Always possible when on offer, with no wait"),
   )
-  expect open_report(quest).texts(css("#report-20 .badge")) == [badge]
+  expect open_report(quest).texts(css("#report-{gossip} .badge")) == [badge]
 }
 
 test "a row opens its day on the timeline" {
   tab = open_hamlet()
   tab.click("Every combination")
-  tab.click(css("#report-20 .link", text: "Rain + Fair"))
-  expect bars(tab, "#shop-2 .strip") == ["Open 08:00–16:00", "Staffed 03:20–22:00"]
+  tab.click(css("#report-{gossip} .link", text: "Rain + Fair"))
+  expect bars(tab, "#shop-{bakery} .strip") == ["Open 08:00–16:00", "Staffed 03:20–22:00"]
 }
 
 test "each quest and each shop has its own figures and drawings" {
   var town = busy_hamlet()
-  town.put_quest(Quest { id: 21, name: "Nap", cast: [bob], minutes: 60, alertness: :asleep })
+  town.put_quest(Quest { id: next_id, name: "Nap", cast: [bob], minutes: 60, alertness: :asleep })
   town.put_place(Place { ..town.places[2], hours: span("11-4") })
   tab = open_town(town)
   tab.click("Every combination")
-  expect cells(tab, 21, 3)[0] == "03:00–12:00" and cells(tab, 21, 4)[0] == "15 h 59 min"
-  expect cells(tab, 3, 3)[0] == "12:00–03:00" and cells(tab, 3, 4)[0] == "2 h"
+  expect cells(tab, next_id, 3)[0] == "03:00–12:00" and cells(tab, next_id, 4)[0] == "15 h 59 min"
+  expect cells(tab, inn, 3)[0] == "12:00–03:00" and cells(tab, inn, 4)[0] == "2 h"
   expect tab.texts(css(".report .badge"))
     == ["Impossible in 1 of 4", "Always possible, within 15 h 59 min"]
-  expect tab.count(css("#report-20 [aria-label='Possible 16:20–21:20']")) == 1
-  expect tab.count(css("#report-21 [aria-label='Possible 03:00–12:00']")) == 4
-  expect tab.count(css("#report-2 .gap")) == 2 and tab.count(css("#report-3 .gap")) == 8
+  expect tab.count(css("#report-{gossip} [aria-label='Possible 16:20–21:20']")) == 1
+  expect tab.count(css("#report-{next_id} [aria-label='Possible 03:00–12:00']")) == 4
+  expect tab.count(css("#report-{bakery} .gap")) == 2 and tab.count(css("#report-{inn} .gap")) == 8
 }
 
 // The hamlet's quest is impossible in Rain + Fair, and its shop has a gap unless there's a fair.
@@ -79,7 +79,7 @@ fn open_report(quest: Quest, closed_in: List<Int> = [], rules: [Rule] = []) -> B
   tab
 }
 
-fn gossip() -> Quest { busy_hamlet().quests[0] }
+fn gossip_quest() -> Quest { busy_hamlet().quests[0] }
 
 const apart = Rule { condition: rain, bond: :never_with, other: fair }
 
@@ -92,39 +92,42 @@ fn marks(tab: BrowserTab, id: Int) -> List<Text> {
 }
 
 test "settings mark rows, and take the red out of them, but leave every figure" {
-  tab = open_report(Quest { ..gossip(), needs: [rain], wait_limit: 0 }, closed_in: [rain], rules: [
-    apart,
-  ])
-  expect marks(tab, 20) == ["Not on offer", "", "Not on offer", "Can't happen"]
-  expect cells(tab, 20, 3) == ["16:20–02:00", "22:20–02:00", "16:20–21:20", "Never"]
-  expect cells(tab, 20, 4) == ["14 h 49 min", "20 h 49 min", "19 h 29 min", "Impossible"]
-  expect tab.texts(css("#report-20 :is(.danger, .impossible)")) == ["20 h 49 min"]
-  expect marks(tab, 2) == ["", "Closed", "", "Can't happen, Closed"]
-  expect cells(tab, 2, 4) == ["10 min", "10 min", "No gaps", "No gaps"]
-  expect tab.count(css("#report-2 .danger")) == 1 and tab.count(css("#report-2 .excused .gap")) == 1
+  tab = open_report(
+    Quest { ..gossip_quest(), needs: [rain], wait_limit: 0 },
+    closed_in: [rain],
+    rules: [apart],
+  )
+  expect marks(tab, gossip) == ["Not on offer", "", "Not on offer", "Can't happen"]
+  expect cells(tab, gossip, 3) == ["16:20–02:00", "22:20–02:00", "16:20–21:20", "Never"]
+  expect cells(tab, gossip, 4) == ["14 h 49 min", "20 h 49 min", "19 h 29 min", "Impossible"]
+  expect tab.texts(css("#report-{gossip} :is(.danger, .impossible)")) == ["20 h 49 min"]
+  expect marks(tab, bakery) == ["", "Closed", "", "Can't happen, Closed"]
+  expect cells(tab, bakery, 4) == ["10 min", "10 min", "No gaps", "No gaps"]
+  expect tab.count(css("#report-{bakery} .danger")) == 1
+    and tab.count(css("#report-{bakery} .excused .gap")) == 1
   tab.click("Longest wait")
-  expect marks(tab, 20) == ["Not on offer", "Not on offer", "", "Can't happen"]
+  expect marks(tab, gossip) == ["Not on offer", "Not on offer", "", "Can't happen"]
 }
 
 test "a quest's badges are about the days that can happen and have it on offer" {
   set_time_limit(120s)
   (quest, rules, badges): (Quest, List<Rule>, List<Text>) = each(
-    (gossip(), [apart], ["Always possible, within 20 h 49 min"]),
+    (gossip_quest(), [apart], ["Always possible, within 20 h 49 min"]),
     (
-      Quest { ..gossip(), rules_out: [rain] },
+      Quest { ..gossip_quest(), rules_out: [rain] },
       [],
       ["Always possible when on offer, within 19 h 29 min"],
     ),
-    (Quest { ..gossip(), needs: [fair] }, [], ["Impossible in 1 of 2"]),
-    (Quest { ..gossip(), needs: [rain, fair] }, [apart], ["Never on offer"]),
+    (Quest { ..gossip_quest(), needs: [fair] }, [], ["Impossible in 1 of 2"]),
+    (Quest { ..gossip_quest(), needs: [rain, fair] }, [apart], ["Never on offer"]),
     (
-      Quest { ..gossip(), wait_limit: 900 },
+      Quest { ..gossip_quest(), wait_limit: 900 },
       [],
       ["Impossible in 1 of 4", "Too long a wait in 2 of 4"],
     ),
-    (Quest { ..gossip(), wait_limit: 1169 }, [apart], ["Too long a wait in 1 of 3"]),
+    (Quest { ..gossip_quest(), wait_limit: 1169 }, [apart], ["Too long a wait in 1 of 3"]),
   )
-  expect open_report(quest, rules: rules).texts(css("#report-20 .badge")) == badges
+  expect open_report(quest, rules: rules).texts(css("#report-{gossip} .badge")) == badges
 }
 
 test "a long combination's name wraps in its cell" {
@@ -137,7 +140,7 @@ test "a long combination's name wraps in its cell" {
   tab = open_town(town)
   tab.resize(1200, 800)
   tab.click("Every combination")
-  row = "#report-20 tr:has(.impossible)"
+  row = "#report-{gossip} tr:has(.impossible)"
   expect tab.bounding_box(css("{row} .link")).width <= tab.bounding_box(css("{row} .day")).width
 }
 
@@ -154,17 +157,17 @@ test "a wait that a change of weather could double is said to suppose that there
     away(ann, "23-22", when: rain),
   ])
   town.remove_condition(fair)
-  town.put_quest(Quest { id: 20, name: "Chat", cast: [ann], minutes: 10 })
+  town.put_quest(Quest { id: gossip, name: "Gossip", cast: [ann], minutes: 10 })
   tab = open_town(town)
   width = each(390, 1440)
   tab.resize(width, 800)
   tab.click("Every combination")
-  expect cells(tab, 20, 4).map(cell => cell.ends_with("23 h 9 min")) == [true, true]
-  expect tab.texts(css("#report-20 .badge")) == ["Always possible, within 23 h 9 min"]
+  expect cells(tab, gossip, 4).map(cell => cell.ends_with("23 h 9 min")) == [true, true]
+  expect tab.texts(css("#report-{gossip} .badge")) == ["Always possible, within 23 h 9 min"]
   expect tab.is_visible(proviso)
   line = css(".report p", text: proviso)
   box = tab.bounding_box(line)
-  expect box.y >= 0.0 and box.y + box.height <= tab.bounding_box(css("#report-20")).y
+  expect box.y >= 0.0 and box.y + box.height <= tab.bounding_box(css("#report-{gossip}")).y
   expect box.x >= 0.0 and box.x + box.width <= F64(width) and not tab.overflows_horizontally(line)
   for label in ["Edit the conditions", "Delete Rain", "Done"] { tab.click(label) }
   expect not tab.is_visible(proviso)
