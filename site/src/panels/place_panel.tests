@@ -1,6 +1,7 @@
-import test_tabs { css, wait }
-import ../pages { bars, day_of, lane, open_hamlet, saved_town, set_times }
+import test_tabs { css, open_tab, wait }
+import ../pages { bars, day_of, lane, open_hamlet, saved_town, set_times, toggle }
 import ../rules/fixtures { ann, inn }
+import ../rules/sample
 
 with test_tabs
 
@@ -80,4 +81,28 @@ test "a place that stops being a shop forgets when it was closed, until that's u
   expect saved_town(tab)?.places[1].closed_in == [] and not tab.is_visible("Closed in Rain")
   tab.click("Undo")
   expect tab.is_checked("Closed in Rain") and not tab.is_checked("Closed in Fair")
+}
+
+test "the tavern stays closed in a curfew that's renamed and moved, and its quest carries on" {
+  set_time_limit(120s)
+  tab = open_tab("/")
+  tab.click("Tavern")
+  tab.click("Closed in Curfew")
+  toggle(tab, "Curfew")
+  expect bars(tab, "#quest-{sample.loaded_dice} .strip").has("Possible 19:43–21:00")
+  before = saved_town(tab)
+  tab.click("Edit the conditions")
+  tab.click("Delete Curfew")
+  expect tab.has_text(css(".toast"), "That's named by the shop “Tavern”.")
+  expect saved_town(tab) == before
+  tab.type("Name of Curfew", "Lockdown")
+  tab.focus(css("dialog li:last-child button:not(.danger)"))
+  for key in ["space", "up", "up", "space"] { tab.press(key) }
+  tab.reload()
+  tab.click("Tavern")
+  toggles = tab.texts(css(".toggle"))
+  expect toggles == ["Lockdown", "Rain", "Harvest fair"]
+  expect toggles.map(name => tab.is_checked("Closed in {name}")) == [true, false, false]
+  for label in ["Closed in Lockdown", "Edit the conditions", "Delete Lockdown"] { tab.click(label) }
+  expect tab.texts(css(".toggle")) == ["Rain", "Harvest fair"]
 }

@@ -1,6 +1,10 @@
-import test_tabs { css }
-import ../pages { bars, busy_hamlet, limit_wait, next_id, open_hamlet, open_town, problems }
+import test_tabs { css, open_tab }
+import ../pages {
+  bars, busy_hamlet, limit_wait, next_id, open_hamlet, open_town, problems, set_aside, set_time,
+  toggle,
+}
 import ../rules/fixtures { ann }
+import ../rules/sample
 
 with test_tabs
 
@@ -80,4 +84,25 @@ test "in a low window the panel scrolls, and doesn't squeeze out its list of win
   tab.click("Gossip")
   expect tab.bounding_box(css(".editor")).height <= 350.0
   expect tab.bounding_box(css(".facts")).height > 30.0
+}
+
+test "with Sweethearts needing rain, its dry days are set aside" {
+  set_time_limit(120s)
+  tab = open_tab("/")
+  tab.click("Sweethearts")
+  expect tab.value("Rain, for this quest") == "neither"
+  tab.type("Rain, for this quest", "Needed")
+  expect problems(tab, about: "Sweethearts").is_empty()
+  expect set_aside(tab) == [
+    "“Sweethearts” is impossible | The best chance lasts 29 min, and it needs 30 min | The quest isn't on offer | Harvest fair, Harvest fair + Curfew",
+  ]
+  expect bars(tab, "#quest-{sample.sweethearts} .strip").has("Possible 17:31–19:00")
+  expect tab.texts(css("#quest-{sample.sweethearts} .figure > *")) == ["23 h", "Not on offer"]
+  set_time(tab, "18")
+  expect tab.texts(css(".ready")) == ["No encounter can start now."]
+  toggle(tab, "Rain")
+  expect tab.texts(css(".ready")) == ["Can start now: Sweethearts"]
+  tab.type("Rain, for this quest", "Ruled out")
+  expect tab.texts(css(".ready")) == ["No encounter can start now."]
+  expect problems(tab, about: "Sweethearts").size == 1 and set_aside(tab).is_empty()
 }

@@ -1,8 +1,9 @@
 import test_tabs { css, open_tab }
 import ../pages {
-  busy_hamlet, choose, click_person, day_of, lane, names, open_hamlet, open_town, toggle,
+  bars, busy_hamlet, choose, click_person, day_of, lane, names, on_the_road, open_hamlet,
+  open_sample_with, open_town, pawn, problems, sample_problems, set_time, toggle, walks,
 }
-import ../rules/fixtures { ann, away, bob, cat, rain }
+import ../rules/fixtures { ann, away, block, bob, cat, rain }
 import ../rules/sample
 
 with test_tabs
@@ -107,4 +108,70 @@ test "showing one person passes to someone new, and ends when they or their town
   choose(tab, "Start an empty town")
   for label in ["Replace", "Undo"] { tab.click(label) }
   expect names(tab).size == 4
+}
+
+test "a short time away doesn't get Marta to the orchard any sooner" {
+  set_time_limit(120s)
+  tab = open_sample_with([away(sample.marta, "18-18:15", when: sample.fair)])
+  toggle(tab, "Harvest fair")
+  expect walks(tab, sample.marta).has("Walk to Orchard, 18:15–18:31")
+  expect on_the_road(tab, sample.marta) == "1 h 8 min"
+  set_time(tab, "18:14")
+  expect tab.count(css("#pawn-{sample.marta}")) == 0
+  set_time(tab, "18:15")
+  expect pawn(tab, sample.marta) == "Marta, walking from Square to Orchard"
+  expect problems(tab) == sample_problems
+}
+
+test "Bram's time away holds only as much of his walk to work as fits in it" {
+  set_time_limit(120s)
+  (times, drawn, gaps, total): (Text, List<Text>, List<Text>, Text) = each(
+    ("8:45-9", ["09:00–09:10"], ["09:00–09:10"], "1 h 52 min"),
+    ("8:36-9", ["09:00–09:01"], ["09:00–09:01"], "1 h 43 min"),
+    ("8:35-9", [], [], "1 h 42 min"),
+    ("9:05-9:06", ["09:00–09:05", "09:06–09:25"], ["09:00–09:25"], "2 h 6 min"),
+    ("12-12:01", ["09:00–09:25"], ["09:00–09:25", "12:00–12:01"], "2 h 7 min"),
+  )
+  tab = open_sample_with([away(sample.bram, times)])
+  expect walks(tab, sample.bram).filter(leg => leg.contains("Smithy"))
+    == drawn.map(span => "Walk to Smithy, {span}")
+  expect bars(tab, "#shop-{sample.smithy} .strip").filter(bar => bar.starts_with("Unstaffed"))
+    == gaps.map(span => "Unstaffed {span}")
+  expect tab.has_text(css("#shop-{sample.smithy} .figure"), "No gaps") == gaps.is_empty()
+  expect on_the_road(tab, sample.bram) == total
+}
+
+test "what's left of a walk is drawn after a time away that spans midnight" {
+  set_time_limit(120s)
+  tab = open_sample_with([
+    away(sample.pip, "23:55-0:05"),
+    block(sample.pip, "0:05-2", :sleep, sample.cottages),
+  ])
+  expect walks(tab, sample.pip)[0] == "Walk to Cottages, 00:05–00:36"
+  expect on_the_road(tab, sample.pip) == "2 h 13 min"
+}
+
+test "a walk is named for where it's leading in its last drawn minute" {
+  set_time_limit(120s)
+  detour = block(sample.pip, "10:15-10:30", :wander, sample.square)
+  tab = open_sample_with([detour, away(sample.pip, "10:30-20")])
+  expect day_of(tab, sample.pip)[2..]
+    == ["Walk to Jetty, 10:00–10:30", "Away, 10:30–20:00", "Work at Tavern, 20:00–02:00"]
+}
+
+test "going away drops none of the walks that are waiting" {
+  set_time_limit(120s)
+  tab = open_sample_with([
+    block(sample.pip, "10:15-10:30", :wander, sample.square),
+    away(sample.pip, "10:30-10:45"),
+  ])
+  expect walks(tab, sample.pip)[1..3]
+    == ["Walk to Jetty, 10:00–10:30", "Walk to Jetty, 10:45–11:58"]
+  expect on_the_road(tab, sample.pip) == "3 h 10 min"
+  for (time, walk) in [
+    ("10:55", "Cottages to Jetty"), ("10:56", "Jetty to Square"), ("11:27", "Square to Jetty"),
+  ] {
+    set_time(tab, time)
+    expect pawn(tab, sample.pip) == "Pip, walking from {walk}"
+  }
 }

@@ -1,6 +1,10 @@
-import test_tabs { css }
-import ../pages { add_rule, busy_hamlet, gossip, open_hamlet, open_town, problems, set_aside }
-import ../rules/fixtures { ann, bakery, block, bob, cat, cottage, fair, hamlet_with, rain }
+import test_tabs { css, open_tab }
+import ../pages {
+  add_rule, busy_hamlet, gossip, limit_wait, open_hamlet, open_sample_with, open_town, problems,
+  set_aside, walks,
+}
+import ../rules/fixtures { ann, away, bakery, block, bob, cat, cottage, fair, hamlet_with, rain }
+import ../rules/sample
 
 with test_tabs
 
@@ -97,4 +101,69 @@ test "a condition that can never happen is a problem, even if every flaw is set 
   add_rule(tab, "Rain", "never with", "Fair")
   expect problems(tab) == ["Rain can never happen | Every day with it breaks a rule"]
   expect tab.count(css(".problems .success")) == 0
+}
+
+test "what's left of a walk can make someone miss a block" {
+  set_time_limit(120s)
+  tab = open_sample_with([
+    away(sample.pip, "14:55-15"),
+    block(sample.pip, "15:10-20", :work, sample.tavern),
+  ])
+  expect walks(tab, sample.pip).has("Walk to Tavern, 15:00–15:41")
+  [missed] = problems(tab, about: "Pip misses a block") else panic("it isn't listed once")
+  expect missed.contains("15:00–15:10") and missed.contains("| On every day without Rain |")
+}
+
+test "the bakery's gap is set aside when it's closed, unless the day can't happen anyway" {
+  set_time_limit(120s)
+  tab = open_tab("/")
+  tab.click("Bakery")
+  tab.click("Closed in Harvest fair")
+  add_rule(tab, "Harvest fair", "never with", "Curfew")
+  expect problems(tab, about: "Bakery").is_empty()
+  expect set_aside(tab, about: "Bakery") == [
+    "Bakery is unstaffed | 11:00–14:00 | On a day that can't happen | Harvest fair + Curfew, Rain + Harvest fair + Curfew",
+    "Bakery is unstaffed | 11:00–14:00 | The shop is closed | Harvest fair, Rain + Harvest fair",
+  ]
+  expect problems(tab, about: "Smithy")
+    == ["Smithy is unstaffed | 09:00–09:25 | Whatever the conditions"]
+  expect set_aside(tab, about: "Smithy") == [
+    "Smithy is unstaffed | 09:00–09:25 | On a day that can't happen | Harvest fair + Curfew, Rain + Harvest fair + Curfew",
+  ]
+}
+
+test "the bribe's long waits are one entry, which has no equal wait and no impossible day" {
+  set_time_limit(120s)
+  tab = open_tab("/")
+  tab.click("The bribe")
+  limit_wait(tab, "22 h 7 min")
+  expect problems(tab, about: "wait") == [
+    "“The bribe” has too long a wait | The worst is 23 h 9 min, and the limit is 22 h 7 min | On every day with Curfew, but not Rain | Curfew, Harvest fair + Curfew",
+  ]
+  limit_wait(tab, "22 h 6 min")
+  expect problems(tab, about: "wait") == [
+    "“The bribe” has too long a wait | The worst is 23 h 9 min, and the limit is 22 h 6 min | Rain, Rain + Harvest fair, Curfew, Harvest fair + Curfew",
+  ]
+  limit_wait(tab, "22 h 7 min")
+  tab.type("Curfew, for this quest", "Ruled out")
+  expect problems(tab, about: "The bribe").is_empty()
+  expect set_aside(tab) == [
+    "“The bribe” is impossible | They never meet | The quest isn't on offer | Rain + Curfew",
+    "“The bribe” is impossible | Whenever they meet awake, someone else is there | The quest isn't on offer | Rain + Harvest fair + Curfew",
+    "“The bribe” has too long a wait | The worst is 23 h 9 min, and the limit is 22 h 7 min | The quest isn't on offer | Curfew, Harvest fair + Curfew",
+  ]
+}
+
+test "each entry of long waits has the worst of its own days" {
+  set_time_limit(120s)
+  tab = open_tab("/")
+  add_rule(tab, "Harvest fair", "never with", "Curfew")
+  tab.click("The bribe")
+  limit_wait(tab, "22 h 6 min")
+  tab.type("Curfew, for this quest", "Ruled out")
+  expect problems(tab, about: "wait") + set_aside(tab, about: "wait") == [
+    "“The bribe” has too long a wait | The worst is 22 h 7 min, and the limit is 22 h 6 min | On every day with Rain, but not Curfew | Rain, Rain + Harvest fair",
+    "“The bribe” has too long a wait | The worst is 23 h 8 min, and the limit is 22 h 6 min | On a day that can't happen | Harvest fair + Curfew",
+    "“The bribe” has too long a wait | The worst is 23 h 9 min, and the limit is 22 h 6 min | The quest isn't on offer | Curfew",
+  ]
 }
