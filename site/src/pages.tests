@@ -1,4 +1,5 @@
 // What the page tests share: their towns, a designer's steps, and ways to read the page back.
+// A test sits beside the view that it reads. Keys, Undo, saving and files are tested in state/.
 import json
 import test_tabs { BrowserTab, css, open_blank_tab, role, wait }
 import ./rules/clock

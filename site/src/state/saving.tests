@@ -1,11 +1,59 @@
-// Getting back a saved town that couldn't be read.
+// A save that fails, and getting back a saved town that couldn't be read.
 import json
 import random
-import test_tabs { BrowserTab, open_blank_tab, wait }
-import ../pages { choose }
+import test_tabs { BrowserTab, css, open_blank_tab, role, wait }
+import ../pages { busy_hamlet, choose, open_hamlet }
 import ../rules/sample
 
 with test_tabs
+
+test "changes that the browser can't save stay on the page, to be downloaded" {
+  tab = open_hamlet()
+  tab.set_storage_full(true)
+  for _ in 0..2 { tab.click("Add a person") }
+  tab.click("Download")
+  expect tab.count(css(".person")) == 5 and tab.downloads()[0].text().contains("Newcomer 2")
+}
+
+test "the browser asks before changes that it couldn't save are left, and only then" {
+  tab = open_hamlet()
+  tab.set_storage_full(true)
+  tab.click("Add a person")
+  tab.set_storage_full(false)
+  tab.click("Add a person")
+  tab.reload()
+  expect tab.count(css(".person")) == 5 and tab.browser_messages().is_empty()
+  tab.set_storage_full(true)
+  tab.click("Add a person")
+  tab.click("Dismiss")
+  tab.reload()
+  expect tab.browser_messages() == ["Leave site?"]
+}
+
+test "a saved town that can't be read is owned up to" {
+  tab = open_blank_tab()
+  tab.store(:local, "town", "\{")
+  tab.visit("/")
+  expect tab.has_text(css(".alert"), "couldn't be read") and tab.is_visible("Wickerford")
+}
+
+test "a saved town that can't be read can be downloaded, before the sample is changed or after" {
+  damaged = json.encode(busy_hamlet()).replace(`"place":3`, `"place":99`)
+  tab = open_blank_tab()
+  tab.store(:local, "town", damaged)
+  tab.visit("/")
+  if each(false, true) { tab.click("Add a person") }
+  if each(false, true) { tab.reload() }
+  choose(tab, "Download the town that couldn't be read")
+  expect tab.downloads().map(file => file.text()) == [damaged]
+}
+
+test "there's no such download if the town could be read" {
+  tab = open_hamlet()
+  tab.click(css(".town"))
+  expect tab.texts(role(:menuitem))
+    == ["Name and scale…", "Start an empty town", "Open the sample town"]
+}
 
 // The sample, as a later version of the page might save it.
 fn unreadable(name: Str) -> Text {
