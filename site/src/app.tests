@@ -1,5 +1,9 @@
 import test_tabs { css, open_tab }
-import ./pages { choose, lane, open_hamlet }
+import ./pages {
+  block_at, chances, choose, click_person, day_of, lane, open_hamlet, problems, sample_problems,
+  walks,
+}
+import ./rules/sample
 
 with test_tabs
 
@@ -39,4 +43,25 @@ test "an empty town says what to add, and can be built up" {
   tab.click("Add a place")
   tab.click("Add a block to Usual day")
   expect lane(tab) == ["Wander at New place, 12:00–14:00"]
+}
+
+test "README.md's example finds why Sweethearts is impossible, and mends it" {
+  set_time_limit(120s)
+  tab = open_tab("/")
+  expect problems(tab, about: "Sweethearts") == [
+    "“Sweethearts” is impossible | The best chance lasts 29 min, and it needs 30 min | On every day with Harvest fair, but not Rain | Harvest fair, Harvest fair + Curfew",
+  ]
+  click_person(tab, sample.marta)
+  tab.click(block_at("11:00–18:00"))
+  expect tab.is_visible("Marta, Harvest fair") and tab.value("Until") == "18:00"
+  expect walks(tab, sample.marta).has("Walk to Orchard, 18:00–18:31")
+  expect day_of(tab, sample.bram).has("Walk to Tavern, 19:00–19:43")
+  tab.type("Until", "17:45")
+  tab.click("Set times")
+  expect problems(tab) == sample_problems.filter(entry => not entry.contains("Sweethearts"))
+  expect problems(tab).size == 4
+  expect chances(tab, sample.sweethearts) == ["Possible 18:16–19:00", "23 h 45 min"]
+  tab.click("Every combination")
+  expect tab.texts(css("#report-{sample.sweethearts} .badge"))
+    == ["Always possible, within 23 h 45 min"]
 }

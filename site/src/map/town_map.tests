@@ -1,6 +1,8 @@
-import test_tabs { css, wait }
-import ../pages { open_hamlet, open_town, pawn, set_time, toggle }
-import ../rules/fixtures { ann, away, bakery, block, bob, cottage, hamlet_with, inn }
+import test_tabs { css, open_tab, wait }
+import ../pages {
+  day_of, on_the_road, open_hamlet, open_town, pawn, problems, sample_problems, set_time, toggle,
+}
+import ../rules/fixtures { ann, away, bakery, block, bob, cat, cottage, hamlet_with, inn }
 
 with test_tabs
 
@@ -52,4 +54,35 @@ test "the day plays on through midnight until it's paused" {
   tab.click("Pause")
   wait(5s)
   expect tab.texts(css(".map time"))[0].starts_with("00:1")
+}
+
+test "someone who never arrives has a road for every walk, even one that's due while they're away" {
+  // Her walks take 20 hours at the first scale, and 30 at the second.
+  (crossing, stays, total, missed, roads): (Int, List<Text>, Text, Int, Int) =
+    each((400, ["Wander at Cottage, 00:00–01:00"], "4 h", 4, 1), (600, [], "5 h", 5, 3))
+  var town = hamlet_with([away(ann, "5-0")])
+  for hour, place in [cottage, inn, cottage, inn, bakery] {
+    town.paint(block(ann, "{hour}-{hour + 1}", :wander, place))
+  }
+
+  for id in [bob, cat] { town.remove_person(id) }
+  town.set_crossing(crossing)
+  tab = open_town(town)
+  expect day_of(tab, ann).filter(leg => leg.starts_with("Wander")) == stays
+  expect on_the_road(tab, ann) == total
+    and problems(tab, about: "Ann misses a block").size == missed
+  expect tab.count(css(".road")) == roads
+}
+
+test "it rains on the map under any condition that's weather, which changes nothing else" {
+  set_time_limit(120s)
+  tab = open_tab("/")
+  toggle(tab, "Curfew")
+  expect tab.count(css("#map .rain")) == 0
+  tab.click("Edit the conditions")
+  tab.type("Kind of Curfew", "Weather")
+  tab.click("Done")
+  expect tab.count(css("#map .rain")) == 1 and problems(tab) == sample_problems
+  tab.click("Undo")
+  expect tab.count(css("#map .rain")) == 0
 }

@@ -1,8 +1,8 @@
 import random
 import test_tabs { BrowserTab, css, open_tab, role }
 import ../pages {
-  add_block, block_at, click_person, lane, open_hamlet, open_town, problems, sample_problems,
-  saved_town, set_activity,
+  add_block, block_at, click_person, day_of, lane, open_hamlet, open_sample_with, open_town,
+  problems, sample_problems, saved_town, set_activity, set_times,
 }
 import ../rules/clock { time_text }
 import ../rules/fixtures { ann, away, bakery, cottage, hamlet_with, inn, rain }
@@ -200,4 +200,33 @@ test "whatever a lane holds, adding a block cuts others only at the times that a
     expect doing
       == if chosen.has(minute) { some((Activity.sleep, some(inn))) } else { before[minute] }
   }
+}
+
+test "a new block leaves its condition off until it's laid down, and goes if that's deleted" {
+  set_time_limit(120s)
+  tab = open_sample_with([away(sample.bram, "0-0", when: sample.rain)])
+  switched_on = css(".toggle[aria-pressed=true]")
+  click_person(tab, sample.bram)
+  tab.click("Add a block to Rain")
+  expect tab.is_visible("Bram, Rain") and tab.count(switched_on) == 0
+  if each(true, false) {
+    set_times(tab, "10", "11")
+    expect tab.texts(switched_on) == ["Rain"]
+    expect day_of(tab, sample.bram) == ["Wander at Square, 10:00–11:00", "Away, 11:00–10:00"]
+  } else {
+    for label in ["Edit the conditions", "Delete Rain", "Done"] { tab.click(label) }
+    expect tab.count(css(".editor")) == 0
+  }
+}
+
+test "Set times stands out while a new block waits for it, and otherwise once the times differ" {
+  set_time_limit(120s)
+  tab = open_bram()
+  standing_out = css(".times .primary")
+  tab.click("Add a block to Usual day")
+  expect tab.texts(standing_out) == ["Set times"]
+  tab.click("Set times")
+  expect tab.count(standing_out) == 0
+  tab.type("Until", "15")
+  expect tab.texts(standing_out) == ["Set times"]
 }

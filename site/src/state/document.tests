@@ -1,9 +1,9 @@
 // Undo, and what a change does in a tab that has missed another's.
 import json
-import test_tabs { BrowserTab, css, open_tab }
+import test_tabs { BrowserTab, css, open_tab, role }
 import ../pages {
-  add_block, block_at, busy_hamlet, gossip, hold, lane, names, open_file, open_hamlet, open_town,
-  point, save_unheard, saved_town, set_activity,
+  add_block, block_at, busy_hamlet, click_person, gossip, hold, lane, names, open_file, open_hamlet,
+  open_town, point, save_unheard, saved_town, set_activity,
 }
 import ../rules/fixtures { ann, away, bakery, block, bob, cottage, fair, hamlet_with, inn, rain }
 import ../rules/parts { Condition, Person, Place, Quest }
@@ -70,6 +70,26 @@ test "nothing is changed on the strength of a town that's out of date, until it 
   expect saved_town(tab) == reworked()
   expect tab.count(css(".toast")) == 1 and tab.has_text(css(".toast"), "another tab")
   expect tab.count(css(".person")) == 4
+}
+
+test "a tab that's behind catches up before a new block is changed or deleted, and adds no step" {
+  set_time_limit(120s)
+  tab = open_tab("/")
+  chosen = css(".editor [aria-pressed=true]")
+  click_person(tab, sample.bram)
+  tab.click("Add a block to Usual day")
+  var theirs = sample.wickerford()
+  theirs.rename("Elsewhere")
+  save_unheard(tab, theirs)
+  (button, then): (Text, List<Text>) = each(("Away", ["Away"]), ("Delete", []))
+  tab.click(role(:button, button))
+  expect tab.has_text(
+    css(".toast"),
+    "The town was changed in another tab. Check it, and try again.",
+  )
+  expect tab.is_visible("Elsewhere") and tab.texts(chosen) == ["Wander"]
+  tab.click(role(:button, button))
+  expect tab.texts(chosen) == then and tab.is_disabled("Undo")
 }
 
 // Whatever leaves the town as it was adds no step to undo, and keeps all that can be redone.

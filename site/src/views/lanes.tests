@@ -1,11 +1,12 @@
 import random
 import test_tabs { BrowserTab, css, open_tab, wait }
 import ../pages {
-  block_at, busy_hamlet, day_of, drag, drag_by_finger, hold, lane, open_hamlet, open_town, point,
-  saved_town,
+  bars, block_at, busy_hamlet, click_person, day_of, drag, drag_by_finger, hold, lane, open_hamlet,
+  open_town, point, saved_town,
 }
 import ../rules/clock { Span, wrap }
 import ../rules/fixtures { ann, away, bakery, block, fair }
+import ../rules/sample
 
 with test_tabs
 
@@ -171,4 +172,24 @@ test "whatever is dragged, it goes by where the pointer is on the strip as that'
   wait(1s)
   point(tab, 12.0)
   expect tab.texts(css("#lane-0 .figure")) == [times]
+}
+
+test "no key changes the town under a drag" {
+  set_time_limit(120s)
+  tab = open_tab("/")
+  tab.resize(1440, 900)
+  tab.click("Add a quest")
+  click_person(tab, sample.bram)
+  (before, saved) = (lane(tab), saved_town(tab))
+  tab.click(block_at("09:00–17:00"))
+  hold(tab, 13.0, 12.0)
+  for key in ["ctrl+z", "delete", "right"] { tab.press(key) }
+  expect saved_town(tab) == saved
+  tab.pointer_up()
+  expect lane(tab)
+    == ["Work at Smithy, 08:00–16:00", before[1], before[2], "Sleep at Cottages, 23:00–08:00"]
+  expect bars(tab, "#shop-{sample.smithy} .strip").last() == "Unstaffed 16:00–17:00"
+  expect tab.count(css(".quest")) == 5
+  tab.click("Undo")
+  expect lane(tab) == before and tab.count(css(".quest")) == 5
 }

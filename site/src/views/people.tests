@@ -1,6 +1,6 @@
 import test_tabs { css, open_tab }
 import ../pages {
-  bars, busy_hamlet, choose, click_person, day_of, lane, names, on_the_road, open_hamlet,
+  add_block, bars, busy_hamlet, choose, click_person, day_of, lane, names, on_the_road, open_hamlet,
   open_sample_with, open_town, pawn, problems, sample_problems, set_time, toggle, walks,
 }
 import ../rules/fixtures { ann, away, block, bob, cat, rain }
@@ -95,6 +95,19 @@ test "a person's panel shows just them, and goes back" {
   expect names(tab) == ["Ann", "Bob", "Cat"]
 }
 
+test "someone who's deleted while shown alone comes back so, unless another was picked meanwhile" {
+  tab = open_hamlet()
+  click_person(tab, cat)
+  for label in ["Show just Cat", "Delete"] { tab.click(label) }
+  expect names(tab) == ["Ann", "Bob"]
+  is_another_picked = each(false, true)
+  if is_another_picked { click_person(tab, bob) }
+  tab.click("Undo")
+  shown: List<Text> = if is_another_picked { ["Ann", "Bob", "Cat"] } else { ["Cat"] }
+  expect names(tab) == shown
+  expect tab.count(css("#person-{if is_another_picked { bob } else { cat }} + .lanes")) == 1
+}
+
 test "showing one person passes to someone new, and ends when they or their town go" {
   tab = open_hamlet()
   tab.type("People to show", "Just Bob")
@@ -174,4 +187,23 @@ test "going away drops none of the walks that are waiting" {
     set_time(tab, time)
     expect pawn(tab, sample.pip) == "Pip, walking from {walk}"
   }
+}
+
+test "each walk is rounded by itself, so a missed block's place can be a minute's short cut" {
+  set_time_limit(120s)
+  tab = open_tab("/")
+  click_person(tab, sample.bram)
+  tab.click(css("#lane-0 .block[aria-label$='17:00–19:00']"))
+  tab.type("Place", "Chapel")
+  expect walks(tab, sample.bram).has("Walk to Chapel, 17:00–17:37")
+  add_block(tab, "Usual day", "Wander", "17:00", "17:05")
+  expect walks(tab, sample.bram).has("Walk to Chapel, 17:00–17:36")
+  for (time, walk) in [("17:16", "Smithy to Square"), ("17:17", "Square to Chapel")] {
+    set_time(tab, time)
+    expect pawn(tab, sample.bram) == "Bram, walking from {walk}"
+  }
+
+  expect problems(tab, about: "misses a block") == [
+    "Bram misses a block | They're on the road for all of 17:00–17:05 | On every day without Rain | Ordinary day, Harvest fair, Curfew, Harvest fair + Curfew",
+  ]
 }

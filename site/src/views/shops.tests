@@ -1,7 +1,7 @@
 import test_tabs { css, open_tab }
 import ../pages {
-  add_block, bars, block_at, chances, click_person, day_of, lane, on_the_road, open_hamlet,
-  problems, saved_town, set_activity, toggle,
+  add_block, add_rule, bars, block_at, chances, click_person, day_of, lane, on_the_road,
+  open_hamlet, problems, saved_town, set_activity, toggle,
 }
 import ../rules/fixtures { bakery }
 import ../rules/sample
@@ -46,4 +46,20 @@ test "a baker who's away neither staffs her shop nor disturbs the bribe" {
   expect problems(tab, about: "The bribe") == [
     "“The bribe” is impossible | They never meet | On every day with Rain and Curfew, but not Harvest fair | Rain + Curfew",
   ]
+}
+
+test "a closed shop on a day that can't happen has one mark on the timeline, and both in the report" {
+  set_time_limit(120s)
+  tab = open_tab("/")
+  for label in ["Bakery", "Closed in Harvest fair"] { tab.click(label) }
+  add_rule(tab, "Harvest fair", "never with", "Curfew")
+  for name in ["Harvest fair", "Curfew"] { toggle(tab, name) }
+  expect tab.texts(css(".broken-rule"))
+    == ["This day can't happen, since Harvest fair never comes with Curfew."]
+  expect tab.texts(css("#shop-{sample.bakery} .figure > *")) == ["3 h", "Closed"]
+  expect tab.texts(css("#shop-{sample.smithy} .figure > *")) == ["25 min"]
+  expect tab.count(css(".shop .danger")) == 0
+  tab.click("Every combination")
+  row = "#report-{sample.bakery} tbody tr:nth-child(7 of :has(.day))"
+  expect tab.texts(css("{row} .day > *")) == ["Harvest fair + Curfew", "Can't happen", "Closed"]
 }
