@@ -1,5 +1,5 @@
 // Where things are drawn on the map at one minute.
-import ../rules/clock { Minute, day_length, wrap }
+import ../rules/clock { Minute, day_length }
 import ../rules/day { Day }
 import ../rules/parts { Id, Person, Point }
 import ../rules/town { Town }
@@ -58,7 +58,7 @@ pub fn roads(town: Town, days: [Day]) -> List<Road> {
   var pairs = List<(Id, Id)>()
   for day in days {
     for minute in 0..day_length {
-      if day.walks[minute] == 0 or is_hidden(day, minute) { continue }
+      if day.walks[minute] == 0 or day.hides_walk(minute) { continue }
       (from, to) = day.ends_of_walk(minute)
       pair = (min(from, to), max(from, to))
       if not pairs.has(pair) { pairs.push(pair) }
@@ -69,16 +69,6 @@ pub fn roads(town: Town, days: [Day]) -> List<Road> {
     from: try town.place(from)?.at,
     to: try town.place(to)?.at,
   })
-}
-
-// Whether they're away for all of the walk that's due at this minute. Someone whose walks don't fit
-// in a day is further behind each day, so any of those may show.
-fn is_hidden(day: Day, due: Minute) -> Bool {
-  for passed in day.backlog[due] - day.walks[due]..day.backlog[due] {
-    if not day.away[wrap(due + passed)] { return false }
-  }
-
-  day.walks.sum() <= day_length
 }
 
 // This is 0 from 07:30 to 18:30, and rises to 1 over the two and a half hours on either side.

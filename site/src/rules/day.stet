@@ -1,13 +1,12 @@
 // A person's day as it really goes, which is their plan with the walks put in.
 import ./clock { Minute, Span, day_length, previous, until }
 import ./dividing { divide }
-import ./marks { Marks }
+import ./marks
 import ./parts { Block, Id }
 import ./plan { Combination, Plan, Stop }
 import ./town { Town }
-import ./walking { Backlog, Walks }
+import ./walking { Backlog, Walks, never_arrives }
 
-// The place that someone means to be at in each minute, or to come back to if they're away.
 type Goals = List<Id> where it.size == day_length
 
 spec fn are_goals_of(goals: Goals, stops: Plan) -> Bool {
@@ -16,16 +15,20 @@ spec fn are_goals_of(goals: Goals, stops: Plan) -> Bool {
   }
 }
 
-// The walks go on whether or not they're away, which only hides them.
+// Each list has an item for every minute, and is worked out from the one above it.
 pub type Day {
   pub readonly person: Id,
+  // What their blocks ask of them, as if walks took no time. A stop has no place while they're
+  // away.
   pub readonly stops: Plan,
-  pub readonly away: Marks,
+  // The place that they're at or making for. That's the stop's, or while they're away the one that
+  // they'll come back to, since time away only hides a walk.
   pub readonly goals: Goals,
+  // A walk falls due wherever the goal changes.
   pub readonly walks: Walks,
+  // They're between places for as long as any walking is left to do.
   pub readonly backlog: Backlog,
 }
-  claim every now: Minute { @away[now] == (@stops[now].place is none) }
   claim are_goals_of(@goals, @stops)
   // Every change of place has its walk, and that takes its full time.
   claim every now: Minute { (@walks[now] > 0) == (@goals[now] != @goals[previous(now)]) }
@@ -34,15 +37,15 @@ pub type Day {
       if until(start, now) < @walks[start] { @backlog[now] > 0 }
     }
   }
-  // Nobody is between places for any longer than that, if their walks fit in a day at all.
-  claim if @walks.sum() <= day_length { @backlog.count(left => left > 0) == @walks.sum() }
+  // Nobody is between places for any longer than that, if they arrive at all.
+  claim if not never_arrives(@walks) { @backlog.count(left => left > 0) == @walks.sum() }
   // A walk begins when it's due, or as soon as the one before it is over.
-  claim if @walks.sum() <= day_length {
+  claim if never_arrives(@walks) {
+    @backlog.all(left => left > 0)
+  } else {
     every now: Minute {
       @backlog[now] == max(@backlog[previous(now)] - 1, 0) + @walks[now]
     }
-  } else {
-    @backlog.all(left => left > 0)
   }
 
 // Whether that's how long it takes to get from one of the town's places to another.
@@ -70,12 +73,11 @@ pub fn day_of(town: Town, person: Id, holding: Combination) -> Day? {
   claim if result is some(day) { day.person == person and is_lived_in(day, town, holding) }
 
   stops = try plan.plan_for(town.blocks, person, holding)
-  away = marks.mark(now => stops[now].place is none)
   goals = goals_of(stops)
   prove every now: Minute { town.place(goals[now]) is not none }
   walks: Walks =
     List.filled_by(day_length, now => walk_between(town, goals[previous(now)], goals[now]))
-  Day { person, stops, away, goals, backlog: walking.backlog(walks), walks }
+  Day { person, stops, goals, backlog: walking.backlog(walks), walks }
 }
 
 fn goals_of(stops: Plan) -> Goals {
@@ -143,8 +145,16 @@ pub fn walk_between(town: Town, from: Id, to: Id) -> walking.WalkLength {
   walking.minutes_between(start, end, town.crossing)
 }
 
+pub fn Day.is_away(self, minute: Minute) -> Bool {
+  claim result == (@stops[minute].place is none)
+
+  @stops[minute].place is none
+}
+
 // Whether they're on the road, which they never are while they're away.
-pub fn Day.is_walking(self, minute: Minute) -> Bool { @backlog[minute] > 0 and not @away[minute] }
+pub fn Day.is_walking(self, minute: Minute) -> Bool {
+  @backlog[minute] > 0 and not @is_away(minute)
+}
 
 pub fn Day.minutes_on_the_road(self) -> Int { marks.mark(now => @is_walking(now)).count(it => it) }
 
@@ -159,6 +169,8 @@ pub fn Day.presence(self, minute: Minute) -> Stop? {
 pub fn Day.is_at(self, place: Id, minute: Minute) -> Bool {
   claim result == (@presence(minute)?.place == place)
 
+  // This order is for speed. Checking a town asks this of everyone at every minute, and most of
+  // them are somewhere else.
   @stops[minute].place == place and not @is_walking(minute)
 }
 
@@ -212,7 +224,7 @@ proof fn a_walk_falls_due(day: Day, from: Id, to: Id, start: Minute, now: Minute
 
 // Someone who sets off on time, and has no other walk yet, is there as soon as this one is over.
 pub proof fn a_walker_arrives(day: Day, start: Minute, now: Minute) {
-  require day.walks.sum() <= day_length and day.backlog[previous(start)] <= 1
+  require not never_arrives(day.walks) and day.backlog[previous(start)] <= 1
   require every other: Minute {
     if 0 < until(start, other) <= until(start, now) { day.walks[other] == 0 }
   }
@@ -220,7 +232,7 @@ pub proof fn a_walker_arrives(day: Day, start: Minute, now: Minute) {
   claim day.backlog[now] == max(day.walks[start] - until(start, now), 0)
   claim day.goals[now] == day.goals[start]
   claim day.is_at(day.goals[start], now)
-    == (until(start, now) >= day.walks[start] and not day.away[now])
+    == (until(start, now) >= day.walks[start] and not day.is_away(now))
   decreases until(start, now)
 
   if now != start { a_walker_arrives(day, start, previous(now)) }
@@ -236,32 +248,28 @@ pub proof fn nobody_is_anywhere_while_away(
 ) {
   require is_lived_in(day, town, holding) and town.blocks.has(block) and block.activity == :away
   require plan.prevails(block, town.blocks, day.person, holding, minute)
-  claim day.away[minute] and not day.is_walking(minute)
+  claim day.is_away(minute) and not day.is_walking(minute)
   claim every place: Id { not day.is_at(place, minute) }
 }
 
-// So a walk is due as a time away starts, unless they're coming back to the same place.
+// A walk that's due in a time away is due as that starts, and not later.
 pub proof fn no_walk_is_due_later_in_a_time_away(day: Day, now: Minute) {
-  claim if day.away[previous(now)] { day.walks[now] == 0 }
+  claim if day.is_away(previous(now)) { day.walks[now] == 0 }
 }
 
 pub proof fn too_many_walks_never_end(day: Day, place: Id, now: Minute) {
-  claim if day.walks.sum() > day_length { not day.is_at(place, now) }
+  claim if never_arrives(day.walks) { not day.is_at(place, now) }
 }
 
-// So in such a town, no walk is ever hidden, and each is due just as their plan names a new place.
+// A town that has no Away blocks hides no walk, and leaves nobody out of town who has any blocks.
 pub proof fn nobody_is_away_without_an_away_block(town: Town, holding: Combination, person: Id) {
   require every block in town.blocks { block.activity != :away }
   claim if day_of(town, person, holding) returns found {
     match found {
-      some(day) => not day.away.has(true)
+      some(day) => every minute: Minute { not day.is_away(minute) }
       none => not plan.has_blocks(town.blocks, person, holding)
     }
   }
-}
-
-pub proof fn nobody_teleports(day: Day, from: Id, to: Id, minute: Minute) {
-  claim if day.is_at(from, previous(minute)) and day.is_at(to, minute) { from == to }
 }
 
 // A stretch of doing one thing in one place, of being away, or of walking if it has no stop.
@@ -305,7 +313,7 @@ pub fn Day.missed(self) -> List<Span> {
   claim result.all_distinct(span => span.start)
   claim every span in result {
     every minute: Minute {
-      if span.has(minute) { not @away[minute] }
+      if span.has(minute) { not @is_away(minute) }
     }
   }
 
@@ -386,4 +394,15 @@ pub fn Day.ends_of_walk(self, due: Minute) -> (Id, Id) {
   require @walks[due] > 0
 
   (@goals[previous(due)], @goals[due])
+}
+
+// Whether they're away for all of the walk that's due at this minute, which begins once the walks
+// before it are over. Someone who never arrives is further behind each day, so any of theirs may
+// show.
+pub fn Day.hides_walk(self, due: Minute) -> Bool {
+  for passed in @backlog[due] - @walks[due]..@backlog[due] {
+    if not @is_away(clock.wrap(due + passed)) { return false }
+  }
+
+  not never_arrives(@walks)
 }

@@ -186,7 +186,7 @@ pub fn outcome_of(quest: Quest, days: [Day]) -> Outcome {
         every person in quest.cast {
           if window.has(minute) {
             days.any(
-              day => day.person == person and not (day.is_walking(minute) or day.away[minute])
+              day => day.person == person and not (day.is_walking(minute) or day.is_away(minute))
             )
           }
         }
@@ -229,7 +229,7 @@ fn obstacle_to(quest: Quest, days: [Day], gathered: Marks) -> Obstacle {
 // Someone who's away might as well be out of town. They neither take part nor spoil being alone.
 pub proof fn nobody_away_has_a_say(quest: Quest, days: [Day], minute: Minute) {
   claim is_gathered(quest, days, minute)
-    == is_gathered(quest, days.filter(day => not day.away[minute]), minute)
+    == is_gathered(quest, days.filter(day => not day.is_away(minute)), minute)
 }
 
 // Windows and waits follow from when the cast is gathered, and no setting has a say in that.

@@ -27,7 +27,7 @@ pub fn staffing_of(shop: Id, hours: Span, days: [Day]) -> Staffing {
   // Nobody staffs a shop while they're away.
   claim every minute: Minute {
     if result.staffed.any(span => span.has(minute)) {
-      days.any(day => not day.away[minute] and day.is_at(shop, minute))
+      days.any(day => not day.is_away(minute) and day.is_at(shop, minute))
     }
   }
 

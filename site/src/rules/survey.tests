@@ -6,6 +6,7 @@ import ./model
 import ./parts { Activity, Alertness, Block, Lane }
 import ./sketches { Sketch, sketch, sketch_with_settings, sketch_with_time_away }
 import ./triage
+import ./walking
 import ../views/words
 
 test "an encounter that only two conditions together rule out is reported with both" {
@@ -107,8 +108,8 @@ fn compare_preview(drawn: Sketch) {
 
     expect lived.minutes_on_the_road() == diaries[index].seen.count(stop => stop is none)
 
-    // Someone whose walks don't fit in a day is further behind each day, so no one day is right.
-    if lived.walks.sum() > 1440 { continue }
+    // Someone who never arrives is further behind each day, so no one day is right.
+    if walking.never_arrives(lived.walks) { continue }
     for minute in 0..1440 { expect lived.progress(minute) == diaries[index].road[minute] }
   }
 
@@ -234,15 +235,16 @@ fn hard_cases(town: Town) -> Set<Text> {
     if found.misses.any(miss => is_overnight(miss.span)) { cases.add("overnight miss") }
     days = day.days_of(town, found.holding)
     for lived in days {
-      if lived.walks.sum() > 1440 {
-        cases.add(if lived.away.has(true) { "endless walk with time away" } else { "endless walk" })
+      if walking.never_arrives(lived.walks) {
+        is_ever_away = lived.stops.any(stop => stop.place is none)
+        cases.add(if is_ever_away { "endless walk with time away" } else { "endless walk" })
       }
 
-      for leg in lived.legs().filter(leg => lived.away[leg.span.start]) {
+      for leg in lived.legs().filter(leg => lived.is_away(leg.span.start)) {
         if is_overnight(leg.span) { cases.add("away overnight") }
         left = lived.backlog[clock.previous(leg.span.start)] - 1
         if left > 0 { cases.add("gone while walking") }
-        if lived.walks.sum() > 1440 { continue }
+        if walking.never_arrives(lived.walks) { continue }
         if left > leg.span.length { cases.add("earlier walk that outlasts time away") }
         if left <= 0 and lived.walks[leg.span.start] > 0 {
           cases.add(if lived.is_walking(leg.span.end()) { "back too soon" } else { "hidden walk" })

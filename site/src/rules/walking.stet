@@ -37,6 +37,13 @@ proof fn squares_keep_order(low: Int, high: Int) {
   claim if 0 <= low <= high { low * low <= high * high }
 }
 
+// Someone whose walks don't fit in a day is further behind each day, and so never gets anywhere.
+pub fn never_arrives(walks: Walks) -> Bool {
+  claim result == (walks.sum() > day_length)
+
+  walks.sum() > day_length
+}
+
 pub fn backlog(walks: Walks) -> Backlog {
   // Every walk takes its full time, even past midnight.
   claim every start: Minute {
@@ -44,17 +51,17 @@ pub fn backlog(walks: Walks) -> Backlog {
   }
 
   // Each minute takes one off the backlog, and the minute after midnight is no different.
-  claim if walks.sum() <= day_length {
+  claim if not never_arrives(walks) {
     every now: Minute {
       result[now] == max(result[previous(now)] - 1, 0) + walks[now]
     }
   }
 
   // The time on the road is just what the walks add up to.
-  claim if walks.sum() <= day_length { result.count(left => left > 0) == walks.sum() }
+  claim if not never_arrives(walks) { result.count(left => left > 0) == walks.sum() }
 
-  // Someone whose walks don't fit in a day never arrives.
-  claim if walks.sum() > day_length { result.all(left => left > 0) }
+  // Someone who never arrives always has some walking left.
+  claim if never_arrives(walks) { result.all(left => left > 0) }
 
   // The first lap only finds out what's left over from yesterday.
   left_over = lap(walks, 0)[day_length - 1]
