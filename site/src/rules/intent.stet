@@ -65,17 +65,26 @@ pub table Excuse | label: Str {
   closed         | "Closed"
 }
 
-// Every excuse that a quest's flaws have on this day. They're problems if there's none.
+// The excuses that any flaw has on this day. These three lists are all that decides why a flaw is
+// set aside. A row is marked with the whole of its list, and Problems gives just the first.
+pub fn day_excuses(town: Town, holding: Combination) -> List<Excuse> {
+  if can_happen(town, holding) { [] } else { [:cannot_happen] }
+}
+
 pub fn quest_excuses(town: Town, quest: Quest, holding: Combination) -> List<Excuse> {
-  var excuses = List<Excuse>()
-  if not can_happen(town, holding) { excuses.push(:cannot_happen) }
+  claim result.has(:cannot_happen) == not can_happen(town, holding)
+  claim result.has(:not_on_offer) == not is_on_offer(quest, holding)
+
+  var excuses = day_excuses(town, holding)
   if not is_on_offer(quest, holding) { excuses.push(:not_on_offer) }
   excuses
 }
 
 pub fn shop_excuses(town: Town, shop: Place, holding: Combination) -> List<Excuse> {
-  var excuses = List<Excuse>()
-  if not can_happen(town, holding) { excuses.push(:cannot_happen) }
+  claim result.has(:cannot_happen) == not can_happen(town, holding)
+  claim result.has(:closed) == is_closed(shop, holding)
+
+  var excuses = day_excuses(town, holding)
   if is_closed(shop, holding) { excuses.push(:closed) }
   excuses
 }

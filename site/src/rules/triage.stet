@@ -6,7 +6,8 @@ import ./plan { Combination }
 import ./survey { Forecast }
 import ./town { Town }
 
-// It's none if the flaw is a problem on this day.
+// The first of the excuses that mark the flaw's row. It's none if the flaw is a problem on this
+// day.
 pub fn excuse_for(town: Town, flaw: Flaw, holding: Combination) -> Excuse? {
   claim (result == :cannot_happen) == not can_happen(town, holding)
   claim (result == :not_on_offer)
@@ -18,13 +19,14 @@ pub fn excuse_for(town: Town, flaw: Flaw, holding: Combination) -> Excuse? {
       and flaw is :unstaffed(id, _)
       and town.places.any(shop => shop.id == id and is_closed(shop, holding)))
 
-  if not can_happen(town, holding) { return :cannot_happen }
-  match flaw {
-    :impossible(id, _) | :long_wait(id, _)
-      if town.quest(id) is some(quest) and not is_on_offer(quest, holding) => :not_on_offer
-    :unstaffed(id, _) if town.place(id) is some(shop) and is_closed(shop, holding) => :closed
-    else => none
+  excuses = match flaw {
+    :impossible(id, _) | :long_wait(id, _) if town.quest(id) is some(quest) =>
+      intent.quest_excuses(town, quest, holding)
+    :unstaffed(id, _) if town.place(id) is some(shop) => intent.shop_excuses(town, shop, holding)
+    else => intent.day_excuses(town, holding)
   }
+
+  excuses.first()
 }
 
 pub fn problems(town: Town, flaws: [Finding]) -> List<Finding> { sift(town, flaws, none) }
@@ -89,19 +91,4 @@ pub fn tally(town: Town, forecasts: [Forecast], index: Size) -> Tally {
 
 fn counts(town: Town, quest: Quest, holding: Combination) -> Bool {
   intent.quest_excuses(town, quest, holding).is_empty()
-}
-
-// The timeline and the report take the red out of a row just when its flaws are set aside.
-pub proof fn marks_agree_with_excuses(town: Town, flaw: Flaw, holding: Combination) {
-  claim every quest in town.quests {
-    if flaw is :impossible(id, _) | :long_wait(id, _) and id == quest.id {
-      intent.quest_excuses(town, quest, holding).first() == excuse_for(town, flaw, holding)
-    }
-  }
-
-  claim every shop in town.places {
-    if flaw is :unstaffed(id, _) and id == shop.id {
-      intent.shop_excuses(town, shop, holding).first() == excuse_for(town, flaw, holding)
-    }
-  }
 }
