@@ -13,6 +13,10 @@ import ../state/document
 import ../state/preview
 import ./words
 
+type Gravity = grave | mild | excused
+
+data Wording { title: Text, detail: Text }
+
 pub view Problems() {
   live contradictions = intent.contradictions(document.town)
   live set_aside = Excuse.all.flat_map(
@@ -29,7 +33,9 @@ pub view Problems() {
       </small>
     </header>
     <ul>
-      for found in @contradictions key found { <Contradicted found={found}/> }
+      for found in @contradictions key found {
+        <Entry gravity={:grave} wording={describe_contradiction(document.town, found)}/>
+      }
       for finding in document.problems key finding.flaw { <Problem finding={finding}/> }
     </ul>
     if @contradictions.is_empty() and document.problems.is_empty() {
@@ -46,7 +52,11 @@ pub view Problems() {
         <summary>"Set aside"</summary>
         <ul>
           for entry in @set_aside key (entry.0, entry.1.flaw) {
-            <Excused excuse={entry.0} finding={entry.1}/>
+            (excuse, finding) = entry
+            <Entry gravity={:excused} wording={describe(document.town, finding)}>
+              <small>{words.excuse(excuse)}</small>
+              <Combinations all={finding.combinations}/>
+            </Entry>
           }
         </ul>
       </details>
@@ -54,55 +64,31 @@ pub view Problems() {
   </section>
 }
 
-view Contradicted(found: Contradiction) {
-  (title, detail) = match found {
-    :never_holds(id) => (
-      "{words.condition_name(document.town, id)} can never happen",
-      "Every day with it breaks a rule",
-    )
-    :never_offered(id) => (
-      "“{quest_of(document.town, id).name}” is never on offer",
-      "Every day that would offer it breaks a rule",
-    )
-  }
-
-  <li class="grave">
-    <Icon name={icons.octagon_x}/>
-    <div><h3>{title}</h3><p>{detail}</p></div>
-  </li>
-}
-
 view Problem(finding: Finding) {
-  (title, detail) = describe(document.town, finding)
   conditions = document.town.conditions.map(condition => condition.id)
-  is_grave = finding.flaw is :impossible(_, _)
 
-  <li class.grave={is_grave}>
-    if is_grave { <Icon name={icons.octagon_x}/> } else { <Icon name={icons.triangle_alert}/> }
-    <div>
-      <h3>{title}</h3>
-      <p>{detail}</p>
-      if causes.cause_of(finding.combinations, document.possible_days, conditions) is some(cause) {
-        <small>{words.cause(document.town, cause)}</small>
-      }
-      if finding.combinations.size < document.possible_days.size {
-        <Combinations all={finding.combinations}/>
-      }
-    </div>
-  </li>
+  <Entry
+    gravity={if finding.flaw is :impossible(_, _) { :grave } else { :mild }}
+    wording={describe(document.town, finding)}
+  >
+    if causes.cause_of(finding.combinations, document.possible_days, conditions) is some(cause) {
+      <small>{words.cause(document.town, cause)}</small>
+    }
+    if finding.combinations.size < document.possible_days.size {
+      <Combinations all={finding.combinations}/>
+    }
+  </Entry>
 }
 
-view Excused(excuse: Excuse, finding: Finding) {
-  (title, detail) = describe(document.town, finding)
-
-  <li>
-    <Icon name={icons.circle_minus}/>
-    <div>
-      <h3>{title}</h3>
-      <p>{detail}</p>
-      <small>{words.excuse(excuse)}</small>
-      <Combinations all={finding.combinations}/>
-    </div>
+// One item of either list. Its children say on which days.
+view Entry(gravity: Gravity, wording: Wording, children: view()) {
+  <li class.grave={gravity == :grave}>
+    match gravity {
+      :grave => <Icon name={icons.octagon_x}/>
+      :mild => <Icon name={icons.triangle_alert}/>
+      :excused => <Icon name={icons.circle_minus}/>
+    }
+    <div><h3>{wording.title}</h3><p>{wording.detail}</p>children()</div>
   </li>
 }
 
@@ -127,27 +113,46 @@ view Combinations(all: [Combination]) {
   </div>
 }
 
-fn describe(town: Town, finding: Finding) -> (Text, Text) {
+fn describe(town: Town, finding: Finding) -> Wording {
   match finding.flaw {
     :impossible(id, obstacle) => {
       quest = quest_of(town, id)
-      ("“{quest.name}” is impossible", words.obstacle(town, quest, obstacle))
+      Wording {
+        title: "“{quest.name}” is impossible",
+        detail: words.obstacle(town, quest, obstacle),
+      }
     }
     :long_wait(id, limit) => {
       quest = quest_of(town, id)
       index = town.quests.find(quest) else panic("a quest isn't in its own town")
       worst = survey.worst_wait(document.forecasts, index, finding.combinations)
         else panic("a long wait has no wait")
-      (
-        "“{quest.name}” has too long a wait",
-        "The worst is {clock.length_text(worst)}, and the limit is {clock.length_text(limit)}",
-      )
+      Wording {
+        title: "“{quest.name}” has too long a wait",
+        detail: "The worst is {clock.length_text(worst)}, and the limit is {clock.length_text(limit)}",
+      }
     }
-    :unstaffed(shop, gaps) => ("{words.place_name(town, shop)} is unstaffed", words.spans(gaps))
-    :missed(person, span) => (
-      "{words.person_name(town, person)} misses a block",
-      "They're on the road for all of {span.text()}",
-    )
+    :unstaffed(shop, gaps) => Wording {
+      title: "{words.place_name(town, shop)} is unstaffed",
+      detail: words.spans(gaps),
+    }
+    :missed(person, span) => Wording {
+      title: "{words.person_name(town, person)} misses a block",
+      detail: "They're on the road for all of {span.text()}",
+    }
+  }
+}
+
+fn describe_contradiction(town: Town, found: Contradiction) -> Wording {
+  match found {
+    :never_holds(id) => Wording {
+      title: "{words.condition_name(town, id)} can never happen",
+      detail: "Every day with it breaks a rule",
+    }
+    :never_offered(id) => Wording {
+      title: "“{quest_of(town, id).name}” is never on offer",
+      detail: "Every day that would offer it breaks a rule",
+    }
   }
 }
 
