@@ -2,12 +2,12 @@
 import ../rules/parts { Person }
 import ../state/document
 import ../state/preview
-import ../state/selection
+import ../state/spotlight
 import ../views/words
 import ./controls { Facts, NameField, Panel }
 
 pub view PersonPanel(person: Person) {
-  live is_alone = selection.only_person == person.id
+  live is_alone = spotlight.only_person == person.id
 
   <Panel title={person.name}>
     <div class="pair">
@@ -32,7 +32,7 @@ pub view PersonPanel(person: Person) {
     } else if preview.has_blocks(person.id) {
       <Facts label="Their day" lines={[words.away_all_day]}/>
     }
-    <button class="small" on.click={selection.show_only(if @is_alone { none } else { person.id })}>
+    <button class="small" on.click={spotlight.show_only(if @is_alone { none } else { person.id })}>
       if @is_alone { "Show everyone" } else { "Show just {person.name}" }
     </button>
     <p class="muted">

@@ -6,20 +6,13 @@ import ../rules/parts { Block, Id, Lane, Place }
 import ../rules/town { Refusal, Town }
 import ./document
 import ./preview
+import ./spotlight
 
 // A new block isn't in the town yet. It waits in its panel for the designer to set its times.
 pub type Subject = nothing | block(Block) | new_block(Block) | person(Id) | place(Id) | quest(Id)
 
 var picked = Subject.nothing
 var carry = Carry()
-
-// The person whose lanes are unfolded.
-pub var unfolded: Id? = document.town.people.first()?.id
-
-var singled_out: Id? = none
-
-// The one person whom the timeline shows, or none if it shows everyone.
-pub live only_person: Id? = if @singled_out is some(id) and exists(:person(id)) { id } else { none }
 
 // What was picked can go at any time, through Undo or another tab.
 pub live subject = if exists(@picked) { @picked } else { Subject.nothing }
@@ -38,25 +31,14 @@ fn exists(candidate: Subject) -> Bool {
 pub fn pick(next: Subject) {
   @picked = next
   if next is :block(block) { preview.include(block.lane) }
-  if next is :person(id) {
-    @unfolded = id
-
-    // Someone who has just been added has to be in sight.
-    @singled_out = if @only_person is none { none } else { id }
-  }
-}
-
-pub fn show_only(person: Id?) {
-  @singled_out = person
-  if person is none { return }
-  @unfolded = person
-  preview.open(:timeline)
-  Window.scroll_to("timeline")
+  if next is :person(id) { spotlight.turn_to(id) }
 }
 
 pub fn toggle_person(id: Id) {
   // The first press on someone whose lanes are already unfolded brings up their panel.
-  if @subject == :person(id) { (@unfolded, @picked) = (none, :nothing) } else { pick(:person(id)) }
+  if @subject != :person(id) { return pick(:person(id)) }
+  pick(:nothing)
+  spotlight.fold()
 }
 
 // A block is known by its value, so the selection has to follow it through a change.
@@ -92,8 +74,7 @@ pub fn lay_block(block: Block) -> ignorable Bool {
 }
 
 pub fn add_person() {
-  // They may get the id of someone who was shown alone, and has gone.
-  @singled_out = @only_person
+  spotlight.prepare_to_turn()
   person = defaults.person(document.town)
   introduce(:person(person.id), town => {
     town.put_person(person)
@@ -131,8 +112,4 @@ pub fn delete() {
   })
 
   if is_gone { @picked = :nothing }
-}
-
-pub fn start_over() {
-  (@picked, @unfolded, @singled_out) = (:nothing, document.town.people.first()?.id, none)
 }

@@ -9,6 +9,7 @@ import ../rules/town { Town }
 import ./document
 import ./preview
 import ./selection
+import ./spotlight
 import ./unread
 
 // That's room for some 10,000 blocks, or half that if it's indented. Checking many more for
@@ -65,7 +66,8 @@ task ask_to_switch {
   next = replace(edit @offered, none) else panic("no town was offered")
   if not is_agreed or not document.change(it => it = copy next) { return }
   preview.show([])
-  selection.start_over()
+  selection.pick(:nothing)
+  spotlight.start_over()
   toasts.show("Opened {next.name}. Undo brings back the town that you had.")
 }
 

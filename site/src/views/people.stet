@@ -6,6 +6,7 @@ import ../rules/parts { Person }
 import ../state/document
 import ../state/preview
 import ../state/selection
+import ../state/spotlight
 import ./heading { Heading }
 import ./lanes { Lanes }
 import ./strip { Bar }
@@ -23,7 +24,7 @@ pub view People() {
       <li><i class="walk"></i>"Walking, and at neither end"</li>
     </Heading>
     for person in document.town.people {
-      if (selection.only_person else person.id) == person.id { <PersonRow person={person}/> }
+      if (spotlight.only_person else person.id) == person.id { <PersonRow person={person}/> }
     }
     if document.town.people.is_empty() { <p class="remark">"Add a person, to give them a day."</p> }
   </section>
@@ -34,8 +35,8 @@ pub view People() {
 pub view PeopleFilter() {
   <select
     aria-label="People to show"
-    value={selection.only_person}
-    on.change={selection.show_only(value)}
+    value={spotlight.only_person}
+    on.change={spotlight.show_only(value)}
   >
     <option value="">"Everyone"</option>
     for person in document.town.people { <option value={person.id}>"Just {person.name}"</option> }
@@ -43,7 +44,7 @@ pub view PeopleFilter() {
 }
 
 view PersonRow(person: Person) {
-  is_unfolded = selection.unfolded == person.id
+  is_unfolded = spotlight.unfolded == person.id
 
   <div class="line person" id="person-{person.id}">
     <div class="name">
