@@ -5,6 +5,7 @@ import ../rules/defaults
 import ../rules/parts { Place, map_height, map_width }
 import ../rules/reshaping
 import ../state/document
+import ../state/editing
 import ../state/place_drag
 import ../state/playback
 import ../state/preview
@@ -28,7 +29,7 @@ pub view MapPanel() {
       <button
         class="ghost small end"
         aria-label="Add a place"
-        on.click={selection.add_place(defaults.place(document.town))}
+        on.click={editing.add_place(defaults.place(document.town))}
       >
         <Icon name={icons.plus}/>"Place"
       </button>

@@ -3,7 +3,8 @@ import ../rules/clock { Span }
 import ../rules/defaults
 import ../rules/parts { Activity, Block }
 import ../state/document
-import ../state/selection { change_block }
+import ../state/editing { change_block }
+import ../state/selection
 import ../views/symbols { ActivityIcon }
 import ../views/words
 import ./controls { Panel, SpanForm }
@@ -22,14 +23,14 @@ pub view BlockPanel(block: Block) {
 pub view NewBlockPanel(block: Block) {
   // The focus would be lost with this panel.
   fn lay(span: Span) {
-    if selection.lay_block(Block { ..block, span }) { selection.focus_block() }
+    if editing.lay_block(Block { ..block, span }) { selection.focus_block() }
   }
 
   <Panel title={words.lane(document.town, block.lane)}>
     <p class="alert" role="status">
       "This block isn't added yet. Set times lays it down over whatever is at those times, as one step to undo."
     </p>
-    <ActivityAndPlace block={block} on.choose={selection.revise_new_block(value)}/>
+    <ActivityAndPlace block={block} on.choose={editing.revise_new_block(value)}/>
     <SpanForm span={block.span} is_set={false} on.set={lay(value)}/>
   </Panel>
 }

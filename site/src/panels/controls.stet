@@ -2,13 +2,14 @@
 import browser
 import icons { Icon }
 import ../rules/clock { Span }
+import ../state/editing
 import ../state/selection
 
 pub view Panel(title: Str, children: view()) {
   <section class="panel editor" id="editor" aria-label={title}>
     <header>
       <h2>{title}</h2>
-      <button class="ghost small danger end" on.click={selection.delete()}>
+      <button class="ghost small danger end" on.click={editing.delete()}>
         <Icon name={icons.trash}/>"Delete"
       </button>
       <button class="ghost small icon" aria-label="Close" on.click={selection.pick(:nothing)}>

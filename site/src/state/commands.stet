@@ -1,6 +1,7 @@
 // The page's keyboard shortcuts.
 import widgets/shortcuts { Command, Listener }
 import ./document
+import ./editing
 import ./playback
 import ./selection
 import ./typing
@@ -28,7 +29,7 @@ pub fn press(key: KeyEvent) {
   match @listener.press(key, all + aliases) else return {
     :undo => document.undo()
     :redo => document.redo()
-    :delete => selection.delete()
+    :delete => editing.delete()
     :deselect => close_panel()
     :play => playback.toggle()
     :help => show_help(true)

@@ -3,6 +3,7 @@ import ../rules/parts { Block }
 import ../rules/reshaping { Handle }
 import ../state/block_drag
 import ../state/document
+import ../state/editing
 import ../state/selection
 import ./strip
 import ./symbols { ActivityIcon }
@@ -59,6 +60,6 @@ fn press_key(block: Block, key: KeyEvent) {
 
   key.prevent_default()
   span = reshaping.reshape(block.span, if key.shift { :end } else { :middle }, distance)
-  selection.nudge_block(block, Block { ..block, span })
+  editing.nudge_block(block, Block { ..block, span })
   selection.focus_block()
 }

@@ -6,6 +6,7 @@ import ../rules/intent
 import ../rules/parts { Quest }
 import ../rules/triage { Tally }
 import ../state/document
+import ../state/editing
 import ../state/preview
 import ../state/selection
 import ./excuses { TimelineMarks }
@@ -15,7 +16,7 @@ import ./words
 
 pub view Encounters() {
   <section aria-label="Encounters">
-    <Heading title="Encounters" adds="a quest" figure="Longest wait" on.add={selection.add_quest()}>
+    <Heading title="Encounters" adds="a quest" figure="Longest wait" on.add={editing.add_quest()}>
       <li><i class="window"></i>"Possible"</li>
       <li><i class="wait"></i>"The longest wait, from just too late to start"</li>
     </Heading>

@@ -5,11 +5,11 @@ import ../rules/defaults
 import ../rules/parts { Block, Lane, Person }
 import ../state/block_drag
 import ../state/document
+import ../state/editing
 import ../state/preview
 import ./blocks { BlockButton, BlockFace }
 import ./strip { Bar }
 import ./symbols { ConditionIcon }
-import ../state/selection
 
 pub view Lanes(person: Person) {
   <div
@@ -67,7 +67,7 @@ view LaneRow(lane: Lane, name: Str, children: view()) {
         <button
           class="ghost small"
           aria-label="Add a block to {name}"
-          on.click={selection.add_block(lane)}
+          on.click={editing.add_block(lane)}
         >
           <Icon name={icons.plus}/>"Block"
         </button>

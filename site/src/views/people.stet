@@ -4,6 +4,7 @@ import ../rules/clock
 import ../rules/day { Day }
 import ../rules/parts { Person }
 import ../state/document
+import ../state/editing
 import ../state/preview
 import ../state/selection
 import ../state/spotlight
@@ -15,7 +16,7 @@ import ./words
 
 pub view People() {
   <section class="people" aria-label="Townsfolk">
-    <Heading title="Townsfolk" adds="a person" figure="On the road" on.add={selection.add_person()}>
+    <Heading title="Townsfolk" adds="a person" figure="On the road" on.add={editing.add_person()}>
       <li><i class="sleep"></i>"Sleep"</li>
       <li><i class="work"></i>"Work"</li>
       <li><i class="wander"></i>"Wander"</li>

@@ -5,6 +5,7 @@ import ../rules/intent
 import ../rules/parts { Place }
 import ../rules/staffing { Staffing }
 import ../state/document
+import ../state/editing
 import ../state/preview
 import ../state/selection
 import ./excuses { TimelineMarks }
@@ -17,7 +18,7 @@ pub view Shops() {
       title="Shops"
       adds="a shop"
       figure="Unstaffed"
-      on.add={selection.add_place(defaults.shop(document.town))}
+      on.add={editing.add_place(defaults.shop(document.town))}
     >
       <li><i class="hours"></i>"Opening hours"</li>
       <li><i class="work"></i>"Really staffed"</li>
