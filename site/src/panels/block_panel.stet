@@ -1,37 +1,35 @@
-// The panels for the block that's picked, and for a new one that isn't laid down yet.
+// The panel for the block that's picked.
 import ../rules/clock { Span }
 import ../rules/defaults
 import ../rules/parts { Activity, Block }
 import ../state/document
-import ../state/editing { change_block }
+import ../state/editing
 import ../state/selection
 import ../views/symbols { ActivityIcon }
 import ../views/words
 import ./controls { Panel, SpanForm }
 
-pub view BlockPanel(block: Block) {
-  <Panel title={words.lane(document.town, block.lane)}>
-    <ActivityAndPlace block={block} on.choose={change_block(block, value)}/>
-    <SpanForm
-      key={block.lane}
-      span={block.span}
-      on.set={change_block(block, Block { ..block, span: value })}
-    />
-  </Panel>
-}
+// A new block isn't in the town until Set times lays it down.
+pub view BlockPanel(block: Block, is_new: Bool = false) {
+  fn choose(to: Block) {
+    if is_new { editing.revise_new_block(to) } else { editing.change_block(block, to) }
+  }
 
-pub view NewBlockPanel(block: Block) {
-  // The focus would be lost with this panel.
-  fn lay(span: Span) {
+  fn set_times(span: Span) {
+    if not is_new { return editing.change_block(block, Block { ..block, span }) }
+
+    // A block that's laid down gets a fresh panel, and the focus would be lost with this one.
     if editing.lay_block(Block { ..block, span }) { selection.focus_block() }
   }
 
   <Panel title={words.lane(document.town, block.lane)}>
-    <p class="alert" role="status">
-      "This block isn't added yet. Set times lays it down over whatever is at those times, as one step to undo."
-    </p>
-    <ActivityAndPlace block={block} on.choose={editing.revise_new_block(value)}/>
-    <SpanForm span={block.span} is_set={false} on.set={lay(value)}/>
+    if is_new {
+      <p class="alert" role="status">
+        "This block isn't added yet. Set times lays it down over whatever is at those times, as one step to undo."
+      </p>
+    }
+    <ActivityAndPlace block={block} on.choose={choose(value)}/>
+    <SpanForm key={block.lane} span={block.span} is_suggestion={is_new} on.set={set_times(value)}/>
   </Panel>
 }
 

@@ -46,7 +46,10 @@ fn select_all(focus: EventHandle) {
 
 // Both ends are set together. Taken alone, a start that's after the old end would mean most of a
 // day, and a block that long would wipe out its lane.
-pub view SpanForm(span: Span, is_set: Bool = true, on.set: Span) {
+//
+// Set times stands out while pressing it would do something. That's once the times have been
+// retyped, or from the start if `span` is only a suggestion.
+pub view SpanForm(span: Span, is_suggestion: Bool = false, on.set: Span) {
   var start = clock.time_text(span.start)
   var end = clock.time_text(span.end())
   var is_refused = false
@@ -67,7 +70,7 @@ pub view SpanForm(span: Span, is_set: Bool = true, on.set: Span) {
   <form class="times" on.submit={submit()}>
     <label>"From" <input autocomplete="off" value={edit @start}/></label>
     <label>"Until" <input autocomplete="off" value={edit @end}/></label>
-    <button class.primary={@typed != span or not is_set}>"Set times"</button>
+    <button class.primary={@typed != span or is_suggestion}>"Set times"</button>
     if @is_refused {
       <p class="danger" role="alert">"Write times on a 24-hour clock, such as 7:30 or 23:00."</p>
     }

@@ -1,7 +1,7 @@
 // The panel for whatever is picked.
 import ../state/document
 import ../state/selection
-import ./block_panel { BlockPanel, NewBlockPanel }
+import ./block_panel { BlockPanel }
 import ./person_panel { PersonPanel }
 import ./place_panel { PlacePanel }
 import ./quest_panel { QuestPanel }
@@ -10,7 +10,7 @@ pub view Editor() {
   match selection.subject {
     :nothing => {}
     :block(block) => <BlockPanel block={block}/>
-    :new_block(block) => <NewBlockPanel key={block.lane} block={block}/>
+    :new_block(block) => <BlockPanel key={block.lane} block={block} is_new/>
     :person(id) => if document.town.person(id) is some(person) {
       <PersonPanel key={id} person={person}/>
     }

@@ -57,21 +57,9 @@ task guard_unsaved_changes {
 // Makes a change as one step to undo, unless it leaves the town as it was. If it's refused, this
 // says why and returns false.
 pub fn change(make_change: fn(edit Town) fails Refusal) -> ignorable Bool {
+  if not check_up_to_date() { return false }
   var changed = copy @town
-
-  // A frozen tab misses what others save. The change was worked out from the town on screen, so it
-  // could overwrite their work.
-  @store.read_again()
-  if changed != @town {
-    toasts.show("The town was changed in another tab. Check it, and try again.", kind: :warning)
-    return false
-  }
-
-  make_change(edit changed) catch refusal {
-    toasts.show(explain(refusal), kind: :warning)
-    return false
-  }
-
+  make_change(edit changed) catch refusal { return refuse(explain(refusal)) }
   if not changed.is_like(@town) {
     @steps.record(@town)
     save(changed)
@@ -90,6 +78,26 @@ pub fn remove(make_change: fn(edit Town) fails Refusal) -> ignorable Bool {
   }
 
   true
+}
+
+// Whether the town would take this block. If it wouldn't, this says why.
+pub fn check_block(block: Block) -> Bool {
+  if not check_up_to_date() { return false }
+  @town.check_block(block) catch refusal { return refuse(explain(refusal)) }
+  true
+}
+
+// A frozen tab misses what others save, and an edit that's worked out from the town on screen could
+// overwrite their work. If it's behind, this catches up, says so and returns false.
+pub fn check_up_to_date() -> Bool {
+  on_screen = copy @town
+  @store.read_again()
+  on_screen == @town or refuse("The town was changed in another tab. Check it, and try again.")
+}
+
+fn refuse(reason: Str) -> Bool {
+  toasts.show(reason, kind: :warning)
+  false
 }
 
 pub fn undo() {

@@ -32,6 +32,7 @@ fn introduce(added: Subject, add: fn(edit Town) fails Refusal) {
   Window.focus("name")
 }
 
+// A full lane has no room for a block that cuts no other, so there it waits for its times.
 pub fn add_block(lane: Lane) {
   block =
     defaults.block(document.town, lane) else return toasts.show("Add a place to the map first.")
@@ -41,9 +42,8 @@ pub fn add_block(lane: Lane) {
   }
 }
 
-// The town stays as it is, but refuses a block that it couldn't hold, and says why.
 pub fn revise_new_block(to: Block) {
-  if document.change(town => town.check_block(to)) { pick(:new_block(to)) }
+  if document.check_block(to) { pick(:new_block(to)) }
 }
 
 pub fn lay_block(block: Block) -> ignorable Bool {
@@ -63,14 +63,14 @@ pub fn nudge_block(from: Block, to: Block) {
 }
 
 pub fn delete() {
-  doomed = copy selection.subject
-  is_gone = document.remove(town => match doomed {
-    :nothing | :new_block(_) => {}
-    :block(block) => town.remove_block(block)
-    :person(id) => town.remove_person(id)
-    :place(id) => town.remove_place(id)
-    :quest(id) => town.remove_quest(id)
-  })
+  is_gone = match copy selection.subject {
+    // The town has nothing to lose here, but a tab that's behind still has to catch up.
+    :nothing | :new_block(_) => document.check_up_to_date()
+    :block(block) => document.remove(town => town.remove_block(block))
+    :person(id) => document.remove(town => town.remove_person(id))
+    :place(id) => document.remove(town => town.remove_place(id))
+    :quest(id) => document.remove(town => town.remove_quest(id))
+  }
 
   if is_gone { pick(:nothing) }
 }
