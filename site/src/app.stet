@@ -8,8 +8,8 @@ import ./map/town_map { MapPanel }
 import ./panels/editor { Editor }
 import ./panels/help_dialog { HelpDialog }
 import ./state/commands
-import ./state/document
 import ./state/preview
+import ./state/saving
 import ./views/conditions { BrokenRule, ConditionBar }
 import ./views/masthead { Masthead }
 import ./views/problems { Problems }
@@ -20,7 +20,7 @@ view Page() {
   <div class="app" on.keydown={commands.press(event)}>
     <Masthead/>
     <main>
-      if document.is_unreadable {
+      if saving.is_unreadable {
         <p class="alert warning" role="alert">
           "The town that this browser had saved couldn't be read, so this is the sample. You can download the other from the town's menu."
         </p>

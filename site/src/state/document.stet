@@ -1,18 +1,14 @@
-// The town that's being designed, which is saved in the browser at every change.
-import router
-import storage
+// The town that's being designed, and the changes to it, each of which is saved and can be undone.
 import extra/undo as history
 import widgets/toasts
 import ../rules/findings
 import ../rules/intent
 import ../rules/parts { Block, Id, Point }
-import ../rules/reading
-import ../rules/sample
 import ../rules/survey
 import ../rules/town { Refusal, Town, max_conditions }
 import ../rules/triage
 import ../views/words
-import ./unread
+import ./saving
 
 // What a drag would do if it ended now. A block that's being drawn has no `from`.
 pub type Draft = block(from: Block?, to: Block) | place(id: Id, to: Point)
@@ -20,16 +16,7 @@ pub type Draft = block(from: Block?, to: Block) | place(id: Id, to: Point)
 var steps = history.History<Town>.new(200)
 pub var draft: Draft? = none
 
-// Undoing past another tab's change would erase that change.
-live store = storage.slot(
-  "town",
-  sample.wickerford(),
-  from_text: reading.from_storage,
-  on.outside_change: @steps.clear(),
-)
-
-pub live town = @store.value
-pub live is_unreadable = @store.is_unreadable
+pub live town = saving.town
 pub live can_undo = @steps.can_undo()
 pub live can_redo = @steps.can_redo()
 
@@ -40,20 +27,6 @@ pub live flaws = findings.findings(@town, @forecasts)
 pub live problems = triage.problems(@town, @flaws)
 pub live possible_days = intent.possible_days(@town)
 
-pub var has_unread = unread.has_kept_any()
-
-task note_unread {
-  run while @is_unreadable
-
-  @has_unread = true
-}
-
-task guard_unsaved_changes {
-  run while @store.has_failed
-
-  await router.ask_before_leaving("Leave, and lose the changes that couldn't be saved?")
-}
-
 // Makes a change as one step to undo, unless it leaves the town as it was. If it's refused, this
 // says why and returns false.
 pub fn change(make_change: fn(edit Town) fails Refusal) -> ignorable Bool {
@@ -62,7 +35,7 @@ pub fn change(make_change: fn(edit Town) fails Refusal) -> ignorable Bool {
   make_change(edit changed) catch refusal { return refuse(explain(refusal)) }
   if not changed.is_like(@town) {
     @steps.record(@town)
-    save(changed)
+    saving.save(changed)
   }
 
   true
@@ -91,7 +64,7 @@ pub fn check_block(block: Block) -> Bool {
 // overwrite their work. If it's behind, this catches up, says so and returns false.
 pub fn check_up_to_date() -> Bool {
   on_screen = copy @town
-  @store.read_again()
+  saving.read_again()
   on_screen == @town or refuse("The town was changed in another tab. Check it, and try again.")
 }
 
@@ -101,21 +74,18 @@ fn refuse(reason: Str) -> Bool {
 }
 
 pub fn undo() {
-  @store.read_again()
+  saving.read_again()
   var earlier = copy @town
-  if @steps.undo(edit earlier) { save(earlier) }
+  if @steps.undo(edit earlier) { saving.save(earlier) }
 }
 
 pub fn redo() {
-  @store.read_again()
+  saving.read_again()
   var later = copy @town
-  if @steps.redo(edit later) { save(later) }
+  if @steps.redo(edit later) { saving.save(later) }
 }
 
-fn save(next: Town) {
-  if @is_unreadable { unread.keep() }
-  @store.set(next)
-}
+pub fn forget_steps() { @steps.clear() }
 
 pub fn try_out(proposed: Draft) { @draft = proposed }
 

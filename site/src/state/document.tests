@@ -7,6 +7,7 @@ import ../pages {
 }
 import ../rules/fixtures { ann, away, bakery, block, bob, cottage, fair, hamlet_with, inn, rain }
 import ../rules/parts { Condition, Person, Place, Quest }
+import ../rules/sample
 
 with test_tabs
 

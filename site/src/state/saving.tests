@@ -57,9 +57,9 @@ test "there's no such download if the town could be read" {
 
 // The sample, as a later version of the page might save it.
 fn unreadable(name: Str) -> Text {
-  var town = sample.wickerford()
-  town.rename(name)
-  json.encode(town)
+  var later = sample.wickerford()
+  later.rename(name)
+  json.encode(later)
     .replace(`150},"activity":"wander","place":8`, `150},"activity":"patrol","place":8`)
 }
 

@@ -8,9 +8,9 @@ import ../rules/reading
 import ../rules/town { Town }
 import ./document
 import ./preview
+import ./saving
 import ./selection
 import ./spotlight
-import ./unread
 
 // That's room for some 10,000 blocks, or half that if it's indented. Checking many more for
 // overlaps would freeze the page.
@@ -36,7 +36,7 @@ pub fn download() {
 }
 
 pub fn download_unread() {
-  text = unread.latest() else return toasts.show("This browser no longer has it.")
+  text = saving.latest_unread() else return toasts.show("This browser no longer has it.")
   Files.download(File([text], "Unread town.json"))
 }
 

@@ -7,6 +7,7 @@ import ../rules/sample
 import ../rules/town { Town }
 import ../state/commands
 import ../state/document
+import ../state/saving
 import ../state/town_file
 
 pub view Masthead() {
@@ -60,7 +61,7 @@ view TownMenu() {
     <MenuItem on.click={@is_editing = true}>"Name and scale…"</MenuItem>
     <MenuItem on.click={town_file.switch_to(Town("New town"))}>"Start an empty town"</MenuItem>
     <MenuItem on.click={town_file.switch_to(sample.wickerford())}>"Open the sample town"</MenuItem>
-    if document.has_unread {
+    if saving.has_unread {
       <MenuItem on.click={town_file.download_unread()}>
         "Download the town that couldn't be read"
       </MenuItem>
