@@ -5,7 +5,7 @@ import ../rules/findings
 import ../rules/intent
 import ../rules/parts { Block, Id, Point }
 import ../rules/survey
-import ../rules/town { Refusal, Town, max_conditions }
+import ../rules/town { Refusal, Town }
 import ../rules/triage
 import ../views/words
 import ./saving
@@ -32,7 +32,7 @@ pub live possible_days = intent.possible_days(@town)
 pub fn change(make_change: fn(edit Town) fails Refusal) -> ignorable Bool {
   if not check_up_to_date() { return false }
   var changed = copy @town
-  make_change(edit changed) catch refusal { return refuse(explain(refusal)) }
+  make_change(edit changed) catch refusal { return refuse(words.refusal(@town, refusal)) }
   if not changed.is_like(@town) {
     @steps.record(@town)
     saving.save(changed)
@@ -46,17 +46,14 @@ pub fn remove(make_change: fn(edit Town) fails Refusal) -> ignorable Bool {
   before = @town.blocks.size
   if not change(make_change) { return false }
   lost = before - @town.blocks.size
-  if lost > 0 {
-    toasts.show("That deleted {lost.with_noun("block", "blocks")}. You can undo it.")
-  }
-
+  if lost > 0 { toasts.show(words.blocks_deleted(lost)) }
   true
 }
 
 // Whether the town would take this block. If it wouldn't, this says why.
 pub fn check_block(block: Block) -> Bool {
   if not check_up_to_date() { return false }
-  @town.check_block(block) catch refusal { return refuse(explain(refusal)) }
+  @town.check_block(block) catch refusal { return refuse(words.refusal(@town, refusal)) }
   true
 }
 
@@ -65,7 +62,7 @@ pub fn check_block(block: Block) -> Bool {
 pub fn check_up_to_date() -> Bool {
   on_screen = copy @town
   saving.read_again()
-  on_screen == @town or refuse("The town was changed in another tab. Check it, and try again.")
+  on_screen == @town or refuse(words.changed_elsewhere)
 }
 
 fn refuse(reason: Str) -> Bool {
@@ -109,19 +106,4 @@ fn with_draft(saved: Town, proposed: Draft) -> Town {
   var tried = copy saved
   apply(edit tried, proposed) catch _ { return saved }
   tried
-}
-
-fn explain(refusal: Refusal) -> Text {
-  match refusal {
-    :missing_part => "That isn't in the town any more."
-    :too_many_conditions => "A town can have {max_conditions} conditions at most."
-    :needed_by(quest) => "That's needed by “{quest}”. Change or delete the quest first."
-    :named_by(mentions) => "That's named by {words.mentions(@town, mentions)}. Change that first."
-    :repeated_rule(earlier) => "That repeats the rule “{words.rule(@town, earlier)}”."
-    :rule_about_itself => "A rule has to be between two different conditions."
-    :needed_and_ruled_out => "A quest can't both need a condition and rule it out."
-    :not_a_shop => "Only a shop can be closed."
-    :needs_a_place => "Only an Away block can do without a place. Add a place to the map first."
-    :away_at_a_place => "An Away block can't have a place."
-  }
 }

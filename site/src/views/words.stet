@@ -7,7 +7,7 @@ import ../rules/intent { Excuse }
 import ../rules/marks { Wait }
 import ../rules/parts { Activity, Id, Lane, Quest, Rule }
 import ../rules/plan { Combination }
-import ../rules/town { Mentions, Town }
+import ../rules/town { Mentions, Refusal, Town, max_conditions }
 
 pub fn place_name(town: Town, id: Id) -> Text { town.place(id)?.name else "" }
 
@@ -104,7 +104,7 @@ pub fn wait_length(minutes: Int) -> Text {
 
 pub fn combination(town: Town, holding: Combination) -> Text {
   if holding.is_empty() { return "Ordinary day" }
-  holding.filter_map(id => town.condition(id)?.name).join(" + ")
+  holding.map(id => condition_name(town, id)).join(" + ")
 }
 
 pub fn spans(spans: [clock.Span]) -> Text { spans.map(span => span.text()).join(", ") }
@@ -112,7 +112,7 @@ pub fn spans(spans: [clock.Span]) -> Text { spans.map(span => span.text()).join(
 pub fn lane(town: Town, lane: Lane) -> Text {
   owner = person_name(town, lane.person)
   id = lane.condition else return "{owner}, usual day"
-  "{owner}, {town.condition(id)?.name else ""}"
+  "{owner}, {condition_name(town, id)}"
 }
 
 // As in "Snow never with Rain".
@@ -132,7 +132,22 @@ pub table excuse(excuse: Excuse) -> Str {
   :closed        => "The shop is closed"
 }
 
-pub fn mentions(town: Town, mentions: Mentions) -> Text {
+pub fn refusal(town: Town, why: Refusal) -> Text {
+  match why {
+    :missing_part => "That isn't in the town any more."
+    :too_many_conditions => "A town can have {max_conditions} conditions at most."
+    :needed_by(quest) => "That's needed by “{quest}”. Change or delete the quest first."
+    :named_by(settings) => "That's named by {mentions(town, settings)}. Change that first."
+    :repeated_rule(earlier) => "That repeats the rule “{rule(town, earlier)}”."
+    :rule_about_itself => "A rule has to be between two different conditions."
+    :needed_and_ruled_out => "A quest can't both need a condition and rule it out."
+    :not_a_shop => "Only a shop can be closed."
+    :needs_a_place => "Only an Away block can do without a place. Add a place to the map first."
+    :away_at_a_place => "An Away block can't have a place."
+  }
+}
+
+fn mentions(town: Town, mentions: Mentions) -> Text {
   listed(
     mentions.rules.map(it => "the rule “{rule(town, it)}”")
       + mentions.quests.map(name => "the quest “{name}”")
@@ -140,9 +155,15 @@ pub fn mentions(town: Town, mentions: Mentions) -> Text {
   )
 }
 
+pub const changed_elsewhere = "The town was changed in another tab. Check it, and try again."
+
+pub fn blocks_deleted(count: Int) -> Text {
+  "That deleted {count.with_noun("block", "blocks")}. You can undo it."
+}
+
 pub fn cause(town: Town, cause: Cause) -> Text {
-  needs = listed(cause.needs.filter_map(id => town.condition(id)?.name))
-  lacks = cause.lacks.filter_map(id => town.condition(id)?.name).join(" or ")
+  needs = listed(cause.needs.map(id => condition_name(town, id)))
+  lacks = cause.lacks.map(id => condition_name(town, id)).join(" or ")
   match (cause.needs.is_empty(), cause.lacks.is_empty()) {
     (true, true) => "Whatever the conditions"
     (false, true) => "On every day with {needs}"
