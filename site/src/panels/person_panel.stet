@@ -1,4 +1,5 @@
 // The panel for the person who's picked.
+import ../rules/attendance { attendance }
 import ../rules/parts { Person }
 import ../state/document
 import ../state/preview
@@ -27,10 +28,12 @@ pub view PersonPanel(person: Person) {
         />
       </label>
     </div>
-    if preview.days.first_where(day => day.person == person.id) is some(day) {
-      <Facts label="Their day" lines={day.legs().map(leg => words.leg(document.town, day, leg))}/>
-    } else if preview.has_blocks(person.id) {
-      <Facts label="Their day" lines={[words.away_all_day]}/>
+    match attendance(person.id, document.drafted, preview.holding, preview.days) {
+      :in_town(day) => {
+        <Facts label="Their day" lines={day.legs().map(leg => words.leg(document.town, day, leg))}/>
+      }
+      :away_all_day => <Facts label="Their day" lines={[words.away_all_day]}/>
+      :no_blocks => {}
     }
     <button class="small" on.click={spotlight.show_only(if @is_alone { none } else { person.id })}>
       if @is_alone { "Show everyone" } else { "Show just {person.name}" }

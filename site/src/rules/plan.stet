@@ -19,7 +19,7 @@ fn applies(block: Block, person: Id, holding: Combination) -> Bool {
     and if block.lane.condition is some(id) { holding.has(id) } else { true }
 }
 
-// Someone who has blocks on a day, and is out of town all the same, is away for all of it.
+// Whether the person has any block on this kind of day, even an Away one.
 pub fn has_blocks(blocks: [Block], person: Id, holding: Combination) -> Bool {
   claim result == any block in blocks { counts(block, person, holding) }
 

@@ -17,8 +17,6 @@ pub live holding = survey.combination_of(document.town, @chosen)
 pub live days = day.days_of(document.drafted, @holding)
 pub live forecast = survey.forecast(document.drafted, @holding, @days)
 
-pub fn has_blocks(person: Id) -> Bool { plan.has_blocks(document.drafted.blocks, person, @holding) }
-
 pub fn toggle(condition: Id) {
   if @chosen.has(condition) { @chosen.swap_remove(condition) } else { @chosen.add(condition) }
 }

@@ -1,5 +1,6 @@
 // The timeline's rows for the townsfolk, which show each day as it really goes.
 import icons { Icon }
+import ../rules/attendance { attendance }
 import ../rules/clock
 import ../rules/day { Day }
 import ../rules/parts { Person }
@@ -58,23 +59,25 @@ view PersonRow(person: Person) {
         <Token person={person}/><span>{person.name}</span><Icon name={icons.chevron_right}/>
       </button>
     </div>
-    if preview.days.first_where(day => day.person == person.id) is some(day) {
-      <div
-        class="strip"
-        role="presentation"
-        on.click={if not is_unfolded { selection.toggle_person(person.id) }}
-      >
-        <Legs day={day}/>
-      </div>
-      <div class="figure">{clock.length_text(day.minutes_on_the_road())}</div>
-    } else if preview.has_blocks(person.id) {
-      <div class="strip">
+    match attendance(person.id, document.drafted, preview.holding, preview.days) {
+      :in_town(day) => {
+        <div
+          class="strip"
+          role="presentation"
+          on.click={if not is_unfolded { selection.toggle_person(person.id) }}
+        >
+          <Legs day={day}/>
+        </div>
+        <div class="figure">{clock.length_text(day.minutes_on_the_road())}</div>
+      }
+      :away_all_day => <div class="strip">
         <Bar span={clock.whole_day} kind="away" label={words.away_all_day}>
           <ActivityIcon activity={:away}/>{words.away_all_day}
         </Bar>
       </div>
-    } else {
-      <div class="strip"><p class="remark">"Out of town, with no blocks on such a day"</p></div>
+      :no_blocks => <div class="strip">
+        <p class="remark">"Out of town, with no blocks on such a day"</p>
+      </div>
     }
   </div>
   if is_unfolded { <Lanes person={person}/> }
