@@ -44,8 +44,8 @@ spec fn have_no_repeats(forecasts: [Forecast]) -> Bool {
   forecasts.all_distinct(found => found.holding) and forecasts.all(found => found.has_no_repeats())
 }
 
-pub spec fn lists(problems: [Finding], flaw: Flaw, holding: Combination) -> Bool {
-  problems.any(finding => finding.flaw == flaw and finding.combinations.has(holding))
+pub spec fn lists(flaws: [Finding], flaw: Flaw, holding: Combination) -> Bool {
+  flaws.any(finding => finding.flaw == flaw and finding.combinations.has(holding))
 }
 
 // Impossible encounters come first, since they're what can stop a player.

@@ -30,7 +30,8 @@ pub data Place is Json {
   closed_in: List<Id> = [],
 }
 
-pub fn Place.in_order(self) -> Place {
+// Nothing shows the order of the conditions that close a shop, so places are compared in this form.
+pub fn Place.with_conditions_sorted(self) -> Place {
   claim result == Place { ..self, closed_in: result.closed_in }
   claim is_permutation(result.closed_in, @closed_in)
 
@@ -102,7 +103,9 @@ pub data Quest is Json {
   wait_limit: Minute? = none,
 }
 
-pub fn Quest.in_order(self) -> Quest {
+// Nothing shows the order of the conditions in a quest's offer, so quests are compared in this
+// form.
+pub fn Quest.with_conditions_sorted(self) -> Quest {
   claim result == Quest { ..self, needs: result.needs, rules_out: result.rules_out }
   claim is_permutation(result.needs, @needs) and is_permutation(result.rules_out, @rules_out)
 

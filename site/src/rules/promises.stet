@@ -96,7 +96,7 @@ pub proof fn missed_blocks_are_listed(town: Town, chosen: Set<Id>, person: Id, s
   }
 }
 
-// The page counts a problem's combinations.
+// The page counts each flaw's combinations.
 pub proof fn combinations_can_be_counted(town: Town) {
   claim if survey.survey(town) returns forecasts and findings(town, forecasts) returns flaws {
     every finding in flaws { finding.can_be_counted(town) }

@@ -166,7 +166,8 @@ pub fn survey(town: Town) -> List<Forecast> {
   all.map(holding => forecast(town, holding, day.days_of(town, holding)))
 }
 
-// The combinations under which the quest at this position in the town is impossible.
+// The combinations under which the quest at this position in the town is impossible. Its badge
+// counts those that aren't set aside.
 pub fn dead_ends(forecasts: [Forecast], quest: Size) -> List<Combination> {
   require every found in forecasts { quest < found.outcomes.size }
   claim every holding: Combination {
@@ -178,6 +179,19 @@ pub fn dead_ends(forecasts: [Forecast], quest: Size) -> List<Combination> {
   claim result.size == forecasts.count(found => found.outcomes[quest] is :impossible(_))
 
   forecasts.filter(found => found.outcomes[quest] is :impossible(_)).map(found => found.holding)
+}
+
+// A combination is a dead end exactly when the encounter can't start at any minute of its day. That
+// it's then reported is `impossible_encounters_are_listed`, in promises.stet.
+pub proof fn dead_ends_are_the_days_with_no_start(town: Town, quest: Size, chosen: Set<Id>) {
+  require quest < town.quests.size
+
+  spec holding = combination_of(town, chosen)
+  claim if survey(town) returns forecasts {
+    dead_ends(forecasts, quest).has(holding) == not any start: clock.Minute {
+      encounter.can_start(town.quests[quest], day.days_of(town, holding), start)
+    }
+  }
 }
 
 // The longest wait for the quest at this position under any of these combinations. It's none if
@@ -211,16 +225,4 @@ pub fn worst_wait(forecasts: [Forecast], quest: Size, among: [Combination]) -> I
   }
 
   waits.max()
-}
-
-// A combination is reported exactly when the encounter can't start at any minute of its day.
-pub proof fn every_dead_end_is_reported(town: Town, quest: Size, chosen: Set<Id>) {
-  require quest < town.quests.size
-
-  spec holding = combination_of(town, chosen)
-  claim if survey(town) returns forecasts {
-    dead_ends(forecasts, quest).has(holding) == not any start: clock.Minute {
-      encounter.can_start(town.quests[quest], day.days_of(town, holding), start)
-    }
-  }
 }

@@ -31,7 +31,7 @@ fn rank(flaw: Flaw) -> Int {
   }
 }
 
-// Every window, wait, reason, shift, gap and missed block, and the problems that they make.
+// Every window, wait, reason, shift, gap and missed block, and the flaws that they make.
 fn compare_survey(drawn: Sketch) {
   town = drawn.town()
   forecasts = survey(town)
@@ -80,13 +80,11 @@ fn having(excuse: Excuse?, drawn: Sketch, listed: Listing) -> Listing {
   kept
 }
 
-fn compare_findings(problems: [Finding], listed: Listing) {
-  expect problems.size == listed.size
-  for flaw, holdings in listed {
-    expect problems.has(Finding { flaw, combinations: holdings })
-  }
+fn compare_findings(flaws: [Finding], listed: Listing) {
+  expect flaws.size == listed.size
+  for flaw, holdings in listed { expect flaws.has(Finding { flaw, combinations: holdings }) }
 
-  ranks = problems.map(problem => rank(problem.flaw))
+  ranks = flaws.map(finding => rank(finding.flaw))
   expect ranks == ranks.sorted()
 }
 

@@ -174,9 +174,13 @@ pub fn Town.is_like(self, other: Town) -> Bool {
     other == Town { ..self, places: other.places, blocks: other.blocks, quests: other.quests }
       and (every block: Block { @blocks.has(block) == other.blocks.has(block) })
       and other.places.size == @places.size
-      and (every index, place in @places { place.in_order() == other.places[index].in_order() })
+      and (every index, place in @places {
+        place.with_conditions_sorted() == other.places[index].with_conditions_sorted()
+      })
       and other.quests.size == @quests.size
-      and (every index, quest in @quests { quest.in_order() == other.quests[index].in_order() })
+      and (every index, quest in @quests {
+        quest.with_conditions_sorted() == other.quests[index].with_conditions_sorted()
+      })
   }
 
   claim if other == Town { ..self, blocks: other.blocks }
@@ -186,8 +190,10 @@ pub fn Town.is_like(self, other: Town) -> Bool {
 
   (@name == other.name and @crossing == other.crossing and @rules == other.rules)
     and (@people == other.people and @conditions == other.conditions)
-    and @places.map(it => it.in_order()) == other.places.map(it => it.in_order())
-    and @quests.map(it => it.in_order()) == other.quests.map(it => it.in_order())
+    and @places.map(it => it.with_conditions_sorted())
+      == other.places.map(it => it.with_conditions_sorted())
+    and @quests.map(it => it.with_conditions_sorted())
+      == other.quests.map(it => it.with_conditions_sorted())
     and Set.of(@blocks) == Set.of(other.blocks)
 }
 

@@ -9,7 +9,7 @@ import ../state/document
 import ../state/editing
 import ../state/preview
 import ../state/selection
-import ./excuses { TimelineMarks }
+import ./excuses { TimelineExcuseLabels }
 import ./heading { Heading }
 import ./strip { Bar }
 import ./words
@@ -53,7 +53,7 @@ view EncounterRow(quest: Quest, outcome: Outcome, tally: Tally) {
     <Chances quest={quest} outcome={outcome} is_excused={not @excuses.is_empty()}/>
     <div class="figure">
       <LongestWait quest={quest} outcome={outcome} is_excused={not @excuses.is_empty()}/>
-      <TimelineMarks excuses={@excuses}/>
+      <TimelineExcuseLabels excuses={@excuses}/>
     </div>
   </div>
 }

@@ -55,7 +55,7 @@ pub view Problems() {
             (excuse, finding) = entry
             <Entry gravity={:excused} wording={describe(document.town, finding)}>
               <small>{words.excuse(excuse)}</small>
-              <Combinations all={finding.combinations}/>
+              <CombinationButtons all={finding.combinations}/>
             </Entry>
           }
         </ul>
@@ -75,7 +75,7 @@ view Problem(finding: Finding) {
       <small>{words.cause(document.town, cause)}</small>
     }
     if finding.combinations.size < document.possible_days.size {
-      <Combinations all={finding.combinations}/>
+      <CombinationButtons all={finding.combinations}/>
     }
   </Entry>
 }
@@ -92,7 +92,7 @@ view Entry(gravity: Gravity, wording: Wording, children: view()) {
   </li>
 }
 
-view Combinations(all: [Combination]) {
+view CombinationButtons(all: [Combination]) {
   var limit = 4
 
   <div class="when" tabindex="-1">

@@ -9,7 +9,7 @@ import ../rules/triage { Tally }
 import ../state/document
 import ../state/preview
 import ./encounters { Chances, LongestWait }
-import ./excuses { Marks }
+import ./excuses { ExcuseLabels }
 import ./shops { Shifts, Unstaffed }
 import ./strip { Hours }
 import ./words
@@ -47,7 +47,7 @@ view QuestReport(quest: Quest, index: Size) {
       <hgroup><h2>{quest.name}</h2><p>{words.demand(document.town, quest)}</p></hgroup>
       <Badges quest={quest} tally={triage.tally(document.town, document.forecasts, index)}/>
     </header>
-    <Combinations
+    <CombinationTable
       label={quest.name}
       rows={@rows}
       excuses={@excuses}
@@ -60,7 +60,7 @@ view QuestReport(quest: Quest, index: Size) {
       view amount(found, is_excused) {
         <LongestWait quest={quest} outcome={found.outcomes[index]} is_excused={is_excused}/>
       }
-    </Combinations>
+    </CombinationTable>
   </section>
 }
 
@@ -95,7 +95,7 @@ view ShopReport(place: Place, index: Size) {
     <header>
       <hgroup><h2>{place.name}</h2><p>"Open {place.hours?.text() else ""}"</p></hgroup>
     </header>
-    <Combinations
+    <CombinationTable
       label={place.name}
       rows={@rows}
       excuses={@excuses}
@@ -108,7 +108,7 @@ view ShopReport(place: Place, index: Size) {
       view amount(found, is_excused) {
         <Unstaffed staffing={found.shops[index].staffing} is_excused={is_excused}/>
       }
-    </Combinations>
+    </CombinationTable>
   </section>
 }
 
@@ -121,7 +121,7 @@ fn rows_of(sum_up: fn(Forecast) -> (Text, Int)) -> List<Row> {
 }
 
 // `excuses` has a list for each position in the survey.
-view Combinations(
+view CombinationTable(
   label: Str,
   rows: List<Row>,
   excuses: [List<Excuse>],
@@ -148,15 +148,15 @@ view Combinations(
     }
     view cell(row, field) {
       found = document.forecasts.get(row.forecast) else return
-      marks = excuses.get(row.forecast) else return
+      own_excuses = excuses.get(row.forecast) else return
       match field {
         "conditions" => <div class="day">
           <button class="link" on.click={preview.show(found.holding)}>{row.conditions}</button>
-          <Marks excuses={marks}/>
+          <ExcuseLabels excuses={own_excuses}/>
         </div>
-        "chart" => chart(found, not marks.is_empty())
+        "chart" => chart(found, not own_excuses.is_empty())
         "times" => "{row.times}"
-        else => amount(found, not marks.is_empty())
+        else => amount(found, not own_excuses.is_empty())
       }
     }
   </data_table.Table>

@@ -8,7 +8,7 @@ import ../state/document
 import ../state/editing
 import ../state/preview
 import ../state/selection
-import ./excuses { TimelineMarks }
+import ./excuses { TimelineExcuseLabels }
 import ./heading { Heading }
 import ./strip { Bar }
 
@@ -51,7 +51,7 @@ view ShopRow(place: Place, staffing: Staffing) {
     <Shifts place={place} staffing={staffing} is_excused={not @excuses.is_empty()}/>
     <div class="figure">
       <Unstaffed staffing={staffing} is_excused={not @excuses.is_empty()}/>
-      <TimelineMarks excuses={@excuses}/>
+      <TimelineExcuseLabels excuses={@excuses}/>
     </div>
   </div>
 }
