@@ -155,7 +155,10 @@ pub fn Day.is_away(self, minute: Minute) -> Bool {
 
 // Whether they're on the road, which they never are while they're away.
 pub fn Day.is_walking(self, minute: Minute) -> Bool {
-  @backlog[minute] > 0 and not @is_away(minute)
+  claim result == (@backlog[minute] > 0 and not @is_away(minute))
+
+  // Calling `is_away` here makes an edit to a large town some 5% slower.
+  @backlog[minute] > 0 and @stops[minute].place is not none
 }
 
 pub fn Day.minutes_on_the_road(self) -> Int { marks.mark(now => @is_walking(now)).count(it => it) }
